@@ -7,6 +7,10 @@ import ./state { State }
 pub fn run(edit state: State, command: Command) -> Text {
   match command {
     :set_place(name, kind) => state.cemetery.set_place(name, kind)
+    :set_path(name, from, to, seconds, surface) =>
+      state.cemetery.set_path(name, from, to, seconds, surface)
+    :set_open(path, is_open) => state.cemetery.set_open(path, is_open)
+    :set_grave(name, grave) => state.cemetery.set_grave(name, grave)
   }
 
   "OK"

@@ -1,14 +1,18 @@
 // Parses a line into a message. README.md lists the commands.
-import ./cemetery { PlaceKind }
+import ./cemetery { Grave, PlaceKind, Surface }
 import ./rejection { Rejection }
-import ./values { Name }
+import ./values { Description, Name, PathSeconds, StopSeconds }
 
 pub type Message = query(Query) | command(Command)
 
 // A query only reads. A listing gives one page, which begins after the key `after`.
-pub type Query = | places(after: Name?)
+pub type Query = places(after: Name?) | paths(after: Name?) | graves(after: Name?)
 
-pub type Command = | set_place(name: Name, kind: PlaceKind)
+pub type Command =
+  | set_place(name: Name, kind: PlaceKind)
+  | set_path(name: Name, from: Name, to: Name, seconds: PathSeconds, surface: Surface)
+  | set_open(path: Name, is_open: Bool)
+  | set_grave(name: Name, grave: Grave)
 
 pub fn parse(line: [u8]) -> Message {
   words = (line.utf8() else fail Rejection.unknown).words().list()
@@ -16,15 +20,45 @@ pub fn parse(line: [u8]) -> Message {
   args = words[1..]
   match verb {
     "PLACE" => :command(parse_place(args))
+    "PATH" => :command(parse_path(args))
+    "OPEN" => :command(:set_open(only_name(args), true))
+    "CLOSE" => :command(:set_open(only_name(args), false))
+    "GRAVE" => :command(parse_grave(args))
     "PLACES" => :query(:places(optional_name(args)))
+    "PATHS" => :query(:paths(optional_name(args)))
+    "GRAVES" => :query(:graves(optional_name(args)))
     else => fail Rejection.unknown
   }
 }
+
+// ## Commands with several arguments
 
 fn parse_place(args: [Str]) -> Command {
   [name, kind] = args else fail Rejection.args
   :set_place(parse_name(name), PlaceKind.from_name(kind) else fail Rejection.bad)
 }
+
+fn parse_path(args: [Str]) -> Command {
+  [name, from, to, seconds, surface] = args else fail Rejection.args
+  :set_path(
+    parse_name(name),
+    parse_name(from),
+    parse_name(to),
+    PathSeconds.of(parse_number(seconds)) else fail Rejection.bad,
+    Surface.from_name(surface) else fail Rejection.bad,
+  )
+}
+
+fn parse_grave(args: [Str]) -> Command {
+  [name, place, seconds, _, ..] = args else fail Rejection.args
+  :set_grave(parse_name(name), Grave {
+    place: parse_name(place),
+    seconds: StopSeconds.of(parse_number(seconds)) else fail Rejection.bad,
+    description: parse_description(args[3..]),
+  })
+}
+
+// ## Arguments
 
 fn optional_name(args: [Str]) -> Name? {
   if args.is_empty() { none } else { only_name(args) }
@@ -38,3 +72,8 @@ fn only_word(args: [Str]) -> Str {
 }
 
 fn parse_name(word: Str) -> Name { Name.of(word) else fail Rejection.bad }
+fn parse_number(word: Str) -> Int { word.parse_digits(10) else fail Rejection.bad }
+
+fn parse_description(words: [Str]) -> Description {
+  Description.of(words.join(" ")) else fail Rejection.bad
+}

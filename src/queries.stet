@@ -1,6 +1,6 @@
 // The commands that only read.
 import ./protocol { Query }
-import ./replies
+import ./replies { listing }
 import ./state { State }
 
 const page_size = 500
@@ -10,7 +10,15 @@ pub fn run(state: State, query: Query) -> Text {
   match query {
     :places(after) => {
       page = state.cemetery.places.all().after(after).limit(page_size)
-      replies.listing(page.map(row => "{row.key()} {row.value().name}"))
+      listing(page.map(row => "{row.key()} {row.value().name}"))
+    }
+    :paths(after) => {
+      page = state.cemetery.paths.all().after(after).limit(page_size)
+      listing(page.map(row => replies.path_line(row.key(), row.value())))
+    }
+    :graves(after) => {
+      page = state.cemetery.graves.all().after(after).limit(page_size)
+      listing(page.map(row => replies.grave_line(row.key(), row.value())))
     }
   }
 }

@@ -1,8 +1,19 @@
 // The values that clients send. Each one's range is part of its type, so it's checked once, where
 // it's read from a line or from the disk.
 
+const seconds_per_day = 86_400
+
 pub type Name = Text where is_name(it)
+pub type Description = Text where is_printable(it)
+
+pub type PathSeconds = Int where 1 <= it <= seconds_per_day
+pub type StopSeconds = Int where 1 <= it <= seconds_per_day
 
 fn is_name(text: Str) -> Bool {
   1 <= text.size <= 64 and text.bytes.all(c => c is 'a'..='z' | '0'..='9' | '-' | '.')
+}
+
+// Other clients are sent this text, so it mustn't be able to end a line or control a terminal.
+fn is_printable(text: Str) -> Bool {
+  1 <= text.size <= 1_000 and not text.chars.any(c => c.is_unsafe_to_print())
 }

@@ -1,0 +1,42 @@
+// Lets a test send lines to a State, with no server and no disk.
+import ./commands
+import ./protocol
+import ./queries
+import ./state { State }
+
+// Handles a line as talk.stet does. A rejected command's draft is discarded.
+pub fn as_staff(edit state: State, line: Str) -> Text {
+  var draft = copy state
+  reply = respond(edit draft, line) catch e { return "ERR {e.name}" }
+  state = draft
+  reply
+}
+
+fn respond(edit state: State, line: Str) -> Text {
+  match protocol.parse(line) {
+    :query(query) => queries.run(state, query)
+    :command(command) => commands.run(edit state, command)
+  }
+}
+
+// The chapel is 60 s from the gate by the steps, and 200 s by the ramp. The pond is 300 s past the
+// chapel, and no path leads to the island.
+pub const small_map: List<Text> = [
+  "PLACE north gate",
+  "PLACE chapel junction",
+  "PLACE pond junction",
+  "PLACE island junction",
+  "PATH stairs north chapel 60 steps",
+  "PATH ramp north chapel 200 level",
+  "PATH avenue chapel pond 300 level",
+  "GRAVE ada chapel 100 Ada Byrne, 1901",
+  "GRAVE ben pond 100 Ben Cole, 1888",
+  "GRAVE cy pond 50 Cy Dunn, 1917",
+  "GRAVE dot island 100 Dot Eyre, 1850",
+]
+
+pub fn small_cemetery() -> State {
+  var state = State {}
+  for line in small_map { expect as_staff(edit state, line) == "OK" }
+  state
+}
