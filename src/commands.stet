@@ -1,16 +1,32 @@
 // The commands that write. Each one edits a draft of the State, which is discarded if the command
 // is rejected, so a command doesn't have to undo its earlier edits.
+import ./access
+import ./accounts { Caller }
 import ./protocol { Command }
+import ./rejection { Rejection }
 import ./state { State }
 
 // Returns the reply.
-pub fn run(edit state: State, command: Command) -> Text {
+pub fn run(edit state: State, caller: Caller, command: Command) -> Text {
+  if not access.may_run(caller.role, command) { fail Rejection.denied }
+
   match command {
     :set_place(name, kind) => state.cemetery.set_place(name, kind)
     :set_path(name, from, to, seconds, surface) =>
       state.cemetery.set_path(name, from, to, seconds, surface)
     :set_open(path, is_open) => state.cemetery.set_open(path, is_open)
     :set_grave(name, grave) => state.cemetery.set_grave(name, grave)
+    :enroll(role, name) => {
+      token = accounts.new_token()
+      state.accounts.enroll(role, name, accounts.hash(token))
+      return "OK {token}"
+    }
+    :reissue(name) => {
+      token = accounts.new_token()
+      state.accounts.set_token(name, accounts.hash(token))
+      return "OK {token}"
+    }
+    :revoke(name) => state.accounts.set_token(name, none)
   }
 
   "OK"

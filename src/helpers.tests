@@ -1,22 +1,27 @@
 // Lets a test send lines to a State, with no server and no disk.
+import ./accounts { Caller }
 import ./commands
 import ./protocol
 import ./queries
 import ./state { State }
 
 // Handles a line as talk.stet does. A rejected command's draft is discarded.
-pub fn as_staff(edit state: State, line: Str) -> Text {
+fn send(edit state: State, caller: Caller, line: Str) -> Text {
   var draft = copy state
-  reply = respond(edit draft, line) catch e { return "ERR {e.name}" }
+  reply = respond(edit draft, caller, line) catch e { return "ERR {e.name}" }
   state = draft
   reply
 }
 
-fn respond(edit state: State, line: Str) -> Text {
+fn respond(edit state: State, caller: Caller, line: Str) -> Text {
   match protocol.parse(line) {
-    :query(query) => queries.run(state, query)
-    :command(command) => commands.run(edit state, command)
+    :query(query) => queries.run(state, caller, query)
+    :command(command) => commands.run(edit state, caller, command)
   }
+}
+
+pub fn as_staff(edit state: State, line: Str) -> Text {
+  send(edit state, Caller { role: :staff, name: "sam" }, line)
 }
 
 // The chapel is 60 s from the gate by the steps, and 200 s by the ramp. The pond is 300 s past the

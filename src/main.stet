@@ -1,28 +1,40 @@
-// walks --listen HOST:PORT [--data DIR]
+// STAFF_TOKENS=NAME:TOKEN,… walks --listen HOST:PORT [--data DIR]
 //
 // Bundles families' requests for grave photographs into walks for visitors. README.md lists the
 // commands.
 import cli
 import net
+import settings
 import system
 import tasks
+import server/config
 import server/listener
 import server/saved_state
 import ./state { database }
 import ./talk
+import ./values { Name }
 
 data Options is cli.Cli {
   listen: net.Address,  // where clients connect
   data: cli.File?,      // the folder that holds the saved data (data by default)
 }
 
-fn run_listener(address: net.Address) {
+fn read_staff_tokens() -> config.Tokens {
+  tokens = config.tokens_from_env("STAFF_TOKENS")
+  if tokens.names().any(name => Name.of(name) is none) {
+    fail settings.invalid("STAFF_TOKENS", "a name has 1 to 64 of a-z, 0-9, '-' and '.'")
+  }
+
+  tokens
+}
+
+fn run_listener(address: net.Address, staff_tokens: config.Tokens) {
   has_listened = listener.serve(
     address.host,
     address.port,
     talk.options,
     port => Console.line("listening on {address.line_with_port(port)}"),
-    connection => talk.handle_connection(edit connection),
+    connection => talk.handle_connection(edit connection, staff_tokens),
     talk.send_goodbye,
   )
   if not has_listened { tasks.quit(1) }
@@ -33,8 +45,9 @@ fn run_listener(address: net.Address) {
 fn main() {
   system.private_file_modes()  // so that this machine's other users can't read what it saves
   options = cli.read<Options>("walks")
+  staff_tokens = read_staff_tokens()
   data: Path = options.data?.path() else "data"
   with saved_state.Store = database.open_in(data, saved_state.Options {}) {
-    database.upkeep().run(() => run_listener(options.listen))
+    database.upkeep().run(() => run_listener(options.listen, staff_tokens))
   }
 }

@@ -3,8 +3,15 @@ import server/scenarios { power_loss, start, write_bytes }
 
 with scenarios
 
+const staff_token = "0123456789abcdef0123456789abcdef"
+
+// Runs `scenario` with the connection "staff" signed in.
 fn with_server(scenario: fn()) {
-  scenarios.run(main, settings: ["--listen", "127.0.0.1:8090"], scenario)
+  tokens = "STAFF_TOKENS=sam:{staff_token}"
+  scenarios.run(main, settings: ["--listen", "127.0.0.1:8090", tokens], () => {
+    expect send("staff", "LOGIN {staff_token}") == "OK staff sam"
+    scenario()
+  })
 }
 
 // Sends a line on the named connection, which stays open. Returns the reply, which is empty if
@@ -13,28 +20,90 @@ fn send(connection: Str, line: Str) -> Text {
   write_bytes(connection, "{line}\n", 10s).bytes().utf8_lossy().trim_end()
 }
 
-test "the map survives a power failure" {
+fn log_in(connection: Str, token: Str) {
+  expect send(connection, "LOGIN {token}").starts_with("OK ")
+}
+
+// Enrolls someone, and signs them in on a connection with their name. Returns their token.
+fn enroll(role: Str, name: Str) -> Text {
+  token: Text = send("staff", "ENROLL {role} {name}").trim_prefix("OK ")
+  expect send(name, "LOGIN {token}") == "OK {role} {name}"
+  token
+}
+
+fn expect_last_reply(connection: Str, lines: Str, expected: Str) {
+  reply = write_bytes(connection, "{lines}\n", 1s)
+  expect reply.bytes().utf8_lossy() == "{expected}\n"
+  expect reply.is_closed()
+}
+
+test "the map and the accounts survive a power failure" {
   with_server(() => {
-    expect send("before", "PLACE north gate") == "OK"
+    expect send("staff", "PLACE north gate") == "OK"
+    token = enroll("visitor", "vic")
     power_loss()
     start([])
+    log_in("after", token)
     expect send("after", "PLACES") == "OK 1\nnorth gate"
   })
 }
 
 test "a line that isn't a command closes the connection, and the lines after it aren't run" {
   with_server(() => {
-    reply = write_bytes("sam", "HELLO\nPLACE north gate\n", 1s)
-    expect reply.bytes() == "ERR unknown\n"
-    expect reply.is_closed()
+    expect_last_reply("staff", "HELLO\nPLACE north gate", "ERR unknown")
+    log_in("again", staff_token)
     expect send("again", "PLACES") == "OK 0"
   })
 }
 
 test "a line that's too long closes the connection" {
+  with_server(() => expect_last_reply("staff", "PLACE {"a".repeat(3_000)} gate", "ERR long"))
+}
+
+test "a connection has to begin with a good token" {
   with_server(() => {
-    reply = write_bytes("sam", "PLACE {"a".repeat(3_000)} gate\n", 1s)
-    expect reply.bytes() == "ERR long\n"
-    expect reply.is_closed()
+    expect_last_reply("stranger", "PLACES", "ERR login")
+    expect_last_reply("guesser", "LOGIN guess\nPLACES", "ERR login")
+  })
+}
+
+test "only staff can change the map or enroll anyone" {
+  with_server(() => {
+    _ = enroll(each("family", "visitor"), "eve")
+    for line in [
+      "PLACE north gate",
+      "PATH lane north pond 5 level",
+      "OPEN lane",
+      "CLOSE lane",
+      "GRAVE ada pond 60 Ada",
+      "ENROLL visitor twin",
+      "REISSUE eve",
+      "REVOKE eve",
+    ] {
+      expect send("eve", line) == "ERR denied"
+    }
+  })
+}
+
+test "a token that's revoked or replaced stops working, even on an open connection" {
+  with_server(() => {
+    first = enroll("visitor", "vic")
+    second: Text = send("staff", "REISSUE vic").trim_prefix("OK ")
+    expect_last_reply("vic", "PLACES", "ERR login")
+    expect_last_reply("old phone", "LOGIN {first}", "ERR login")
+
+    log_in("new phone", second)
+    expect send("staff", "REVOKE vic") == "OK"
+    expect_last_reply("new phone", "PLACE north gate", "ERR login")
+  })
+}
+
+test "a name is enrolled once, and never as staff" {
+  with_server(() => {
+    _ = enroll("family", "byrne")
+    expect send("staff", "REVOKE byrne") == "OK"
+    expect send("staff", "ENROLL visitor byrne") == "ERR exists"
+    expect send("staff", "ENROLL staff eve") == "ERR bad"
+    expect send("staff", "REISSUE eve") == "ERR no_account"
   })
 }

@@ -1,4 +1,5 @@
 // Parses a line into a message. README.md lists the commands.
+import ./accounts { Role }
 import ./cemetery { Grave, PlaceKind, Surface }
 import ./rejection { Rejection }
 import ./values { Description, Name, PathSeconds, StopSeconds }
@@ -13,6 +14,16 @@ pub type Command =
   | set_path(name: Name, from: Name, to: Name, seconds: PathSeconds, surface: Surface)
   | set_open(path: Name, is_open: Bool)
   | set_grave(name: Name, grave: Grave)
+  | enroll(role: Role, name: Name)
+  | reissue(name: Name)
+  | revoke(name: Name)
+
+// Returns the token from a connection's first line.
+pub fn parse_login(line: [u8]) -> Text {
+  ["LOGIN", token] =
+    (line.utf8() else fail Rejection.login).words().list() else fail Rejection.login
+  token
+}
 
 pub fn parse(line: [u8]) -> Message {
   words = (line.utf8() else fail Rejection.unknown).words().list()
@@ -24,6 +35,9 @@ pub fn parse(line: [u8]) -> Message {
     "OPEN" => :command(:set_open(only_name(args), true))
     "CLOSE" => :command(:set_open(only_name(args), false))
     "GRAVE" => :command(parse_grave(args))
+    "ENROLL" => :command(parse_enroll(args))
+    "REISSUE" => :command(:reissue(only_name(args)))
+    "REVOKE" => :command(:revoke(only_name(args)))
     "PLACES" => :query(:places(optional_name(args)))
     "PATHS" => :query(:paths(optional_name(args)))
     "GRAVES" => :query(:graves(optional_name(args)))
@@ -56,6 +70,11 @@ fn parse_grave(args: [Str]) -> Command {
     seconds: StopSeconds.of(parse_number(seconds)) else fail Rejection.bad,
     description: parse_description(args[3..]),
   })
+}
+
+fn parse_enroll(args: [Str]) -> Command {
+  [role, name] = args else fail Rejection.args
+  :enroll(Role.from_name(role) else fail Rejection.bad, parse_name(name))
 }
 
 // ## Arguments

@@ -1,12 +1,17 @@
 // The commands that only read.
+import ./access
+import ./accounts { Caller }
 import ./protocol { Query }
+import ./rejection { Rejection }
 import ./replies { listing }
 import ./state { State }
 
 const page_size = 500
 
 // Returns the reply.
-pub fn run(state: State, query: Query) -> Text {
+pub fn run(state: State, caller: Caller, query: Query) -> Text {
+  if not access.may_ask(caller.role, query) { fail Rejection.denied }
+
   match query {
     :places(after) => {
       page = state.cemetery.places.all().after(after).limit(page_size)

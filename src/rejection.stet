@@ -1,9 +1,14 @@
 // Why a command was rejected. The client gets "ERR" and the case's name.
 pub type Rejection =
-  | unknown   // There's no such command.
-  | args      // It has the wrong number of arguments.
-  | bad       // An argument is malformed or out of range.
-  | no_place  // The map has no such place.
-  | no_path   // The map has no such path.
-  | no_grave  // The map has no such grave.
-  | full      // A quota has been reached.
+  | login       // The client hasn't signed in, or its token is no good.
+  | busy        // The server can't take this client now.
+  | denied      // The command is for another role.
+  | unknown     // There's no such command.
+  | args        // It has the wrong number of arguments.
+  | bad         // An argument is malformed or out of range.
+  | no_place    // The map has no such place.
+  | no_path     // The map has no such path.
+  | no_grave    // The map has no such grave.
+  | no_account  // Nobody is enrolled under that name.
+  | exists      // Somebody is already enrolled under that name.
+  | full        // A quota has been reached.

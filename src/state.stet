@@ -1,9 +1,10 @@
 // The stored data, and the rules that every change to it has to follow.
 import server/saved_state
 import server/store
+import ./accounts { Accounts }
 import ./cemetery { Cemetery }
 
-pub data State { cemetery: Cemetery = Cemetery.new() }
+pub data State { cemetery: Cemetery = Cemetery.new(), accounts: Accounts = Accounts.new() }
 
 pub State is store.Tables
 

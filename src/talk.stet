@@ -2,12 +2,15 @@
 // only what's on disk.
 import error
 import net
+import server/config
 import server/listener
 import server/rules
+import ./accounts { Caller }
 import ./commands
 import ./protocol { Command }
 import ./queries
 import ./rejection { Rejection }
+import ./sessions { Session }
 import ./state { database }
 
 const max_line_size = 2_048
@@ -18,14 +21,31 @@ pub const options: listener.Options = listener.Options {
   shutdown_timeout: 4s,
 }
 
-pub fn handle_connection(edit connection: listener.Connection) {
+pub fn handle_connection(edit connection: listener.Connection, staff_tokens: config.Tokens) {
+  first_line = connection.read_line(max_line_size)
+  (session, caller) = log_in(connection.socket, first_line, staff_tokens) catch reason {
+    return connection.send("ERR {reason.name}\n")
+  }
+
+  connection.send("OK {caller.role.name} {caller.name}\n")
+  serve_commands(edit connection, session)
+}
+
+fn log_in(socket: net.Conn, line: [u8], staff_tokens: config.Tokens) -> (Session, Caller) {
+  state = database.state()
+  session = sessions.log_in(socket, protocol.parse_login(line), staff_tokens, state)
+  (session, session.caller(state))
+}
+
+fn serve_commands(edit connection: listener.Connection, session: Session) {
   loop {
     connection.mark_idle()  // A shutdown doesn't wait for a connection that is between commands.
     line = connection.read_line(max_line_size)
-    reply = respond(line) catch e {
+    reply = respond(session, line) catch e {
       match e {
         // The client may be speaking another protocol, so its later lines mustn't run as commands.
         Rejection(:unknown) => return connection.send("ERR unknown\n")
+        Rejection(:login) => return connection.send("ERR login\n")
         Rejection(reason) => "ERR {reason.name}"
         error.Error(failure) => {
           Log.line("can't save a change: {failure}")
@@ -46,14 +66,19 @@ pub fn send_goodbye(socket: net.Conn, reason: listener.EndReason) {
   }
 }
 
-fn respond(line: [u8]) -> Text {
+fn respond(session: Session, line: [u8]) -> Text {
   match protocol.parse(line) {
-    :query(query) => queries.run(database.state(), query)
-    :command(command) => save(command)
+    :query(query) => {
+      state = database.state()
+      queries.run(state, session.caller(state), query)
+    }
+    :command(command) => save(session, command)
   }
 }
 
 // Runs a command, and waits until its edits are on disk.
-fn save(command: Command) -> Text {
-  database.change(rules.no_caller(), (state, _) => commands.run(edit state, command))
+fn save(session: Session, command: Command) -> Text {
+  database.change(rules.no_caller(), (state, _) => {
+    commands.run(edit state, session.caller(state), command)
+  })
 }
