@@ -6,11 +6,15 @@ pub fn may_run(role: Role, command: Command) -> Bool {
   match command {
     :set_place(..) | :set_path(..) | :set_open(..) | :set_grave(..) => role is :staff
     :enroll(..) | :reissue(_) | :revoke(_) => role is :staff
+    :answer(..) => role is :staff
+    :request(_) | :cancel(_) => role is :family
   }
 }
 
-pub fn may_ask(_role: Role, query: Query) -> Bool {
+pub fn may_ask(role: Role, query: Query) -> Bool {
   match query {
     :places(_) | :paths(_) | :graves(_) => true
+    :queue(_) => role is :staff
+    :requests(_) => role is :family
   }
 }

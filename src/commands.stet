@@ -7,7 +7,7 @@ import ./rejection { Rejection }
 import ./state { State }
 
 // Returns the reply.
-pub fn run(edit state: State, caller: Caller, command: Command) -> Text {
+pub fn run(edit state: State, caller: Caller, command: Command, now: Moment) -> Text {
   if not access.may_run(caller.role, command) { fail Rejection.denied }
 
   match command {
@@ -27,6 +27,15 @@ pub fn run(edit state: State, caller: Caller, command: Command) -> Text {
       return "OK {token}"
     }
     :revoke(name) => state.accounts.set_token(name, none)
+    :request(grave) => {
+      _ = state.cemetery.grave(grave)
+      return "OK {state.requests.add(caller.name, grave, now)}"
+    }
+    :cancel(id) => state.requests.cancel(caller.name, id)
+    :answer(grave, answer) => {
+      _ = state.cemetery.grave(grave)
+      return "OK {state.requests.answer_all(grave, answer)}"
+    }
   }
 
   "OK"

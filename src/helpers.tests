@@ -4,6 +4,7 @@ import ./commands
 import ./protocol
 import ./queries
 import ./state { State }
+import ./values { Name }
 
 // Handles a line as talk.stet does. A rejected command's draft is discarded.
 fn send(edit state: State, caller: Caller, line: Str) -> Text {
@@ -16,12 +17,16 @@ fn send(edit state: State, caller: Caller, line: Str) -> Text {
 fn respond(edit state: State, caller: Caller, line: Str) -> Text {
   match protocol.parse(line) {
     :query(query) => queries.run(state, caller, query)
-    :command(command) => commands.run(edit state, caller, command)
+    :command(command) => commands.run(edit state, caller, command, Moment.epoch())
   }
 }
 
 pub fn as_staff(edit state: State, line: Str) -> Text {
   send(edit state, Caller { role: :staff, name: "sam" }, line)
+}
+
+pub fn as_family(edit state: State, name: Name, line: Str) -> Text {
+  send(edit state, Caller { role: :family, name }, line)
 }
 
 // The chapel is 60 s from the gate by the steps, and 200 s by the ramp. The pond is 300 s past the

@@ -67,7 +67,7 @@ test "a connection has to begin with a good token" {
   })
 }
 
-test "only staff can change the map or enroll anyone" {
+test "only staff can change the map, enroll anyone or answer for the cemetery" {
   with_server(() => {
     _ = enroll(each("family", "visitor"), "eve")
     for line in [
@@ -79,6 +79,9 @@ test "only staff can change the map or enroll anyone" {
       "ENROLL visitor twin",
       "REISSUE eve",
       "REVOKE eve",
+      "DELIVER ada ada.jpg",
+      "DECLINE ada No",
+      "QUEUE",
     ] {
       expect send("eve", line) == "ERR denied"
     }

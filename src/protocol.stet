@@ -2,12 +2,18 @@
 import ./accounts { Role }
 import ./cemetery { Grave, PlaceKind, Surface }
 import ./rejection { Rejection }
-import ./values { Description, Name, PathSeconds, StopSeconds }
+import ./requests { Answer }
+import ./values { Description, Link, Name, PathSeconds, RequestId, StopSeconds }
 
 pub type Message = query(Query) | command(Command)
 
 // A query only reads. A listing gives one page, which begins after the key `after`.
-pub type Query = places(after: Name?) | paths(after: Name?) | graves(after: Name?)
+pub type Query =
+  | places(after: Name?)
+  | paths(after: Name?)
+  | graves(after: Name?)
+  | requests(after: RequestId?)
+  | queue(after: RequestId?)
 
 pub type Command =
   | set_place(name: Name, kind: PlaceKind)
@@ -17,6 +23,9 @@ pub type Command =
   | enroll(role: Role, name: Name)
   | reissue(name: Name)
   | revoke(name: Name)
+  | request(grave: Name)
+  | cancel(id: RequestId)
+  | answer(grave: Name, answer: Answer)
 
 // Returns the token from a connection's first line.
 pub fn parse_login(line: [u8]) -> Text {
@@ -38,9 +47,15 @@ pub fn parse(line: [u8]) -> Message {
     "ENROLL" => :command(parse_enroll(args))
     "REISSUE" => :command(:reissue(only_name(args)))
     "REVOKE" => :command(:revoke(only_name(args)))
+    "REQUEST" => :command(:request(only_name(args)))
+    "CANCEL" => :command(:cancel(only_id(args)))
+    "DELIVER" => :command(parse_deliver(args))
+    "DECLINE" => :command(parse_decline(args))
     "PLACES" => :query(:places(optional_name(args)))
     "PATHS" => :query(:paths(optional_name(args)))
     "GRAVES" => :query(:graves(optional_name(args)))
+    "REQUESTS" => :query(:requests(optional_id(args)))
+    "QUEUE" => :query(:queue(optional_id(args)))
     else => fail Rejection.unknown
   }
 }
@@ -77,13 +92,28 @@ fn parse_enroll(args: [Str]) -> Command {
   :enroll(Role.from_name(role) else fail Rejection.bad, parse_name(name))
 }
 
+fn parse_deliver(args: [Str]) -> Command {
+  [grave, link] = args else fail Rejection.args
+  :answer(parse_name(grave), :photographed(parse_link(link)))
+}
+
+fn parse_decline(args: [Str]) -> Command {
+  [grave, _, ..] = args else fail Rejection.args
+  :answer(parse_name(grave), :declined(parse_description(args[1..])))
+}
+
 // ## Arguments
 
 fn optional_name(args: [Str]) -> Name? {
   if args.is_empty() { none } else { only_name(args) }
 }
 
+fn optional_id(args: [Str]) -> RequestId? {
+  if args.is_empty() { none } else { only_id(args) }
+}
+
 fn only_name(args: [Str]) -> Name { parse_name(only_word(args)) }
+fn only_id(args: [Str]) -> RequestId { RequestId(parse_number(only_word(args))) }
 
 fn only_word(args: [Str]) -> Str {
   [word] = args else fail Rejection.args
@@ -91,6 +121,7 @@ fn only_word(args: [Str]) -> Str {
 }
 
 fn parse_name(word: Str) -> Name { Name.of(word) else fail Rejection.bad }
+fn parse_link(word: Str) -> Link { Link.of(word) else fail Rejection.bad }
 fn parse_number(word: Str) -> Int { word.parse_digits(10) else fail Rejection.bad }
 
 fn parse_description(words: [Str]) -> Description {

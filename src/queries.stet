@@ -25,5 +25,14 @@ pub fn run(state: State, caller: Caller, query: Query) -> Text {
       page = state.cemetery.graves.all().after(after).limit(page_size)
       listing(page.map(row => replies.grave_line(row.key(), row.value())))
     }
+    :requests(after) => {
+      own = state.requests.by_id.all_with_key(it => it.family, caller.name)
+      page = own.after(after).limit(page_size)
+      listing(page.map(row => replies.request_line(row.key(), row.value())))
+    }
+    :queue(after) => {
+      page = state.requests.queue().after(after).limit(page_size)
+      listing(page.map(row => replies.request_line(row.key(), row.value())))
+    }
   }
 }

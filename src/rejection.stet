@@ -10,5 +10,7 @@ pub type Rejection =
   | no_path     // The map has no such path.
   | no_grave    // The map has no such grave.
   | no_account  // Nobody is enrolled under that name.
+  | no_request  // The family has no such request.
+  | answered    // The request has been answered, so it can't be canceled.
   | exists      // Somebody is already enrolled under that name.
   | full        // A quota has been reached.

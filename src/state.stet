@@ -3,8 +3,13 @@ import server/saved_state
 import server/store
 import ./accounts { Accounts }
 import ./cemetery { Cemetery }
+import ./requests { Requests }
 
-pub data State { cemetery: Cemetery = Cemetery.new(), accounts: Accounts = Accounts.new() }
+pub data State {
+  cemetery: Cemetery = Cemetery.new(),
+  accounts: Accounts = Accounts.new(),
+  requests: Requests = Requests.new(),
+}
 
 pub State is store.Tables
 

@@ -78,7 +78,7 @@ fn respond(session: Session, line: [u8]) -> Text {
 
 // Runs a command, and waits until its edits are on disk.
 fn save(session: Session, command: Command) -> Text {
-  database.change(rules.no_caller(), (state, _) => {
-    commands.run(edit state, session.caller(state), command)
+  database.change(rules.no_caller(), (state, tx) => {
+    commands.run(edit state, session.caller(state), command, tx.now)
   })
 }

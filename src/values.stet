@@ -5,6 +5,10 @@ const seconds_per_day = 86_400
 
 pub type Name = Text where is_name(it)
 pub type Description = Text where is_printable(it)
+pub type Link = Text where is_printable(it) and not it.has(' ')  // Where a photograph is kept.
+
+// Ids count from 1, so a lower one is older.
+pub type RequestId = distinct Int
 
 pub type PathSeconds = Int where 1 <= it <= seconds_per_day
 pub type StopSeconds = Int where 1 <= it <= seconds_per_day

@@ -1,0 +1,83 @@
+// The families' requests. The queue is the open ones in the order of their ids, so a request keeps
+// its place however often its grave is handed out and comes back.
+import server/store
+import ./rejection { Rejection }
+import ./values { Description, Link, Name, RequestId }
+
+const max_open = 100_000
+const max_open_per_family = 500
+const max_open_per_grave = 10_000  // One change has to answer them all.
+
+pub type Answer = photographed(Link) | declined(reason: Description)
+
+// A request is open until it has an answer.
+pub data Request { family: Name, grave: Name, asked_at: Moment, answer: Answer? = none }
+
+pub data RequestIndexes {
+  family: store.Index<Name>,
+  is_open: store.Index<Text>,
+  open_by_family: store.Index<Name>,
+  open_by_grave: store.Index<Name>,
+  open_by_both: store.Index<(Name, Name)>,
+}
+
+pub RequestIndexes is store.Indexes<RequestId, Request> {
+  fn add_keys(edit self, _id: RequestId, request: Request) {
+    @family.add(request.family)
+    if request.answer is none {
+      @is_open.add("open")
+      @open_by_family.add(request.family)
+      @open_by_grave.add(request.grave)
+      @open_by_both.add_unique((request.family, request.grave))
+    }
+  }
+}
+
+pub type Requests {
+  pub readonly by_id: store.Table<RequestId, Request, store.InMemory, RequestIndexes> =
+    store.Table(),
+  last_id: RequestId = RequestId(0),
+}
+
+pub Requests is store.Tables
+
+pub fn Requests.new() -> Requests { Requests {} }
+
+// The open requests, oldest first.
+pub fn Requests.queue(
+  self,
+) -> store.Iter<RequestId, Request, store.InMemory, store.ByIndex<RequestId>> {
+  @by_id.all_with_key(it => it.is_open, "open")
+}
+
+// If the family is already waiting for this grave, returns that request, so it's safe to repeat.
+pub fn Requests.add(edit self, family: Name, grave: Name, now: Moment) -> RequestId {
+  if @by_id.find(it => it.open_by_both, (family, grave)) is some((id, _)) { return id }
+
+  if @by_id.count_by(it => it.is_open, "open") >= max_open
+      or @by_id.count_by(it => it.open_by_family, family) >= max_open_per_family
+      or @by_id.count_by(it => it.open_by_grave, grave) >= max_open_per_grave {
+    fail Rejection.full
+  }
+
+  @last_id = RequestId(Int(@last_id) + 1)
+  @by_id.insert(@last_id, Request { family, grave, asked_at: now })
+  @last_id
+}
+
+pub fn Requests.cancel(edit self, family: Name, id: RequestId) {
+  request = @by_id.get(id) else fail Rejection.no_request
+  if request.family != family { fail Rejection.no_request }
+  if request.answer is not none { fail Rejection.answered }
+  @by_id.remove(id)
+}
+
+// Answers every open request for a grave, and returns how many there were.
+pub fn Requests.answer_all(edit self, grave: Name, answer: Answer) -> Size {
+  ids = @by_id.all_with_key(it => it.open_by_grave, grave).keys()
+  for id in ids {
+    _ = @by_id.update(id, request => { request.answer = answer })
+  }
+
+  ids.size
+}
