@@ -1,7 +1,7 @@
 // The map of the cemetery. Nothing is ever removed from it, so a name that was found stays good.
 import server/store
 import ./rejection { Rejection }
-import ./values { Description, Name, PathSeconds, StopSeconds }
+import ./values { Description, Name, Seconds }
 
 const max_places = 10_000
 const max_paths = 30_000
@@ -12,10 +12,10 @@ pub type PlaceKind = gate | junction
 pub type Surface = level | steps
 
 // A path can be walked in either direction, and takes the same time both ways.
-pub data Footpath { from: Name, to: Name, seconds: PathSeconds, surface: Surface, is_open: Bool }
+pub data Footpath { from: Name, to: Name, seconds: Seconds, surface: Surface, is_open: Bool }
 
 // `seconds` is how long a stop takes: to get from the place to the grave, photograph it and return.
-pub data Grave { place: Name, seconds: StopSeconds, description: Description }
+pub data Grave { place: Name, seconds: Seconds, description: Description }
 
 pub type Cemetery {
   pub readonly places: store.Table<Name, PlaceKind> = store.Table(),
@@ -41,7 +41,7 @@ pub fn Cemetery.set_path(
   name: Name,
   from: Name,
   to: Name,
-  seconds: PathSeconds,
+  seconds: Seconds,
   surface: Surface,
 ) {
   if from == to { fail Rejection.bad }

@@ -3,7 +3,7 @@ import ./accounts { Role }
 import ./cemetery { Grave, PlaceKind, Surface }
 import ./rejection { Rejection }
 import ./requests { Answer }
-import ./values { Description, Link, Name, PathSeconds, RequestId, StopSeconds }
+import ./values { Description, Link, Name, Seconds, RequestId }
 
 pub type Message = query(Query) | command(Command)
 
@@ -17,7 +17,7 @@ pub type Query =
 
 pub type Command =
   | set_place(name: Name, kind: PlaceKind)
-  | set_path(name: Name, from: Name, to: Name, seconds: PathSeconds, surface: Surface)
+  | set_path(name: Name, from: Name, to: Name, seconds: Seconds, surface: Surface)
   | set_open(path: Name, is_open: Bool)
   | set_grave(name: Name, grave: Grave)
   | enroll(role: Role, name: Name)
@@ -73,7 +73,7 @@ fn parse_path(args: [Str]) -> Command {
     parse_name(name),
     parse_name(from),
     parse_name(to),
-    PathSeconds.of(parse_number(seconds)) else fail Rejection.bad,
+    parse_seconds(seconds),
     Surface.from_name(surface) else fail Rejection.bad,
   )
 }
@@ -82,7 +82,7 @@ fn parse_grave(args: [Str]) -> Command {
   [name, place, seconds, _, ..] = args else fail Rejection.args
   :set_grave(parse_name(name), Grave {
     place: parse_name(place),
-    seconds: StopSeconds.of(parse_number(seconds)) else fail Rejection.bad,
+    seconds: parse_seconds(seconds),
     description: parse_description(args[3..]),
   })
 }
@@ -123,6 +123,7 @@ fn only_word(args: [Str]) -> Str {
 fn parse_name(word: Str) -> Name { Name.of(word) else fail Rejection.bad }
 fn parse_link(word: Str) -> Link { Link.of(word) else fail Rejection.bad }
 fn parse_number(word: Str) -> Int { word.parse_digits(10) else fail Rejection.bad }
+fn parse_seconds(word: Str) -> Seconds { Seconds.of(parse_number(word)) else fail Rejection.bad }
 
 fn parse_description(words: [Str]) -> Description {
   Description.of(words.join(" ")) else fail Rejection.bad

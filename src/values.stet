@@ -10,8 +10,7 @@ pub type Link = Text where is_printable(it) and not it.has(' ')  // Where a phot
 // Ids count from 1, so a lower one is older.
 pub type RequestId = distinct Int
 
-pub type PathSeconds = Int where 1 <= it <= seconds_per_day
-pub type StopSeconds = Int where 1 <= it <= seconds_per_day
+pub type Seconds = Int where 1 <= it <= seconds_per_day
 
 fn is_name(text: Str) -> Bool {
   1 <= text.size <= 64 and text.bytes.all(c => c is 'a'..='z' | '0'..='9' | '-' | '.')
