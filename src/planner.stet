@@ -1,0 +1,153 @@
+// Plans a walk. It starts as the quickest round trip to the oldest grave that the visitor can
+// reach. The other graves are then tried, those least out of that way first, and each one that fits
+// goes where it adds the least time.
+import graph
+import ./cemetery { Cemetery }
+import ./routes { Leg, Outing, Route }
+import ./values { Name, Seconds }
+
+// Each stop costs a search of the map, which other writers wait for.
+const max_stops = 100
+
+// `queue` has each waiting grave once, oldest first, and the outing's gate is on the map. Returns
+// none if the visitor can't reach any of the graves in time.
+pub fn plan(cemetery: Cemetery, outing: Outing, queue: [Name]) -> Route? {
+  ways = Ways(cemetery, outing.is_step_free)
+  var tour = Tour(ways, ways.number_of(outing.gate))
+  var reachable = queue
+    .map(grave => ways.stop_at(cemetery, grave))
+    .filter(stop => tour.round_trip_to(stop) is some(seconds) and seconds <= outing.limit)
+  if reachable.is_empty() { return none }
+
+  tour.add_if_it_fits(ways, reachable.remove(0), outing.limit)
+  reachable.sort_by_int(stop => tour.least_detour(stop.place).seconds)  // Ties stay oldest first.
+  for stop in reachable {
+    if tour.stop_count() == max_stops { break }
+    tour.add_if_it_fits(ways, stop, outing.limit)
+  }
+
+  route = Route { outing, legs: tour.legs(ways) }
+  if not route.is_sound(cemetery) { panic("the planner made a route that isn't sound") }
+  route
+}
+
+// ## The paths that a visitor may use
+
+// The network's nodes are positions in `places`, and its edges are positions in `paths`.
+type Ways {
+  places: List<Name>,
+  numbers: Map<Name, Size>,
+  paths: List<(Name, Seconds)>,
+  costs: List<u32>,
+  network: graph.Network,
+}
+
+data Stop { grave: Name, place: Size, seconds: Seconds }
+
+fn Ways.new(cemetery: Cemetery, is_step_free: Bool) -> Ways {
+  places = cemetery.places.all().keys()
+  var numbers = Map<Name, Size>()
+  for number, place in places { numbers[place] = number }
+
+  var paths = List<(Name, Seconds)>(), edges = List<(Int, Int)>()
+  for row in cemetery.paths.all() {
+    path = row.value()
+    if not path.is_open or (is_step_free and path.surface is :steps) { continue }
+    paths.push((row.key(), path.seconds))
+    edges.push((number_in(numbers, path.from), number_in(numbers, path.to)))
+  }
+
+  network = graph.Network.undirected(places.size, edges) else panic("each edge joins two places")
+  Ways { places, numbers, costs: paths.map(((_, seconds)) => u32(seconds)), paths, network }
+}
+
+fn number_in(numbers: Map<Name, Size>, place: Name) -> Size {
+  numbers.get(place) else panic("a place is never removed from the map")
+}
+
+fn Ways.number_of(self, place: Name) -> Size { number_in(@numbers, place) }
+
+fn Ways.stop_at(self, cemetery: Cemetery, name: Name) -> Stop {
+  grave = cemetery.graves.get(name) else panic("a grave is never removed from the map")
+  Stop { grave: name, place: @number_of(grave.place), seconds: grave.seconds }
+}
+
+fn Ways.quickest_from(self, place: Size) -> graph.ShortestPaths {
+  @network.shortest_paths([place], @costs)
+}
+
+fn Ways.legs_along(self, way: graph.ShortestPath) -> List<Leg> {
+  List.filled_by(way.edges.size, i => {
+    (path, seconds) = @paths[way.edges[i]]
+    Leg {
+      action: :follow(path),
+      from: @places[way.nodes[i]],
+      to: @places[way.nodes[i + 1]],
+      seconds,
+    }
+  })
+}
+
+// ## The order of the stops
+
+// The gate, which has no stop, or a grave.
+type Waypoint { place: Size, stop: Stop?, quickest: graph.ShortestPaths }
+
+// The first waypoint is the gate, and the last one leads back to it.
+type Tour { waypoints: List<Waypoint>, seconds: Int = 0 } where waypoints.size >= 1
+
+// The extra walking that it takes to go by a place, on leaving the waypoint at `after`.
+data Detour { after: Size, seconds: Int }
+
+fn Waypoint.seconds_to(self, place: Size) -> Int {
+  @quickest.cost(place) else panic("every place that's tried can be reached from the gate")
+}
+
+fn Tour.new(ways: Ways, gate: Size) -> Tour {
+  Tour { waypoints: [Waypoint { place: gate, stop: none, quickest: ways.quickest_from(gate) }] }
+}
+
+fn Tour.stop_count(self) -> Int { @waypoints.size - 1 }
+
+fn Tour.next(self, at: Size) -> read Waypoint { @waypoints[(at + 1) % @waypoints.size] }
+
+// How long a walk with only this stop would take, or none if there's no way there.
+fn Tour.round_trip_to(self, stop: Stop) -> Int? {
+  2 * (try @waypoints[0].quickest.cost(stop.place)) + stop.seconds
+}
+
+fn Tour.least_detour(self, place: Size) -> Detour {
+  var least = Detour { after: 0, seconds: Int.max_value() }
+  for at, here in @waypoints {
+    next = @next(at)
+    seconds = here.seconds_to(place) + next.seconds_to(place) - here.seconds_to(next.place)
+    if seconds < least.seconds { least = Detour { after: at, seconds } }
+  }
+
+  least
+}
+
+fn Tour.add_if_it_fits(edit self, ways: Ways, stop: Stop, limit: Seconds) {
+  detour = @least_detour(stop.place)
+  seconds = @seconds + detour.seconds + stop.seconds
+  if seconds > limit { return }
+
+  waypoint = Waypoint { place: stop.place, stop, quickest: ways.quickest_from(stop.place) }
+  @waypoints.insert(detour.after + 1, waypoint)
+  @seconds = seconds
+}
+
+fn Tour.legs(self, ways: Ways) -> List<Leg> {
+  var legs = List<Leg>()
+  for at, here in @waypoints {
+    if here.stop is some(stop) {
+      place = ways.places[stop.place]
+      legs.push(Leg { action: :visit(stop.grave), from: place, to: place, seconds: stop.seconds })
+    }
+
+    way = here.quickest.path(@next(at).place) else panic("each stop can be reached from the gate")
+    legs.append(ways.legs_along(way))
+  }
+
+  legs
+}

@@ -1,0 +1,126 @@
+import ./cemetery { Grave, Surface }
+import ./helpers { as_staff, small_cemetery }
+import ./state { State }
+
+// The names of the route's paths and graves, in order, and its time.
+fn planned(state: State, queue: List<Name>, limit: Seconds, is_step_free: Bool = false) -> Text {
+  route =
+    plan(state.cemetery, Outing { gate: "north", limit, is_step_free }, queue) else return "nothing"
+  names = route.legs.map(leg => match leg.action {
+    :follow(name) | :visit(name) => name
+  })
+
+  "{names.join(" ")} {route.seconds()}"
+}
+
+test "a walk's time includes the stop and the way back" {
+  expect planned(small_cemetery(), ["ada"], 220) == "stairs ada stairs 220"
+  expect planned(small_cemetery(), ["ada"], 219) == "nothing"
+  expect planned(small_cemetery(), [], 86_400) == "nothing"
+}
+
+test "a walk goes around steps if it's asked to, and always around a closed path" {
+  var state = small_cemetery()
+  expect planned(state, ["ada"], 500, is_step_free: true) == "ramp ada ramp 500"
+  expect as_staff(edit state, "CLOSE stairs") == "OK"
+  expect planned(state, ["ada"], 500) == "ramp ada ramp 500"
+  expect as_staff(edit state, "CLOSE ramp") == "OK"
+  expect planned(state, ["ada"], 86_400) == "nothing"
+}
+
+test "the oldest grave in reach comes before nearer ones, and one out of reach holds nothing up" {
+  state = small_cemetery()
+  expect planned(state, ["dot", "ben", "ada"], 820) == "stairs avenue ben avenue stairs 820"
+  expect planned(state, ["dot", "ben", "ada"], 819) == "stairs ada stairs 220"
+  expect planned(state, ["dot", "ben", "ada"], 920) == "stairs ada avenue ben avenue stairs 920"
+}
+
+test "spare time goes to the graves nearest the way, and then to the older" {
+  var state = small_cemetery()
+  expect as_staff(edit state, "GRAVE eli chapel 100 Eli") == "OK"
+  expect planned(state, ["ada", "cy", "eli"], 870) == "stairs eli ada stairs 320"
+  expect planned(state, ["ben", "eli", "ada"], 920) == "stairs eli avenue ben avenue stairs 920"
+}
+
+test "a grave at the gate needs no paths, and a walk has 100 stops at most" {
+  var state = small_cemetery()
+  graves: List<Name> = List.filled_by(101, i => "g{i}")
+  for grave in graves {
+    expect as_staff(edit state, "GRAVE {grave} north 1 Someone") == "OK"
+  }
+
+  expect planned(state, ["g0"], 1) == "g0 1"
+  expect planned(state, graves, 86_400).ends_with(" g1 g0 100")
+}
+
+// ## Random maps, against a plain table of distances
+
+type Spot = Int where 0 <= it < 6
+type Short = Int where 1 <= it <= 20
+type Limit = Int where 1 <= it <= 120
+data Lane { from: Spot, to: Spot, seconds: Short, has_steps: Bool, is_closed: Bool }
+data Plot { spot: Spot, seconds: Short }
+
+const no_way = 1_000_000
+
+fn distances_from_gate(lanes: [Lane]) -> List<Int> {
+  var distances: List<Int> = [0, no_way, no_way, no_way, no_way, no_way]
+  for _ in 0..6 {
+    for lane in lanes {
+      distances[lane.to] = min(distances[lane.to], distances[lane.from] + lane.seconds)
+      distances[lane.from] = min(distances[lane.from], distances[lane.to] + lane.seconds)
+    }
+  }
+
+  distances
+}
+
+fn cemetery_of(lanes: [Lane], plots: [Plot]) -> Cemetery {
+  var cemetery = Cemetery.new()
+  for spot in 0..6 {
+    cemetery.set_place("p{spot}", if spot == 0 { :gate } else { :junction })
+  }
+
+  for i, lane in lanes {
+    if lane.from == lane.to { continue }
+    surface: Surface = if lane.has_steps { :steps } else { :level }
+    cemetery.set_path("l{i}", "p{lane.from}", "p{lane.to}", lane.seconds, surface)
+    cemetery.set_open("l{i}", not lane.is_closed)
+  }
+
+  for i, plot in plots {
+    grave = Grave { place: "p{plot.spot}", seconds: plot.seconds, description: "Someone" }
+    cemetery.set_grave("g{i}", grave)
+  }
+
+  cemetery
+}
+
+// `plan` itself panics on a route that isn't sound.
+test "a walk has the oldest grave in reach, and every one if there's plenty of time" (
+  lanes: List<Lane>,
+  plots: List<Plot>,
+  limit: Limit,
+  is_step_free: Bool,
+) {
+  distances = distances_from_gate(
+    lanes.filter(lane => not lane.is_closed and not (is_step_free and lane.has_steps))
+  )
+  var queue = List<Name>(), in_reach = List<Name>(), separate_trips = 0
+  for i, plot in plots {
+    queue.push("g{i}")
+    seconds = 2 * distances[plot.spot] + plot.seconds
+    if seconds <= limit {
+      in_reach.push("g{i}")
+      separate_trips += seconds
+    }
+  }
+
+  found = plan(cemetery_of(lanes, plots), Outing { gate: "p0", limit, is_step_free }, queue)
+  expect (found is none) == in_reach.is_empty()
+  route = found else return
+  expect route.graves().has(in_reach[0])
+  expect route.graves().all(grave => in_reach.has(grave))
+  expect route.seconds() <= separate_trips
+  if separate_trips <= limit { expect route.graves().size == min(in_reach.size, 100) }
+}
