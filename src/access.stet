@@ -8,6 +8,7 @@ pub fn may_run(role: Role, command: Command) -> Bool {
     :enroll(..) | :reissue(_) | :revoke(_) => role is :staff
     :answer(..) => role is :staff
     :request(_) | :cancel(_) => role is :family
+    :begin_walk(_) | :end_walk => role is :visitor
   }
 }
 
@@ -16,5 +17,6 @@ pub fn may_ask(role: Role, query: Query) -> Bool {
     :places(_) | :paths(_) | :graves(_) => true
     :queue(_) => role is :staff
     :requests(_) => role is :family
+    :route => role is :visitor
   }
 }

@@ -2,8 +2,10 @@
 // is rejected, so a command doesn't have to undo its earlier edits.
 import ./access
 import ./accounts { Caller }
+import ./dispatch
 import ./protocol { Command }
 import ./rejection { Rejection }
+import ./replies
 import ./state { State }
 
 // Returns the reply.
@@ -26,16 +28,21 @@ pub fn run(edit state: State, caller: Caller, command: Command, now: Moment) -> 
       state.accounts.set_token(name, accounts.hash(token))
       return "OK {token}"
     }
-    :revoke(name) => state.accounts.set_token(name, none)
+    :revoke(name) => {
+      state.accounts.set_token(name, none)
+      _ = state.walks.end(name)
+    }
     :request(grave) => {
       _ = state.cemetery.grave(grave)
       return "OK {state.requests.add(caller.name, grave, now)}"
     }
     :cancel(id) => state.requests.cancel(caller.name, id)
-    :answer(grave, answer) => {
-      _ = state.cemetery.grave(grave)
-      return "OK {state.requests.answer_all(grave, answer)}"
+    :answer(grave, answer) => return "OK {dispatch.answer_for_staff(edit state, grave, answer)}"
+    :begin_walk(outing) => {
+      dispatch.begin_walk(edit state, caller.name, outing, now)
+      return replies.directions(state.cemetery, state.walks.of(caller.name))
     }
+    :end_walk => return "OK {state.walks.end(caller.name)}"
   }
 
   "OK"

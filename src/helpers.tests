@@ -29,6 +29,10 @@ pub fn as_family(edit state: State, name: Name, line: Str) -> Text {
   send(edit state, Caller { role: :family, name }, line)
 }
 
+pub fn as_visitor(edit state: State, name: Name, line: Str) -> Text {
+  send(edit state, Caller { role: :visitor, name }, line)
+}
+
 // The chapel is 60 s from the gate by the steps, and 200 s by the ramp. The pond is 300 s past the
 // chapel, and no path leads to the island.
 pub const small_map: List<Text> = [

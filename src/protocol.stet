@@ -3,7 +3,8 @@ import ./accounts { Role }
 import ./cemetery { Grave, PlaceKind, Surface }
 import ./rejection { Rejection }
 import ./requests { Answer }
-import ./values { Description, Link, Name, Seconds, RequestId }
+import ./routes { Outing }
+import ./values { Description, Link, Name, RequestId, Seconds }
 
 pub type Message = query(Query) | command(Command)
 
@@ -14,6 +15,7 @@ pub type Query =
   | graves(after: Name?)
   | requests(after: RequestId?)
   | queue(after: RequestId?)
+  | route
 
 pub type Command =
   | set_place(name: Name, kind: PlaceKind)
@@ -26,6 +28,8 @@ pub type Command =
   | request(grave: Name)
   | cancel(id: RequestId)
   | answer(grave: Name, answer: Answer)
+  | begin_walk(Outing)
+  | end_walk
 
 // Returns the token from a connection's first line.
 pub fn parse_login(line: [u8]) -> Text {
@@ -51,11 +55,15 @@ pub fn parse(line: [u8]) -> Message {
     "CANCEL" => :command(:cancel(only_id(args)))
     "DELIVER" => :command(parse_deliver(args))
     "DECLINE" => :command(parse_decline(args))
+    "WALK" => :command(parse_walk(args))
+    "END" if args.is_empty() => :command(:end_walk)
     "PLACES" => :query(:places(optional_name(args)))
     "PATHS" => :query(:paths(optional_name(args)))
     "GRAVES" => :query(:graves(optional_name(args)))
     "REQUESTS" => :query(:requests(optional_id(args)))
     "QUEUE" => :query(:queue(optional_id(args)))
+    "ROUTE" if args.is_empty() => :query(:route)
+    "END" | "ROUTE" => fail Rejection.args
     else => fail Rejection.unknown
   }
 }
@@ -100,6 +108,17 @@ fn parse_deliver(args: [Str]) -> Command {
 fn parse_decline(args: [Str]) -> Command {
   [grave, _, ..] = args else fail Rejection.args
   :answer(parse_name(grave), :declined(parse_description(args[1..])))
+}
+
+fn parse_walk(args: [Str]) -> Command {
+  [gate, limit, surface] = args else fail Rejection.args
+  is_step_free = match surface {
+    "step-free" => true
+    "any" => false
+    else => fail Rejection.bad
+  }
+
+  :begin_walk(Outing { gate: parse_name(gate), limit: parse_seconds(limit), is_step_free })
 }
 
 // ## Arguments

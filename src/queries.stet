@@ -28,11 +28,12 @@ pub fn run(state: State, caller: Caller, query: Query) -> Text {
     :requests(after) => {
       own = state.requests.by_id.all_with_key(it => it.family, caller.name)
       page = own.after(after).limit(page_size)
-      listing(page.map(row => replies.request_line(row.key(), row.value())))
+      listing(page.map(row => replies.request_line(state, row.key(), row.value())))
     }
     :queue(after) => {
       page = state.requests.queue().after(after).limit(page_size)
-      listing(page.map(row => replies.request_line(row.key(), row.value())))
+      listing(page.map(row => replies.request_line(state, row.key(), row.value())))
     }
+    :route => replies.directions(state.cemetery, state.walks.of(caller.name))
   }
 }

@@ -12,5 +12,11 @@ pub type Rejection =
   | no_account  // Nobody is enrolled under that name.
   | no_request  // The family has no such request.
   | answered    // The request has been answered, so it can't be canceled.
+  | no_gate     // The map has no such gate.
+  | no_walk     // The visitor isn't on a walk.
+  | nothing     // No waiting grave is within the visitor's reach.
+  | walking     // The visitor's current walk has unfinished stops.
+  | on_walk     // The grave is an unfinished stop on a walk.
+  | blocked     // The map has changed, and no longer allows the walk's route.
   | exists      // Somebody is already enrolled under that name.
   | full        // A quota has been reached.

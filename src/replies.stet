@@ -1,7 +1,11 @@
 // The replies that take more than a word or two.
-import ./cemetery { Footpath, Grave }
+import ./cemetery { Cemetery, Footpath, Grave }
+import ./rejection { Rejection }
 import ./requests { Request }
+import ./routes { Leg }
+import ./state { State }
 import ./values { RequestId }
+import ./walks { Walk }
 
 pub fn listing(lines: [Text]) -> Text {
   var reply = "OK {lines.size}"
@@ -18,12 +22,35 @@ pub fn grave_line(name: Str, grave: Grave) -> Text {
   "{name} {grave.place} {grave.seconds} {grave.description}"
 }
 
-pub fn request_line(id: RequestId, request: Request) -> Text {
+pub fn request_line(state: State, id: RequestId, request: Request) -> Text {
   status: Text = match request.answer {
+    none if state.walks.has_stop_at(request.grave) => "on_walk"
     none => "waiting"
     some(:photographed(link)) => "photographed {link}"
     some(:declined(reason)) => "declined {reason}"
   }
 
   "{id} {request.family} {request.grave} {request.asked_at} {status}"
+}
+
+// This is the only way that a route reaches a visitor. It's checked against the map as it is now.
+pub fn directions(cemetery: Cemetery, walk: Walk) -> Text {
+  if not walk.route.is_sound(cemetery) { fail Rejection.blocked }
+
+  summary = "walk {walk.route.outing.gate} {walk.route.seconds()} {walk.expires}"
+  listing([summary] + walk.route.legs.map(leg => leg_line(cemetery, walk, leg)))
+}
+
+fn leg_line(cemetery: Cemetery, walk: Walk, leg: Leg) -> Text {
+  match leg.action {
+    :follow(name) => {
+      path = cemetery.paths.get(name) else panic("a sound route's paths are on the map")
+      "go {name} {leg.to} {leg.seconds} {path.surface.name}"
+    }
+    :visit(name) => {
+      grave = cemetery.graves.get(name) else panic("a sound route's graves are on the map")
+      status = if walk.unfinished.has(name) { "unfinished" } else { "confirmed" }
+      "stop {name} {leg.seconds} {status} {grave.description}"
+    }
+  }
 }

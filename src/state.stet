@@ -4,11 +4,13 @@ import server/store
 import ./accounts { Accounts }
 import ./cemetery { Cemetery }
 import ./requests { Requests }
+import ./walks { Walks }
 
 pub data State {
   cemetery: Cemetery = Cemetery.new(),
   accounts: Accounts = Accounts.new(),
   requests: Requests = Requests.new(),
+  walks: Walks = Walks.new(),
 }
 
 pub State is store.Tables

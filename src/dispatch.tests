@@ -1,0 +1,96 @@
+import ./helpers { as_family, as_staff, as_visitor, small_cemetery }
+
+// Each request is a family and a grave, oldest first.
+fn with_requests(requests: [(Name, Name)]) -> State {
+  var state = small_cemetery()
+  for (family, grave) in requests {
+    expect as_family(edit state, family, "REQUEST {grave}").starts_with("OK ")
+  }
+
+  state
+}
+
+// Asks for a walk. Returns its graves in order, or else the error.
+fn stops_for(edit state: State, visitor: Name, seconds: Int) -> Text {
+  reply = as_visitor(edit state, visitor, "WALK north {seconds} any")
+  if reply.starts_with("ERR") { return reply }
+  reply.lines().filter_map(line => line.strip_prefix("stop ")?.words().first()).join(" ")
+}
+
+test "a walk comes with directions, which can be fetched again" {
+  var state = with_requests([("cole", "ben"), ("byrne", "ada")])
+  reply = as_visitor(edit state, "vic", "WALK north 1800 step-free")
+  expect reply.lines() == [
+    "OK 7",
+    "walk north 1200 1970-01-01T01:30:00.000Z",
+    "go ramp chapel 200 level",
+    "stop ada 100 unfinished Ada Byrne, 1901",
+    "go avenue pond 300 level",
+    "stop ben 100 unfinished Ben Cole, 1888",
+    "go avenue chapel 300 level",
+    "go ramp north 200 level",
+  ]
+  expect as_visitor(edit state, "vic", "ROUTE") == reply
+  expect as_visitor(edit state, "wes", "ROUTE") == "ERR no_walk"
+}
+
+test "a rejected walk is told why" {
+  var state = with_requests([("cole", "ben")])
+  for (line, rejection) in [
+    ("WALK north 900", "args"),
+    ("WALK north 0 any", "bad"),
+    ("WALK north 86401 any", "bad"),
+    ("WALK north 900 stepfree", "bad"),
+    ("WALK south 900 any", "no_gate"),
+    ("WALK pond 900 any", "no_gate"),
+    ("WALK north 900 step-free", "nothing"),
+  ] {
+    expect as_visitor(edit state, "vic", line) == "ERR {rejection}"
+  }
+
+  expect as_family(edit state, "cole", "WALK north 900 any") == "ERR denied"
+  expect as_visitor(edit state, "vic", "REQUEST ada") == "ERR denied"
+}
+
+test "a grave is on one walk, once, however many families ask for it" {
+  var state = with_requests([("cole", "ada"), ("byrne", "ada")])
+  expect stops_for(edit state, "vic", 3_600) == "ada"
+  expect as_family(edit state, "dunn", "REQUEST ada") == "OK 3"
+  expect as_family(edit state, "dunn", "REQUESTS").ends_with(" on_walk")
+  expect stops_for(edit state, "wes", 3_600) == "ERR nothing"
+  expect stops_for(edit state, "vic", 3_600) == "ERR walking"
+  expect as_staff(edit state, "DECLINE ada No") == "ERR on_walk"
+}
+
+test "an unfinished stop goes back to its old place in the queue" {
+  var state = with_requests([("cole", "ben"), ("byrne", "ada")])
+  expect stops_for(edit state, "vic", 820) == "ben"
+  expect as_visitor(edit state, "vic", "END") == "OK 1"
+  expect as_visitor(edit state, "vic", "END") == "OK 0"
+  expect stops_for(edit state, "wes", 820) == "ben"
+}
+
+test "a grave is as old as its oldest request that hasn't been canceled" {
+  var state = with_requests([("cole", "ben"), ("byrne", "ada"), ("dunn", "ben")])
+  expect as_family(edit state, "cole", "CANCEL 1") == "OK"
+  expect stops_for(edit state, "vic", 820) == "ada"
+}
+
+test "revoking a visitor returns their stops" {
+  var state = with_requests([("cole", "ben")])
+  expect as_staff(edit state, "ENROLL visitor vic").starts_with("OK ")
+  expect stops_for(edit state, "vic", 820) == "ben"
+  expect as_staff(edit state, "REVOKE vic") == "OK"
+  expect stops_for(edit state, "wes", 820) == "ben"
+}
+
+test "directions are withheld while the map rules them out" {
+  var state = with_requests([("byrne", "ada")])
+  reply = as_visitor(edit state, "vic", "WALK north 500 step-free")
+  expect as_staff(edit state, "CLOSE ramp") == "OK"
+  expect as_visitor(edit state, "vic", "ROUTE") == "ERR blocked"
+  expect as_staff(edit state, "OPEN ramp") == "OK"
+  expect as_visitor(edit state, "vic", "ROUTE") == reply
+  expect as_staff(edit state, "PATH ramp north chapel 200 steps") == "OK"
+  expect as_visitor(edit state, "vic", "ROUTE") == "ERR blocked"
+}

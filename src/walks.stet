@@ -1,0 +1,53 @@
+// The walks that visitors are on. A grave is out of the queue only while it's an unfinished stop
+// here, so removing a walk is all that it takes to return its stops.
+import server/store
+import ./rejection { Rejection }
+import ./routes { Route }
+import ./values { Name }
+
+// Leaves time to get to the gate, to dawdle, and to find a signal.
+const grace = 1h
+
+pub data Walk { route: Route, unfinished: List<Name>, expires: Moment }
+
+pub data WalkIndexes { unfinished: store.Index<Name> }
+
+pub WalkIndexes is store.Indexes<Name, Walk> {
+  fn add_keys(edit self, _visitor: Name, walk: Walk) {
+    // The store refuses a change that would put a grave on two walks.
+    for grave in walk.unfinished { @unfinished.add_unique(grave) }
+  }
+}
+
+pub type Walks {
+  pub readonly by_visitor: store.Table<Name, Walk, store.InMemory, WalkIndexes> = store.Table(),
+}
+
+pub Walks is store.Tables
+
+pub fn Walks.new() -> Walks { Walks {} }
+
+pub fn Walks.of(self, visitor: Name) -> Walk {
+  @by_visitor.get(visitor) else fail Rejection.no_walk
+}
+
+pub fn Walks.has_stop_at(self, grave: Name) -> Bool {
+  @by_visitor.count_by(it => it.unfinished, grave) > 0
+}
+
+pub fn Walks.has_unfinished_stops(self, visitor: Name) -> Bool {
+  @by_visitor.get(visitor) is some(walk) and not walk.unfinished.is_empty()
+}
+
+// This replaces the visitor's last walk, if there is one.
+pub fn Walks.begin(edit self, visitor: Name, take route: Route, now: Moment) {
+  expires = now + Duration.from_seconds(route.outing.limit) + grace
+  @by_visitor.put(visitor, Walk { unfinished: route.graves(), route, expires })
+}
+
+// Returns the number of stops that go back to the queue.
+pub fn Walks.end(edit self, visitor: Name) -> Size {
+  walk = @by_visitor.get(visitor) else return 0
+  @by_visitor.remove(visitor)
+  walk.unfinished.size
+}
