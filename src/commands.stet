@@ -42,6 +42,10 @@ pub fn run(edit state: State, caller: Caller, command: Command, now: Moment) -> 
       dispatch.begin_walk(edit state, caller.name, outing, now)
       return replies.directions(state.cemetery, state.walks.of(caller.name))
     }
+    :photographed(grave, link) => {
+      dispatch.report_photograph(edit state, caller.name, grave, link)
+      return replies.progress(state.cemetery, state.walks.of(caller.name))
+    }
     :end_walk => return "OK {state.walks.end(caller.name)}"
   }
 

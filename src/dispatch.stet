@@ -4,7 +4,7 @@ import ./rejection { Rejection }
 import ./requests { Answer }
 import ./routes { Outing }
 import ./state { State }
-import ./values { Name }
+import ./values { Link, Name }
 
 pub fn begin_walk(edit state: State, visitor: Name, outing: Outing, now: Moment) {
   if state.cemetery.places.get(outing.gate) is not some(:gate) { fail Rejection.no_gate }
@@ -19,6 +19,11 @@ fn waiting_graves(state: State) -> List<Name> {
   var requested = Set<Name>()
   for row in state.requests.queue() { requested.add(row.value().grave) }
   requested.keys().filter(grave => not state.walks.has_stop_at(grave))
+}
+
+pub fn report_photograph(edit state: State, visitor: Name, grave: Name, link: Link) {
+  state.walks.confirm(visitor, grave)
+  _ = state.requests.answer_all(grave, :photographed(link))
 }
 
 // Returns the number of requests that were answered.

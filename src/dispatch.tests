@@ -94,3 +94,64 @@ test "directions are withheld while the map rules them out" {
   expect as_staff(edit state, "PATH ramp north chapel 200 steps") == "OK"
   expect as_visitor(edit state, "vic", "ROUTE") == "ERR blocked"
 }
+
+// ## Confirming stops
+
+// The status of each of a family's requests.
+fn statuses(edit state: State, family: Name) -> List<Text> {
+  reply = as_family(edit state, family, "REQUESTS")
+  reply.lines()[1..].map(line => line.words().list()[4..].join(" "))
+}
+
+test "one photograph answers every family, even one that asked during the walk" {
+  var state = with_requests([("cole", "ada"), ("byrne", "ada")])
+  expect stops_for(edit state, "vic", 3_600) == "ada"
+  expect as_family(edit state, "dunn", "REQUEST ada") == "OK 3"
+  expect as_visitor(edit state, "vic", "PHOTO ada ada.jpg") == "OK 0 clear"
+  expect statuses(edit state, each("cole", "byrne", "dunn")) == ["photographed ada.jpg"]
+  expect stops_for(edit state, "wes", 3_600) == "ERR nothing"
+}
+
+test "each stop is confirmed separately, and only the others go back" {
+  var state = with_requests([("cole", "ben"), ("cole", "ada")])
+  expect stops_for(edit state, "vic", 3_600) == "ada ben"
+  expect as_visitor(edit state, "vic", "PHOTO ben ben.jpg") == "OK 1 clear"
+  expect as_visitor(edit state, "vic", "ROUTE").contains("stop ben 100 confirmed ")
+  expect statuses(edit state, "cole") == ["photographed ben.jpg", "on_walk"]
+
+  expect as_visitor(edit state, "vic", "END") == "OK 1"
+  expect statuses(edit state, "cole") == ["photographed ben.jpg", "waiting"]
+  expect stops_for(edit state, "wes", 3_600) == "ada"
+}
+
+test "a stop is confirmed once, and only by its visitor" {
+  var state = with_requests([("cole", "ben"), ("cole", "ada")])
+  expect stops_for(edit state, "vic", 820) == "ben"
+  expect as_visitor(edit state, "wes", "PHOTO ben fake.jpg") == "ERR no_walk"
+  expect stops_for(edit state, "wes", 820) == "ada"
+  expect as_visitor(edit state, "wes", "PHOTO ben fake.jpg") == "ERR no_stop"
+  expect as_family(edit state, "vic", "PHOTO ben fake.jpg") == "ERR denied"
+  expect as_visitor(edit state, "vic", "PHOTO ben ben.jpg") == "OK 0 clear"
+
+  // A late repeat mustn't answer a newer request with the old photograph.
+  expect as_family(edit state, "dunn", "REQUEST ben") == "OK 3"
+  expect as_visitor(edit state, "vic", "PHOTO ben ben.jpg") == "ERR confirmed"
+  expect statuses(edit state, "dunn") == ["waiting"]
+  expect stops_for(edit state, "vic", 820) == "ben"
+}
+
+test "a visitor whose way has been closed is warned, and their photograph still counts" {
+  var state = with_requests([("byrne", "ada")])
+  expect stops_for(edit state, "vic", 220) == "ada"
+  expect as_staff(edit state, "CLOSE stairs") == "OK"
+  expect as_visitor(edit state, "vic", "PHOTO ada ada.jpg") == "OK 0 blocked"
+  expect statuses(edit state, "byrne") == ["photographed ada.jpg"]
+}
+
+test "a stop can still be confirmed after its request is canceled" {
+  var state = with_requests([("byrne", "ada")])
+  expect stops_for(edit state, "vic", 220) == "ada"
+  expect as_family(edit state, "byrne", "CANCEL 1") == "OK"
+  expect as_visitor(edit state, "vic", "PHOTO ada ada.jpg") == "OK 0 clear"
+  expect statuses(edit state, "byrne") == []
+}

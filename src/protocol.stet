@@ -29,6 +29,7 @@ pub type Command =
   | cancel(id: RequestId)
   | answer(grave: Name, answer: Answer)
   | begin_walk(Outing)
+  | photographed(grave: Name, link: Link)
   | end_walk
 
 // Returns the token from a connection's first line.
@@ -56,6 +57,7 @@ pub fn parse(line: [u8]) -> Message {
     "DELIVER" => :command(parse_deliver(args))
     "DECLINE" => :command(parse_decline(args))
     "WALK" => :command(parse_walk(args))
+    "PHOTO" => :command(parse_photo(args))
     "END" if args.is_empty() => :command(:end_walk)
     "PLACES" => :query(:places(optional_name(args)))
     "PATHS" => :query(:paths(optional_name(args)))
@@ -119,6 +121,11 @@ fn parse_walk(args: [Str]) -> Command {
   }
 
   :begin_walk(Outing { gate: parse_name(gate), limit: parse_seconds(limit), is_step_free })
+}
+
+fn parse_photo(args: [Str]) -> Command {
+  [grave, link] = args else fail Rejection.args
+  :photographed(parse_name(grave), parse_link(link))
 }
 
 // ## Arguments

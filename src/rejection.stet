@@ -14,6 +14,8 @@ pub type Rejection =
   | answered    // The request has been answered, so it can't be canceled.
   | no_gate     // The map has no such gate.
   | no_walk     // The visitor isn't on a walk.
+  | no_stop     // The grave isn't a stop on the visitor's walk.
+  | confirmed   // The stop has been confirmed already.
   | nothing     // No waiting grave is within the visitor's reach.
   | walking     // The visitor's current walk has unfinished stops.
   | on_walk     // The grave is an unfinished stop on a walk.

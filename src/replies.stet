@@ -54,3 +54,8 @@ fn leg_line(cemetery: Cemetery, walk: Walk, leg: Leg) -> Text {
     }
   }
 }
+
+// The reply to a confirmed stop, which warns a visitor whose directions are out of date.
+pub fn progress(cemetery: Cemetery, walk: Walk) -> Text {
+  "OK {walk.unfinished.size} {if walk.route.is_sound(cemetery) { "clear" } else { "blocked" }}"
+}

@@ -45,6 +45,17 @@ pub fn Walks.begin(edit self, visitor: Name, take route: Route, now: Moment) {
   @by_visitor.put(visitor, Walk { unfinished: route.graves(), route, expires })
 }
 
+// Finishes one of the visitor's stops. The walk stays, since they still need the way back.
+pub fn Walks.confirm(edit self, visitor: Name, grave: Name) {
+  var walk = @of(visitor)
+  if not walk.unfinished.has(grave) {
+    fail if walk.route.graves().has(grave) { Rejection.confirmed } else { Rejection.no_stop }
+  }
+
+  walk.unfinished.retain(stop => stop != grave)
+  @by_visitor.put(visitor, walk)
+}
+
 // Returns the number of stops that go back to the queue.
 pub fn Walks.end(edit self, visitor: Name) -> Size {
   walk = @by_visitor.get(visitor) else return 0
