@@ -6,16 +6,16 @@ pub fn may_run(role: Role, command: Command) -> Bool {
   match command {
     :set_place(..) | :set_path(..) | :set_open(..) | :set_grave(..) => role is :staff
     :enroll(..) | :reissue(_) | :revoke(_) => role is :staff
-    :answer(..) => role is :staff
+    :answer(..) | :requeue(_) => role is :staff
     :request(_) | :cancel(_) => role is :family
-    :begin_walk(_) | :photographed(..) | :end_walk => role is :visitor
+    :begin_walk(_) | :photographed(..) | :missing(_) | :end_walk => role is :visitor
   }
 }
 
 pub fn may_ask(role: Role, query: Query) -> Bool {
   match query {
     :places(_) | :paths(_) | :graves(_) => true
-    :queue(_) => role is :staff
+    :queue(_) | :referred(_) => role is :staff
     :requests(_) => role is :family
     :route => role is :visitor
   }

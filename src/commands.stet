@@ -38,12 +38,17 @@ pub fn run(edit state: State, caller: Caller, command: Command, now: Moment) -> 
     }
     :cancel(id) => state.requests.cancel(caller.name, id)
     :answer(grave, answer) => return "OK {dispatch.answer_for_staff(edit state, grave, answer)}"
+    :requeue(grave) => dispatch.requeue(edit state, grave)
     :begin_walk(outing) => {
       dispatch.begin_walk(edit state, caller.name, outing, now)
       return replies.directions(state.cemetery, state.walks.of(caller.name))
     }
     :photographed(grave, link) => {
       dispatch.report_photograph(edit state, caller.name, grave, link)
+      return replies.progress(state.cemetery, state.walks.of(caller.name))
+    }
+    :missing(grave) => {
+      dispatch.report_missing(edit state, caller.name, grave)
       return replies.progress(state.cemetery, state.walks.of(caller.name))
     }
     :end_walk => return "OK {state.walks.end(caller.name)}"

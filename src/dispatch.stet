@@ -1,4 +1,5 @@
-// Moves graves between the queue and the walks. If one of these fails, discard the State.
+// Moves graves between the queue, the walks and the staff. If one of these fails, discard the
+// State.
 import ./planner
 import ./rejection { Rejection }
 import ./requests { Answer }
@@ -10,25 +11,40 @@ pub fn begin_walk(edit state: State, visitor: Name, outing: Outing, now: Moment)
   if state.cemetery.places.get(outing.gate) is not some(:gate) { fail Rejection.no_gate }
   if state.walks.has_unfinished_stops(visitor) { fail Rejection.walking }
 
-  route = planner.plan(state.cemetery, outing, waiting_graves(state)) else fail Rejection.nothing
+  queue = graves_for(state, visitor)
+  route = planner.plan(state.cemetery, outing, queue) else fail Rejection.nothing
   state.walks.begin(visitor, route, now)
 }
 
-// Each grave that needs a visit, in the order of its oldest request.
-fn waiting_graves(state: State) -> List<Name> {
+// Each grave that this visitor could be sent to, in the order of its oldest request.
+fn graves_for(state: State, visitor: Name) -> List<Name> {
   var requested = Set<Name>()
   for row in state.requests.queue() { requested.add(row.value().grave) }
-  requested.keys().filter(grave => not state.walks.has_stop_at(grave))
+  requested.keys()
+    .filter(grave => not state.walks.has_stop_at(grave) and state.misses.may_send(visitor, grave))
 }
 
 pub fn report_photograph(edit state: State, visitor: Name, grave: Name, link: Link) {
   state.walks.confirm(visitor, grave)
   _ = state.requests.answer_all(grave, :photographed(link))
+  state.misses.forget(grave)
+}
+
+pub fn report_missing(edit state: State, visitor: Name, grave: Name) {
+  state.walks.confirm(visitor, grave)
+  state.misses.record(visitor, grave)
+}
+
+// Lets any visitor be sent to the grave again, as staff do once they've corrected its place.
+pub fn requeue(edit state: State, grave: Name) {
+  _ = state.cemetery.grave(grave)
+  state.misses.forget(grave)
 }
 
 // Returns the number of requests that were answered.
 pub fn answer_for_staff(edit state: State, grave: Name, answer: Answer) -> Size {
   _ = state.cemetery.grave(grave)
   if state.walks.has_stop_at(grave) { fail Rejection.on_walk }
+  state.misses.forget(grave)
   state.requests.answer_all(grave, answer)
 }

@@ -155,3 +155,56 @@ test "a stop can still be confirmed after its request is canceled" {
   expect as_visitor(edit state, "vic", "PHOTO ada ada.jpg") == "OK 0 clear"
   expect statuses(edit state, "byrne") == []
 }
+
+// ## Graves that can't be found
+
+fn miss_ben(edit state: State, visitor: Name) {
+  expect stops_for(edit state, visitor, 820) == "ben"
+  expect as_visitor(edit state, visitor, "MISSING ben") == "OK 0 clear"
+}
+
+test "one visitor can't send a grave to staff" {
+  var state = with_requests([("cole", "ben")])
+  expect as_visitor(edit state, "wes", "MISSING ben") == "ERR no_walk"
+  miss_ben(edit state, "vic")
+  expect as_visitor(edit state, "vic", "MISSING ben") == "ERR confirmed"
+  expect stops_for(edit state, "vic", 820) == "ERR nothing"
+  expect statuses(edit state, "cole") == ["waiting"]
+  expect as_staff(edit state, "REFERRED") == "OK 0"
+}
+
+test "a grave that two visitors can't find stays with staff, even for a new request" {
+  var state = with_requests([("cole", "ben")])
+  for visitor in ["vic", "wes"] { miss_ben(edit state, visitor) }
+  expect as_staff(edit state, "REFERRED") == "OK 1\nben vic wes"
+  expect as_family(edit state, "dunn", "REQUEST ben") == "OK 2"
+  expect statuses(edit state, each("cole", "dunn")) == ["with_staff"]
+  expect stops_for(edit state, "zoe", 3_600) == "ERR nothing"
+}
+
+test "staff can correct a grave and requeue it, ahead of newer requests" {
+  var state = with_requests([("cole", "ben"), ("byrne", "ada")])
+  for visitor in ["vic", "wes"] { miss_ben(edit state, visitor) }
+  expect as_staff(edit state, "GRAVE ben chapel 100 Ben Cole, under the yew") == "OK"
+  expect as_staff(edit state, "REQUEUE ben") == "OK"
+  expect as_staff(edit state, "REFERRED") == "OK 0"
+  expect stops_for(edit state, "vic", 220) == "ben"
+}
+
+test "an answer from staff takes a grave off their list" {
+  var state = with_requests([("cole", "ben")])
+  for visitor in ["vic", "wes"] { miss_ben(edit state, visitor) }
+  expect as_staff(edit state, each("DECLINE ben The stone is gone", "DELIVER ben b.jpg")) == "OK 1"
+  expect as_staff(edit state, "REFERRED") == "OK 0"
+}
+
+test "a miss is forgotten once someone finds the grave" {
+  var state = with_requests([("cole", "ben")])
+  miss_ben(edit state, "vic")
+  expect stops_for(edit state, "wes", 820) == "ben"
+  expect as_visitor(edit state, "wes", "PHOTO ben ben.jpg") == "OK 0 clear"
+
+  expect as_family(edit state, "dunn", "REQUEST ben") == "OK 2"
+  miss_ben(edit state, "zoe")
+  expect statuses(edit state, "dunn") == ["waiting"]
+}

@@ -81,7 +81,9 @@ test "only staff can change the map, enroll anyone or answer for the cemetery" {
       "REVOKE eve",
       "DELIVER ada ada.jpg",
       "DECLINE ada No",
+      "REQUEUE ada",
       "QUEUE",
+      "REFERRED",
     ] {
       expect send("eve", line) == "ERR denied"
     }

@@ -15,6 +15,7 @@ pub type Query =
   | graves(after: Name?)
   | requests(after: RequestId?)
   | queue(after: RequestId?)
+  | referred(after: Name?)
   | route
 
 pub type Command =
@@ -28,8 +29,10 @@ pub type Command =
   | request(grave: Name)
   | cancel(id: RequestId)
   | answer(grave: Name, answer: Answer)
+  | requeue(grave: Name)
   | begin_walk(Outing)
   | photographed(grave: Name, link: Link)
+  | missing(grave: Name)
   | end_walk
 
 // Returns the token from a connection's first line.
@@ -56,14 +59,17 @@ pub fn parse(line: [u8]) -> Message {
     "CANCEL" => :command(:cancel(only_id(args)))
     "DELIVER" => :command(parse_deliver(args))
     "DECLINE" => :command(parse_decline(args))
+    "REQUEUE" => :command(:requeue(only_name(args)))
     "WALK" => :command(parse_walk(args))
     "PHOTO" => :command(parse_photo(args))
+    "MISSING" => :command(:missing(only_name(args)))
     "END" if args.is_empty() => :command(:end_walk)
     "PLACES" => :query(:places(optional_name(args)))
     "PATHS" => :query(:paths(optional_name(args)))
     "GRAVES" => :query(:graves(optional_name(args)))
     "REQUESTS" => :query(:requests(optional_id(args)))
     "QUEUE" => :query(:queue(optional_id(args)))
+    "REFERRED" => :query(:referred(optional_name(args)))
     "ROUTE" if args.is_empty() => :query(:route)
     "END" | "ROUTE" => fail Rejection.args
     else => fail Rejection.unknown

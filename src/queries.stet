@@ -34,6 +34,11 @@ pub fn run(state: State, caller: Caller, query: Query) -> Text {
       page = state.requests.queue().after(after).limit(page_size)
       listing(page.map(row => replies.request_line(state, row.key(), row.value())))
     }
+    :referred(after) => {
+      referred = state.misses.by_grave.all_with_key(it => it.status, "referred")
+      page = referred.after(after).limit(page_size)
+      listing(page.map(row => replies.miss_line(row.key(), row.value())))
+    }
     :route => replies.directions(state.cemetery, state.walks.of(caller.name))
   }
 }

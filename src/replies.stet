@@ -1,5 +1,6 @@
 // The replies that take more than a word or two.
 import ./cemetery { Cemetery, Footpath, Grave }
+import ./misses { Miss }
 import ./rejection { Rejection }
 import ./requests { Request }
 import ./routes { Leg }
@@ -25,12 +26,20 @@ pub fn grave_line(name: Str, grave: Grave) -> Text {
 pub fn request_line(state: State, id: RequestId, request: Request) -> Text {
   status: Text = match request.answer {
     none if state.walks.has_stop_at(request.grave) => "on_walk"
+    none if state.misses.is_with_staff(request.grave) => "with_staff"
     none => "waiting"
     some(:photographed(link)) => "photographed {link}"
     some(:declined(reason)) => "declined {reason}"
   }
 
   "{id} {request.family} {request.grave} {request.asked_at} {status}"
+}
+
+pub fn miss_line(grave: Str, miss: Miss) -> Text {
+  match miss {
+    :once(by) => "{grave} {by}"
+    :referred(first, second) => "{grave} {first} {second}"
+  }
 }
 
 // This is the only way that a route reaches a visitor. It's checked against the map as it is now.

@@ -3,6 +3,7 @@ import server/saved_state
 import server/store
 import ./accounts { Accounts }
 import ./cemetery { Cemetery }
+import ./misses { Misses }
 import ./requests { Requests }
 import ./walks { Walks }
 
@@ -11,6 +12,7 @@ pub data State {
   accounts: Accounts = Accounts.new(),
   requests: Requests = Requests.new(),
   walks: Walks = Walks.new(),
+  misses: Misses = Misses.new(),
 }
 
 pub State is store.Tables

@@ -1,0 +1,45 @@
+// The graves that visitors couldn't find. A grave's misses are kept until it's photographed, or
+// staff deal with it.
+import server/store
+import ./values { Name }
+
+pub type Miss = once(by: Name) | referred(first: Name, second: Name)
+
+pub data MissIndexes { status: store.Index<Text> }
+
+pub MissIndexes is store.Indexes<Name, Miss> {
+  fn add_keys(edit self, _grave: Name, miss: Miss) {
+    if miss is :referred(..) { @status.add("referred") }
+  }
+}
+
+pub type Misses {
+  pub readonly by_grave: store.Table<Name, Miss, store.InMemory, MissIndexes> = store.Table(),
+}
+
+pub Misses is store.Tables
+
+pub fn Misses.new() -> Misses { Misses {} }
+
+pub fn Misses.is_with_staff(self, grave: Name) -> Bool {
+  @by_grave.get(grave) is some(:referred(..))
+}
+
+// Only a second pair of eyes can settle a miss, so nobody is sent back to a grave that they missed.
+pub fn Misses.may_send(self, visitor: Name, grave: Name) -> Bool {
+  match @by_grave.get(grave) {
+    none => true
+    some(:once(by)) => by != visitor
+    some(:referred(..)) => false
+  }
+}
+
+pub fn Misses.record(edit self, visitor: Name, grave: Name) {
+  match @by_grave.get(grave) {
+    none => @by_grave.put(grave, :once(visitor))
+    some(:once(first)) if first != visitor => @by_grave.put(grave, :referred(first, visitor))
+    some(_) => {}
+  }
+}
+
+pub fn Misses.forget(edit self, grave: Name) { @by_grave.remove(grave) }
