@@ -8,6 +8,7 @@ import settings
 import system
 import tasks
 import server/config
+import server/jobs
 import server/listener
 import server/saved_state
 import ./state { database }
@@ -28,6 +29,14 @@ fn read_staff_tokens() -> config.Tokens {
   tokens
 }
 
+fn end_expired_walks() {
+  jobs.when_due(
+    database,
+    state => state.walks.by_visitor.times(it => it.expires),
+    (state, _, visitor) => { _ = state.walks.end(visitor) },
+  )
+}
+
 fn run_listener(address: net.Address, staff_tokens: config.Tokens) {
   has_listened = listener.serve(
     address.host,
@@ -36,6 +45,7 @@ fn run_listener(address: net.Address, staff_tokens: config.Tokens) {
     port => Console.line("listening on {address.line_with_port(port)}"),
     connection => talk.handle_connection(edit connection, staff_tokens),
     talk.send_goodbye,
+    background: end_expired_walks,
   )
   if not has_listened { tasks.quit(1) }
 }

@@ -1,5 +1,6 @@
 // These tests run the real main on a simulated network, disk and clock.
-import server/scenarios { power_loss, start, write_bytes }
+import server/scenarios { close, kill, move_clock, power_loss, start, wait, write_bytes }
+import ./helpers { small_map }
 
 with scenarios
 
@@ -110,5 +111,56 @@ test "a name is enrolled once, and never as staff" {
     expect send("staff", "ENROLL visitor byrne") == "ERR exists"
     expect send("staff", "ENROLL staff eve") == "ERR bad"
     expect send("staff", "REISSUE eve") == "ERR no_account"
+  })
+}
+
+// ## Walks
+
+// Loads the small map, and has the family Cole ask for these graves. Returns their token.
+fn request_graves(graves: [Str]) -> Text {
+  for line in small_map { expect send("staff", line) == "OK" }
+  token = enroll("family", "cole")
+  for i, grave in graves { expect send("cole", "REQUEST {grave}") == "OK {i + 1}" }
+  token
+}
+
+// Asks on a new connection, and returns the status of each of the family's requests.
+fn statuses(token: Str) -> List<Text> {
+  log_in("statuses", token)
+  reply = send("statuses", "REQUESTS")
+  close("statuses")
+  reply.lines()[1..].map(line => line.words().list()[4..].join(" "))
+}
+
+test "a walk outlasts its connection, and expires an hour after its time is up" {
+  with_server(() => {
+    cole = request_graves(["ada", "ben"])
+    vic = enroll("visitor", "vic")
+    expect send("vic", "WALK north 1800 any").starts_with("OK 7\n")
+    close("vic")
+
+    move_clock(89m)
+    wait(5s)
+    log_in("vic", vic)
+    expect send("vic", "PHOTO ada ada.jpg") == "OK 1 clear"
+    expect statuses(cole) == ["photographed ada.jpg", "on_walk"]
+
+    wait(1m)
+    expect statuses(cole) == ["photographed ada.jpg", "waiting"]
+    expect send("vic", "PHOTO ben ben.jpg") == "ERR no_walk"
+  })
+}
+
+test "a walk that ran out while the server was down expires when it starts" {
+  with_server(() => {
+    cole = request_graves(["ada"])
+    _ = enroll("visitor", "vic")
+    expect send("vic", "WALK north 1800 any").starts_with("OK 4\n")
+
+    kill()
+    move_clock(2h)
+    start([])
+    wait(5s)
+    expect statuses(cole) == ["waiting"]
   })
 }

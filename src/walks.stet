@@ -10,12 +10,13 @@ const grace = 1h
 
 pub data Walk { route: Route, unfinished: List<Name>, expires: Moment }
 
-pub data WalkIndexes { unfinished: store.Index<Name> }
+pub data WalkIndexes { unfinished: store.Index<Name>, expires: store.Due }
 
 pub WalkIndexes is store.Indexes<Name, Walk> {
   fn add_keys(edit self, _visitor: Name, walk: Walk) {
     // The store refuses a change that would put a grave on two walks.
     for grave in walk.unfinished { @unfinished.add_unique(grave) }
+    @expires.add(walk.expires)
   }
 }
 
