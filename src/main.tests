@@ -1,5 +1,8 @@
 // These tests run the real main on a simulated network, disk and clock.
-import server/scenarios { close, kill, move_clock, power_loss, start, wait, write_bytes }
+import tasks
+import server/scenarios {
+  close, kill, move_clock, power_loss, set_disk_fault, start, wait, write_bytes,
+}
 import ./helpers { small_map }
 
 with scenarios
@@ -161,6 +164,72 @@ test "a walk that ran out while the server was down expires when it starts" {
     move_clock(2h)
     start([])
     wait(5s)
+    expect statuses(cole) == ["waiting"]
+  })
+}
+
+// ## Races and failures
+
+test "visitors who ask at once never get the same grave" {
+  with_server(() => {
+    _ = request_graves(["ben", "cy"])
+    visitors = ["vic", "wes", "zoe"]
+    for visitor in visitors { _ = enroll("visitor", visitor) }
+
+    replies =
+      simulate(only: [], () => tasks.map(visitors, name => send(name, "WALK north 820 any")))
+    expect replies.count(reply => reply.contains("stop ben ")) == 1
+    expect replies.count(reply => reply.contains("stop cy ")) == 1
+    expect replies.count(reply => reply == "ERR nothing") == 1
+  })
+}
+
+test "a request that races with a photograph is either answered or left waiting" {
+  with_server(() => {
+    cole = request_graves(["ada"])
+    byrne = enroll("family", "byrne")
+    _ = enroll("visitor", "vic")
+    expect send("vic", "WALK north 220 any").starts_with("OK 4\n")
+
+    replies = simulate(only: [], () => {
+      tasks.all(() => send("vic", "PHOTO ada ada.jpg"), () => send("byrne", "REQUEST ada"))
+    })
+
+    expect replies == ("OK 0 clear", "OK 2")
+    expect statuses(cole) == ["photographed ada.jpg"]
+
+    is_answered = statuses(byrne) == ["photographed ada.jpg"]
+    expect send("vic", "WALK north 220 any").contains("stop ada ") == not is_answered
+  })
+}
+
+// This runs many times, each with a different fault inside `simulate`: a crash, a power loss, a
+// full disk or a failed sync.
+test "whatever fails, a photograph reaches both families or neither, and a confirmed one is kept" {
+  with_server(() => {
+    cole = request_graves(["ada"])
+    byrne = enroll("family", "byrne")
+    expect send("byrne", "REQUEST ada") == "OK 2"
+    vic = enroll("visitor", "vic")
+    expect send("vic", "WALK north 220 any").starts_with("OK 4\n")
+
+    reply = simulate(() => send("vic", "PHOTO ada ada.jpg"))
+
+    both = statuses(cole) + statuses(byrne)
+    was_saved = both == ["photographed ada.jpg", "photographed ada.jpg"]
+    expect was_saved or (both == ["on_walk", "on_walk"] and not reply.starts_with("OK"))
+
+    log_in("retry", vic)
+    expect send("retry", "PHOTO ada ada.jpg")
+      == if was_saved { "ERR confirmed" } else { "OK 0 clear" }
+  })
+}
+
+test "a request that can't be saved isn't confirmed, and reads go on" {
+  with_server(() => {
+    cole = request_graves(["ada"])
+    set_disk_fault(:full)
+    expect send("cole", "REQUEST ben") == "ERR down"
     expect statuses(cole) == ["waiting"]
   })
 }

@@ -1,0 +1,38 @@
+// These tests break each rule in `State.rules` on purpose, which the commands never do.
+import ./helpers { as_family, as_staff, as_visitor, small_cemetery }
+import ./rejection { Rejection }
+import ./values { RequestId }
+
+// Returns whether the rules allow this edit. It starts from a State in which Ada's grave is on
+// Vic's walk, and Dot's has been declined.
+fn is_allowed(make_edit: fn(edit State) fails Rejection) -> Bool {
+  var before = small_cemetery()
+  expect as_family(edit before, "byrne", "REQUEST ada") == "OK 1"
+  expect as_family(edit before, "eyre", "REQUEST dot") == "OK 2"
+  expect as_visitor(edit before, "vic", "WALK north 220 any").starts_with("OK ")
+  expect as_staff(edit before, "DECLINE dot No") == "OK 1"
+
+  var after = copy before, tx = saved_state.fake_tx("", Moment.epoch())
+  make_edit(edit after)
+  saved_state.run_rules(before, after, edit tx)
+  tx.broken_rule is none
+}
+
+test "an answer can't be removed" {
+  expect is_allowed(state => state.requests.cancel("byrne", RequestId(1)))
+  expect not is_allowed(state => { state.requests = Requests.new() })
+}
+
+test "an answer can't leave a family waiting" {
+  expect not is_allowed(state => {
+    _ = state.requests.answer_all("ada", :photographed("ada.jpg"))
+    _ = state.requests.add("cole", "ada", Moment.epoch())
+  })
+}
+
+test "a grave can't go to staff while it's on a walk" {
+  expect is_allowed(state => state.misses.record("wes", "ada"))
+  expect not is_allowed(state => {
+    for visitor in ["wes", "zoe"] { state.misses.record(visitor, "ada") }
+  })
+}
