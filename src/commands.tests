@@ -1,0 +1,174 @@
+// Runs random commands on the server's State and on a plain model, and compares what they say.
+import sim
+import ./helpers { as_family, as_staff, as_visitor, small_cemetery }
+import ./values { Name }
+
+const families: List<Name> = ["byrne", "cole"]
+const visitors: List<Name> = ["vic", "wes", "zoe"]
+const graves: List<Name> = ["ada", "ben", "cy", "dot"]
+
+data Wish { id: Int, family: Name, grave: Name, answer: Text? = none }
+
+type Model {
+  wishes: List<Wish> = [],
+  last_id: Int = 0,
+  stops: List<(Name, Name)> = [],   // a visitor, and a grave that they've yet to confirm
+  misses: List<(Name, Name)> = [],  // a visitor, and a grave that they couldn't find
+  are_stairs_open: Bool = true,
+}
+
+fn Model.status(self, grave: Name) -> Text {
+  if @stops.any(((_, stop)) => stop == grave) { return "on_walk" }
+  if @misses.count(((_, missed)) => missed == grave) >= 2 { "with_staff" } else { "waiting" }
+}
+
+// The time to go to this grave alone, worked out by hand from the small map.
+fn Model.round_trip(self, grave: Name, is_step_free: Bool) -> Int? {
+  to_chapel = if @are_stairs_open and not is_step_free { 60 } else { 200 }
+  match grave[..] {
+    "ada" => 2 * to_chapel + 100
+    "ben" => 2 * to_chapel + 700
+    "cy" => 2 * to_chapel + 650
+    else => none
+  }
+}
+
+fn Model.answer(edit self, grave: Name, answer: Str) {
+  for edit wish in @wishes {
+    if wish.grave == grave and wish.answer is none { wish.answer = answer }
+  }
+
+  @forget_misses(grave)
+}
+
+fn Model.forget_misses(edit self, grave: Name) { @misses.retain(((_, missed)) => missed != grave) }
+
+fn Model.request(edit self, edit state: State, family: Name, grave: Name) {
+  is_open = @wishes.any(it => it.family == family and it.grave == grave and it.answer is none)
+  if not is_open {
+    @last_id += 1
+    @wishes.push(Wish { id: @last_id, family, grave })
+  }
+
+  id = @wishes.last_where(it => it.family == family and it.grave == grave)?.id else panic("no wish")
+  expect as_family(edit state, family, "REQUEST {grave}") == "OK {id}"
+}
+
+fn Model.cancel(edit self, edit state: State, family: Name, id: Int) {
+  found = @wishes.find_where(it => it.id == id and it.family == family and it.answer is none)
+  expect (as_family(edit state, family, "CANCEL {id}") == "OK") == (found is not none)
+  if found is some(at) { _ = @wishes.remove(at) }
+}
+
+fn Model.walk(edit self, edit state: State, visitor: Name, limit: Int, is_step_free: Bool) {
+  surface = if is_step_free { "step-free" } else { "any" }
+  reply = as_visitor(edit state, visitor, "WALK north {limit} {surface}")
+  if @stops.any(((holder, _)) => holder == visitor) {
+    expect reply == "ERR walking"
+    return
+  }
+
+  in_reach = @wishes.filter(wish => {
+    wish.answer is none
+      and @status(wish.grave) == "waiting"
+      and not @misses.has((visitor, wish.grave))
+      and @round_trip(wish.grave, is_step_free) is some(seconds)
+      and seconds <= limit
+  })
+
+  expect (reply == "ERR nothing") == in_reach.is_empty()
+  oldest = in_reach.first() else return
+  expect reply.contains("\nstop {oldest.grave} ")
+  if is_step_free or not @are_stairs_open { expect not reply.contains("stairs") }
+
+  var total = 0
+  for line in reply.lines()[2..] {
+    words = line.words().list()
+    is_stop = words[0] == "stop"
+    total += words[if is_stop { 2 } else { 3 }].to_int() else panic("no time")
+    if is_stop {
+      expect in_reach.any(wish => wish.grave == words[1]) and @status(words[1]) == "waiting"
+      @stops.push((visitor, words[1]))
+    }
+  }
+
+  expect total <= limit
+}
+
+fn Model.confirm(edit self, edit state: State, visitor: Name, grave: Name, is_found: Bool) {
+  line: Text = if is_found { "PHOTO {grave} {visitor}.jpg" } else { "MISSING {grave}" }
+  found = @stops.find((visitor, grave))
+  expect as_visitor(edit state, visitor, line).starts_with("OK") == (found is not none)
+  _ = @stops.remove(found else return)
+  if is_found {
+    @answer(grave, "photographed {visitor}.jpg")
+  } else {
+    @misses.push((visitor, grave))
+  }
+}
+
+type Step = request | cancel | walk | photo | missing | end | decline | requeue | toggle_stairs
+
+// The steps that lead to a second miss come up more often.
+const steps: List<Step> = Step.all + [:request, :request, :walk, :walk, :walk, :missing, :missing]
+
+fn Model.take_step(edit self, edit state: State) {
+  family = sim.one_of(families)
+  (visitor, grave) = if @stops.is_empty() or Sim.below(3) == 0 {
+    (sim.one_of(visitors), sim.one_of(graves))
+  } else {
+    sim.one_of(@stops)
+  }
+
+  match sim.one_of(steps) {
+    :request => @request(edit state, family, sim.one_of(graves))
+    :cancel => @cancel(edit state, family, Sim.below(@last_id + 1))
+    :walk => @walk(edit state, sim.one_of(visitors), 200 + 10 * Sim.below(110), Sim.below(3) == 0)
+    :photo => @confirm(edit state, visitor, grave, is_found: true)
+    :missing => @confirm(edit state, visitor, grave, is_found: false)
+    :end => {
+      count = @stops.count(((holder, _)) => holder == visitor)
+      expect as_visitor(edit state, visitor, "END") == "OK {count}"
+      @stops.retain(((holder, _)) => holder != visitor)
+    }
+    :decline => {
+      is_free = @status(grave) != "on_walk"
+      expect as_staff(edit state, "DECLINE {grave} Gone").starts_with("OK") == is_free
+      if is_free { @answer(grave, "declined Gone") }
+    }
+    :requeue => {
+      expect as_staff(edit state, "REQUEUE {grave}") == "OK"
+      @forget_misses(grave)
+    }
+    :toggle_stairs => {
+      @are_stairs_open = not @are_stairs_open
+      expect as_staff(edit state, if @are_stairs_open { "OPEN stairs" } else { "CLOSE stairs" })
+        == "OK"
+    }
+  }
+}
+
+fn Model.expect_same_requests(self, edit state: State, family: Name) {
+  expected = @wishes.filter(wish => wish.family == family).map(wish => {
+    "{wish.id} {family} {wish.grave} {Moment.epoch()} {wish.answer else @status(wish.grave)}"
+  })
+
+  expect as_family(edit state, family, "REQUESTS").lines()[1..].join("\n") == expected.join("\n")
+}
+
+test "requests, walks and misses agree with a plain model" {
+  simulate(() => {
+    var state = small_cemetery(), model = Model {}
+    for _ in 0..150 {
+      model.take_step(edit state)
+      for family in families { model.expect_same_requests(edit state, family) }
+      referred = graves.count(grave => model.status(grave) == "with_staff")
+      expect as_staff(edit state, "REFERRED").lines()[0] == "OK {referred}"
+    }
+  })
+}
+
+test "any bytes in a line are parsed or rejected" (rest: List<u8>) {
+  verb = each("", "PATH a b c ", "GRAVE a b 1 ", "CANCEL ", "WALK a ", "PHOTO a ", "DECLINE a ")
+  _ = protocol.parse(concat([verb, rest])) catch _ { return }
+}
