@@ -73,6 +73,7 @@ fn Ways.stop_at(self, cemetery: Cemetery, name: Name) -> Stop {
 }
 
 fn Ways.quickest_from(self, place: Size) -> graph.ShortestPaths {
+  // allow(slow-guard): it checks the list of starts, which has one item.
   @network.shortest_paths([place], @costs)
 }
 
