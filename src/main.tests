@@ -168,6 +168,19 @@ test "a walk that ran out while the server was down expires when it starts" {
   })
 }
 
+test "a visitor can ask for 20 walks a minute" {
+  with_server(() => {
+    _ = request_graves([])
+    for visitor in ["vic", "wes"] { _ = enroll("visitor", visitor) }
+    for _ in 0..20 { expect send("vic", "WALK north 1800 any") == "ERR nothing" }
+    expect send("vic", "WALK north 1800 any") == "ERR busy"
+    expect send("wes", "WALK north 1800 any") == "ERR nothing"
+
+    wait(2m)
+    expect send("vic", "WALK north 1800 any") == "ERR nothing"
+  })
+}
+
 // ## Races and failures
 
 test "visitors who ask at once never get the same grave" {

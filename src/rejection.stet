@@ -1,7 +1,7 @@
 // Why a command was rejected. The client gets "ERR" and the case's name.
 pub type Rejection =
   | login       // The client hasn't signed in, or its token is no good.
-  | busy        // The server can't take this client now.
+  | busy        // The client has to wait, and try again.
   | denied      // The command is for another role.
   | unknown     // There's no such command.
   | args        // It has the wrong number of arguments.

@@ -4,6 +4,7 @@ import error
 import net
 import server/config
 import server/listener
+import server/rate
 import server/rules
 import ./accounts { Caller }
 import ./commands
@@ -14,6 +15,9 @@ import ./sessions { Session }
 import ./state { database }
 
 const max_line_size = 2_048
+
+// Other writers wait while a walk is planned, which takes a third of a second at the largest size.
+const walk_rate = rate.Rate { name: "walks", n: 20, per: 1m }
 
 pub const options: listener.Options = listener.Options {
   idle_timeout: 10m,
@@ -72,8 +76,15 @@ fn respond(session: Session, line: [u8]) -> Text {
       state = database.state()
       queries.run(state, session.caller(state), query)
     }
-    :command(command) => save(session, command)
+    :command(command) => {
+      if command is :begin_walk(_) { pace_walks(session.caller(database.state())) }
+      save(session, command)
+    }
   }
+}
+
+fn pace_walks(caller: Caller) {
+  if not rate.spend(walk_rate, "{caller.role.name} {caller.name}", 1) { fail Rejection.busy }
 }
 
 // Runs a command, and waits until its edits are on disk.
