@@ -44,6 +44,8 @@ pub fn miss_line(grave: Str, miss: Miss) -> Text {
 
 // This is the only way that a route reaches a visitor. It's checked against the map as it is now.
 pub fn directions(cemetery: Cemetery, walk: Walk) -> Text {
+  claim succeeds == walk.route.keeps_promises(cemetery)
+
   if not walk.route.is_sound(cemetery) { fail Rejection.blocked }
 
   summary = "walk {walk.route.outing.gate} {walk.route.seconds()} {walk.expires}"

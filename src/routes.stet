@@ -19,8 +19,71 @@ pub fn Route.graves(self) -> List<Name> {
   @legs.filter_map(leg => if leg.action is :visit(grave) { some(grave) } else { none })
 }
 
+// ## What a visitor is promised
+
+// It leaves from a gate, and comes back to it with no jumps.
+pub spec fn Route.is_joined_up(self, cemetery: Cemetery) -> Bool {
+  cemetery.places.row(@outing.gate) is some(:gate) and joins_up(@legs, @outing.gate)
+}
+
+spec fn joins_up(legs: [Leg], gate: Name) -> Bool {
+  (legs.size == 0 or (legs[0].from == gate and legs[legs.size - 1].to == gate))
+    and every i in 1..legs.size { legs[i - 1].to == legs[i].from }
+}
+
+// Every path and stop is where the map has it, and the map's times add up to the limit at most.
+pub spec fn Route.fits_in_time(self, cemetery: Cemetery) -> Bool {
+  @legs.sum(leg => leg.seconds) <= @outing.limit
+    and every leg in @legs { is_as_mapped(leg, cemetery) }
+}
+
+spec fn is_as_mapped(leg: Leg, cemetery: Cemetery) -> Bool {
+  match leg.action {
+    :follow(name) => cemetery.paths.row(name) is some(path)
+      and leg.seconds == path.seconds
+      and ((leg.from == path.from and leg.to == path.to)
+        or (leg.from == path.to and leg.to == path.from))
+    :visit(name) => cemetery.graves.row(name) is some(grave)
+      and leg.seconds == grave.seconds
+      and leg.from == grave.place
+      and leg.to == grave.place
+  }
+}
+
+// It has no closed path, and no steps if the visitor asked for none.
+pub spec fn Route.is_passable(self, cemetery: Cemetery) -> Bool {
+  every leg in @legs { can_pass(leg, cemetery, @outing.is_step_free) }
+}
+
+spec fn can_pass(leg: Leg, cemetery: Cemetery, is_step_free: Bool) -> Bool {
+  if leg.action is :follow(name) and cemetery.paths.row(name) is some(path) {
+    path.is_open and (path.surface is :level or not is_step_free)
+  } else {
+    true
+  }
+}
+
+pub spec fn has_no_second_visit(legs: [Leg]) -> Bool {
+  every j in 0..legs.size {
+    every i in 0..j {
+      legs[i].action is :follow(_) or legs[i].action != legs[j].action
+    }
+  }
+}
+
+pub spec fn Route.keeps_promises(self, cemetery: Cemetery) -> Bool {
+  @is_joined_up(cemetery)
+    and @fits_in_time(cemetery)
+    and @is_passable(cemetery)
+    and has_no_second_visit(@legs)
+}
+
+// ## The check
+
 // A route that was sound can stop being so, when the map changes.
 pub fn Route.is_sound(self, cemetery: Cemetery) -> Bool {
+  claim result == @keeps_promises(cemetery)
+
   cemetery.places.get(@outing.gate) is some(:gate)
     and is_round_trip(@legs, @outing.gate)
     and @legs.all(leg => is_allowed(leg, cemetery, @outing.is_step_free))
@@ -29,8 +92,14 @@ pub fn Route.is_sound(self, cemetery: Cemetery) -> Bool {
 }
 
 fn is_round_trip(legs: [Leg], gate: Name) -> Bool {
+  claim result == joins_up(legs, gate)
+
   var place = gate
-  for leg in legs {
+  for at, leg in legs {
+    invariant place == if at == 0 { gate } else { legs[at - 1].to }
+    invariant at == 0 or legs[0].from == gate
+    invariant every i in 1..at { legs[i - 1].to == legs[i].from }
+
     if leg.from != place { return false }
     place = leg.to
   }
@@ -39,6 +108,8 @@ fn is_round_trip(legs: [Leg], gate: Name) -> Bool {
 }
 
 fn is_allowed(leg: Leg, cemetery: Cemetery, is_step_free: Bool) -> Bool {
+  claim result == (is_as_mapped(leg, cemetery) and can_pass(leg, cemetery, is_step_free))
+
   match leg.action {
     :follow(name) => {
       path = cemetery.paths.get(name) else return false
@@ -57,8 +128,19 @@ fn is_allowed(leg: Leg, cemetery: Cemetery, is_step_free: Bool) -> Bool {
 }
 
 fn visits_once(legs: [Leg]) -> Bool {
+  claim result == has_no_second_visit(legs)
+
   var visited = Set<Name>()
-  for leg in legs {
+  for at, leg in legs {
+    invariant has_no_second_visit(legs[..at])
+    invariant every i in 0..at {
+      if legs[i].action is :visit(grave) { visited.has(grave) }
+    }
+
+    invariant every grave in visited {
+      any i in 0..at { legs[i].action is :visit(seen) and seen == grave }
+    }
+
     if leg.action is :visit(grave) and not visited.add(grave) { return false }
   }
 
