@@ -7,9 +7,48 @@ import ./protocol { Command }
 import ./rejection { Rejection }
 import ./replies
 import ./state { State }
+import ./values { Name, RequestId }
 
 // Returns the reply.
 pub fn run(edit state: State, caller: Caller, command: Command, now: Moment) -> Text {
+  // Only staff can change the map or the accounts.
+  claim if caller.role is not :staff {
+    identical(state.cemetery, old state.cemetery) and identical(state.accounts, old state.accounts)
+  }
+
+  // A request keeps its id, and so its place in the queue, unless its own family cancels it.
+  claim every id: RequestId {
+    if (old state.requests.by_id).row(id) is some(before) {
+      match state.requests.by_id.row(id) {
+        some(after) => after.family == before.family and after.grave == before.grave
+        none => command == :cancel(id) and caller.role is :family and caller.name == before.family
+      }
+    }
+  }
+
+  // An answer is final, and comes from staff or from the visitor who has that stop.
+  claim every id: RequestId {
+    if (old state.requests.by_id).row(id) is some(before)
+        and state.requests.by_id.row(id) is some(after)
+        and after.answer != before.answer {
+      before.answer is none and (caller.role is :staff or has_stop(old state, caller, before.grave))
+    }
+  }
+
+  // A photograph reaches every family that was waiting for it.
+  claim if succeeds and command is :photographed(grave, link) {
+    every id: RequestId {
+      if (old state.requests.by_id).row(id) is some(before)
+          and before.grave == grave
+          and before.answer is none {
+        state.requests.by_id.row(id) is some(after) and after.answer == some(:photographed(link))
+      }
+    }
+  }
+
+  // Only the visitor who has the stop can report a grave missing.
+  claim if succeeds and command is :missing(grave) { has_stop(old state, caller, grave) }
+
   if not access.may_run(caller.role, command) { fail Rejection.denied }
 
   match command {
@@ -55,4 +94,10 @@ pub fn run(edit state: State, caller: Caller, command: Command, now: Moment) -> 
   }
 
   "OK"
+}
+
+spec fn has_stop(state: State, caller: Caller, grave: Name) -> Bool {
+  caller.role is :visitor
+    and state.walks.by_visitor.row(caller.name) is some(walk)
+    and walk.unfinished.has(grave)
 }

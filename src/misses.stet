@@ -35,6 +35,16 @@ pub fn Misses.may_send(self, visitor: Name, grave: Name) -> Bool {
 }
 
 pub fn Misses.record(edit self, visitor: Name, grave: Name) {
+  // A grave goes to staff exactly when somebody else has missed it too.
+  spec was_missed_by_another = (old @by_grave).row(grave) is some(:once(by)) and by != visitor
+  claim @is_with_staff(grave) == ((old self).is_with_staff(grave) or was_missed_by_another)
+  claim if (old @by_grave).row(grave) is none {
+    @by_grave.row(grave) is some(:once(by)) and by == visitor
+  }
+
+  claim not @may_send(visitor, grave)
+  claim @by_grave.differs_only_at(old @by_grave, grave)
+
   match @by_grave.get(grave) {
     none => @by_grave.put(grave, :once(visitor))
     some(:once(first)) if first != visitor => @by_grave.put(grave, :referred(first, visitor))

@@ -74,10 +74,34 @@ pub fn Requests.cancel(edit self, family: Name, id: RequestId) {
 
 // Answers every open request for a grave, and returns how many there were.
 pub fn Requests.answer_all(edit self, grave: Name, answer: Answer) -> Size {
+  claim every id: RequestId {
+    @by_id.row(id) == answered_if_waiting((old @by_id).row(id), grave, answer)
+  }
+
   ids = @by_id.all_with_key(it => it.open_by_grave, grave).keys()
-  for id in ids {
+  prove every id: RequestId {
+    ids.has(id)
+      == (@by_id.row(id) is some(request) and request.grave == grave and request.answer is none)
+  }
+
+  for done, id in ids {
+    invariant every other: RequestId {
+      before = (old @by_id).row(other)
+      @by_id.row(other)
+        == if ids[..done].has(other) { answered_if_waiting(before, grave, answer) } else { before }
+    }
+
     _ = @by_id.update(id, request => { request.answer = answer })
   }
 
   ids.size
+}
+
+spec fn answered_if_waiting(row: Request?, grave: Name, answer: Answer) -> Request? {
+  request = row else return none
+  if request.grave == grave and request.answer is none {
+    Request { ..request, answer }
+  } else {
+    request
+  }
 }
