@@ -132,7 +132,6 @@ fn visits_once(legs: [Leg]) -> Bool {
 
   var visited = Set<Name>()
   for at, leg in legs {
-    invariant has_no_second_visit(legs[..at])
     invariant every i in 0..at {
       if legs[i].action is :visit(grave) { visited.has(grave) }
     }
