@@ -15,3 +15,16 @@ SPEC.md is silent on these. Each says what the server does today.
 5. My request is never lost. Until it's answered or I cancel it, it keeps its place in the queue, even if a walk is left unfinished or the server crashes.
 6. A grave goes to staff when two different visitors can't find it, and no sooner. Nobody else is sent there until staff have dealt with it.
 7. Only I and the staff can see my requests, only I can confirm my stops, and only staff can change the map.
+
+## Other rules
+- A request is within reach if a trip to its grave alone, with the stop and the way back, fits the visitor's limit. One that's out of reach keeps its place, and holds up nobody.
+- A walk's spare time goes first to the graves that are least out of the way to its oldest request, and among equals to the older. The order of the stops is good, but not always the quickest.
+- A grave is as old as its oldest open request. Asking again for a grave while the first request is open returns that request. Asking after an answer makes a new one.
+- A family that asks for a grave while it's on a walk gets that walk's photograph. Canceling a request doesn't take its stop off a walk.
+- A visitor has one walk at a time. A new one is refused while it has unfinished stops.
+- A stop is confirmed once, in any order, and not after its walk has ended or expired.
+- A visitor isn't sent back to a grave that they couldn't find. Its misses are forgotten when it's photographed, answered or requeued, but not when its place is corrected or its requests are canceled.
+- A walk is blocked by any change to one of its paths, graves or its gate that makes the directions untrue, even on a part that's been walked. Its stops can still be confirmed.
+- Staff can answer any grave that isn't an unfinished stop on a walk. Revoking a visitor ends their walk. A revoked family's requests stay in the queue.
+- Correcting a closed path leaves it closed. Nothing is removed from the map, and an account's name is never given out again.
+- The quotas are 10,000 places, 30,000 paths and 500,000 graves; 100,000 open requests, with 500 for a family and 10,000 for a grave; 100 stops on a walk; 20 `WALK`s a minute for a visitor; and 1,000 bytes for a description, a reason or a link.
