@@ -83,11 +83,11 @@ pub fn run(edit state: State, caller: Caller, command: Command, now: Moment) -> 
       return replies.directions(state.cemetery, state.walks.of(caller.name))
     }
     :photographed(grave, link) => {
-      dispatch.report_photograph(edit state, caller.name, grave, link)
+      dispatch.report_photograph(edit state, caller.name, grave, link, now)
       return replies.progress(state.cemetery, state.walks.of(caller.name))
     }
     :missing(grave) => {
-      dispatch.report_missing(edit state, caller.name, grave)
+      dispatch.report_missing(edit state, caller.name, grave, now)
       return replies.progress(state.cemetery, state.walks.of(caller.name))
     }
     :end_walk => return "OK {state.walks.end(caller.name)}"

@@ -30,14 +30,14 @@ fn graves_for(state: State, visitor: Name) -> List<Name> {
     .filter(grave => not state.walks.has_stop_at(grave) and state.misses.may_send(visitor, grave))
 }
 
-pub fn report_photograph(edit state: State, visitor: Name, grave: Name, link: Link) {
-  state.walks.confirm(visitor, grave)
+pub fn report_photograph(edit state: State, visitor: Name, grave: Name, link: Link, now: Moment) {
+  state.walks.confirm(visitor, grave, now)
   _ = state.requests.answer_all(grave, :photographed(link))
   state.misses.forget(grave)
 }
 
-pub fn report_missing(edit state: State, visitor: Name, grave: Name) {
-  state.walks.confirm(visitor, grave)
+pub fn report_missing(edit state: State, visitor: Name, grave: Name, now: Moment) {
+  state.walks.confirm(visitor, grave, now)
   state.misses.record(visitor, grave)
 }
 

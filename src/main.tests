@@ -154,6 +154,19 @@ test "a walk outlasts its connection, and expires an hour after its time is up" 
   })
 }
 
+test "a stop can't be confirmed after its walk's expiry, even before the walk is cleared away" {
+  with_server(() => {
+    cole = request_graves(["ada"])
+    _ = enroll("visitor", "vic")
+    expect send("vic", "WALK north 1800 any").starts_with("OK 4\n")
+
+    move_clock(91m)
+    expect send("vic", each("PHOTO ada ada.jpg", "MISSING ada")) == "ERR no_walk"
+    wait(1m)
+    expect statuses(cole) == ["waiting"]
+  })
+}
+
 test "a walk that ran out while the server was down expires when it starts" {
   with_server(() => {
     cole = request_graves(["ada"])

@@ -47,8 +47,9 @@ pub fn Walks.begin(edit self, visitor: Name, take route: Route, now: Moment) {
 }
 
 // Finishes one of the visitor's stops. The walk stays, since they still need the way back.
-pub fn Walks.confirm(edit self, visitor: Name, grave: Name) {
+pub fn Walks.confirm(edit self, visitor: Name, grave: Name, now: Moment) {
   var walk = @of(visitor)
+  if now >= walk.expires { fail Rejection.no_walk }  // The job that removes it can run late.
   if not walk.unfinished.has(grave) {
     fail if walk.route.graves().has(grave) { Rejection.confirmed } else { Rejection.no_stop }
   }
