@@ -49,6 +49,25 @@ pub fn run(edit state: State, caller: Caller, command: Command, now: Moment) -> 
   // Only the visitor who has the stop can report a grave missing.
   claim if succeeds and command is :missing(grave) { has_stop(old state, caller, grave) }
 
+  // A new walk is the one that was asked for, it keeps its promises, and the reply describes it.
+  claim if succeeds and command is :begin_walk(outing) {
+    state.walks.by_visitor.row(caller.name) is some(walk)
+      and walk.route.outing == outing
+      and walk.route.keeps_promises(state.cemetery)
+      and result == replies.directions(state.cemetery, walk)
+  }
+
+  // A visitor who confirms a stop is told "clear" exactly when their route is still good.
+  claim if succeeds and command is :photographed(..) | :missing(_) {
+    (old state.walks.by_visitor).row(caller.name) is some(before)
+      and state.walks.by_visitor.row(caller.name) is some(after)
+      and if before.route.keeps_promises(state.cemetery) {
+        result == "OK {after.unfinished.size} clear"
+      } else {
+        result == "OK {after.unfinished.size} blocked"
+      }
+  }
+
   if not access.may_run(caller.role, command) { fail Rejection.denied }
 
   match command {

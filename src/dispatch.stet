@@ -8,10 +8,11 @@ import ./state { State }
 import ./values { Link, Name }
 
 pub fn begin_walk(edit state: State, visitor: Name, outing: Outing, now: Moment) {
-  // The route is later checked against its own outing, so that has to be the one that was asked
-  // for.
+  // A route's promises are about its own outing, so that has to be the one that was asked for.
   claim if succeeds {
-    state.walks.by_visitor.row(visitor) is some(walk) and walk.route.outing == outing
+    state.walks.by_visitor.row(visitor) is some(walk)
+      and walk.route.outing == outing
+      and walk.route.keeps_promises(state.cemetery)
   }
 
   if state.cemetery.places.get(outing.gate) is not some(:gate) { fail Rejection.no_gate }

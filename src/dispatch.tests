@@ -148,6 +148,25 @@ test "a visitor whose way has been closed is warned, and their photograph still 
   expect statuses(edit state, "byrne") == ["photographed ada.jpg"]
 }
 
+test "a visitor is warned of every change that spoils their route, and of no other" {
+  var state = with_requests([("byrne", "ada")])
+  expect as_visitor(edit state, "vic", "WALK north 600 step-free").starts_with("OK ")
+
+  (change, warning) = each(
+    ("CLOSE ramp", "blocked"),
+    ("PATH ramp north chapel 200 steps", "blocked"),
+    ("PATH ramp north chapel 201 level", "blocked"),
+    ("PATH ramp north pond 200 level", "blocked"),
+    ("GRAVE ada pond 100 Ada Byrne", "blocked"),
+    ("PLACE north junction", "blocked"),
+    ("CLOSE stairs", "clear"),
+    ("PATH ramp chapel north 200 level", "clear"),
+    ("GRAVE ada chapel 100 Ada Byrne, under the yew", "clear"),
+  )
+  expect as_staff(edit state, change) == "OK"
+  expect as_visitor(edit state, "vic", each("PHOTO ada ada.jpg", "MISSING ada")) == "OK 0 {warning}"
+}
+
 test "a stop can still be confirmed after its request is canceled" {
   var state = with_requests([("byrne", "ada")])
   expect stops_for(edit state, "vic", 220) == "ada"

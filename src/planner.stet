@@ -12,7 +12,7 @@ const max_stops = 100
 // `queue` has each waiting grave once, oldest first, and the outing's gate is on the map. Returns
 // none if the visitor can't reach any of the graves in time.
 pub fn plan(cemetery: Cemetery, outing: Outing, queue: [Name]) -> Route? {
-  claim if result is some(route) { route.outing == outing }
+  claim if result is some(route) { route.outing == outing and route.keeps_promises(cemetery) }
 
   ways = Ways(cemetery, outing.is_step_free)
   var tour = Tour(ways, ways.number_of(outing.gate))

@@ -44,7 +44,7 @@ pub fn miss_line(grave: Str, miss: Miss) -> Text {
 
 // This is the only way that a route reaches a visitor. It's checked against the map as it is now.
 pub fn directions(cemetery: Cemetery, walk: Walk) -> Text {
-  claim succeeds == walk.route.keeps_promises(cemetery)
+  claim if walk.route.keeps_promises(cemetery) { succeeds } else { fails :blocked }
 
   if not walk.route.is_sound(cemetery) { fail Rejection.blocked }
 
@@ -68,5 +68,11 @@ fn leg_line(cemetery: Cemetery, walk: Walk, leg: Leg) -> Text {
 
 // The reply to a confirmed stop, which warns a visitor whose directions are out of date.
 pub fn progress(cemetery: Cemetery, walk: Walk) -> Text {
+  claim if walk.route.keeps_promises(cemetery) {
+    result == "OK {walk.unfinished.size} clear"
+  } else {
+    result == "OK {walk.unfinished.size} blocked"
+  }
+
   "OK {walk.unfinished.size} {if walk.route.is_sound(cemetery) { "clear" } else { "blocked" }}"
 }
