@@ -3,6 +3,7 @@
 import ./access
 import ./accounts { Caller }
 import ./dispatch
+import ./promises
 import ./protocol { Command }
 import ./rejection { Rejection }
 import ./replies
@@ -55,6 +56,10 @@ pub fn run(edit state: State, caller: Caller, command: Command, now: Moment) -> 
       and walk.route.outing == outing
       and walk.route.keeps_promises(state.cemetery)
       and result == replies.directions(state.cemetery, walk)
+  }
+
+  claim if succeeds and command is :begin_walk(_) {
+    promises.stops_are_wanted(old state, state, caller.name)
   }
 
   // A visitor who confirms a stop is told "clear" exactly when their route is still good.

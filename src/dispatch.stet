@@ -1,6 +1,7 @@
 // Moves graves between the queue, the walks and the staff. If one of these fails, discard the
 // State.
 import ./planner
+import ./promises
 import ./rejection { Rejection }
 import ./requests { Answer }
 import ./routes { Outing }
@@ -15,6 +16,8 @@ pub fn begin_walk(edit state: State, visitor: Name, outing: Outing, now: Moment)
       and walk.route.keeps_promises(state.cemetery)
   }
 
+  claim if succeeds { promises.stops_are_wanted(old state, state, visitor) }
+
   if state.cemetery.places.get(outing.gate) is not some(:gate) { fail Rejection.no_gate }
   if state.walks.has_unfinished_stops(visitor) { fail Rejection.walking }
 
@@ -25,9 +28,12 @@ pub fn begin_walk(edit state: State, visitor: Name, outing: Outing, now: Moment)
 
 // Each grave that this visitor could be sent to, in the order of its oldest request.
 fn graves_for(state: State, visitor: Name) -> List<Name> {
-  var requested = Set<Name>()
-  for row in state.requests.queue() { requested.add(row.value().grave) }
-  requested.keys()
+  claim every grave: Name {
+    result.has(grave)
+      == (promises.is_wanted(state, grave) and promises.is_free_for(state, visitor, grave))
+  }
+
+  state.requests.wanted_graves()
     .filter(grave => not state.walks.has_stop_at(grave) and state.misses.may_send(visitor, grave))
 }
 

@@ -13,6 +13,11 @@ const max_stops = 100
 // none if the visitor can't reach any of the graves in time.
 pub fn plan(cemetery: Cemetery, outing: Outing, queue: [Name]) -> Route? {
   claim if result is some(route) { route.outing == outing and route.keeps_promises(cemetery) }
+  claim if result is some(route) {
+    every grave: Name {
+      if routes.visits(route.legs, grave) { queue.has(grave) }
+    }
+  }
 
   ways = Ways(cemetery, outing.is_step_free)
   var tour = Tour(ways, ways.number_of(outing.gate))
@@ -24,6 +29,10 @@ pub fn plan(cemetery: Cemetery, outing: Outing, queue: [Name]) -> Route? {
   tour.add_if_it_fits(ways, reachable.remove(0), outing.limit)
   reachable.sort_by_int(stop => tour.least_detour(stop.place).seconds)  // Ties stay oldest first.
   for stop in reachable {
+    invariant every grave: Name {
+      if tour.stops_at(grave) { queue.has(grave) }
+    }
+
     if tour.stop_count() == max_stops { break }
     tour.add_if_it_fits(ways, stop, outing.limit)
   }
@@ -80,6 +89,8 @@ fn Ways.quickest_from(self, place: Size) -> graph.ShortestPaths {
 }
 
 fn Ways.legs_along(self, way: graph.ShortestPath) -> List<Leg> {
+  claim every leg in result { leg.action is :follow(_) }
+
   List.filled_by(way.edges.size, i => {
     (path, seconds) = @paths[way.edges[i]]
     Leg {
@@ -110,6 +121,10 @@ fn Tour.new(ways: Ways, gate: Size) -> Tour {
   Tour { waypoints: [Waypoint { place: gate, stop: none, quickest: ways.quickest_from(gate) }] }
 }
 
+spec fn Tour.stops_at(self, grave: Name) -> Bool {
+  any waypoint in @waypoints { waypoint.stop is some(stop) and stop.grave == grave }
+}
+
 fn Tour.stop_count(self) -> Int { @waypoints.size - 1 }
 
 fn Tour.next(self, at: Size) -> read Waypoint { @waypoints[(at + 1) % @waypoints.size] }
@@ -131,6 +146,10 @@ fn Tour.least_detour(self, place: Size) -> Detour {
 }
 
 fn Tour.add_if_it_fits(edit self, ways: Ways, stop: Stop, limit: Seconds) {
+  claim every grave: Name {
+    if grave != stop.grave { @stops_at(grave) == (old self).stops_at(grave) }
+  }
+
   detour = @least_detour(stop.place)
   seconds = @seconds + detour.seconds + stop.seconds
   if seconds > limit { return }
@@ -141,8 +160,15 @@ fn Tour.add_if_it_fits(edit self, ways: Ways, stop: Stop, limit: Seconds) {
 }
 
 fn Tour.legs(self, ways: Ways) -> List<Leg> {
+  claim every grave: Name { routes.visits(result, grave) == @stops_at(grave) }
+
   var legs = List<Leg>()
   for at, here in @waypoints {
+    invariant every grave: Name {
+      routes.visits(legs, grave)
+        == any i in 0..at { @waypoints[i].stop is some(stop) and stop.grave == grave }
+    }
+
     if here.stop is some(stop) {
       place = ways.places[stop.place]
       legs.push(Leg { action: :visit(stop.grave), from: place, to: place, seconds: stop.seconds })

@@ -50,6 +50,35 @@ pub fn Requests.queue(
   @by_id.all_with_key(it => it.is_open, "open")
 }
 
+// Whether this is an open request for the grave.
+pub spec fn Requests.is_waiting(self, id: RequestId, grave: Name) -> Bool {
+  @by_id.row(id) is some(request) and request.grave == grave and request.answer is none
+}
+
+// Each grave that somebody is waiting for, once, in the order of its oldest request.
+pub fn Requests.wanted_graves(self) -> List<Name> {
+  claim every grave: Name {
+    result.has(grave) == any id: RequestId { @is_waiting(id, grave) }
+  }
+
+  ids = @queue().keys()
+  prove every id: RequestId {
+    ids.has(id) == (@by_id.row(id) is some(request) and request.answer is none)
+  }
+
+  var graves = Set<Name>()
+  for done, id in ids {
+    invariant every grave: Name {
+      graves.has(grave) == any i in 0..done { @is_waiting(ids[i], grave) }
+    }
+
+    request = @by_id.get(id) else panic("the queue has only stored requests")
+    graves.add(request.grave)
+  }
+
+  graves.keys()
+}
+
 // If the family is already waiting for this grave, returns that request, so it's safe to repeat.
 pub fn Requests.add(edit self, family: Name, grave: Name, now: Moment) -> RequestId {
   if @by_id.find(it => it.open_by_both, (family, grave)) is some((id, _)) { return id }

@@ -16,7 +16,13 @@ pub fn Route.seconds(self) -> Int { @legs.sum(leg => leg.seconds) }
 
 // The graves, in the order that they're visited.
 pub fn Route.graves(self) -> List<Name> {
+  claim every grave: Name { result.has(grave) == visits(@legs, grave) }
+
   @legs.filter_map(leg => if leg.action is :visit(grave) { some(grave) } else { none })
+}
+
+pub spec fn visits(legs: [Leg], grave: Name) -> Bool {
+  any leg in legs { leg.action is :visit(name) and name == grave }
 }
 
 // ## What a visitor is promised

@@ -14,6 +14,10 @@ pub data WalkIndexes { unfinished: store.Index<Name>, expires: store.Due }
 
 pub WalkIndexes is store.Indexes<Name, Walk> {
   fn add_keys(edit self, _visitor: Name, walk: Walk) {
+    claim every grave: Name {
+      @unfinished.has(grave) == ((old @unfinished).has(grave) or walk.unfinished.has(grave))
+    }
+
     // The store refuses a change that would put a grave on two walks.
     for grave in walk.unfinished { @unfinished.add_unique(grave) }
     @expires.add(walk.expires)
@@ -32,7 +36,14 @@ pub fn Walks.of(self, visitor: Name) -> Walk {
   @by_visitor.get(visitor) else fail Rejection.no_walk
 }
 
+// Whether the grave is an unfinished stop on this visitor's walk.
+pub spec fn Walks.has_stop(self, visitor: Name, grave: Name) -> Bool {
+  @by_visitor.row(visitor) is some(walk) and walk.unfinished.has(grave)
+}
+
 pub fn Walks.has_stop_at(self, grave: Name) -> Bool {
+  claim result == any visitor: Name { @has_stop(visitor, grave) }
+
   @by_visitor.count_by(it => it.unfinished, grave) > 0
 }
 

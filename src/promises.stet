@@ -1,0 +1,31 @@
+// The rules in NOTES.md, in the words that the claims use. Nothing here runs. It reads the tables
+// itself, so that a mistake in one of the code's helpers doesn't change a rule along with the code.
+import ./routes { visits }
+import ./state { State }
+import ./values { Name, RequestId }
+
+// ## A new walk
+
+pub spec fn is_wanted(state: State, grave: Name) -> Bool {
+  any id: RequestId { state.requests.is_waiting(id, grave) }
+}
+
+// It's on nobody's walk, it isn't with staff, and this visitor hasn't missed it.
+pub spec fn is_free_for(state: State, visitor: Name, grave: Name) -> Bool {
+  (every other: Name { not state.walks.has_stop(other, grave) })
+    and match state.misses.by_grave.row(grave) {
+      none => true
+      some(:once(by)) => by != visitor
+      some(:referred(..)) => false
+    }
+}
+
+// The new walk's unfinished stops are exactly the graves on its route. Somebody is waiting for each
+// of them, and each was free.
+pub spec fn stops_are_wanted(before: State, after: State, visitor: Name) -> Bool {
+  after.walks.by_visitor.row(visitor) is some(walk)
+    and (every grave: Name { walk.unfinished.has(grave) == visits(walk.route.legs, grave) })
+    and every grave in walk.unfinished {
+      is_wanted(before, grave) and is_free_for(before, visitor, grave)
+    }
+}
