@@ -12,6 +12,9 @@ import ./values { Name, RequestId }
 
 // Returns the reply.
 pub fn run(edit state: State, caller: Caller, command: Command, now: Moment) -> Text {
+  // No grave gets onto two walks, or onto one while it's with staff.
+  claim if succeeds and (old state).is_valid() { state.is_valid() }
+
   // Only staff can change the map or the accounts.
   claim if caller.role is not :staff {
     identical(state.cemetery, old state.cemetery) and identical(state.accounts, old state.accounts)
@@ -33,6 +36,15 @@ pub fn run(edit state: State, caller: Caller, command: Command, now: Moment) -> 
         and state.requests.by_id.row(id) is some(after)
         and after.answer != before.answer {
       before.answer is none and (caller.role is :staff or has_stop(old state, caller, before.grave))
+    }
+  }
+
+  // An answer leaves nobody waiting for its grave.
+  claim every id: RequestId {
+    if state.requests.by_id.row(id) is some(after)
+        and after.answer is not none
+        and (old state.requests.by_id).row(id) != some(after) {
+      not promises.is_wanted(state, after.grave)
     }
   }
 

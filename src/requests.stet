@@ -55,6 +55,12 @@ pub spec fn Requests.is_waiting(self, id: RequestId, grave: Name) -> Bool {
   @by_id.row(id) is some(request) and request.grave == grave and request.answer is none
 }
 
+pub fn Requests.has_open_for(self, grave: Name) -> Bool {
+  claim result == any id: RequestId { @is_waiting(id, grave) }
+
+  @by_id.count_by(it => it.open_by_grave, grave) > 0
+}
+
 // Each grave that somebody is waiting for, once, in the order of its oldest request.
 pub fn Requests.wanted_graves(self) -> List<Name> {
   claim every grave: Name {

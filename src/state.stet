@@ -5,6 +5,7 @@ import ./accounts { Accounts }
 import ./cemetery { Cemetery }
 import ./misses { Misses }
 import ./requests { Requests }
+import ./values { Name }
 import ./walks { Walks }
 
 pub data State {
@@ -19,21 +20,41 @@ pub State is store.Tables
 
 pub const database = saved_state.Database<State>.new()
 
+// A grave is an unfinished stop on one walk at most, and on none while it's with staff.
+pub spec fn State.is_valid(self) -> Bool {
+  every visitor: Name {
+    every grave: Name {
+      if @walks.has_stop(visitor, grave) {
+        @misses.by_grave.row(grave) is not some(:referred(..))
+          and every other: Name { other == visitor or not @walks.has_stop(other, grave) }
+      }
+    }
+  }
+}
+
+pub proof fn new_state_is_valid() { claim State {}.is_valid() }
+
 pub State is saved_state.Stored {
-  // This runs after every change, and nothing is saved if a rule is broken.
+  // This runs after every change, and nothing is saved if a rule is broken. It's also proved that
+  // no command or job can break one.
   fn rules(before: State, after: State, edit tx: saved_state.Tx) {
     requests = after.requests.by_id
 
     answers_are_final =
       requests.all_old_rows(before.requests.by_id, request => request.answer is none)
-    tx.guard_rule("an answer is never changed or removed", answers_are_final)
+    kept_answers = tx.keeps_rule("an answer is never changed or removed", answers_are_final)
+    proved require kept_answers
 
     nobody_is_left_out = requests.all_changes(before.requests.by_id, (_, _, request) => {
       answered = request else return true
-      answered.answer is none or requests.count_by(it => it.open_by_grave, answered.grave) == 0
+      answered.answer is none or not after.requests.has_open_for(answered.grave)
     })
 
-    tx.guard_rule("an answer goes to every family that's waiting for the grave", nobody_is_left_out)
+    kept_everyone = tx.keeps_rule(
+      "an answer goes to every family that's waiting for the grave",
+      nobody_is_left_out,
+    )
+    proved require kept_everyone
 
     stops_are_free = after.walks.by_visitor.all_changes(
       before.walks.by_visitor,
@@ -49,5 +70,10 @@ pub State is saved_state.Stored {
       },
     )
     tx.guard_rule("a grave that's with staff is on no walk", stops_are_free and referrals_are_free)
+
+    if not tx.skips_proof {
+      proved require if before.is_valid() { after.is_valid() }
+      proved require if before.is_valid() { stops_are_free and referrals_are_free }
+    }
   }
 }
