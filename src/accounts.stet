@@ -48,3 +48,10 @@ pub fn Accounts.enroll(edit self, role: Role, name: Name, token: TokenHash) {
 pub fn Accounts.set_token(edit self, name: Name, token: TokenHash?) {
   if not @by_name.update(name, account => { account.token = token }) { fail Rejection.no_account }
 }
+
+// Whether these are the accounts in `before`, except that this one has no token.
+pub spec fn Accounts.only_revokes(self, before: Accounts, name: Name) -> Bool {
+  before.by_name.row(name) is some(account)
+    and @by_name.row(name) == some(Account { ..account, token: none })
+    and @by_name.differs_only_at(before.by_name, name)
+}

@@ -12,7 +12,7 @@ import ./values { Name, RequestId }
 
 // Returns the reply.
 pub fn run(edit state: State, caller: Caller, command: Command, now: Moment) -> Text {
-  // No grave gets onto two walks, or onto one while it's with staff.
+  // No grave gets onto two walks, or onto one while it's with staff, and ids stay in order.
   claim if succeeds and (old state).is_valid() { state.is_valid() }
 
   // Only staff can change the map or the accounts.
@@ -67,6 +67,7 @@ pub fn run(edit state: State, caller: Caller, command: Command, now: Moment) -> 
     state.walks.by_visitor.row(caller.name) is some(walk)
       and walk.route.outing == outing
       and walk.route.keeps_promises(state.cemetery)
+      and walk.expires == now + Duration.from_seconds(outing.limit) + 1h
       and result == replies.directions(state.cemetery, walk)
   }
 
@@ -83,6 +84,43 @@ pub fn run(edit state: State, caller: Caller, command: Command, now: Moment) -> 
       } else {
         result == "OK {after.unfinished.size} blocked"
       }
+  }
+
+  // A visitor can always end their walk. That returns its unfinished stops, and does nothing else.
+  claim if command is :end_walk and caller.role is :visitor {
+    succeeds
+      and result == "OK {(old state.walks.by_visitor).row(caller.name)?.unfinished.size else 0}"
+      and promises.only_ends_walk(old state, state, caller.name)
+      and if (old state).is_valid() { promises.returns_stops(old state, state, caller.name) }
+  }
+
+  // So does revoking them, which also takes away their token and nobody else's.
+  claim if succeeds and command is :revoke(name) {
+    state.accounts.only_revokes(old state.accounts, name)
+      and promises.only_ends_walk(old state, state, name)
+      and if (old state).is_valid() { promises.returns_stops(old state, state, name) }
+  }
+
+  // A request is saved under its family's name, and the reply is its id.
+  claim if succeeds and command is :request(grave) {
+    any id: RequestId {
+      result == "OK {id}"
+        and state.requests.is_waiting(id, grave)
+        and state.requests.by_id.row(id)?.family == caller.name
+    }
+  }
+
+  // Only a family's own command makes a request, which goes behind all of the others.
+  claim every id: RequestId {
+    if (old state.requests.by_id).row(id) is none and state.requests.by_id.row(id) is some(added) {
+      command == :request(added.grave)
+        and caller.role is :family
+        and caller.name == added.family
+        and added.answer is none
+        and if (old state).is_valid() {
+          every other: RequestId { (old state.requests.by_id).row(other) is none or other < id }
+        }
+    }
   }
 
   if not access.may_run(caller.role, command) { fail Rejection.denied }

@@ -48,6 +48,21 @@ pub fn report_missing(edit state: State, visitor: Name, grave: Name, now: Moment
   state.misses.record(visitor, grave)
 }
 
+// This is the only change to the State that isn't a command.
+pub fn expire_walk(edit state: State, visitor: Name, now: Moment) {
+  claim if (old state.walks.by_visitor).row(visitor) is some(walk) and now >= walk.expires {
+    promises.only_ends_walk(old state, state, visitor)
+      and identical(state.accounts, old state.accounts)
+      and if (old state).is_valid() { promises.returns_stops(old state, state, visitor) }
+  } else {
+    identical(state, old state)
+  }
+
+  if state.walks.by_visitor.get(visitor) is some(walk) and now >= walk.expires {
+    _ = state.walks.end(visitor)
+  }
+}
+
 // Lets any visitor be sent to the grave again, as staff do once they've corrected its place.
 pub fn requeue(edit state: State, grave: Name) {
   _ = state.cemetery.grave(grave)

@@ -11,9 +11,14 @@ import server/config
 import server/jobs
 import server/listener
 import server/saved_state
+import ./dispatch
 import ./state { database }
 import ./talk
 import ./values { Name }
+
+// The claims about changes are on `commands.run` and `dispatch.expire_walk`, which these two call.
+// Any other way to change the State would get around them.
+claim never uses saved_state.Database.change except [talk.save, end_expired_walks]
 
 data Options is cli.Cli {
   listen: net.Address,  // where clients connect
@@ -33,7 +38,7 @@ fn end_expired_walks() {
   jobs.when_due(
     database,
     state => state.walks.by_visitor.times(it => it.expires),
-    (state, _, visitor) => { _ = state.walks.end(visitor) },
+    (state, tx, visitor) => dispatch.expire_walk(edit state, visitor, tx.now),
   )
 }
 

@@ -167,6 +167,23 @@ test "a stop can't be confirmed after its walk's expiry, even before the walk is
   })
 }
 
+test "a walk that has been replaced doesn't take the new one with it when its time is up" {
+  with_server(() => {
+    cole = request_graves(["ada"])
+    _ = enroll("visitor", "vic")
+    expect send("vic", "WALK north 1800 any").starts_with("OK 4\n")
+    expect send("vic", "PHOTO ada ada.jpg") == "OK 0 clear"
+    expect send("cole", "REQUEST ben") == "OK 2"
+
+    // The first walk is due, so the job that removes it races with the second.
+    move_clock(91m)
+    reply = simulate(only: [], () => send("vic", "WALK north 1800 any"))
+    expect reply.contains("stop ben ")
+    wait(1m)
+    expect statuses(cole) == ["photographed ada.jpg", "on_walk"]
+  })
+}
+
 test "a walk that ran out while the server was down expires when it starts" {
   with_server(() => {
     cole = request_graves(["ada"])

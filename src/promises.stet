@@ -29,3 +29,25 @@ pub spec fn stops_are_wanted(before: State, after: State, visitor: Name) -> Bool
       is_wanted(before, grave) and is_free_for(before, visitor, grave)
     }
 }
+
+// ## The end of a walk
+
+// The visitor's walk is gone. The other walks, the requests, the misses and the map are as they
+// were.
+pub spec fn only_ends_walk(before: State, after: State, visitor: Name) -> Bool {
+  after.walks.by_visitor.row(visitor) is none
+    and after.walks.by_visitor.differs_only_at(before.walks.by_visitor, visitor)
+    and identical(after, State { ..before, walks: after.walks, accounts: after.accounts })
+}
+
+// Each of the visitor's unfinished stops can be handed out again, to anyone who hasn't missed it.
+pub spec fn returns_stops(before: State, after: State, visitor: Name) -> Bool {
+  every grave: Name {
+    every next: Name {
+      if before.walks.has_stop(visitor, grave)
+          and before.misses.by_grave.row(grave) != some(:once(next)) {
+        is_free_for(after, next, grave)
+      }
+    }
+  }
+}

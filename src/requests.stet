@@ -43,6 +43,11 @@ pub Requests is store.Tables
 
 pub fn Requests.new() -> Requests { Requests {} }
 
+// No request has an id that's still to be given out.
+pub spec fn Requests.is_valid(self) -> Bool {
+  every id: RequestId { @by_id.row(id) is none or id <= @last_id }
+}
+
 // The open requests, oldest first.
 pub fn Requests.queue(
   self,

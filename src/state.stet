@@ -20,9 +20,10 @@ pub State is store.Tables
 
 pub const database = saved_state.Database<State>.new()
 
-// A grave is an unfinished stop on one walk at most, and on none while it's with staff.
+// A grave is an unfinished stop on one walk at most, and on none while it's with staff. The next
+// request's id is the highest yet.
 pub spec fn State.is_valid(self) -> Bool {
-  every visitor: Name {
+  @requests.is_valid() and every visitor: Name {
     every grave: Name {
       if @walks.has_stop(visitor, grave) {
         @misses.by_grave.row(grave) is not some(:referred(..))
