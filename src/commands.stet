@@ -59,8 +59,14 @@ pub fn run(edit state: State, caller: Caller, command: Command, now: Moment) -> 
     }
   }
 
-  // Only the visitor who has the stop can report a grave missing.
-  claim if succeeds and command is :missing(grave) { has_stop(old state, caller, grave) }
+  // A stop can be confirmed by its own visitor until their walk expires, and by nobody else.
+  claim if command is :photographed(grave, _) | :missing(grave) {
+    succeeds
+        == (has_stop(old state, caller, grave)
+          and (old state.walks.by_visitor).row(caller.name) is some(walk)
+          and now < walk.expires)
+      and if succeeds { promises.finishes_stop(old state, state, caller.name, grave) }
+  }
 
   // A new walk is the one that was asked for, it keeps its promises, and the reply describes it.
   claim if succeeds and command is :begin_walk(outing) {
@@ -121,6 +127,43 @@ pub fn run(edit state: State, caller: Caller, command: Command, now: Moment) -> 
           every other: RequestId { (old state.requests.by_id).row(other) is none or other < id }
         }
     }
+  }
+
+  // A miss is always recorded, and it leaves the requests alone.
+  claim if succeeds and command is :missing(grave) and (old state).is_valid() {
+    promises.records_miss(old state, state, caller.name, grave)
+      and identical(state.requests, old state.requests)
+  }
+
+  // A photograph, an answer or REQUEUE clears a grave's misses. Only MISSING changes them
+  // otherwise.
+  claim every grave: Name {
+    if succeeds and promises.settles(command, grave) {
+      state.misses.by_grave.row(grave) is none
+    } else if succeeds and command != :missing(grave) {
+      state.misses.by_grave.row(grave) == (old state.misses.by_grave).row(grave)
+    }
+  }
+
+  // No visitor can send a grave to staff alone, and nobody but staff can take one back.
+  claim every grave: Name {
+    was_with_staff = promises.is_with_staff(old state, grave)
+    if promises.is_with_staff(state, grave) and not was_with_staff {
+      has_stop(old state, caller, grave)
+        and (old state.misses.by_grave).row(grave) is some(:once(first))
+        and first != caller.name
+    } else if was_with_staff
+        and not promises.is_with_staff(state, grave)
+        and (old state).is_valid() {
+      caller.role is :staff
+    }
+  }
+
+  // A walk is changed only by its own visitor, or by staff who revoke them.
+  claim every visitor: Name {
+    state.walks.by_visitor.row(visitor) == (old state.walks.by_visitor).row(visitor)
+      or (caller.role is :visitor and caller.name == visitor)
+      or (caller.role is :staff and command == :revoke(visitor))
   }
 
   if not access.may_run(caller.role, command) { fail Rejection.denied }

@@ -1,5 +1,6 @@
 // The rules in NOTES.md, in the words that the claims use. Nothing here runs. It reads the tables
 // itself, so that a mistake in one of the code's helpers doesn't change a rule along with the code.
+import ./protocol { Command }
 import ./routes { visits }
 import ./state { State }
 import ./values { Name, RequestId }
@@ -49,5 +50,42 @@ pub spec fn returns_stops(before: State, after: State, visitor: Name) -> Bool {
         is_free_for(after, next, grave)
       }
     }
+  }
+}
+
+// ## Confirming a stop
+
+// That stop is finished. The rest of the walk is as it was.
+pub spec fn finishes_stop(before: State, after: State, visitor: Name, grave: Name) -> Bool {
+  before.walks.by_visitor.row(visitor) is some(was)
+    and after.walks.by_visitor.row(visitor) is some(walk)
+    and walk.route == was.route
+    and walk.expires == was.expires
+    and every stop: Name {
+      walk.unfinished.has(stop) == (was.unfinished.has(stop) and stop != grave)
+    }
+}
+
+// ## Graves that can't be found
+
+pub spec fn is_with_staff(state: State, grave: Name) -> Bool {
+  state.misses.by_grave.row(grave) is some(:referred(..))
+}
+
+// It's the grave's first miss, or else it's the second visitor's, and the grave goes to staff.
+pub spec fn records_miss(before: State, after: State, visitor: Name, grave: Name) -> Bool {
+  miss = after.misses.by_grave.row(grave)
+  match before.misses.by_grave.row(grave) {
+    none => miss == some(:once(visitor))
+    some(:once(first)) => first != visitor and miss == some(:referred(first, visitor))
+    some(:referred(..)) => false
+  }
+}
+
+// Whether the command is one that clears the grave's misses.
+pub spec fn settles(command: Command, grave: Name) -> Bool {
+  match command {
+    :photographed(name, _) | :answer(name, _) | :requeue(name) => name == grave
+    else => false
   }
 }

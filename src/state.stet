@@ -20,13 +20,14 @@ pub State is store.Tables
 
 pub const database = saved_state.Database<State>.new()
 
-// A grave is an unfinished stop on one walk at most, and on none while it's with staff. The next
-// request's id is the highest yet.
+// A grave is an unfinished stop on one walk at most, and not while it's with staff, or for a
+// visitor who has missed it. The next request's id is the highest yet.
 pub spec fn State.is_valid(self) -> Bool {
   @requests.is_valid() and every visitor: Name {
     every grave: Name {
       if @walks.has_stop(visitor, grave) {
         @misses.by_grave.row(grave) is not some(:referred(..))
+          and @misses.by_grave.row(grave) != some(:once(visitor))
           and every other: Name { other == visitor or not @walks.has_stop(other, grave) }
       }
     }
