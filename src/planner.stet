@@ -1,8 +1,10 @@
 // Plans a walk. It starts as the quickest round trip to the oldest grave that the visitor can
 // reach. The other graves are then tried, those least out of that way first, and each one that fits
 // goes where it adds the least time.
+part proofs/planner
+
 import graph
-import ./cemetery { Cemetery }
+import ./cemetery { Cemetery, Footpath }
 import ./routes { Leg, Outing, Route }
 import ./values { Name, Seconds }
 
@@ -19,16 +21,33 @@ pub fn plan(cemetery: Cemetery, outing: Outing, queue: [Name]) -> Route? {
     }
   }
 
+  // If any route at all could get to a grave, this one has that grave or an older one.
+  claim every at in 0..queue.size {
+    if routes.is_in_reach(cemetery, outing, queue[at]) {
+      result is some(route) and any i in 0..=at { routes.visits(route.legs, queue[i]) }
+    }
+  }
+
   ways = Ways(cemetery, outing.is_step_free)
   var tour = Tour(ways, ways.number_of(outing.gate))
-  var reachable = queue
-    .map(grave => ways.stop_at(cemetery, grave))
-    .filter(stop => tour.round_trip_to(stop) is some(seconds) and seconds <= outing.limit)
+  spec from_gate = tour.waypoints[0].quickest
+  prove ways.has_no_shortcut(cemetery, outing, from_gate)
+  var reachable = tour.stops_in_reach(ways, cemetery, queue, outing.limit)
+  prove every grave in queue {
+    if routes.is_in_reach(cemetery, outing, grave) {
+      ways.trip_fits(cemetery, from_gate, grave, outing.limit)
+    }
+  } by {
+    no_route_is_quicker(ways, cemetery, outing, from_gate, grave)
+  }
+
   if reachable.is_empty() { return none }
 
+  spec oldest = reachable[0].grave
   tour.add_if_it_fits(ways, reachable.remove(0), outing.limit)
   reachable.sort_by_int(stop => tour.least_detour(stop.place).seconds)  // Ties stay oldest first.
   for stop in reachable {
+    invariant tour.stops_at(oldest)
     invariant every grave: Name {
       if tour.stops_at(grave) { queue.has(grave) }
     }
@@ -56,12 +75,27 @@ type Ways {
 data Stop { grave: Name, place: Size, seconds: Seconds }
 
 fn Ways.new(cemetery: Cemetery, is_step_free: Bool) -> Ways {
+  claim result.has_every_path(cemetery, is_step_free)
+
   places = cemetery.places.all().keys()
   var numbers = Map<Name, Size>()
   for number, place in places { numbers[place] = number }
 
   var paths = List<(Name, Seconds)>(), edges = List<(Int, Int)>()
   for row in cemetery.paths.all() {
+    invariant paths.size == edges.size
+    invariant every name: Name {
+      if cemetery.paths.row(name) is some(path)
+          and is_usable(path, is_step_free)
+          and _rest.rows_left().get(name) is none {
+        numbers.get(path.from) is some(from)
+          and numbers.get(path.to) is some(to)
+          and any e in 0..edges.size {
+            edges[e].0 == from and edges[e].1 == to and paths[e].1 == path.seconds
+          }
+      }
+    }
+
     path = row.value()
     if not path.is_open or (is_step_free and path.surface is :steps) { continue }
     paths.push((row.key(), path.seconds))
@@ -84,6 +118,9 @@ fn Ways.stop_at(self, cemetery: Cemetery, name: Name) -> Stop {
 }
 
 fn Ways.quickest_from(self, place: Size) -> graph.ShortestPaths {
+  claim result.cost(place) == some(0)
+  claim @is_relaxed(result)
+
   // allow(slow-guard): it checks the list of starts, which has one item.
   @network.shortest_paths([place], @costs)
 }
@@ -129,12 +166,44 @@ fn Tour.stop_count(self) -> Int { @waypoints.size - 1 }
 
 fn Tour.next(self, at: Size) -> read Waypoint { @waypoints[(at + 1) % @waypoints.size] }
 
+// The stops that would fit in the time on a walk of their own, in the queue's order.
+fn Tour.stops_in_reach(
+  self,
+  ways: Ways,
+  cemetery: Cemetery,
+  queue: [Name],
+  limit: Seconds,
+) -> List<Stop> {
+  spec from_gate = @waypoints[0].quickest
+  claim every stop in result {
+    queue.has(stop.grave)
+      and from_gate.cost(stop.place) is some(seconds)
+      and 2 * seconds + stop.seconds <= limit
+  }
+
+  claim every at in 0..queue.size {
+    if ways.trip_fits(cemetery, from_gate, queue[at], limit) {
+      result.size > 0 and any i in 0..=at { queue[i] == result[0].grave }
+    }
+  }
+
+  queue
+    .map(grave => ways.stop_at(cemetery, grave))
+    .filter(stop => @round_trip_to(stop) is some(seconds) and seconds <= limit)
+}
+
 // How long a walk with only this stop would take, or none if there's no way there.
 fn Tour.round_trip_to(self, stop: Stop) -> Int? {
   2 * (try @waypoints[0].quickest.cost(stop.place)) + stop.seconds
 }
 
 fn Tour.least_detour(self, place: Size) -> Detour {
+  claim if @waypoints.size == 1
+      and @waypoints[0].quickest.cost(@waypoints[0].place) == some(0)
+      and @waypoints[0].quickest.cost(place) is some(seconds) {
+    result.seconds <= 2 * seconds
+  }
+
   var least = Detour { after: 0, seconds: Int.max_value() }
   for at, here in @waypoints {
     next = @next(at)
@@ -149,6 +218,10 @@ fn Tour.add_if_it_fits(edit self, ways: Ways, stop: Stop, limit: Seconds) {
   claim every grave: Name {
     if grave != stop.grave { @stops_at(grave) == (old self).stops_at(grave) }
   }
+
+  claim @stops_at(stop.grave)
+    == ((old self).stops_at(stop.grave)
+      or old @seconds + (old self).least_detour(stop.place).seconds + stop.seconds <= limit)
 
   detour = @least_detour(stop.place)
   seconds = @seconds + detour.seconds + stop.seconds

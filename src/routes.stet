@@ -84,6 +84,14 @@ pub spec fn Route.keeps_promises(self, cemetery: Cemetery) -> Bool {
     and has_no_second_visit(@legs)
 }
 
+// Some route, however it might be found, visits the grave and keeps all of those promises.
+pub spec fn is_in_reach(cemetery: Cemetery, outing: Outing, grave: Name) -> Bool {
+  opaque
+  any route: Route {
+    route.outing == outing and route.keeps_promises(cemetery) and visits(route.legs, grave)
+  }
+}
+
 // ## The check
 
 // A route that was sound can stop being so, when the map changes.

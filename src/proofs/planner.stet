@@ -1,0 +1,125 @@
+// Why the planner overlooks no grave: no route gets to one and back in less than twice the time
+// that the search from the gate found.
+part of planner
+
+spec fn is_usable(path: Footpath, is_step_free: Bool) -> Bool {
+  path.is_open and (path.surface is :level or not is_step_free)
+}
+
+// The network has an edge from one place to the other that takes this long.
+spec fn Ways.joins(self, from: Name, to: Name, seconds: Int) -> Bool {
+  @numbers.get(from) is some(start) and @numbers.get(to) is some(end) and any e in 0..@costs.size {
+    @costs[e] == seconds and @network.has_numbered_edge(start, end, e)
+  }
+}
+
+spec fn Ways.has_every_path(self, cemetery: Cemetery, is_step_free: Bool) -> Bool {
+  every name: Name {
+    if cemetery.paths.row(name) is some(path) and is_usable(path, is_step_free) {
+      @joins(path.from, path.to, path.seconds) and @joins(path.to, path.from, path.seconds)
+    }
+  }
+}
+
+// No edge leads anywhere sooner than the search says.
+spec fn Ways.is_relaxed(self, quickest: graph.ShortestPaths) -> Bool {
+  every node in 0..@network.graph.node_count {
+    not quickest.has_path(node) or @network.out_edges_are_relaxed(quickest, node, @costs)
+  }
+}
+
+// It's the largest Int if the search didn't get there.
+spec fn Ways.seconds_to(self, quickest: graph.ShortestPaths, place: Name) -> Int {
+  if @numbers.get(place) is some(number) { quickest.cost_spec(number) } else { Int.max_value() }
+}
+
+spec fn Ways.has_no_shortcut(
+  self,
+  cemetery: Cemetery,
+  outing: Outing,
+  from_gate: graph.ShortestPaths,
+) -> Bool {
+  @seconds_to(from_gate, outing.gate) == 0 and every name: Name {
+    if cemetery.paths.row(name) is some(path) and is_usable(path, outing.is_step_free) {
+      @seconds_to(from_gate, path.to) <= @seconds_to(from_gate, path.from) + path.seconds
+        and @seconds_to(from_gate, path.from) <= @seconds_to(from_gate, path.to) + path.seconds
+    }
+  }
+}
+
+// The planner's test of whether a grave is in reach.
+spec fn Ways.trip_fits(
+  self,
+  cemetery: Cemetery,
+  from_gate: graph.ShortestPaths,
+  name: Name,
+  limit: Int,
+) -> Bool {
+  cemetery.graves.row(name) is some(grave)
+    and 2 * @seconds_to(from_gate, grave.place) + grave.seconds <= limit
+}
+
+proof fn no_route_is_quicker(
+  ways: Ways,
+  cemetery: Cemetery,
+  outing: Outing,
+  from_gate: graph.ShortestPaths,
+  grave: Name,
+) {
+  require ways.has_no_shortcut(cemetery, outing, from_gate)
+  claim if routes.is_in_reach(cemetery, outing, grave) {
+    ways.trip_fits(cemetery, from_gate, grave, outing.limit)
+  }
+
+  prove every route: Route {
+    if route.outing == outing
+        and route.keeps_promises(cemetery)
+        and routes.visits(route.legs, grave) {
+      ways.trip_fits(cemetery, from_gate, grave, outing.limit)
+    }
+  } by {
+    if route.legs.find_where(leg => leg.action == :visit(grave)) is some(at) {
+      way_there(ways, cemetery, route, from_gate, at)
+      way_back(ways, cemetery, route, from_gate, at)
+      prove route.legs.sum(leg => leg.seconds)
+        == route.legs[..at].sum(leg => leg.seconds)
+          + route.legs[at].seconds
+          + route.legs[at + 1..].sum(leg => leg.seconds)
+    }
+  }
+}
+
+// The legs before this one take at least the search's time.
+proof fn way_there(
+  ways: Ways,
+  cemetery: Cemetery,
+  route: Route,
+  from_gate: graph.ShortestPaths,
+  at: Int,
+) {
+  require ways.has_no_shortcut(cemetery, route.outing, from_gate),
+    route.keeps_promises(cemetery),
+    0 <= at < route.legs.size
+  claim ways.seconds_to(from_gate, route.legs[at].from) <= route.legs[..at].sum(leg => leg.seconds)
+  decreases at
+
+  if at > 0 { way_there(ways, cemetery, route, from_gate, at - 1) }
+}
+
+// So do the legs after it, since a path takes the same time both ways.
+proof fn way_back(
+  ways: Ways,
+  cemetery: Cemetery,
+  route: Route,
+  from_gate: graph.ShortestPaths,
+  at: Int,
+) {
+  require ways.has_no_shortcut(cemetery, route.outing, from_gate),
+    route.keeps_promises(cemetery),
+    0 <= at < route.legs.size
+  claim ways.seconds_to(from_gate, route.legs[at].to)
+    <= route.legs[at + 1..].sum(leg => leg.seconds)
+  decreases route.legs.size - at
+
+  if at + 1 < route.legs.size { way_back(ways, cemetery, route, from_gate, at + 1) }
+}
