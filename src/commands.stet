@@ -81,6 +81,15 @@ pub fn run(edit state: State, caller: Caller, command: Command, now: Moment) -> 
     promises.stops_are_wanted(old state, state, caller.name)
   }
 
+  // If any walk could serve a request, the visitor gets one, and it serves that or an older one.
+  claim if command is :begin_walk(outing) and caller.role is :visitor {
+    every id: RequestId {
+      if promises.could_serve(old state, caller.name, outing, id) {
+        succeeds and promises.serves_by(state, caller.name, id)
+      }
+    }
+  }
+
   // A visitor who confirms a stop is told "clear" exactly when their route is still good.
   claim if succeeds and command is :photographed(..) | :missing(_) {
     (old state.walks.by_visitor).row(caller.name) is some(before)

@@ -6,7 +6,7 @@ import ./rejection { Rejection }
 import ./requests { Answer }
 import ./routes { Outing }
 import ./state { State }
-import ./values { Link, Name }
+import ./values { Link, Name, RequestId }
 
 pub fn begin_walk(edit state: State, visitor: Name, outing: Outing, now: Moment) {
   // A route's promises are about its own outing, so that has to be the one that was asked for.
@@ -17,6 +17,12 @@ pub fn begin_walk(edit state: State, visitor: Name, outing: Outing, now: Moment)
   }
 
   claim if succeeds { promises.stops_are_wanted(old state, state, visitor) }
+
+  claim every id: RequestId {
+    if promises.could_serve(old state, visitor, outing, id) {
+      succeeds and promises.serves_by(state, visitor, id)
+    }
+  }
 
   if state.cemetery.places.get(outing.gate) is not some(:gate) { fail Rejection.no_gate }
   if state.walks.has_unfinished_stops(visitor) { fail Rejection.walking }
@@ -32,6 +38,8 @@ fn graves_for(state: State, visitor: Name) -> List<Name> {
     result.has(grave)
       == (promises.is_wanted(state, grave) and promises.is_free_for(state, visitor, grave))
   }
+
+  claim state.requests.is_oldest_first(result)
 
   state.requests.wanted_graves()
     .filter(grave => not state.walks.has_stop_at(grave) and state.misses.may_send(visitor, grave))

@@ -1,7 +1,7 @@
 // The rules in NOTES.md, in the words that the claims use. Nothing here runs. It reads the tables
 // itself, so that a mistake in one of the code's helpers doesn't change a rule along with the code.
 import ./protocol { Command }
-import ./routes { visits }
+import ./routes { Outing, visits }
 import ./state { State }
 import ./values { Name, RequestId }
 
@@ -29,6 +29,23 @@ pub spec fn stops_are_wanted(before: State, after: State, visitor: Name) -> Bool
     and every grave in walk.unfinished {
       is_wanted(before, grave) and is_free_for(before, visitor, grave)
     }
+}
+
+// The visitor has no unfinished stops, the request is open, its grave is free, and some route could
+// get there.
+pub spec fn could_serve(state: State, visitor: Name, outing: Outing, id: RequestId) -> Bool {
+  (every grave: Name { not state.walks.has_stop(visitor, grave) })
+    and state.requests.by_id.row(id) is some(request)
+    and request.answer is none
+    and is_free_for(state, visitor, request.grave)
+    and routes.is_in_reach(state.cemetery, outing, request.grave)
+}
+
+// The visitor has an unfinished stop for this request, or for an older one.
+pub spec fn serves_by(state: State, visitor: Name, id: RequestId) -> Bool {
+  any grave: Name {
+    state.walks.has_stop(visitor, grave) and state.requests.was_wanted_by(id, grave)
+  }
 }
 
 // ## The end of a walk

@@ -60,6 +60,22 @@ pub spec fn Requests.is_waiting(self, id: RequestId, grave: Name) -> Bool {
   @by_id.row(id) is some(request) and request.grave == grave and request.answer is none
 }
 
+// Whether the grave has an open request that's at least as old as `id`.
+pub spec fn Requests.was_wanted_by(self, id: RequestId, grave: Name) -> Bool {
+  any older: RequestId { older <= id and @is_waiting(older, grave) }
+}
+
+// Whether each grave's oldest open request is older than those of the graves after it.
+pub spec fn Requests.is_oldest_first(self, graves: [Name]) -> Bool {
+  every j in 0..graves.size {
+    every i in 0..=j {
+      every id: RequestId {
+        if @is_waiting(id, graves[j]) { @was_wanted_by(id, graves[i]) }
+      }
+    }
+  }
+}
+
 pub fn Requests.has_open_for(self, grave: Name) -> Bool {
   claim result == any id: RequestId { @is_waiting(id, grave) }
 
@@ -72,7 +88,13 @@ pub fn Requests.wanted_graves(self) -> List<Name> {
     result.has(grave) == any id: RequestId { @is_waiting(id, grave) }
   }
 
+  claim @is_oldest_first(result)
+
   ids = @queue().keys()
+  prove every j in 0..ids.size {
+    every i in 0..j { ids[i] < ids[j] }
+  }
+
   prove every id: RequestId {
     ids.has(id) == (@by_id.row(id) is some(request) and request.answer is none)
   }
@@ -82,6 +104,8 @@ pub fn Requests.wanted_graves(self) -> List<Name> {
     invariant every grave: Name {
       graves.has(grave) == any i in 0..done { @is_waiting(ids[i], grave) }
     }
+
+    invariant @is_oldest_first(graves.keys())
 
     request = @by_id.get(id) else panic("the queue has only stored requests")
     graves.add(request.grave)
