@@ -1,3 +1,4 @@
+import random
 import ./cemetery { Grave, Surface }
 import ./helpers { as_staff, small_cemetery }
 import ./state { State }
@@ -58,14 +59,17 @@ test "a grave at the gate needs no paths, and a walk has 100 stops at most" {
 type Spot = Int where 0 <= it < 6
 type Short = Int where 1 <= it <= 20
 type Limit = Int where 1 <= it <= 120
-data Lane { from: Spot, to: Spot, seconds: Short, has_steps: Bool, is_closed: Bool }
-data Plot { spot: Spot, seconds: Short }
+
+// Spot 0 is the gate.
+data Lane { from: Size, to: Size, seconds: Seconds, has_steps: Bool, is_closed: Bool }
+data Plot { spot: Size, seconds: Seconds }
 
 const no_way = 1_000_000
 
-fn distances_from_gate(lanes: [Lane]) -> List<Int> {
-  var distances: List<Int> = [0, no_way, no_way, no_way, no_way, no_way]
-  for _ in 0..6 {
+fn distances_from_gate(spots: Size, lanes: [Lane]) -> List<Int> {
+  var distances = List.filled(spots, no_way)
+  distances[0] = 0
+  for _ in 0..spots {
     for lane in lanes {
       distances[lane.to] = min(distances[lane.to], distances[lane.from] + lane.seconds)
       distances[lane.from] = min(distances[lane.from], distances[lane.to] + lane.seconds)
@@ -75,9 +79,9 @@ fn distances_from_gate(lanes: [Lane]) -> List<Int> {
   distances
 }
 
-fn cemetery_of(lanes: [Lane], plots: [Plot]) -> Cemetery {
+fn cemetery_of(spots: Size, lanes: [Lane], plots: [Plot]) -> Cemetery {
   var cemetery = Cemetery.new()
-  for spot in 0..6 {
+  for spot in 0..spots {
     cemetery.set_place("p{spot}", if spot == 0 { :gate } else { :junction })
   }
 
@@ -96,15 +100,12 @@ fn cemetery_of(lanes: [Lane], plots: [Plot]) -> Cemetery {
   cemetery
 }
 
-// `plan` itself panics on a route that isn't sound.
-test "a walk has the oldest grave in reach, and every one if there's plenty of time" (
-  lanes: List<Lane>,
-  plots: List<Plot>,
-  limit: Limit,
-  is_step_free: Bool,
-) {
+// The plots are the queue, oldest first. `plan` itself panics on a route that isn't sound, and no
+// proof rules that out.
+fn expect_good_plan(spots: Size, lanes: [Lane], plots: [Plot], limit: Seconds, is_step_free: Bool) {
   distances = distances_from_gate(
-    lanes.filter(lane => not lane.is_closed and not (is_step_free and lane.has_steps))
+    spots,
+    lanes.filter(lane => not lane.is_closed and not (is_step_free and lane.has_steps)),
   )
   var queue = List<Name>(), in_reach = List<Name>(), separate_trips = 0
   for i, plot in plots {
@@ -116,11 +117,54 @@ test "a walk has the oldest grave in reach, and every one if there's plenty of t
     }
   }
 
-  found = plan(cemetery_of(lanes, plots), Outing { gate: "p0", limit, is_step_free }, queue)
+  found = plan(cemetery_of(spots, lanes, plots), Outing { gate: "p0", limit, is_step_free }, queue)
   expect (found is none) == in_reach.is_empty()
   route = found else return
   expect route.graves().has(in_reach[0])
   expect route.graves().all(grave => in_reach.has(grave))
   expect route.seconds() <= separate_trips
   if separate_trips <= limit { expect route.graves().size == min(in_reach.size, 100) }
+}
+
+test "a walk has the oldest grave in reach, and every one if there's plenty of time" (
+  lanes: List<(Spot, Spot, Short, Bool, Bool)>,
+  plots: List<(Spot, Short)>,
+  limit: Limit,
+  is_step_free: Bool,
+) {
+  expect_good_plan(
+    6,
+    lanes.map(((from, to, seconds, has_steps, is_closed)) => Lane {
+      from,
+      to,
+      seconds,
+      has_steps,
+      is_closed,
+    }),
+    plots.map(((spot, seconds)) => Plot { spot, seconds }),
+    limit,
+    is_step_free,
+  )
+}
+
+// Lanes join spots that are close in number, so the ways are long and have many forks.
+test "the same holds on a large map, whether its times are all alike or far apart" (seed: u64) {
+  var rng = random.new(seed)
+  spots = 20 + rng.below(130)
+  longest = [1, 3, 300][rng.below(3)]
+  lanes = List.filled_by(spots * (2 + rng.below(3)), i => Lane {
+    from: i % spots,
+    to: (i + 1 + rng.below(6)) % spots,
+    seconds: 1 + rng.below(longest),
+    has_steps: rng.below(5) == 0,
+    is_closed: rng.below(8) == 0,
+  })
+
+  plots = List.filled_by(rng.below(140), _ => Plot {
+    spot: rng.below(spots),
+    seconds: 1 + rng.below(longest),
+  })
+
+  limit = min(1 + rng.below(longest * [10, 100, 10_000][rng.below(3)]), 86_400)
+  expect_good_plan(spots, lanes, plots, limit, is_step_free: rng.below(2) == 0)
 }
