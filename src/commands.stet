@@ -116,6 +116,15 @@ pub fn run(edit state: State, caller: Caller, command: Command, now: Moment) -> 
       and if (old state).is_valid() { promises.returns_stops(old state, state, name) }
   }
 
+  // A family's request is refused only if the grave isn't on the map, or a quota has been reached.
+  claim if command is :request(grave) and caller.role is :family {
+    if (old state.cemetery.graves).row(grave) is none {
+      fails :no_grave
+    } else {
+      succeeds or (fails :full and promises.is_full(old state, caller.name, grave))
+    }
+  }
+
   // A request is saved under its family's name, and the reply is its id.
   claim if succeeds and command is :request(grave) {
     any id: RequestId {
@@ -124,6 +133,19 @@ pub fn run(edit state: State, caller: Caller, command: Command, now: Moment) -> 
         and state.requests.by_id.row(id)?.family == caller.name
     }
   }
+
+  // To CANCEL, another family's request is just like one that doesn't exist.
+  claim if command is :cancel(id) and caller.role is :family {
+    match (old state.requests.by_id).row(id) {
+      some(own) if own.family == caller.name and own.answer is none =>
+        succeeds and result == "OK" and state.requests.by_id.row(id) is none
+      some(own) if own.family == caller.name => fails :answered
+      else => fails :no_request
+    }
+  }
+
+  // A family's other commands are denied, whatever is stored.
+  claim if caller.role is :family and command is not :request(_) | :cancel(_) { fails :denied }
 
   // Only a family's own command makes a request, which goes behind all of the others.
   claim every id: RequestId {

@@ -5,6 +5,15 @@ import ./routes { Outing, visits }
 import ./state { State }
 import ./values { Name, RequestId }
 
+// ## A new request
+
+pub spec fn is_full(state: State, family: Name, grave: Name) -> Bool {
+  requests = state.requests.by_id
+  requests.rows_with(it => it.is_open, "open").size() >= 100_000
+    or requests.rows_with(it => it.open_by_family, family).size() >= 500
+    or requests.rows_with(it => it.open_by_grave, grave).size() >= 10_000
+}
+
 // ## A new walk
 
 pub spec fn is_wanted(state: State, grave: Name) -> Bool {

@@ -1,10 +1,12 @@
 // The commands that only read.
 import ./access
 import ./accounts { Caller }
+import ./cemetery { Cemetery }
 import ./protocol { Query }
 import ./rejection { Rejection }
 import ./replies { listing }
 import ./state { State }
+import ./values { Name }
 
 const page_size = 500
 
@@ -23,29 +25,29 @@ pub fn run(state: State, caller: Caller, query: Query) -> Text {
     }
   }
 
+  // REQUESTS is written from the family's own rows, the walks and the misses, and nothing else.
+  claim if query is :requests(after) {
+    if caller.role is :family {
+      own = state.requests.of_family(caller.name, after, page_size)
+      succeeds and result == replies.request_listing(own, state.walks, state.misses)
+    } else {
+      fails :denied
+    }
+  }
+
   if not access.may_ask(caller.role, query) { fail Rejection.denied }
 
   match query {
-    :places(after) => {
-      page = state.cemetery.places.all().after(after).limit(page_size)
-      listing(page.map(row => "{row.key()} {row.value().name}"))
-    }
-    :paths(after) => {
-      page = state.cemetery.paths.all().after(after).limit(page_size)
-      listing(page.map(row => replies.path_line(row.key(), row.value())))
-    }
-    :graves(after) => {
-      page = state.cemetery.graves.all().after(after).limit(page_size)
-      listing(page.map(row => replies.grave_line(row.key(), row.value())))
-    }
+    :places(after) => list_places(state.cemetery, after)
+    :paths(after) => list_paths(state.cemetery, after)
+    :graves(after) => list_graves(state.cemetery, after)
     :requests(after) => {
-      own = state.requests.by_id.all_with_key(it => it.family, caller.name)
-      page = own.after(after).limit(page_size)
-      listing(page.map(row => replies.request_line(state, row.key(), row.value())))
+      page = state.requests.of_family(caller.name, after, page_size)
+      replies.request_listing(page, state.walks, state.misses)
     }
     :queue(after) => {
-      page = state.requests.queue().after(after).limit(page_size)
-      listing(page.map(row => replies.request_line(state, row.key(), row.value())))
+      page = state.requests.queue().after(after).limit(page_size).to_list()
+      replies.request_listing(page, state.walks, state.misses)
     }
     :referred(after) => {
       referred = state.misses.by_grave.all_with_key(it => it.status, "referred")
@@ -54,4 +56,40 @@ pub fn run(state: State, caller: Caller, query: Query) -> Text {
     }
     :route => replies.directions(state.cemetery, state.walks.of(caller.name))
   }
+}
+
+fn list_places(cemetery: Cemetery, after: Name?) -> Text {
+  page = cemetery.places.all().after(after).limit(page_size)
+  listing(page.map(row => "{row.key()} {row.value().name}"))
+}
+
+fn list_paths(cemetery: Cemetery, after: Name?) -> Text {
+  page = cemetery.paths.all().after(after).limit(page_size)
+  listing(page.map(row => replies.path_line(row.key(), row.value())))
+}
+
+fn list_graves(cemetery: Cemetery, after: Name?) -> Text {
+  page = cemetery.graves.all().after(after).limit(page_size)
+  listing(page.map(row => replies.grave_line(row.key(), row.value())))
+}
+
+// ## Privacy
+
+type Outcome = replied(Text) | rejected(Rejection)
+
+fn outcome_of(state: State, caller: Caller, query: Query) -> Outcome {
+  :replied(run(state, caller, query) catch reason { return :rejected(reason) })
+}
+
+// Apart from REQUESTS, no query tells a family or a visitor anything about the requests or the
+// misses, even by a rejection. Nothing calls this: it's here to be proved.
+pub fn hides_requests(edit state: State, take other: State, caller: Caller, query: Query) -> Bool
+    fails nothing {
+  claim result
+
+  if caller.role is :staff or query is :requests(_) { return true }
+  before = outcome_of(state, caller, query)
+  state.requests = take other.requests
+  state.misses = take other.misses
+  before == outcome_of(state, caller, query)
 }

@@ -1,12 +1,11 @@
 // The replies that take more than a word or two.
 import ./cemetery { Cemetery, Footpath, Grave }
-import ./misses { Miss }
+import ./misses { Miss, Misses }
 import ./rejection { Rejection }
 import ./requests { Request }
 import ./routes { Leg }
-import ./state { State }
 import ./values { RequestId }
-import ./walks { Walk }
+import ./walks { Walk, Walks }
 
 pub fn listing(lines: [Text]) -> Text {
   var reply = "OK {lines.size}"
@@ -23,10 +22,15 @@ pub fn grave_line(name: Str, grave: Grave) -> Text {
   "{name} {grave.place} {grave.seconds} {grave.description}"
 }
 
-pub fn request_line(state: State, id: RequestId, request: Request) -> Text {
+// This isn't given the State, so it can't reveal a request that isn't among the rows.
+pub fn request_listing(rows: [(RequestId, Request)], walks: Walks, misses: Misses) -> Text {
+  listing(rows.map(((id, request)) => request_line(id, request, walks, misses)))
+}
+
+fn request_line(id: RequestId, request: Request, walks: Walks, misses: Misses) -> Text {
   status: Text = match request.answer {
-    none if state.walks.has_stop_at(request.grave) => "on_walk"
-    none if state.misses.is_with_staff(request.grave) => "with_staff"
+    none if walks.has_stop_at(request.grave) => "on_walk"
+    none if misses.is_with_staff(request.grave) => "with_staff"
     none => "waiting"
     some(:photographed(link)) => "photographed {link}"
     some(:declined(reason)) => "declined {reason}"

@@ -55,6 +55,20 @@ pub fn Requests.queue(
   @by_id.all_with_key(it => it.is_open, "open")
 }
 
+// One page of a family's requests, oldest first.
+pub fn Requests.of_family(
+  self,
+  family: Name,
+  after: RequestId?,
+  page_size: Size,
+) -> List<(RequestId, Request)> {
+  claim every (id, request) in result {
+    request.family == family and @by_id.row(id) == some(request)
+  }
+
+  @by_id.all_with_key(it => it.family, family).after(after).limit(page_size).to_list()
+}
+
 // Whether this is an open request for the grave.
 pub spec fn Requests.is_waiting(self, id: RequestId, grave: Name) -> Bool {
   @by_id.row(id) is some(request) and request.grave == grave and request.answer is none

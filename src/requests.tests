@@ -1,4 +1,4 @@
-import ./helpers { as_family, as_staff, small_cemetery }
+import ./helpers { as_family, as_staff, as_visitor, small_cemetery }
 
 const asked_at = "1970-01-01T00:00:00.000Z"
 
@@ -60,4 +60,68 @@ test "a family can have 500 open requests" {
 
   expect requests.answer_all("g0", :photographed("g0.jpg")) == 1
   expect requests.add("cole", "ada", Moment.epoch()) == RequestId(502)
+}
+
+// ## What one family can learn of another's requests
+
+test "a page is filled with the family's own requests, however many others come between" {
+  var state = small_cemetery()
+  for _ in 0..501 {
+    for family in ["byrne", "cole"] { _ = as_family(edit state, family, "REQUEST ada") }
+    expect as_staff(edit state, "DELIVER ada ada.jpg") == "OK 2"
+  }
+
+  expect as_family(edit state, "cole", "REQUESTS").lines()[1..].join("\n")
+    == List.filled_by(500, i => "{2 * i + 2} cole ada {asked_at} photographed ada.jpg").join("\n")
+  expect as_family(edit state, "cole", "REQUESTS 1000")
+    == "OK 1\n1002 cole ada {asked_at} photographed ada.jpg"
+}
+
+type Grave = ada | ben | cy
+type Probe = request(Grave) | cancel(Id) | list(after: Id) | queue | referred
+type Id = Int where 0 <= it <= 8
+type Secret { is_byrne: Bool, grave: Grave }
+
+// What Cole is told, once other families have made these requests.
+fn replies_to_cole(secrets: [Secret], probes: [Probe]) -> List<Text> {
+  var state = small_cemetery()
+  for i, secret in secrets {
+    family: Name = if secret.is_byrne { "byrne{i}" } else { "dunn{i}" }
+    expect as_family(edit state, family, "REQUEST {secret.grave.name}") == "OK {i + 1}"
+  }
+
+  probes.map(probe => as_family(edit state, "cole", match probe {
+    :request(grave) => "REQUEST {grave.name}"
+    :cancel(id) => "CANCEL {id}"
+    :list(after) => "REQUESTS {after}"
+    :queue => "QUEUE"
+    :referred => "REFERRED"
+  }))
+}
+
+// The two worlds have as many requests as each other, since the ids give that number away.
+test "a family can't tell who else is waiting, or for which graves" (
+  secrets: List<(Secret, Secret)>,
+  probes: List<Probe>,
+) {
+  expect replies_to_cole(secrets.map(pair => pair.0), probes)
+    == replies_to_cole(secrets.map(pair => pair.1), probes)
+}
+
+// README.md owns up to these.
+test "an id shows how many requests came before, and a status that somebody else asked" {
+  var state = small_cemetery()
+  expect as_family(edit state, "byrne", "REQUEST ada") == "OK 1"
+  expect as_family(edit state, "byrne", "REQUEST ben") == "OK 2"
+  for visitor in ["vic", "wes"] {
+    expect as_visitor(edit state, visitor, "WALK north 220 any").contains("stop ada ")
+    expect as_visitor(edit state, visitor, "MISSING ada") == "OK 0 clear"
+  }
+
+  expect as_visitor(edit state, "zoe", "WALK north 820 any").contains("stop ben ")
+
+  expect as_family(edit state, "cole", "REQUEST ada") == "OK 3"
+  expect as_family(edit state, "cole", "REQUEST ben") == "OK 4"
+  expect as_family(edit state, "cole", "REQUESTS").lines()
+    == ["OK 2", "3 cole ada {asked_at} with_staff", "4 cole ben {asked_at} on_walk"]
 }
