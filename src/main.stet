@@ -17,8 +17,13 @@ import ./talk
 import ./values { Name }
 
 // The claims about changes are on `commands.run` and `dispatch.expire_walk`, which these two call.
-// Any other way to change the State would get around them.
-claim never uses saved_state.Database.change except [talk.save, end_expired_walks]
+// Any other command or job would get around them. The rest are the store's reads and its upkeep.
+claim never uses saved_state.Store except [
+  talk.save,
+  end_expired_walks,
+  saved_state.Database.state,
+  saved_state.Database.attend,
+]
 
 data Options is cli.Cli {
   listen: net.Address,  // where clients connect
