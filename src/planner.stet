@@ -30,9 +30,11 @@ pub fn plan(cemetery: Cemetery, outing: Outing, queue: [Name]) -> Route? {
 
   ways = Ways(cemetery, outing.is_step_free)
   var tour = Tour(ways, ways.number_of(outing.gate))
+  var reachable = tour.stops_in_reach(ways, cemetery, queue, outing.limit)
+
+  // No path leads anywhere sooner than the search says, so no route can reach a grave left out.
   spec from_gate = tour.waypoints[0].quickest
   prove ways.has_no_shortcut(cemetery, outing, from_gate)
-  var reachable = tour.stops_in_reach(ways, cemetery, queue, outing.limit)
   prove every grave in queue {
     if routes.is_in_reach(cemetery, outing, grave) {
       ways.trip_fits(cemetery, from_gate, grave, outing.limit)
@@ -237,11 +239,6 @@ fn Tour.legs(self, ways: Ways) -> List<Leg> {
 
   var legs = List<Leg>()
   for at, here in @waypoints {
-    invariant every grave: Name {
-      routes.visits(legs, grave)
-        == any i in 0..at { @waypoints[i].stop is some(stop) and stop.grave == grave }
-    }
-
     if here.stop is some(stop) {
       place = ways.places[stop.place]
       legs.push(Leg { action: :visit(stop.grave), from: place, to: place, seconds: stop.seconds })

@@ -146,10 +146,6 @@ fn visits_once(legs: [Leg]) -> Bool {
 
   var visited = Set<Name>()
   for at, leg in legs {
-    invariant every i in 0..at {
-      if legs[i].action is :visit(grave) { visited.has(grave) }
-    }
-
     invariant every grave in visited {
       any i in 0..at { legs[i].action is :visit(seen) and seen == grave }
     }

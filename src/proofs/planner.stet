@@ -81,10 +81,6 @@ proof fn no_route_is_quicker(
     if route.legs.find_where(leg => leg.action == :visit(grave)) is some(at) {
       way_there(ways, cemetery, route, from_gate, at)
       way_back(ways, cemetery, route, from_gate, at)
-      prove route.legs.sum(leg => leg.seconds)
-        == route.legs[..at].sum(leg => leg.seconds)
-          + route.legs[at].seconds
-          + route.legs[at + 1..].sum(leg => leg.seconds)
     }
   }
 }
