@@ -12,12 +12,57 @@ import ./values { Name, RequestId }
 
 // Returns the reply.
 pub fn run(edit state: State, caller: Caller, command: Command, now: Moment) -> Text {
+  // ## Every command
+
   // No grave gets onto two walks, or onto one while it's with staff, and ids stay in order.
   claim if succeeds and (old state).is_valid() { state.is_valid() }
 
   // Only staff can change the map or the accounts.
   claim if caller.role is not :staff {
     identical(state.cemetery, old state.cemetery) and identical(state.accounts, old state.accounts)
+  }
+
+  // A walk is changed only by its own visitor, or by staff who revoke them.
+  claim every visitor: Name {
+    state.walks.by_visitor.row(visitor) == (old state.walks.by_visitor).row(visitor)
+      or (caller.role is :visitor and caller.name == visitor)
+      or (caller.role is :staff and command == :revoke(visitor))
+  }
+
+  // A family's other commands are denied, whatever is stored.
+  claim if caller.role is :family and command is not :request(_) | :cancel(_) { fails :denied }
+
+  // ## Requests
+
+  // A family's request is refused only if the grave isn't on the map, or a quota has been reached.
+  claim if command is :request(grave) and caller.role is :family {
+    if (old state.cemetery.graves).row(grave) is none {
+      fails :no_grave
+    } else {
+      succeeds or (fails :full and promises.is_full(old state, caller.name, grave))
+    }
+  }
+
+  // A request is saved under its family's name, and the reply is its id.
+  claim if succeeds and command is :request(grave) {
+    any id: RequestId {
+      result == "OK {id}"
+        and state.requests.is_waiting(id, grave)
+        and state.requests.by_id.row(id)?.family == caller.name
+    }
+  }
+
+  // Only a family's own command makes a request, which goes behind all of the others.
+  claim every id: RequestId {
+    if (old state.requests.by_id).row(id) is none and state.requests.by_id.row(id) is some(added) {
+      command == :request(added.grave)
+        and caller.role is :family
+        and caller.name == added.family
+        and added.answer is none
+        and if (old state).is_valid() {
+          every other: RequestId { (old state.requests.by_id).row(other) is none or other < id }
+        }
+    }
   }
 
   // A request keeps its id, and so its place in the queue, unless its own family cancels it.
@@ -30,12 +75,30 @@ pub fn run(edit state: State, caller: Caller, command: Command, now: Moment) -> 
     }
   }
 
-  // An answer is final, and comes from staff or from the visitor who has that stop.
+  // To CANCEL, another family's request is just like one that doesn't exist.
+  claim if command is :cancel(id) and caller.role is :family {
+    match (old state.requests.by_id).row(id) {
+      some(own) if own.family == caller.name and own.answer is none =>
+        succeeds and result == "OK" and state.requests.by_id.row(id) is none
+      some(own) if own.family == caller.name => fails :answered
+      else => fails :no_request
+    }
+  }
+
+  // ## Answers
+
+  // An answer is final. It's the one that was sent for that grave, by staff or by the visitor who
+  // has that stop.
   claim every id: RequestId {
     if (old state.requests.by_id).row(id) is some(before)
         and state.requests.by_id.row(id) is some(after)
         and after.answer != before.answer {
-      before.answer is none and (caller.role is :staff or has_stop(old state, caller, before.grave))
+      before.answer is none and match command {
+        :answer(grave, answer) =>
+          caller.role is :staff and grave == before.grave and after.answer == some(answer)
+        :photographed(grave, _) => has_stop(old state, caller, grave) and grave == before.grave
+        else => false
+      }
     }
   }
 
@@ -59,14 +122,7 @@ pub fn run(edit state: State, caller: Caller, command: Command, now: Moment) -> 
     }
   }
 
-  // A stop can be confirmed by its own visitor until their walk expires, and by nobody else.
-  claim if command is :photographed(grave, _) | :missing(grave) {
-    succeeds
-        == (has_stop(old state, caller, grave)
-          and (old state.walks.by_visitor).row(caller.name) is some(walk)
-          and now < walk.expires)
-      and if succeeds { promises.finishes_stop(old state, state, caller.name, grave) }
-  }
+  // ## Walks
 
   // A new walk is the one that was asked for, it keeps its promises, and the reply describes it.
   claim if succeeds and command is :begin_walk(outing) {
@@ -77,6 +133,7 @@ pub fn run(edit state: State, caller: Caller, command: Command, now: Moment) -> 
       and result == replies.directions(state.cemetery, walk)
   }
 
+  // Its stops are the graves on its route, and each was wanted and free.
   claim if succeeds and command is :begin_walk(_) {
     promises.stops_are_wanted(old state, state, caller.name)
   }
@@ -88,6 +145,15 @@ pub fn run(edit state: State, caller: Caller, command: Command, now: Moment) -> 
         succeeds and promises.serves_by(state, caller.name, id)
       }
     }
+  }
+
+  // A stop can be confirmed by its own visitor until their walk expires, and by nobody else.
+  claim if command is :photographed(grave, _) | :missing(grave) {
+    succeeds
+        == (has_stop(old state, caller, grave)
+          and (old state.walks.by_visitor).row(caller.name) is some(walk)
+          and now < walk.expires)
+      and if succeeds { promises.finishes_stop(old state, state, caller.name, grave) }
   }
 
   // A visitor who confirms a stop is told "clear" exactly when their route is still good.
@@ -109,56 +175,14 @@ pub fn run(edit state: State, caller: Caller, command: Command, now: Moment) -> 
       and if (old state).is_valid() { promises.returns_stops(old state, state, caller.name) }
   }
 
-  // So does revoking them, which also takes away their token and nobody else's.
+  // Revoking them does the same, and takes away their token and nobody else's.
   claim if succeeds and command is :revoke(name) {
     state.accounts.only_revokes(old state.accounts, name)
       and promises.only_ends_walk(old state, state, name)
       and if (old state).is_valid() { promises.returns_stops(old state, state, name) }
   }
 
-  // A family's request is refused only if the grave isn't on the map, or a quota has been reached.
-  claim if command is :request(grave) and caller.role is :family {
-    if (old state.cemetery.graves).row(grave) is none {
-      fails :no_grave
-    } else {
-      succeeds or (fails :full and promises.is_full(old state, caller.name, grave))
-    }
-  }
-
-  // A request is saved under its family's name, and the reply is its id.
-  claim if succeeds and command is :request(grave) {
-    any id: RequestId {
-      result == "OK {id}"
-        and state.requests.is_waiting(id, grave)
-        and state.requests.by_id.row(id)?.family == caller.name
-    }
-  }
-
-  // To CANCEL, another family's request is just like one that doesn't exist.
-  claim if command is :cancel(id) and caller.role is :family {
-    match (old state.requests.by_id).row(id) {
-      some(own) if own.family == caller.name and own.answer is none =>
-        succeeds and result == "OK" and state.requests.by_id.row(id) is none
-      some(own) if own.family == caller.name => fails :answered
-      else => fails :no_request
-    }
-  }
-
-  // A family's other commands are denied, whatever is stored.
-  claim if caller.role is :family and command is not :request(_) | :cancel(_) { fails :denied }
-
-  // Only a family's own command makes a request, which goes behind all of the others.
-  claim every id: RequestId {
-    if (old state.requests.by_id).row(id) is none and state.requests.by_id.row(id) is some(added) {
-      command == :request(added.grave)
-        and caller.role is :family
-        and caller.name == added.family
-        and added.answer is none
-        and if (old state).is_valid() {
-          every other: RequestId { (old state.requests.by_id).row(other) is none or other < id }
-        }
-    }
-  }
+  // ## Misses
 
   // A miss is always recorded, and it leaves the requests alone.
   claim if succeeds and command is :missing(grave) and (old state).is_valid() {
@@ -190,12 +214,7 @@ pub fn run(edit state: State, caller: Caller, command: Command, now: Moment) -> 
     }
   }
 
-  // A walk is changed only by its own visitor, or by staff who revoke them.
-  claim every visitor: Name {
-    state.walks.by_visitor.row(visitor) == (old state.walks.by_visitor).row(visitor)
-      or (caller.role is :visitor and caller.name == visitor)
-      or (caller.role is :staff and command == :revoke(visitor))
-  }
+  // ## The command itself
 
   if not access.may_run(caller.role, command) { fail Rejection.denied }
 
