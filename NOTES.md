@@ -6,6 +6,7 @@ SPEC.md is silent on these. Each says what the server does today.
 - **Who may take part?** Staff enroll each family and visitor. If anyone could sign up, one person could pose as the two visitors who can't find a grave.
 - **What if a path closes during a walk?** The server stops giving out that walk's directions, and says so when the visitor next confirms a stop. It doesn't plan a detour.
 - **How long may a silent visitor keep their stops?** For their time limit and one hour more.
+- **May a family learn that somebody else asked for a grave?** It can today, from `on_walk`, `with_staff` and `ERR full`, and its ids count everyone's requests. It never learns who. README.md has the details. Hiding these would take ids that aren't in order, and one status for every open request.
 
 ## Rules that must always hold
 1. My walk, with its stops and the way back to my gate, fits the time that I gave.

@@ -1,5 +1,5 @@
-// The rules in NOTES.md, in the words that the claims use. Nothing here runs. It reads the tables
-// itself, so that a mistake in one of the code's helpers doesn't change a rule along with the code.
+// The rules in NOTES.md, in the words that the claims use. Nothing here runs. It calls none of
+// the code, so that a mistake in one of the code's helpers doesn't change a rule along with it.
 import ./protocol { Command }
 import ./routes { Outing, visits }
 import ./state { State }
