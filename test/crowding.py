@@ -49,6 +49,30 @@ def check_staff_can_revoke_a_crowd():
         assert run(STAFF, "REVOKE eve") == "OK"
 
 
+def check_others_are_served(who, greeting, rest, others):
+    """Someone sends the same text on every connection that they can get, and reads no reply."""
+    with Client() as crowd:
+        for _ in range(FILES):
+            replies = crowd.send(greeting + rest)
+            if greeting and not replies.readline().startswith("OK "):
+                break
+        print(f"{who} has sent {rest[:20]!r}", flush=True)
+        for token in others:
+            assert run(token, "PLACES") == "OK 1"
+
+
+def check_every_crowd():
+    assert run(STAFF, "PLACE north gate") == "OK"
+    assert run(STAFF, f"GRAVE ada north 60 {'x' * 1_000}") == "OK"
+    others = [STAFF, enroll("family", "cole"), enroll("visitor", "vic")]
+    for role in ["family", "visitor"]:
+        for i, rest in enumerate(["", "GRAV", "END\n" * 10, "GRAVES\n" * 500]):
+            greeting = f"LOGIN {enroll(role, f'{role}{i}')}\n"
+            check_others_are_served(f"a {role}", greeting, rest, others)
+    for rest in ["", "LOG"]:
+        check_others_are_served("a stranger", "", rest, others)
+
+
 server = subprocess.Popen(
     [os.environ["PROGRAM"], "--listen", f"127.0.0.1:{PORT}"],
     env={**os.environ, "STAFF_TOKENS": f"sam:{STAFF}"},
@@ -57,6 +81,7 @@ server = subprocess.Popen(
 )
 try:
     assert server.stdout.readline().startswith(b"listening on ")
+    check_every_crowd()
     check_staff_can_revoke_a_crowd()
 finally:
     server.kill()
