@@ -107,6 +107,31 @@ test "a token that's revoked or replaced stops working, even on an open connecti
   })
 }
 
+test "a token can have 64 connections at once, and staff can have more" {
+  with_server(() => {
+    token = enroll(each("family", "visitor"), "eve")
+    for i in 1..64 { log_in("eve {i}", token) }
+    expect_last_reply("one too many", "LOGIN {token}\nPLACES", "ERR busy")
+    expect send("eve", "PLACES") == "OK 0"
+
+    close("eve")
+    wait(1s)
+    log_in("in its place", token)
+    log_in("new phone", send("staff", "REISSUE eve").trim_prefix("OK "))
+    for i in 0..100 { log_in("staff {i}", staff_token) }
+  })
+}
+
+test "a phone that loses its connection every ten seconds can always sign in again" {
+  with_server(() => {
+    token = enroll("visitor", "vic")
+    for i in 0..150 {
+      wait(10s)
+      log_in("lost {i}", token)
+    }
+  })
+}
+
 test "a name is enrolled once, and never as staff" {
   with_server(() => {
     _ = enroll("family", "byrne")

@@ -1,11 +1,13 @@
 // Handles one connection. A write gets its reply only once it's safely on disk, and a read sees
 // only what's on disk.
+import codec
 import error
 import net
 import server/config
 import server/listener
 import server/rate
 import server/rules
+import server/slots
 import ./accounts { Caller }
 import ./commands
 import ./protocol { Command }
@@ -19,6 +21,10 @@ const max_line_size = 2_048
 // Other writers wait while a walk is planned, which takes a third of a second at the largest size.
 const walk_rate = rate.Rate { name: "walks", n: 20, per: 1m }
 
+// This is enough for a phone that drops a connection every ten seconds, each of which is held until
+// `idle_timeout`.
+const connections_per_token = slots.Limit { name: "connections", max_per_key: 64 }
+
 pub const options: listener.Options = listener.Options {
   idle_timeout: 10m,
   request_read_timeout: 30s,
@@ -31,8 +37,17 @@ pub fn handle_connection(edit connection: listener.Connection, staff_tokens: con
     return connection.send("ERR {reason.name}\n")
   }
 
-  connection.send("OK {caller.role.name} {caller.name}\n")
-  serve_commands(edit connection, session)
+  match session {
+    :staff(_) => serve_commands(edit connection, session, caller)
+    // Counting by token lets REISSUE help an account whose old token is in a thief's hands.
+    :enrolled(token) => {
+      served = slots.try_run(connections_per_token, codec.hex(token), () => {
+        serve_commands(edit connection, session, caller)
+      })
+
+      if served is none { connection.send("ERR busy\n") }
+    }
+  }
 }
 
 fn log_in(socket: net.Conn, line: [u8], staff_tokens: config.Tokens) -> (Session, Caller) {
@@ -41,7 +56,8 @@ fn log_in(socket: net.Conn, line: [u8], staff_tokens: config.Tokens) -> (Session
   (session, session.caller(state))
 }
 
-fn serve_commands(edit connection: listener.Connection, session: Session) {
+fn serve_commands(edit connection: listener.Connection, session: Session, caller: Caller) {
+  connection.send("OK {caller.role.name} {caller.name}\n")
   loop {
     connection.mark_idle()  // A shutdown doesn't wait for a connection that is between commands.
     line = connection.read_line(max_line_size)
