@@ -107,6 +107,14 @@ test "a token that's revoked or replaced stops working, even on an open connecti
   })
 }
 
+test "a revoked account can't keep its connection by sending a malformed command" {
+  with_server(() => {
+    _ = enroll("family", "eve")
+    expect send("staff", "REVOKE eve") == "OK"
+    expect_last_reply("eve", "CANCEL", "ERR login")
+  })
+}
+
 test "a token can have 64 connections at once, and staff can have more" {
   with_server(() => {
     token = enroll(each("family", "visitor"), "eve")
