@@ -115,6 +115,26 @@ test "a revoked account can't keep its connection by sending a malformed command
   })
 }
 
+// A line of each kind: queries and commands for each role, whole or begun, and no command at all.
+const beginnings: List<Text> = [
+  "", "PLACES", "ROUTE", "QUEUE ", "END", "CANCEL ", "WALK north ", "PHOTO ada ", "GRAVE a b 1 ",
+]
+
+type Beginning = Int where 0 <= it < beginnings.size
+
+test "whatever is sent on a withdrawn token's connection, the server hangs up" (
+  beginning: Beginning,
+  rest: Text,
+  is_family: Bool,
+  is_reissued: Bool,
+) {
+  with_server(() => {
+    _ = enroll(if is_family { "family" } else { "visitor" }, "eve")
+    expect send("staff", if is_reissued { "REISSUE eve" } else { "REVOKE eve" }).starts_with("OK")
+    expect_last_reply("eve", "{beginnings[beginning]}{rest.first_bytes(2_000)}", "ERR login")
+  })
+}
+
 test "a token can have 64 connections at once, and staff can have more" {
   with_server(() => {
     token = enroll(each("family", "visitor"), "eve")
