@@ -27,5 +27,6 @@ SPEC.md is silent on these. Each says what the server does today.
 - A visitor isn't sent back to a grave that they couldn't find. Its misses are forgotten when it's photographed, answered or requeued, but not when its place is corrected or its requests are canceled.
 - A walk is blocked by any change to one of its paths, graves or its gate that makes the directions untrue, even on a part that's been walked. Its stops can still be confirmed.
 - Staff can answer any grave that isn't an unfinished stop on a walk. Revoking a visitor ends their walk. A revoked family's requests stay in the queue.
+- A connection whose token has been revoked or replaced is closed at its next line, whatever that is. `REISSUE` also lets a revoked account back in.
 - Correcting a closed path leaves it closed. Nothing is removed from the map, and an account's name is never given out again.
 - The quotas are 10,000 places, 30,000 paths and 500,000 graves; 100,000 open requests, with 500 for a family and 10,000 for a grave; 100 stops on a walk; 20 `WALK`s a minute for a visitor; 64 connections at once for a family's or a visitor's token; and 1,000 bytes for a description, a reason or a link.

@@ -87,13 +87,12 @@ pub fn send_goodbye(socket: net.Conn, reason: listener.EndReason) {
 }
 
 fn respond(session: Session, line: [u8]) -> Text {
+  // This comes before the parser, whose rejections would keep a revoked token's connection open.
+  caller = session.caller(database.state())
   match protocol.parse(line) {
-    :query(query) => {
-      state = database.state()
-      queries.run(state, session.caller(state), query)
-    }
+    :query(query) => queries.run(database.state(), caller, query)
     :command(command) => {
-      if command is :begin_walk(_) { pace_walks(session.caller(database.state())) }
+      if command is :begin_walk(_) { pace_walks(caller) }
       save(session, command)
     }
   }
@@ -103,7 +102,8 @@ fn pace_walks(caller: Caller) {
   if not rate.spend(walk_rate, "{caller.role.name} {caller.name}", 1) { fail Rejection.busy }
 }
 
-// Runs a command, and waits until its edits are on disk.
+// Runs a command, and waits until its edits are on disk. The token is checked again, since an
+// earlier change may revoke it while this one waits its turn.
 fn save(session: Session, command: Command) -> Text {
   database.change(rules.no_caller(), (state, tx) => {
     commands.run(edit state, session.caller(state), command, tx.now)
