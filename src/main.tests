@@ -264,6 +264,13 @@ test "a visitor can ask for 20 walks a minute" {
   })
 }
 
+test "a family's WALK is denied, however often it's sent" {
+  with_server(() => {
+    _ = request_graves([])
+    for _ in 0..21 { expect send("cole", "WALK north 1800 any") == "ERR denied" }
+  })
+}
+
 // ## Races and failures
 
 test "visitors who ask at once never get the same grave" {
