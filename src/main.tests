@@ -3,6 +3,7 @@ import tasks
 import server/scenarios {
   close, kill, move_clock, power_loss, set_disk_fault, start, wait, write_bytes,
 }
+import ./accounts { Role }
 import ./helpers { small_map }
 
 with scenarios
@@ -71,10 +72,10 @@ test "a connection has to begin with a good token" {
   })
 }
 
-test "only staff can change the map, enroll anyone or answer for the cemetery" {
-  with_server(() => {
-    _ = enroll(each("family", "visitor"), "eve")
-    for line in [
+// The three tables in README.md.
+fn lines_for(role: Role) -> List<Text> {
+  match role {
+    :staff => [
       "PLACE north gate",
       "PATH lane north pond 5 level",
       "OPEN lane",
@@ -88,8 +89,21 @@ test "only staff can change the map, enroll anyone or answer for the cemetery" {
       "REQUEUE ada",
       "QUEUE",
       "REFERRED",
-    ] {
-      expect send("eve", line) == "ERR denied"
+    ]
+    :family => ["REQUEST ada", "CANCEL 1", "REQUESTS"]
+    :visitor => ["WALK north 1800 any", "ROUTE", "PHOTO ada ada.jpg", "MISSING ada", "END"]
+  }
+}
+
+test "every command that's for another role is denied, however often it's sent" {
+  with_server(() => {
+    role = each(Role.all)
+    if role is :staff { log_in("eve", staff_token) } else { _ = enroll(role.name, "eve") }
+    for other in Role.all.filter(it => it != role) {
+      for line in lines_for(other) {
+        replies = send("eve", List.filled(30, line).join("\n"))
+        expect replies == "ERR denied\n".repeat(30).trim_end()
+      }
     }
   })
 }
