@@ -92,14 +92,14 @@ fn respond(session: Session, line: [u8]) -> Text {
   match protocol.parse(line) {
     :query(query) => queries.run(database.state(), caller, query)
     :command(command) => {
-      if command is :begin_walk(_) { pace_walks(caller) }
+      if command is :begin_walk(_) and caller.role is :visitor { pace_walks(caller.name) }
       save(session, command)
     }
   }
 }
 
-fn pace_walks(caller: Caller) {
-  if not rate.spend(walk_rate, "{caller.role.name} {caller.name}", 1) { fail Rejection.busy }
+fn pace_walks(visitor: Str) {
+  if not rate.spend(walk_rate, visitor, 1) { fail Rejection.busy }
 }
 
 // Runs a command, and waits until its edits are on disk. The token is checked again, since an
