@@ -32,6 +32,30 @@ pub fn run(edit state: State, caller: Caller, command: Command, now: Moment) -> 
   // A family's other commands are denied, whatever is stored.
   claim if caller.role is :family and command is not :request(_) | :cancel(_) { fails :denied }
 
+  // ## The map
+
+  // Staff can always close a path.
+  claim if command is :set_open(name, false)
+      and caller.role is :staff
+      and (old state.cemetery.paths).row(name) is not none {
+    succeeds and promises.is_closed(state, name)
+  }
+
+  // It stays closed until they open it.
+  claim every name: Name {
+    if promises.is_closed(old state, name) and command != :set_open(name, true) {
+      promises.is_closed(state, name)
+    }
+  }
+
+  // A path's ends, time and steps are what staff last said they were, and so is a grave.
+  claim every name: Name {
+    if succeeds {
+      promises.path_is_as_given(old state, state, command, name)
+        and promises.grave_is_as_given(old state, state, command, name)
+    }
+  }
+
   // ## Requests
 
   // A family's request is refused only if the grave isn't on the map, or a quota has been reached.

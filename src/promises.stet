@@ -1,9 +1,37 @@
 // The rules in NOTES.md, in the words that the claims use. Nothing here runs. It calls none of
 // the code, so that a mistake in one of the code's helpers doesn't change a rule along with it.
+import ./cemetery { Footpath }
 import ./protocol { Command }
 import ./routes { Outing, visits }
 import ./state { State }
 import ./values { Name, RequestId }
+
+// ## The map
+
+pub spec fn is_closed(state: State, name: Name) -> Bool {
+  state.cemetery.paths.row(name) is some(path) and not path.is_open
+}
+
+// The path is as the command describes it, or else as it was. Whether it's open is left out.
+pub spec fn path_is_as_given(before: State, after: State, command: Command, name: Name) -> Bool {
+  row = after.cemetery.paths.row(name)
+  if command is :set_path(given, from, to, seconds, surface) and given == name {
+    row is some(path) and path == Footpath { from, to, seconds, surface, is_open: path.is_open }
+  } else if before.cemetery.paths.row(name) is some(was) {
+    row is some(path) and path == Footpath { ..was, is_open: path.is_open }
+  } else {
+    row is none
+  }
+}
+
+pub spec fn grave_is_as_given(before: State, after: State, command: Command, name: Name) -> Bool {
+  row = after.cemetery.graves.row(name)
+  if command is :set_grave(given, grave) and given == name {
+    row == some(grave)
+  } else {
+    row == before.cemetery.graves.row(name)
+  }
+}
 
 // ## A new request
 
