@@ -137,13 +137,15 @@ pub fn run(edit state: State, caller: Caller, command: Command, now: Moment) -> 
 
   // A photograph reaches every family that was waiting for it.
   claim if succeeds and command is :photographed(grave, link) {
-    every id: RequestId {
-      if (old state.requests.by_id).row(id) is some(before)
-          and before.grave == grave
-          and before.answer is none {
-        state.requests.by_id.row(id) is some(after) and after.answer == some(:photographed(link))
-      }
-    }
+    promises.answers_everyone(old state, state, grave, :photographed(link))
+  }
+
+  // Staff can answer any grave on the map that's on nobody's walk, and that reaches them all too.
+  claim if command is :answer(grave, answer) and caller.role is :staff {
+    succeeds
+        == ((old state.cemetery.graves).row(grave) is not none
+          and every visitor: Name { not (old state.walks).has_stop(visitor, grave) })
+      and if succeeds { promises.answers_everyone(old state, state, grave, answer) }
   }
 
   // ## Walks
@@ -160,6 +162,11 @@ pub fn run(edit state: State, caller: Caller, command: Command, now: Moment) -> 
   // Its stops are the graves on its route, and each was wanted and free.
   claim if succeeds and command is :begin_walk(_) {
     promises.stops_are_wanted(old state, state, caller.name)
+  }
+
+  // It never takes the place of a walk that has unfinished stops.
+  claim if succeeds and command is :begin_walk(_) {
+    every grave: Name { not (old state.walks).has_stop(caller.name, grave) }
   }
 
   // If any walk could serve a request, the visitor gets one, and it serves that or an older one.
@@ -222,6 +229,11 @@ pub fn run(edit state: State, caller: Caller, command: Command, now: Moment) -> 
     } else if succeeds and command != :missing(grave) {
       state.misses.by_grave.row(grave) == (old state.misses.by_grave).row(grave)
     }
+  }
+
+  // Staff can requeue any grave on the map.
+  claim if command is :requeue(grave) and caller.role is :staff {
+    succeeds == ((old state.cemetery.graves).row(grave) is not none)
   }
 
   // No visitor can send a grave to staff alone, and nobody but staff can take one back.

@@ -2,6 +2,7 @@
 // the code, so that a mistake in one of the code's helpers doesn't change a rule along with it.
 import ./cemetery { Footpath }
 import ./protocol { Command }
+import ./requests { Answer }
 import ./routes { Outing, visits }
 import ./state { State }
 import ./values { Name, RequestId }
@@ -40,6 +41,17 @@ pub spec fn is_full(state: State, family: Name, grave: Name) -> Bool {
   requests.rows_with(it => it.is_open, "open").size() >= 100_000
     or requests.rows_with(it => it.open_by_family, family).size() >= 500
     or requests.rows_with(it => it.open_by_grave, grave).size() >= 10_000
+}
+
+// ## An answer
+
+// Every request that was waiting for the grave has this answer.
+pub spec fn answers_everyone(before: State, after: State, grave: Name, answer: Answer) -> Bool {
+  every id: RequestId {
+    if before.requests.is_waiting(id, grave) {
+      after.requests.by_id.row(id) is some(request) and request.answer == some(answer)
+    }
+  }
 }
 
 // ## A new walk
