@@ -156,6 +156,7 @@ test "a visitor is warned of every change that spoils their route, and of no oth
     ("CLOSE ramp", "blocked"),
     ("PATH ramp north chapel 200 steps", "blocked"),
     ("PATH ramp north chapel 201 level", "blocked"),
+    ("PATH ramp north chapel 199 level", "blocked"),
     ("PATH ramp north pond 200 level", "blocked"),
     ("GRAVE ada pond 100 Ada Byrne", "blocked"),
     ("PLACE north junction", "blocked"),
