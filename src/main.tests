@@ -320,6 +320,27 @@ test "a request that races with a photograph is either answered or left waiting"
   })
 }
 
+test "a request that's sent while its family's revocation is being saved is refused" {
+  with_server(() => {
+    _ = request_graves([])
+    set_disk_fault(:slow(2s))
+    expect write_bytes("staff", "REVOKE cole\n", 200ms).bytes().is_empty()
+    expect send("cole", "REQUEST ada") == "ERR login"
+  })
+}
+
+test "a repeated request isn't confirmed before the first one is on disk" {
+  with_server(() => {
+    log_in("retry", request_graves([]))
+    set_disk_fault(:slow(2s))
+    for connection in ["cole", "retry"] {
+      expect write_bytes(connection, "REQUEST ada\n", 200ms).bytes().is_empty()
+    }
+
+    expect write_bytes("retry", "", 10s).bytes().utf8_lossy() == "OK 1\n"
+  })
+}
+
 // This runs many times, each with a different fault inside `simulate`: a crash, a power loss, a
 // full disk or a failed sync.
 test "whatever fails, a photograph reaches both families or neither, and a confirmed one is kept" {
