@@ -341,6 +341,21 @@ test "a repeated request isn't confirmed before the first one is on disk" {
   })
 }
 
+test "a write can land after its connection has gone, and its retry waits to say so" {
+  with_server(() => {
+    cole = request_graves(["ada"])
+    log_in("retry", enroll("visitor", "vic"))
+    expect send("vic", "WALK north 220 any").starts_with("OK 4\n")
+
+    set_disk_fault(:slow(2s))
+    expect write_bytes("vic", "PHOTO ada ada.jpg\n", 200ms).bytes().is_empty()
+    close("vic")
+    expect statuses(cole) == ["on_walk"]
+    expect send("retry", "PHOTO ada ada.jpg") == "ERR confirmed"
+    expect statuses(cole) == ["photographed ada.jpg"]
+  })
+}
+
 // This runs many times, each with a different fault inside `simulate`: a crash, a power loss, a
 // full disk or a failed sync.
 test "whatever fails, a photograph reaches both families or neither, and a confirmed one is kept" {
@@ -352,6 +367,7 @@ test "whatever fails, a photograph reaches both families or neither, and a confi
     expect send("vic", "WALK north 220 any").starts_with("OK 4\n")
 
     reply = simulate(() => send("vic", "PHOTO ada ada.jpg"))
+    if not reply.starts_with("OK") { wait(10s) }  // A write can outlast its connection.
 
     both = statuses(cole) + statuses(byrne)
     was_saved = both == ["photographed ada.jpg", "photographed ada.jpg"]
