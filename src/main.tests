@@ -1,7 +1,9 @@
 // These tests run the real main on a simulated network, disk and clock.
 import tasks
+import time
 import server/scenarios {
-  close, kill, move_clock, power_loss, set_disk_fault, start, wait, write_bytes,
+  checkpoint, close, kill, move_clock, power_loss, set_disk_fault, start, wait, write_bytes,
+  write_file,
 }
 import ./accounts { Role }
 import ./helpers { small_map }
@@ -385,5 +387,48 @@ test "a request that can't be saved isn't confirmed, and reads go on" {
     set_disk_fault(:full)
     expect send("cole", "REQUEST ben") == "ERR down"
     expect statuses(cole) == ["waiting"]
+  })
+}
+
+// ## Data that an earlier server saved
+// test/old-data/README.md says what's in it.
+
+const old_killed = embed "../test/old-data/killed/"
+const old_stopped = embed "../test/old-data/stopped/"
+
+// Starts the server on these files, a few minutes after they were saved.
+fn with_old_data(files: [(Str, [u8])], scenario: fn()) {
+  scenarios.run(main, autostart: false, () => {
+    for (name, contents) in files { write_file("data/{name}", contents) }
+    now = time.parse("2027-01-07T18:00:00Z") else panic("it's a time")
+    move_clock(now - Moment.from_ms(checkpoint().at))
+    start(["--listen", "127.0.0.1:8090", "STAFF_TOKENS=sam:{staff_token}"])
+    log_in("staff", staff_token)
+    scenario()
+  })
+}
+
+test "an earlier server's accounts, links and walks still open" {
+  with_old_data(old_killed, () => {
+    expect statuses("9042ec8fef792172b7c713200a0bd604") == ["on_walk", "photographed bo.jpg"]
+    log_in("vic", "be09c9c8f1e9abb25747ab307938aafb")
+    expect send("vic", "ROUTE").lines() == [
+      "OK 5",
+      "walk north 580 2027-01-07T19:04:42.734Z",
+      "go ramp chapel 200 level",
+      "stop bo 60 confirmed Bo Cole",
+      "stop ada 120 unfinished Ada Byrne",
+      "go ramp north 200 level",
+    ]
+  })
+}
+
+test "an earlier server's misses still open" {
+  with_old_data(old_stopped, () => {
+    expect statuses("0187ed58a1abf4283fe526c3924268b2")
+      == ["on_walk", "photographed bo.jpg", "with_staff", "waiting"]
+    expect send("staff", "REFERRED") == "OK 1\ncy zoe wes"
+    log_in("wes", "4581418fb99be507e7b4af054bf72262")
+    expect send("wes", "WALK north 1800 any") == "ERR nothing"
   })
 }

@@ -1,0 +1,3 @@
+õCíV´O®Øé
+6Ú¨*"«›
+£ãTœWzf×·‹¦wqÂ7
