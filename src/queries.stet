@@ -1,7 +1,7 @@
 // The commands that only read.
 import ./access
 import ./accounts { Caller }
-import ./cemetery { Cemetery }
+import ./cemetery { Cemetery, Grave }
 import ./protocol { Query }
 import ./rejection { Rejection }
 import ./replies { listing }
@@ -73,7 +73,7 @@ fn list_graves(cemetery: Cemetery, after: Name?) -> Text {
   listing(page.map(row => replies.grave_line(row.key(), row.value())))
 }
 
-// ## Privacy
+// ## How two replies compare
 
 type Outcome = replied(Text) | rejected(Rejection)
 
@@ -92,4 +92,16 @@ pub fn hides_requests(edit state: State, take other: State, caller: Caller, quer
   state.requests = take other.requests
   state.misses = take other.misses
   before == outcome_of(state, caller, query)
+}
+
+// Correcting a grave that isn't one of a visitor's unfinished stops, such as one that they've
+// confirmed, never costs them their directions. This too is only here to be proved.
+pub fn keeps_directions(edit state: State, visitor: Caller, name: Name, take grave: Grave) -> Bool
+    fails nothing {
+  claim result
+
+  walk = state.walks.by_visitor.get(visitor.name) else return true
+  if walk.unfinished.has(name) or outcome_of(state, visitor, :route) is :rejected(_) { return true }
+  state.cemetery.set_grave(name, grave) catch _ { return true }
+  outcome_of(state, visitor, :route) is :replied(_)
 }

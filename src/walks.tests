@@ -1,13 +1,15 @@
 // What a correction to the map does to a walk that's under way.
+import sim
 import ./helpers { as_family, as_staff, as_visitor, small_cemetery }
 import ./state { State }
 
 // Vic has 1,250 seconds for a walk of 1,200, which stops at Ada's grave and then at Ben's.
-fn on_walk() -> State {
+fn on_walk(surface: Str = "step-free") -> State {
   var state = small_cemetery()
+  expect as_staff(edit state, "CLOSE stairs") == "OK"
   expect as_family(edit state, "cole", "REQUEST ben") == "OK 1"
   expect as_family(edit state, "cole", "REQUEST ada") == "OK 2"
-  expect as_visitor(edit state, "vic", "WALK north 1250 step-free").contains("walk north 1200 ")
+  expect as_visitor(edit state, "vic", "WALK north 1250 {surface}").contains("walk north 1200 ")
   state
 }
 
@@ -40,4 +42,140 @@ test "a second off a path comes off the directions, both ways" {
     "go avenue chapel 300 level",
     "go ramp north 199 level",
   ]
+}
+
+// ## Random corrections, against a plain model of that walk
+
+data Lane {
+  name: Text,
+  ends: (Text, Text),
+  planned: Int,
+  seconds: Int,
+  surface: Text = "level",
+  is_moved: Bool = false,
+  is_open: Bool = true,
+}
+
+data Plot {
+  name: Text,
+  place: Text,
+  description: Text,
+  seconds: Int = 100,
+  is_moved: Bool = false,
+  confirmed_at: Int? = none,  // the time that it had when it was confirmed
+}
+
+type Model {
+  is_step_free: Bool,
+  is_gate_open: Bool = true,
+  lanes: List<Lane> = [
+    Lane { name: "ramp", ends: ("north", "chapel"), planned: 200, seconds: 200 },
+    Lane { name: "avenue", ends: ("chapel", "pond"), planned: 300, seconds: 300 },
+  ],
+  plots: List<Plot> = [
+    Plot { name: "ada", place: "chapel", description: "Ada Byrne, 1901" },
+    Plot { name: "ben", place: "pond", description: "Ben Cole, 1888" },
+  ],
+}
+
+fn Plot.time(self) -> Int { @confirmed_at else @seconds }
+
+fn Plot.line(self) -> Text {
+  status = if @confirmed_at is none { "unfinished" } else { "confirmed" }
+  "stop {@name} {@time()} {status} {@description}"
+}
+
+fn Lane.line(self, to: Str) -> Text { "go {@name} {to} {@seconds} {@surface}" }
+
+fn Model.total(self) -> Int {
+  @lanes.sum(it => 2 * it.seconds) + @plots.sum(it => it.time())
+}
+
+fn Model.is_blocked(self) -> Bool {
+  not @is_gate_open
+    or @lanes.any(it => it.is_moved or not it.is_open or (@is_step_free and it.surface == "steps"))
+    or @plots.any(it => it.is_moved and it.confirmed_at is none)
+    or @total() > 1_250
+}
+
+fn Model.directions(self) -> List<Text> {
+  if @is_blocked() { return ["ERR blocked"] }
+  [
+    "OK 7",
+    "walk north {@total()} 1970-01-01T01:20:50.000Z",
+    @lanes[0].line("chapel"),
+    @plots[0].line(),
+    @lanes[1].line("pond"),
+    @plots[1].line(),
+    @lanes[1].line("chapel"),
+    @lanes[0].line("north"),
+  ]
+}
+
+// What blocks a walk is rare, so that it's often the only thing that does.
+fn rarely() -> Bool { Sim.below(8) == 0 }
+
+// These take the total to just under the limit, to the limit and just over it.
+fn near(seconds: Int) -> Int { seconds + sim.one_of([0, 0, -1, -30, 1, 24, 25, 26, 50, 51]) }
+
+// Returns the command that makes the same correction.
+fn Lane.correct(edit self) -> Text {
+  if Sim.below(3) == 0 {
+    @is_open = not rarely()
+    return "{if @is_open { "OPEN" } else { "CLOSE" }} {@name}"
+  }
+
+  @seconds = near(@planned)
+  @surface = if rarely() { "steps" } else { "level" }
+  @is_moved = rarely()
+  (from, to) = if Sim.below(2) == 0 { @ends } else { (@ends.1, @ends.0) }
+  "PATH {@name} {from} {if @is_moved { "island" } else { to }} {@seconds} {@surface}"
+}
+
+fn Plot.correct(edit self) -> Text {
+  @seconds = near(100)
+  @is_moved = Sim.below(4) == 0
+  @description = "Row {Sim.below(9)}"
+  "GRAVE {@name} {if @is_moved { "island" } else { @place }} {@seconds} {@description}"
+}
+
+fn Model.confirm(edit self, edit state: State, at: Size) {
+  name = @plots[at].name
+  line = sim.one_of(["PHOTO {name} https://photos.example/1", "MISSING {name}"])
+  reply = as_visitor(edit state, "vic", line)
+  if @plots[at].confirmed_at is not none {
+    expect reply == "ERR confirmed"
+    return
+  }
+
+  @plots[at].confirmed_at = @plots[at].seconds
+  left = @plots.count(it => it.confirmed_at is none)
+  expect reply == "OK {left} {if @is_blocked() { "blocked" } else { "clear" }}"
+}
+
+fn Model.take_step(edit self, edit state: State) {
+  at = Sim.below(2)
+  line = match Sim.below(10) {
+    0 => return @confirm(edit state, at)
+    1 => {
+      @is_gate_open = not rarely()
+      "PLACE north {if @is_gate_open { "gate" } else { "junction" }}"
+    }
+    2..=5 => @lanes[at].correct()
+    else => @plots[at].correct()
+  }
+
+  expect as_staff(edit state, line) == "OK"
+}
+
+test "whatever staff correct, the directions and the warnings agree with a plain model" {
+  simulate(() => {
+    for surface in ["step-free", "any"].repeat(10) {
+      var state = on_walk(surface), model = Model { is_step_free: surface == "step-free" }
+      for _ in 0..40 {
+        model.take_step(edit state)
+        expect as_visitor(edit state, "vic", "ROUTE") == model.directions().join("\n")
+      }
+    }
+  })
 }
