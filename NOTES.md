@@ -25,7 +25,8 @@ None.
 - A visitor has one walk at a time. A new one is refused while it has unfinished stops. They keep those for their time limit and one hour more, and may `END` and take the same stops again.
 - A stop is confirmed once, in any order, and not after its walk has ended or expired. An expired walk is removed within seconds, or once the server can save again. Until then it keeps its stops, and `ROUTE` lists it.
 - A visitor isn't sent back to a grave that they couldn't find. Its misses are forgotten when it's photographed, answered or requeued, but not when its place is corrected or its requests are canceled.
-- A walk is blocked if its gate is shut, one of its paths is closed, one of its paths or graves is moved or given another time, or it's step-free and gains steps. That goes even for a part that's been walked. Its stops can still be confirmed, and no detour is planned.
+- A walk's paths and unfinished stops count at today's times. A confirmed stop keeps its place in the directions, and the time that its grave had when it was confirmed, even if the grave had been moved by then. Its description is today's. If the server that confirmed it didn't yet save that time, it keeps its planned one.
+- A walk is blocked while those times add up to more than its limit, its gate is shut, one of its paths is closed or moved (even one that's been walked), it's step-free and has steps, or an unfinished stop has moved. Its stops can still be confirmed, its expiry stays the same, and no detour is planned.
 - Staff can answer any grave that isn't an unfinished stop on a walk. Revoking a visitor ends their walk. A revoked family's requests stay in the queue.
 - A connection whose token has been revoked or replaced is closed at its next line, whatever that is. `REISSUE` also lets a revoked account back in.
 - Correcting a closed path leaves it closed. Nothing is removed from the map, and an account's name is never given out again.

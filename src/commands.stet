@@ -187,11 +187,10 @@ pub fn run(edit state: State, caller: Caller, command: Command, now: Moment) -> 
       and if succeeds { promises.finishes_stop(old state, state, caller.name, grave) }
   }
 
-  // A visitor who confirms a stop is told "clear" exactly when their route is still good.
+  // A visitor who confirms a stop is told "clear" exactly when ROUTE would now answer them.
   claim if succeeds and command is :photographed(..) | :missing(_) {
-    (old state.walks.by_visitor).row(caller.name) is some(before)
-      and state.walks.by_visitor.row(caller.name) is some(after)
-      and if before.route.keeps_promises(state.cemetery) {
+    state.walks.by_visitor.row(caller.name) is some(after)
+      and if after.keeps_promises(state.cemetery) {
         result == "OK {after.unfinished.size} clear"
       } else {
         result == "OK {after.unfinished.size} blocked"

@@ -46,13 +46,13 @@ fn graves_for(state: State, visitor: Name) -> List<Name> {
 }
 
 pub fn report_photograph(edit state: State, visitor: Name, grave: Name, link: Link, now: Moment) {
-  state.walks.confirm(visitor, grave, now)
+  state.walks.confirm(state.cemetery, visitor, grave, now)
   _ = state.requests.answer_all(grave, :photographed(link))
   state.misses.forget(grave)
 }
 
 pub fn report_missing(edit state: State, visitor: Name, grave: Name, now: Moment) {
-  state.walks.confirm(visitor, grave, now)
+  state.walks.confirm(state.cemetery, visitor, grave, now)
   state.misses.record(visitor, grave)
 }
 

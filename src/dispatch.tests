@@ -155,12 +155,16 @@ test "a visitor is warned of every change that spoils their route, and of no oth
   (change, warning) = each(
     ("CLOSE ramp", "blocked"),
     ("PATH ramp north chapel 200 steps", "blocked"),
-    ("PATH ramp north chapel 201 level", "blocked"),
-    ("PATH ramp north chapel 199 level", "blocked"),
+    ("PATH ramp north chapel 251 level", "blocked"),
+    ("GRAVE ada chapel 201 Ada Byrne", "blocked"),
     ("PATH ramp north pond 200 level", "blocked"),
-    ("GRAVE ada pond 100 Ada Byrne", "blocked"),
     ("PLACE north junction", "blocked"),
     ("CLOSE stairs", "clear"),
+    ("PATH ramp north chapel 250 level", "clear"),
+    ("PATH ramp north chapel 201 level", "clear"),
+    ("PATH ramp north chapel 199 level", "clear"),
+    ("GRAVE ada chapel 200 Ada Byrne", "clear"),
+    ("GRAVE ada pond 100 Ada Byrne", "clear"),  // It's no longer unfinished when the reply is made.
     ("PATH ramp chapel north 200 level", "clear"),
     ("GRAVE ada chapel 100 Ada Byrne, under the yew", "clear"),
   )

@@ -429,6 +429,8 @@ test "an earlier server's misses still open" {
       == ["on_walk", "photographed bo.jpg", "with_staff", "waiting"]
     expect send("staff", "REFERRED") == "OK 1\ncy zoe wes"
     log_in("wes", "4581418fb99be507e7b4af054bf72262")
+    directions = send("wes", "ROUTE")  // Dot's grave was moved after it was confirmed.
+    expect directions.contains("walk north 700 ") and directions.contains("stop dot 50 confirmed ")
     expect send("wes", "WALK north 1800 any") == "ERR nothing"
   })
 }

@@ -3,7 +3,7 @@
 import ./cemetery { Footpath }
 import ./protocol { Command }
 import ./requests { Answer }
-import ./routes { Outing, visits }
+import ./routes { Leg, Outing, visits }
 import ./state { State }
 import ./values { Name, RequestId }
 
@@ -121,11 +121,22 @@ pub spec fn returns_stops(before: State, after: State, visitor: Name) -> Bool {
 
 // ## Confirming a stop
 
-// That stop is finished. The rest of the walk is as it was.
+// That stop is finished, and has the time that the map gives it now. The rest of the walk is as it
+// was.
 pub spec fn finishes_stop(before: State, after: State, visitor: Name, grave: Name) -> Bool {
   before.walks.by_visitor.row(visitor) is some(was)
     and after.walks.by_visitor.row(visitor) is some(walk)
-    and walk.route == was.route
+    and walk.route.outing == was.route.outing
+    and walk.route.legs.size == was.route.legs.size
+    and (every i in 0..walk.route.legs.size {
+      leg = was.route.legs[i]
+      if leg.action == :visit(grave) {
+        before.cemetery.graves.row(grave) is some(mapped)
+          and walk.route.legs[i] == Leg { ..leg, seconds: mapped.seconds }
+      } else {
+        walk.route.legs[i] == leg
+      }
+    })
     and walk.expires == was.expires
     and every stop: Name {
       walk.unfinished.has(stop) == (was.unfinished.has(stop) and stop != grave)

@@ -15,7 +15,7 @@ pub fn run(state: State, caller: Caller, query: Query) -> Text {
   // A visitor gets their own directions exactly when those still keep their promises.
   claim if query is :route {
     if caller.role is :visitor and state.walks.by_visitor.row(caller.name) is some(walk) {
-      if walk.route.keeps_promises(state.cemetery) {
+      if walk.keeps_promises(state.cemetery) {
         succeeds and result == replies.directions(state.cemetery, walk)
       } else {
         fails :blocked

@@ -48,35 +48,35 @@ pub fn miss_line(grave: Str, miss: Miss) -> Text {
 
 // This is the only way that a route reaches a visitor. It's checked against the map as it is now.
 pub fn directions(cemetery: Cemetery, walk: Walk) -> Text {
-  claim if walk.route.keeps_promises(cemetery) { succeeds } else { fails :blocked }
+  claim if walk.keeps_promises(cemetery) { succeeds } else { fails :blocked }
 
-  if not walk.route.is_sound(cemetery) { fail Rejection.blocked }
-
-  summary = "walk {walk.route.outing.gate} {walk.route.seconds()} {walk.expires}"
-  listing([summary] + walk.route.legs.map(leg => leg_line(cemetery, walk, leg)))
+  route = walk.route_today(cemetery) else fail Rejection.blocked
+  summary = "walk {route.outing.gate} {route.seconds()} {walk.expires}"
+  listing([summary] + route.legs.map(leg => leg_line(cemetery, walk, leg)))
 }
 
 fn leg_line(cemetery: Cemetery, walk: Walk, leg: Leg) -> Text {
   match leg.action {
     :follow(name) => {
-      path = cemetery.paths.get(name) else panic("a sound route's paths are on the map")
+      path = cemetery.paths.get(name) else panic("a route's paths are on the map")
       "go {name} {leg.to} {leg.seconds} {path.surface.name}"
     }
     :visit(name) => {
-      grave = cemetery.graves.get(name) else panic("a sound route's graves are on the map")
+      grave = cemetery.graves.get(name) else panic("a route's graves are on the map")
       status = if walk.unfinished.has(name) { "unfinished" } else { "confirmed" }
       "stop {name} {leg.seconds} {status} {grave.description}"
     }
   }
 }
 
-// The reply to a confirmed stop, which warns a visitor whose directions are out of date.
+// The reply to a confirmed stop, which warns a visitor whose walk is blocked.
 pub fn progress(cemetery: Cemetery, walk: Walk) -> Text {
-  claim if walk.route.keeps_promises(cemetery) {
+  claim if walk.keeps_promises(cemetery) {
     result == "OK {walk.unfinished.size} clear"
   } else {
     result == "OK {walk.unfinished.size} blocked"
   }
 
-  "OK {walk.unfinished.size} {if walk.route.is_sound(cemetery) { "clear" } else { "blocked" }}"
+  status = if walk.route_today(cemetery) is none { "blocked" } else { "clear" }
+  "OK {walk.unfinished.size} {status}"
 }

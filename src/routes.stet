@@ -44,15 +44,24 @@ pub spec fn Route.fits_in_time(self, cemetery: Cemetery) -> Bool {
 }
 
 spec fn is_as_mapped(leg: Leg, cemetery: Cemetery) -> Bool {
+  is_in_place(leg, cemetery) and leg.seconds == mapped_seconds(leg, cemetery)
+}
+
+pub spec fn is_in_place(leg: Leg, cemetery: Cemetery) -> Bool {
   match leg.action {
     :follow(name) => cemetery.paths.row(name) is some(path)
-      and leg.seconds == path.seconds
       and ((leg.from == path.from and leg.to == path.to)
         or (leg.from == path.to and leg.to == path.from))
-    :visit(name) => cemetery.graves.row(name) is some(grave)
-      and leg.seconds == grave.seconds
-      and leg.from == grave.place
-      and leg.to == grave.place
+    :visit(name) =>
+      cemetery.graves.row(name) is some(grave) and leg.from == grave.place and leg.to == grave.place
+  }
+}
+
+// It's 0 if the path or the grave isn't on the map.
+pub spec fn mapped_seconds(leg: Leg, cemetery: Cemetery) -> Int {
+  match leg.action {
+    :follow(name) => cemetery.paths.row(name)?.seconds else 0
+    :visit(name) => cemetery.graves.row(name)?.seconds else 0
   }
 }
 
@@ -61,7 +70,7 @@ pub spec fn Route.is_passable(self, cemetery: Cemetery) -> Bool {
   every leg in @legs { can_pass(leg, cemetery, @outing.is_step_free) }
 }
 
-spec fn can_pass(leg: Leg, cemetery: Cemetery, is_step_free: Bool) -> Bool {
+pub spec fn can_pass(leg: Leg, cemetery: Cemetery, is_step_free: Bool) -> Bool {
   if leg.action is :follow(name) and cemetery.paths.row(name) is some(path) {
     path.is_open and (path.surface is :level or not is_step_free)
   } else {
@@ -94,14 +103,22 @@ pub spec fn is_in_reach(cemetery: Cemetery, outing: Outing, grave: Name) -> Bool
 
 // ## The check
 
-// A route that was sound can stop being so, when the map changes.
+// This is for a new route. `Walk.route_today` checks one that's under way.
 pub fn Route.is_sound(self, cemetery: Cemetery) -> Bool {
   claim result == @keeps_promises(cemetery)
 
+  @is_circuit(cemetery)
+    and @legs.all(
+      leg => seconds_if_allowed(leg, cemetery, @outing.is_step_free) == some(leg.seconds)
+    )
+    and @seconds() <= @outing.limit
+}
+
+pub fn Route.is_circuit(self, cemetery: Cemetery) -> Bool {
+  claim result == (@is_joined_up(cemetery) and has_no_second_visit(@legs))
+
   cemetery.places.get(@outing.gate) is some(:gate)
     and is_round_trip(@legs, @outing.gate)
-    and @legs.all(leg => is_allowed(leg, cemetery, @outing.is_step_free))
-    and @seconds() <= @outing.limit
     and visits_once(@legs)
 }
 
@@ -121,22 +138,23 @@ fn is_round_trip(legs: [Leg], gate: Name) -> Bool {
   place == gate
 }
 
-fn is_allowed(leg: Leg, cemetery: Cemetery, is_step_free: Bool) -> Bool {
-  claim result == (is_as_mapped(leg, cemetery) and can_pass(leg, cemetery, is_step_free))
+// The time that the map gives the leg, or none if it has moved or the visitor can't use it.
+pub fn seconds_if_allowed(leg: Leg, cemetery: Cemetery, is_step_free: Bool) -> Seconds? {
+  claim (result is not none)
+    == (is_in_place(leg, cemetery) and can_pass(leg, cemetery, is_step_free))
+  claim if result is some(seconds) { seconds == mapped_seconds(leg, cemetery) }
 
   match leg.action {
     :follow(name) => {
-      path = cemetery.paths.get(name) else return false
+      path = try cemetery.paths.get(name)
       joins = (path.from == leg.from and path.to == leg.to)
         or (path.from == leg.to and path.to == leg.from)
-      joins
-        and path.seconds == leg.seconds
-        and path.is_open
-        and not (is_step_free and path.surface is :steps)
+      is_usable = path.is_open and not (is_step_free and path.surface is :steps)
+      if joins and is_usable { path.seconds } else { none }
     }
     :visit(name) => {
-      grave = cemetery.graves.get(name) else return false
-      grave.place == leg.from and grave.place == leg.to and grave.seconds == leg.seconds
+      grave = try cemetery.graves.get(name)
+      if grave.place == leg.from and grave.place == leg.to { grave.seconds } else { none }
     }
   }
 }

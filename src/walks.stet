@@ -1,13 +1,16 @@
 // The walks that visitors are on. A grave is out of the queue only while it's an unfinished stop
 // here, so removing a walk is all that it takes to return its stops.
 import server/store
+import ./cemetery { Cemetery }
 import ./rejection { Rejection }
-import ./routes { Route }
+import ./routes { Leg, Route }
 import ./values { Name }
 
 // Leaves time to get to the gate, to dawdle, and to find a signal.
 const grace = 1h
 
+// The route has the times that it was planned with, except that a confirmed stop has the one that
+// it had when it was confirmed.
 pub data Walk { route: Route, unfinished: List<Name>, expires: Moment }
 
 pub data WalkIndexes { unfinished: store.Index<Name>, expires: store.Due }
@@ -58,11 +61,16 @@ pub fn Walks.begin(edit self, visitor: Name, take route: Route, now: Moment) {
 }
 
 // Finishes one of the visitor's stops. The walk stays, since they still need the way back.
-pub fn Walks.confirm(edit self, visitor: Name, grave: Name, now: Moment) {
+pub fn Walks.confirm(edit self, cemetery: Cemetery, visitor: Name, grave: Name, now: Moment) {
   var walk = @of(visitor)
   if now >= walk.expires { fail Rejection.no_walk }  // The job that removes it can run late.
   if not walk.unfinished.has(grave) {
     fail if walk.route.graves().has(grave) { Rejection.confirmed } else { Rejection.no_stop }
+  }
+
+  seconds = cemetery.graves.get(grave)?.seconds else panic("a grave is never removed from the map")
+  for edit leg in walk.route.legs {
+    if leg.action is :visit(name) and name == grave { leg.seconds = seconds }
   }
 
   walk.unfinished.retain(stop => stop != grave)
@@ -74,4 +82,59 @@ pub fn Walks.end(edit self, visitor: Name) -> Size {
   walk = @by_visitor.get(visitor) else return 0
   @by_visitor.remove(visitor)
   walk.unfinished.size
+}
+
+// ## A walk on today's map
+
+spec fn Walk.has_confirmed(self, leg: Leg) -> Bool {
+  leg.action is :visit(grave) and not @unfinished.has(grave)
+}
+
+pub spec fn Walk.seconds_for(self, leg: Leg, cemetery: Cemetery) -> Int {
+  if @has_confirmed(leg) { leg.seconds } else { routes.mapped_seconds(leg, cemetery) }
+}
+
+// These are a new route's promises, except that its paths and unfinished stops count at the map's
+// times, and that the map has no say in a confirmed stop.
+pub spec fn Walk.keeps_promises(self, cemetery: Cemetery) -> Bool {
+  @route.is_joined_up(cemetery)
+    and (every leg in @route.legs { @has_confirmed(leg) or routes.is_in_place(leg, cemetery) })
+    and @route.legs.sum(leg => @seconds_for(leg, cemetery)) <= @route.outing.limit
+    and @route.is_passable(cemetery)
+    and routes.has_no_second_visit(@route.legs)
+}
+
+// The route with today's times, or none if the walk is blocked.
+pub fn Walk.route_today(self, cemetery: Cemetery) -> Route? {
+  claim (result is not none) == @keeps_promises(cemetery)
+
+  // Only the times change.
+  claim if result is some(route) {
+    route.outing == @route.outing
+      and route.legs.size == @route.legs.size
+      and every i in 0..route.legs.size {
+        route.legs[i] == Leg { ..@route.legs[i], seconds: route.legs[i].seconds }
+          and route.legs[i].seconds == @seconds_for(@route.legs[i], cemetery)
+      }
+  }
+
+  // What the visitor is shown fits their time, and has no closed path or unwanted steps.
+  claim if result is some(route) {
+    route.legs.sum(leg => leg.seconds) <= @route.outing.limit and route.is_passable(cemetery)
+  }
+
+  if not @route.is_circuit(cemetery) { return none }
+
+  var route = copy @route
+  for at, edit leg in route.legs {
+    invariant every done in @route.legs[..at] {
+      (@has_confirmed(done) or routes.is_in_place(done, cemetery))
+        and routes.can_pass(done, cemetery, @route.outing.is_step_free)
+    }
+
+    if leg.action is :visit(grave) and not @unfinished.has(grave) { continue }
+    leg.seconds = try routes.seconds_if_allowed(leg, cemetery, @route.outing.is_step_free)
+  }
+
+  if route.seconds() <= route.outing.limit { route } else { none }
 }
