@@ -96,12 +96,12 @@ fn Model.walk(edit self, edit state: State, visitor: Name, limit: Int, is_step_f
 }
 
 fn Model.confirm(edit self, edit state: State, visitor: Name, grave: Name, is_found: Bool) {
-  line: Text = if is_found { "PHOTO {grave} {visitor}.jpg" } else { "MISSING {grave}" }
+  line: Text = if is_found { "PHOTO {grave} https://x.test/{visitor}" } else { "MISSING {grave}" }
   found = @stops.find((visitor, grave))
   expect as_visitor(edit state, visitor, line).starts_with("OK") == (found is not none)
   _ = @stops.remove(found else return)
   if is_found {
-    @answer(grave, "photographed {visitor}.jpg")
+    @answer(grave, "photographed https://x.test/{visitor}")
   } else {
     @misses.push((visitor, grave))
   }

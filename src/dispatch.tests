@@ -107,35 +107,35 @@ test "one photograph answers every family, even one that asked during the walk" 
   var state = with_requests([("cole", "ada"), ("byrne", "ada")])
   expect stops_for(edit state, "vic", 3_600) == "ada"
   expect as_family(edit state, "dunn", "REQUEST ada") == "OK 3"
-  expect as_visitor(edit state, "vic", "PHOTO ada ada.jpg") == "OK 0 clear"
-  expect statuses(edit state, each("cole", "byrne", "dunn")) == ["photographed ada.jpg"]
+  expect as_visitor(edit state, "vic", "PHOTO ada https://x.test/ada") == "OK 0 clear"
+  expect statuses(edit state, each("cole", "byrne", "dunn")) == ["photographed https://x.test/ada"]
   expect stops_for(edit state, "wes", 3_600) == "ERR nothing"
 }
 
 test "each stop is confirmed separately, and only the others go back" {
   var state = with_requests([("cole", "ben"), ("cole", "ada")])
   expect stops_for(edit state, "vic", 3_600) == "ada ben"
-  expect as_visitor(edit state, "vic", "PHOTO ben ben.jpg") == "OK 1 clear"
+  expect as_visitor(edit state, "vic", "PHOTO ben https://x.test/ben") == "OK 1 clear"
   expect as_visitor(edit state, "vic", "ROUTE").contains("stop ben 100 confirmed ")
-  expect statuses(edit state, "cole") == ["photographed ben.jpg", "on_walk"]
+  expect statuses(edit state, "cole") == ["photographed https://x.test/ben", "on_walk"]
 
   expect as_visitor(edit state, "vic", "END") == "OK 1"
-  expect statuses(edit state, "cole") == ["photographed ben.jpg", "waiting"]
+  expect statuses(edit state, "cole") == ["photographed https://x.test/ben", "waiting"]
   expect stops_for(edit state, "wes", 3_600) == "ada"
 }
 
 test "a stop is confirmed once, and only by its visitor" {
   var state = with_requests([("cole", "ben"), ("cole", "ada")])
   expect stops_for(edit state, "vic", 820) == "ben"
-  expect as_visitor(edit state, "wes", "PHOTO ben fake.jpg") == "ERR no_walk"
+  expect as_visitor(edit state, "wes", "PHOTO ben https://x.test/fake") == "ERR no_walk"
   expect stops_for(edit state, "wes", 820) == "ada"
-  expect as_visitor(edit state, "wes", "PHOTO ben fake.jpg") == "ERR no_stop"
-  expect as_family(edit state, "vic", "PHOTO ben fake.jpg") == "ERR denied"
-  expect as_visitor(edit state, "vic", "PHOTO ben ben.jpg") == "OK 0 clear"
+  expect as_visitor(edit state, "wes", "PHOTO ben https://x.test/fake") == "ERR no_stop"
+  expect as_family(edit state, "vic", "PHOTO ben https://x.test/fake") == "ERR denied"
+  expect as_visitor(edit state, "vic", "PHOTO ben https://x.test/ben") == "OK 0 clear"
 
   // A late repeat mustn't answer a newer request with the old photograph.
   expect as_family(edit state, "dunn", "REQUEST ben") == "OK 3"
-  expect as_visitor(edit state, "vic", "PHOTO ben ben.jpg") == "ERR confirmed"
+  expect as_visitor(edit state, "vic", "PHOTO ben https://x.test/ben") == "ERR confirmed"
   expect statuses(edit state, "dunn") == ["waiting"]
   expect stops_for(edit state, "vic", 820) == "ben"
 }
@@ -144,8 +144,8 @@ test "a visitor whose way has been closed is warned, and their photograph still 
   var state = with_requests([("byrne", "ada")])
   expect stops_for(edit state, "vic", 220) == "ada"
   expect as_staff(edit state, "CLOSE stairs") == "OK"
-  expect as_visitor(edit state, "vic", "PHOTO ada ada.jpg") == "OK 0 blocked"
-  expect statuses(edit state, "byrne") == ["photographed ada.jpg"]
+  expect as_visitor(edit state, "vic", "PHOTO ada https://x.test/ada") == "OK 0 blocked"
+  expect statuses(edit state, "byrne") == ["photographed https://x.test/ada"]
 }
 
 test "a visitor is warned of every change that spoils their route, and of no other" {
@@ -169,14 +169,15 @@ test "a visitor is warned of every change that spoils their route, and of no oth
     ("GRAVE ada chapel 100 Ada Byrne, under the yew", "clear"),
   )
   expect as_staff(edit state, change) == "OK"
-  expect as_visitor(edit state, "vic", each("PHOTO ada ada.jpg", "MISSING ada")) == "OK 0 {warning}"
+  expect as_visitor(edit state, "vic", each("PHOTO ada https://x.test/ada", "MISSING ada"))
+    == "OK 0 {warning}"
 }
 
 test "a stop can still be confirmed after its request is canceled" {
   var state = with_requests([("byrne", "ada")])
   expect stops_for(edit state, "vic", 220) == "ada"
   expect as_family(edit state, "byrne", "CANCEL 1") == "OK"
-  expect as_visitor(edit state, "vic", "PHOTO ada ada.jpg") == "OK 0 clear"
+  expect as_visitor(edit state, "vic", "PHOTO ada https://x.test/ada") == "OK 0 clear"
   expect statuses(edit state, "byrne") == []
 }
 
@@ -218,7 +219,8 @@ test "staff can correct a grave and requeue it, ahead of newer requests" {
 test "an answer from staff takes a grave off their list" {
   var state = with_requests([("cole", "ben")])
   for visitor in ["vic", "wes"] { miss_ben(edit state, visitor) }
-  expect as_staff(edit state, each("DECLINE ben The stone is gone", "DELIVER ben b.jpg")) == "OK 1"
+  expect as_staff(edit state, each("DECLINE ben The stone is gone", "DELIVER ben https://x.test/b"))
+    == "OK 1"
   expect as_staff(edit state, "REFERRED") == "OK 0"
 }
 
@@ -226,7 +228,7 @@ test "a miss is forgotten once someone finds the grave" {
   var state = with_requests([("cole", "ben")])
   miss_ben(edit state, "vic")
   expect stops_for(edit state, "wes", 820) == "ben"
-  expect as_visitor(edit state, "wes", "PHOTO ben ben.jpg") == "OK 0 clear"
+  expect as_visitor(edit state, "wes", "PHOTO ben https://x.test/ben") == "OK 0 clear"
 
   expect as_family(edit state, "dunn", "REQUEST ben") == "OK 2"
   miss_ben(edit state, "zoe")

@@ -86,14 +86,20 @@ fn lines_for(role: Role) -> List<Text> {
       "ENROLL visitor twin",
       "REISSUE eve",
       "REVOKE eve",
-      "DELIVER ada ada.jpg",
+      "DELIVER ada https://x.test/ada",
       "DECLINE ada No",
       "REQUEUE ada",
       "QUEUE",
       "REFERRED",
     ]
     :family => ["REQUEST ada", "CANCEL 1", "REQUESTS"]
-    :visitor => ["WALK north 1800 any", "ROUTE", "PHOTO ada ada.jpg", "MISSING ada", "END"]
+    :visitor => [
+      "WALK north 1800 any",
+      "ROUTE",
+      "PHOTO ada https://x.test/ada",
+      "MISSING ada",
+      "END",
+    ]
   }
 }
 
@@ -214,12 +220,12 @@ test "a walk outlasts its connection, and expires an hour after its time is up" 
     move_clock(89m)
     wait(5s)
     log_in("vic", vic)
-    expect send("vic", "PHOTO ada ada.jpg") == "OK 1 clear"
-    expect statuses(cole) == ["photographed ada.jpg", "on_walk"]
+    expect send("vic", "PHOTO ada https://x.test/ada") == "OK 1 clear"
+    expect statuses(cole) == ["photographed https://x.test/ada", "on_walk"]
 
     wait(1m)
-    expect statuses(cole) == ["photographed ada.jpg", "waiting"]
-    expect send("vic", "PHOTO ben ben.jpg") == "ERR no_walk"
+    expect statuses(cole) == ["photographed https://x.test/ada", "waiting"]
+    expect send("vic", "PHOTO ben https://x.test/ben") == "ERR no_walk"
   })
 }
 
@@ -230,7 +236,7 @@ test "a stop can't be confirmed after its walk's expiry, even before the walk is
     expect send("vic", "WALK north 1800 any").starts_with("OK 4\n")
 
     move_clock(91m)
-    expect send("vic", each("PHOTO ada ada.jpg", "MISSING ada")) == "ERR no_walk"
+    expect send("vic", each("PHOTO ada https://x.test/ada", "MISSING ada")) == "ERR no_walk"
     wait(1m)
     expect statuses(cole) == ["waiting"]
   })
@@ -241,7 +247,7 @@ test "a walk that has been replaced doesn't take the new one with it when its ti
     cole = request_graves(["ada"])
     _ = enroll("visitor", "vic")
     expect send("vic", "WALK north 1800 any").starts_with("OK 4\n")
-    expect send("vic", "PHOTO ada ada.jpg") == "OK 0 clear"
+    expect send("vic", "PHOTO ada https://x.test/ada") == "OK 0 clear"
     expect send("cole", "REQUEST ben") == "OK 2"
 
     // The first walk is due, so the job that removes it races with the second.
@@ -249,7 +255,7 @@ test "a walk that has been replaced doesn't take the new one with it when its ti
     reply = simulate(only: [], () => send("vic", "WALK north 1800 any"))
     expect reply.contains("stop ben ")
     wait(1m)
-    expect statuses(cole) == ["photographed ada.jpg", "on_walk"]
+    expect statuses(cole) == ["photographed https://x.test/ada", "on_walk"]
   })
 }
 
@@ -311,13 +317,16 @@ test "a request that races with a photograph is either answered or left waiting"
     expect send("vic", "WALK north 220 any").starts_with("OK 4\n")
 
     replies = simulate(only: [], () => {
-      tasks.all(() => send("vic", "PHOTO ada ada.jpg"), () => send("byrne", "REQUEST ada"))
+      tasks.all(
+        () => send("vic", "PHOTO ada https://x.test/ada"),
+        () => send("byrne", "REQUEST ada"),
+      )
     })
 
     expect replies == ("OK 0 clear", "OK 2")
-    expect statuses(cole) == ["photographed ada.jpg"]
+    expect statuses(cole) == ["photographed https://x.test/ada"]
 
-    is_answered = statuses(byrne) == ["photographed ada.jpg"]
+    is_answered = statuses(byrne) == ["photographed https://x.test/ada"]
     expect send("vic", "WALK north 220 any").contains("stop ada ") == not is_answered
   })
 }
@@ -350,11 +359,11 @@ test "a write can land after its connection has gone, and its retry waits to say
     expect send("vic", "WALK north 220 any").starts_with("OK 4\n")
 
     set_disk_fault(:slow(2s))
-    expect write_bytes("vic", "PHOTO ada ada.jpg\n", 200ms).bytes().is_empty()
+    expect write_bytes("vic", "PHOTO ada https://x.test/ada\n", 200ms).bytes().is_empty()
     close("vic")
     expect statuses(cole) == ["on_walk"]
-    expect send("retry", "PHOTO ada ada.jpg") == "ERR confirmed"
-    expect statuses(cole) == ["photographed ada.jpg"]
+    expect send("retry", "PHOTO ada https://x.test/ada") == "ERR confirmed"
+    expect statuses(cole) == ["photographed https://x.test/ada"]
   })
 }
 
@@ -368,15 +377,15 @@ test "whatever fails, a photograph reaches both families or neither, and a confi
     vic = enroll("visitor", "vic")
     expect send("vic", "WALK north 220 any").starts_with("OK 4\n")
 
-    reply = simulate(() => send("vic", "PHOTO ada ada.jpg"))
+    reply = simulate(() => send("vic", "PHOTO ada https://x.test/ada"))
     if not reply.starts_with("OK") { wait(10s) }  // A write can outlast its connection.
 
     both = statuses(cole) + statuses(byrne)
-    was_saved = both == ["photographed ada.jpg", "photographed ada.jpg"]
+    was_saved = both == ["photographed https://x.test/ada", "photographed https://x.test/ada"]
     expect was_saved or (both == ["on_walk", "on_walk"] and not reply.starts_with("OK"))
 
     log_in("retry", vic)
-    expect send("retry", "PHOTO ada ada.jpg")
+    expect send("retry", "PHOTO ada https://x.test/ada")
       == if was_saved { "ERR confirmed" } else { "OK 0 clear" }
   })
 }

@@ -42,12 +42,12 @@ test "staff can answer everyone who is waiting for a grave, and an answer is fin
   expect as_family(edit state, "cole", "CANCEL 1") == "ERR answered"
 
   expect as_family(edit state, "cole", "REQUEST dot") == "OK 3"
-  expect as_staff(edit state, "DELIVER dot dot.jpg") == "OK 1"
-  expect as_staff(edit state, "DELIVER eli eli.jpg") == "ERR no_grave"
+  expect as_staff(edit state, "DELIVER dot https://x.test/dot") == "OK 1"
+  expect as_staff(edit state, "DELIVER eli https://x.test/eli") == "ERR no_grave"
   expect as_family(edit state, "cole", "REQUESTS").lines() == [
     "OK 2",
     "1 cole dot {asked_at} declined The bridge is down",
-    "3 cole dot {asked_at} photographed dot.jpg",
+    "3 cole dot {asked_at} photographed https://x.test/dot",
   ]
   expect as_staff(edit state, "QUEUE") == "OK 0"
 }
@@ -68,13 +68,15 @@ test "a page is filled with the family's own requests, however many others come 
   var state = small_cemetery()
   for _ in 0..501 {
     for family in ["byrne", "cole"] { _ = as_family(edit state, family, "REQUEST ada") }
-    expect as_staff(edit state, "DELIVER ada ada.jpg") == "OK 2"
+    expect as_staff(edit state, "DELIVER ada https://x.test/ada") == "OK 2"
   }
 
   expect as_family(edit state, "cole", "REQUESTS").lines()[1..].join("\n")
-    == List.filled_by(500, i => "{2 * i + 2} cole ada {asked_at} photographed ada.jpg").join("\n")
+    == List
+      .filled_by(500, i => "{2 * i + 2} cole ada {asked_at} photographed https://x.test/ada")
+      .join("\n")
   expect as_family(edit state, "cole", "REQUESTS 1000")
-    == "OK 1\n1002 cole ada {asked_at} photographed ada.jpg"
+    == "OK 1\n1002 cole ada {asked_at} photographed https://x.test/ada"
 }
 
 type Grave = ada | ben | cy

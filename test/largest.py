@@ -17,6 +17,7 @@ STAFF = secrets.token_hex(16)
 PLACES, PATHS, OPEN_REQUESTS, PER_FAMILY, PER_GRAVE = 10_000, 30_000, 100_000, 500, 10_000
 GRAVES = int(sys.argv[1]) if len(sys.argv) > 1 else 100_000
 CONNECTIONS = 100
+LONGEST_LINK = "https://".ljust(1_000, "x")
 
 
 class Client:
@@ -120,7 +121,7 @@ def check_famous_grave(staff):
     run_batches([(token, ["REQUEST g0"]) for token in families[:-1]])
     with Client(families[-1]) as late:
         assert late.send("REQUEST g0") == "ERR full"
-    assert timed("DELIVER", lambda: staff.send(f"DELIVER g0 {'x' * 1_000}")) == f"OK {PER_GRAVE}"
+    assert timed("DELIVER", lambda: staff.send(f"DELIVER g0 {LONGEST_LINK}")) == f"OK {PER_GRAVE}"
 
 
 def fill_queue():
@@ -145,13 +146,13 @@ try:
         walks = [walk(vic, 86_400, "step-free"), walk(wes, 86_400, "any"), walk(zoe, 3_600, "any")]
         assert oldest in walks[0] and len(walks[0]) == len(walks[1]) == 100
         assert len(set(sum(walks, []))) == len(sum(walks, []))
-        assert timed("PHOTO", lambda: vic.send(f"PHOTO {oldest} photo.jpg")) == "OK 99 clear"
+        assert timed("PHOTO", lambda: vic.send(f"PHOTO {oldest} {LONGEST_LINK}")) == "OK 99 clear"
 
     server.kill()
     server.wait()
     server = timed("restarting", start_server)
     with Client(tokens[0]) as vic:
-        assert vic.send(f"PHOTO {oldest} photo.jpg") == "ERR confirmed"
+        assert vic.send(f"PHOTO {oldest} {LONGEST_LINK}") == "ERR confirmed"
         assert vic.send("END") == "OK 99"
 
     server.terminate()
