@@ -43,6 +43,12 @@ pub fn parse_login(line: [u8]) -> Text {
 }
 
 pub fn parse(line: [u8]) -> Message {
+  // These are the only commands that can give a family a link, as `commands.run` claims.
+  claim if succeeds
+      and result is :command(:photographed(_, link) | :answer(_, :photographed(link))) {
+    link.starts_with("https://") and link.size > 8
+  }
+
   words = (line.utf8() else fail Rejection.unknown).words().list()
   [verb, ..] = words else fail Rejection.unknown
   args = words[1..]

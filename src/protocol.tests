@@ -17,3 +17,36 @@ test "a script isn't a photograph, and the request stays open" {
   expect as_visitor(edit state, "vic", "PHOTO ada javascript:alert(1)") == "ERR bad"
   expect as_family(edit state, "cole", "REQUESTS") == before
 }
+
+const beginnings: List<Text> = [
+  "https://", "https:/", "https:", "http://", "HTTPS://", "Https://", "httpss://", "//", "data:",
+  "javascript:https://", "ada.jpg?https://", "https:\\\\",
+]
+
+fn expect_link(link: Str, is_good: Bool) {
+  var state = waiting()
+  before = as_family(edit state, "cole", "REQUESTS")
+  replies =
+    (as_visitor(edit state, "vic", "PHOTO ada {link}"), as_staff(edit state, "DELIVER ben {link}"))
+  after = as_family(edit state, "cole", "REQUESTS")
+  if is_good {
+    expect replies == ("OK 0 clear", "OK 1")
+    expect after.lines().count(line => line.ends_with("Z photographed {link}")) == 2
+  } else {
+    expect replies == ("ERR bad", "ERR bad") and after == before
+  }
+}
+
+test "a link reaches a family exactly when it's https and printable" (text: Text) {
+  rest = text.words().list().join("").first_bytes(900)
+  is_printable = not rest.chars.any(c => c.is_unsafe_to_print())
+  for beginning in beginnings {
+    link = "{beginning}{rest}"
+    expect_link(link, is_printable and link.strip_prefix("https://") is some(host) and host != "")
+  }
+}
+
+test "a link has 1 to 992 bytes after its https://" {
+  (size, is_good) = each((0, false), (1, true), (992, true), (993, false))
+  expect_link("https://{"x".repeat(size)}", is_good)
+}
