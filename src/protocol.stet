@@ -159,9 +159,15 @@ fn only_word(args: [Str]) -> Str {
 }
 
 fn parse_name(word: Str) -> Name { Name.of(word) else fail Rejection.bad }
-fn parse_link(word: Str) -> Link { Link.of(word) else fail Rejection.bad }
 fn parse_number(word: Str) -> Int { word.parse_digits(10) else fail Rejection.bad }
 fn parse_seconds(word: Str) -> Seconds { Seconds.of(parse_number(word)) else fail Rejection.bad }
+
+// The scheme isn't part of Link, because a saved link may have any.
+fn parse_link(word: Str) -> Link {
+  address = word.strip_prefix("https://") else fail Rejection.bad
+  if address.is_empty() { fail Rejection.bad }
+  Link.of(word) else fail Rejection.bad
+}
 
 fn parse_description(words: [Str]) -> Description {
   Description.of(words.join(" ")) else fail Rejection.bad
