@@ -50,3 +50,9 @@ test "a link has 1 to 992 bytes after its https://" {
   (size, is_good) = each((0, false), (1, true), (992, true), (993, false))
   expect_link("https://{"x".repeat(size)}", is_good)
 }
+
+test "an inscription with a right-to-left mark is given back as it was pasted" {
+  var state = small_cemetery()
+  expect as_staff(edit state, "GRAVE dov pond 60 Dov\u{200f} 1901") == "OK"
+  expect as_staff(edit state, "GRAVES dot") == "OK 1\ndov pond 60 Dov\u{200f} 1901"
+}
