@@ -56,3 +56,33 @@ test "an inscription with a right-to-left mark is given back as it was pasted" {
   expect as_staff(edit state, "GRAVE dov pond 60 Dov\u{200f} 1901") == "OK"
   expect as_staff(edit state, "GRAVES dot") == "OK 1\ndov pond 60 Dov\u{200f} 1901"
 }
+
+const marks: List<Char> = ['\u{200e}', '\u{200f}', '\u{61c}']
+
+fn is_parsed(line: Str) -> Bool {
+  _ = parse(line) catch _ { return false }
+  true
+}
+
+test "of the characters that are unsafe to print, prose may have the three marks, and a link none" {
+  for code in 0..=0x10ffff {
+    c = Char.of(u32(code)) else continue
+    if "{c}".is_blank() { continue }  // It only parts the words.
+    is_safe = not c.is_unsafe_to_print()
+    expect is_parsed("GRAVE a b 1 {c}") == (is_safe or marks.has(c))
+    expect is_parsed("DECLINE a {c}") == (is_safe or marks.has(c))
+    expect is_parsed("PHOTO a https://{c}") == is_safe
+    expect is_parsed("DELIVER a https://{c}") == is_safe
+  }
+}
+
+test "every reply that has a description or a reason keeps its marks" {
+  mark = each(marks)
+  text = "{mark}דב{mark} {mark} دوف 1901{mark}"
+  var state = waiting()
+  expect as_staff(edit state, "GRAVE ada chapel 100 {text}") == "OK"
+  expect as_staff(edit state, "DECLINE ben {text}") == "OK 1"
+  expect as_staff(edit state, "GRAVES").contains("\nada chapel 100 {text}\n")
+  expect as_visitor(edit state, "vic", "ROUTE").contains("\nstop ada 100 unfinished {text}\n")
+  expect as_family(edit state, "cole", "REQUESTS").ends_with(" declined {text}")
+}
