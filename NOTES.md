@@ -30,5 +30,5 @@ None.
 - Staff can answer any grave that isn't an unfinished stop on a walk. Revoking a visitor ends their walk. A revoked family's requests stay in the queue.
 - A connection whose token has been revoked or replaced is closed at its next line, whatever that is. `REISSUE` also lets a revoked account back in.
 - Correcting a closed path leaves it closed. Nothing is removed from the map, and an account's name is never given out again.
-- A description, a reason or a link is refused if it has a control character, or a mark that changes the direction of text, as pasted Hebrew or Arabic may.
+- A description, a reason or a link is refused if it has a control character, a line or paragraph separator, or a character that changes the direction of text. But a description or a reason may have the marks U+200E, U+200F and U+061C, as pasted Hebrew and Arabic do, and they're given back unchanged.
 - The quotas are 10,000 places, 30,000 paths and 500,000 graves; 100,000 open requests, with 500 for a family and 10,000 for a grave; 100 stops on a walk; 20 `WALK`s a minute for a visitor; 64 connections at once for a family's or a visitor's token; and 1,000 bytes for a description, a reason or a link.
