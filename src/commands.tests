@@ -156,12 +156,20 @@ fn Model.expect_same_requests(self, edit state: State, family: Name) {
   expect as_family(edit state, family, "REQUESTS").lines()[1..].join("\n") == expected.join("\n")
 }
 
+fn Model.expect_same_misses(self, edit state: State) {
+  expected = @misses
+    .filter(((_, grave)) => @misses.count(((_, other)) => other == grave) == 1)
+    .map(((visitor, grave)) => "\n{grave} {visitor}")
+  expect as_staff(edit state, "MISSED") == "OK {expected.size}{expected.sorted().join("")}"
+}
+
 test "requests, walks and misses agree with a plain model" {
   simulate(() => {
     var state = small_cemetery(), model = Model {}
     for _ in 0..150 {
       model.take_step(edit state)
       for family in families { model.expect_same_requests(edit state, family) }
+      model.expect_same_misses(edit state)
       referred = graves.count(grave => model.status(grave) == "with_staff")
       expect as_staff(edit state, "REFERRED").lines()[0] == "OK {referred}"
     }

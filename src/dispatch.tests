@@ -198,6 +198,32 @@ test "one visitor can't send a grave to staff" {
   expect as_staff(edit state, "REFERRED") == "OK 0"
 }
 
+test "staff see a single miss, even while its grave is unwanted or on another walk" {
+  var state = with_requests([("cole", "ben")])
+  miss_ben(edit state, "vic")
+  expect as_family(edit state, "cole", "CANCEL 1") == "OK"
+  expect as_staff(edit state, "MISSED") == "OK 1\nben vic"
+  expect as_family(edit state, "cole", "REQUEST ben") == "OK 2"
+  expect stops_for(edit state, "wes", 820) == "ben"
+  expect as_staff(edit state, "MISSED") == "OK 1\nben vic"
+  expect as_visitor(edit state, "wes", "MISSING ben") == "OK 0 clear"
+  expect as_staff(edit state, "MISSED") == "OK 0"
+}
+
+test "a page has 500 single misses, however many referred graves come between" {
+  var state = State {}
+  for number in reverse 1_000..=2_000 {
+    state.misses.record("vic", "g{number}")
+    if number % 2 == 1 { state.misses.record("wes", "g{number}") }
+  }
+
+  expect as_staff(edit state, "MISSED")
+    == "OK 500{List.filled_by(500, i => "\ng{1_000 + 2 * i} vic").join("")}"
+  expect as_staff(edit state, "MISSED g1998") == "OK 1\ng2000 vic"
+  expect as_staff(edit state, "MISSED G") == "ERR bad"
+  expect as_staff(edit state, "MISSED g1 g2") == "ERR args"
+}
+
 test "a grave that two visitors can't find stays with staff, even for a new request" {
   var state = with_requests([("cole", "ben")])
   for visitor in ["vic", "wes"] { miss_ben(edit state, visitor) }

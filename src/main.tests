@@ -90,6 +90,7 @@ fn lines_for(role: Role) -> List<Text> {
       "DECLINE ada No",
       "REQUEUE ada",
       "QUEUE",
+      "MISSED",
       "REFERRED",
     ]
     :family => ["REQUEST ada", "CANCEL 1", "REQUESTS"]
@@ -436,6 +437,7 @@ test "an earlier server's misses still open" {
   with_old_data(old_stopped, () => {
     expect statuses("0187ed58a1abf4283fe526c3924268b2")
       == ["on_walk", "photographed bo.jpg", "with_staff", "waiting"]
+    expect send("staff", "MISSED") == "OK 1\ndot wes"
     expect send("staff", "REFERRED") == "OK 1\ncy zoe wes"
     log_in("wes", "4581418fb99be507e7b4af054bf72262")
     directions = send("wes", "ROUTE")  // Dot's grave was moved after it was confirmed.

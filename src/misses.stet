@@ -9,7 +9,7 @@ pub data MissIndexes { status: store.Index<Text> }
 
 pub MissIndexes is store.Indexes<Name, Miss> {
   fn add_keys(edit self, _grave: Name, miss: Miss) {
-    if miss is :referred(..) { @status.add("referred") }
+    @status.add(if miss is :referred(..) { "referred" } else { "once" })
   }
 }
 

@@ -15,6 +15,7 @@ pub type Query =
   | graves(after: Name?)
   | requests(after: RequestId?)
   | queue(after: RequestId?)
+  | missed(after: Name?)
   | referred(after: Name?)
   | route
 
@@ -75,6 +76,7 @@ pub fn parse(line: [u8]) -> Message {
     "GRAVES" => :query(:graves(optional_name(args)))
     "REQUESTS" => :query(:requests(optional_id(args)))
     "QUEUE" => :query(:queue(optional_id(args)))
+    "MISSED" => :query(:missed(optional_name(args)))
     "REFERRED" => :query(:referred(optional_name(args)))
     "ROUTE" if args.is_empty() => :query(:route)
     "END" | "ROUTE" => fail Rejection.args

@@ -2,6 +2,7 @@
 import ./access
 import ./accounts { Caller }
 import ./cemetery { Cemetery, Grave }
+import ./misses { Misses }
 import ./protocol { Query }
 import ./rejection { Rejection }
 import ./replies { listing }
@@ -35,6 +36,11 @@ pub fn run(state: State, caller: Caller, query: Query) -> Text {
     }
   }
 
+  // Only staff can list who missed a grave.
+  claim if query is :missed(_) | :referred(_) {
+    if caller.role is :staff { succeeds } else { fails :denied }
+  }
+
   if not access.may_ask(caller.role, query) { fail Rejection.denied }
 
   match query {
@@ -49,11 +55,8 @@ pub fn run(state: State, caller: Caller, query: Query) -> Text {
       page = state.requests.queue().after(after).limit(page_size).to_list()
       replies.request_listing(page, state.walks, state.misses)
     }
-    :referred(after) => {
-      referred = state.misses.by_grave.all_with_key(it => it.status, "referred")
-      page = referred.after(after).limit(page_size)
-      listing(page.map(row => replies.miss_line(row.key(), row.value())))
-    }
+    :missed(after) => list_misses(state.misses, "once", after)
+    :referred(after) => list_misses(state.misses, "referred", after)
     :route => replies.directions(state.cemetery, state.walks.of(caller.name))
   }
 }
@@ -71,6 +74,11 @@ fn list_paths(cemetery: Cemetery, after: Name?) -> Text {
 fn list_graves(cemetery: Cemetery, after: Name?) -> Text {
   page = cemetery.graves.all().after(after).limit(page_size)
   listing(page.map(row => replies.grave_line(row.key(), row.value())))
+}
+
+fn list_misses(misses: Misses, status: Str, after: Name?) -> Text {
+  page = misses.by_grave.all_with_key(it => it.status, status).after(after).limit(page_size)
+  listing(page.map(row => replies.miss_line(row.key(), row.value())))
 }
 
 // ## How two replies compare
