@@ -15,7 +15,7 @@ pub fn may_run(role: Role, command: Command) -> Bool {
 pub fn may_ask(role: Role, query: Query) -> Bool {
   match query {
     :places(_) | :paths(_) | :graves(_) => true
-    :queue(_) | :missed(_) | :referred(_) => role is :staff
+    :queue(_) | :missed(_) | :referred(_) | :walks(_) => role is :staff
     :requests(_) => role is :family
     :route => role is :visitor
   }

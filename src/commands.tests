@@ -14,6 +14,7 @@ type Model {
   last_id: Int = 0,
   stops: List<(Name, Name)> = [],   // a visitor, and a grave that they've yet to confirm
   misses: List<(Name, Name)> = [],  // a visitor, and a grave that they couldn't find
+  limits: Map<Name, Int> = Map(),   // the time that each visitor gave for their current walk
   are_stairs_open: Bool = true,
 }
 
@@ -93,6 +94,7 @@ fn Model.walk(edit self, edit state: State, visitor: Name, limit: Int, is_step_f
   }
 
   expect total <= limit
+  @limits[visitor] = limit
 }
 
 fn Model.confirm(edit self, edit state: State, visitor: Name, grave: Name, is_found: Bool) {
@@ -130,6 +132,7 @@ fn Model.take_step(edit self, edit state: State) {
       count = @stops.count(((holder, _)) => holder == visitor)
       expect as_visitor(edit state, visitor, "END") == "OK {count}"
       @stops.retain(((holder, _)) => holder != visitor)
+      @limits.retain((holder, _) => holder != visitor)
     }
     :decline => {
       is_free = @status(grave) != "on_walk"
@@ -163,6 +166,15 @@ fn Model.expect_same_misses(self, edit state: State) {
   expect as_staff(edit state, "MISSED") == "OK {expected.size}{expected.sorted().join("")}"
 }
 
+fn Model.expect_same_walks(self, edit state: State) {
+  expected = @limits.map((visitor, limit) => {
+    stops = @stops.filter(((holder, _)) => holder == visitor).map(((_, grave)) => " {grave}")
+    "\n{visitor} north {Moment.from_seconds(limit + 3_600)}{stops.join("")}"
+  })
+
+  expect as_staff(edit state, "WALKS") == "OK {expected.size}{expected.sorted().join("")}"
+}
+
 test "requests, walks and misses agree with a plain model" {
   simulate(() => {
     var state = small_cemetery(), model = Model {}
@@ -170,6 +182,7 @@ test "requests, walks and misses agree with a plain model" {
       model.take_step(edit state)
       for family in families { model.expect_same_requests(edit state, family) }
       model.expect_same_misses(edit state)
+      model.expect_same_walks(edit state)
       referred = graves.count(grave => model.status(grave) == "with_staff")
       expect as_staff(edit state, "REFERRED").lines()[0] == "OK {referred}"
     }

@@ -95,6 +95,16 @@ test "directions are withheld while the map rules them out" {
   expect as_visitor(edit state, "vic", "ROUTE") == "ERR blocked"
 }
 
+test "staff see who has each stop, in walking order, even on a walk that's blocked" {
+  var state = with_requests([("cole", "ben"), ("cole", "cy"), ("cole", "ada")])
+  expect stops_for(edit state, "wes", 3_600) == "ada cy ben"
+  expect as_staff(edit state, "CLOSE stairs") == "OK"
+  expect as_staff(edit state, "WALKS") == "OK 1\nwes north 1970-01-01T02:00:00.000Z ada cy ben"
+  expect as_staff(edit state, "WALKS wes") == "OK 0"
+  expect as_staff(edit state, "WALKS Wes") == "ERR bad"
+  expect as_staff(edit state, "WALKS vic wes") == "ERR args"
+}
+
 // ## Confirming stops
 
 // The status of each of a family's requests.

@@ -2,8 +2,8 @@
 import tasks
 import time
 import server/scenarios {
-  checkpoint, close, kill, move_clock, power_loss, set_disk_fault, start, wait, write_bytes,
-  write_file,
+  becomes_true, checkpoint, close, kill, move_clock, power_loss, set_disk_fault, start, wait,
+  write_bytes, write_file,
 }
 import ./accounts { Role }
 import ./helpers { small_map }
@@ -92,6 +92,7 @@ fn lines_for(role: Role) -> List<Text> {
       "QUEUE",
       "MISSED",
       "REFERRED",
+      "WALKS",
     ]
     :family => ["REQUEST ada", "CANCEL 1", "REQUESTS"]
     :visitor => [
@@ -240,6 +241,23 @@ test "a stop can't be confirmed after its walk's expiry, even before the walk is
     expect send("vic", each("PHOTO ada https://x.test/ada", "MISSING ada")) == "ERR no_walk"
     wait(1m)
     expect statuses(cole) == ["waiting"]
+  })
+}
+
+test "staff see an expired walk for as long as it holds its stops" {
+  with_server(() => {
+    _ = request_graves(["ada"])
+    _ = enroll("visitor", "vic")
+    expect send("vic", "WALK north 1800 any").starts_with("OK 4\n")
+    listed = send("staff", "WALKS")
+    expect listed.starts_with("OK 1\nvic north ") and listed.ends_with(" ada")
+
+    set_disk_fault(:full)
+    move_clock(91m)
+    wait(10s)
+    expect send("staff", "WALKS") == listed
+    set_disk_fault(:ok)
+    expect becomes_true(5m, () => send("staff", "WALKS") == "OK 0")
   })
 }
 
@@ -421,6 +439,7 @@ fn with_old_data(files: [(Str, [u8])], scenario: fn()) {
 test "an earlier server's accounts, links and walks still open" {
   with_old_data(old_killed, () => {
     expect statuses("9042ec8fef792172b7c713200a0bd604") == ["on_walk", "photographed bo.jpg"]
+    expect send("staff", "WALKS") == "OK 1\nvic north 2027-01-07T19:04:42.734Z ada"
     log_in("vic", "be09c9c8f1e9abb25747ab307938aafb")
     expect send("vic", "ROUTE").lines() == [
       "OK 5",

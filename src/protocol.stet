@@ -17,6 +17,7 @@ pub type Query =
   | queue(after: RequestId?)
   | missed(after: Name?)
   | referred(after: Name?)
+  | walks(after: Name?)
   | route
 
 pub type Command =
@@ -78,6 +79,7 @@ pub fn parse(line: [u8]) -> Message {
     "QUEUE" => :query(:queue(optional_id(args)))
     "MISSED" => :query(:missed(optional_name(args)))
     "REFERRED" => :query(:referred(optional_name(args)))
+    "WALKS" => :query(:walks(optional_name(args)))
     "ROUTE" if args.is_empty() => :query(:route)
     "END" | "ROUTE" => fail Rejection.args
     else => fail Rejection.unknown

@@ -8,6 +8,7 @@ import ./rejection { Rejection }
 import ./replies { listing }
 import ./state { State }
 import ./values { Name }
+import ./walks { Walks }
 
 const page_size = 500
 
@@ -36,8 +37,8 @@ pub fn run(state: State, caller: Caller, query: Query) -> Text {
     }
   }
 
-  // Only staff can list who missed a grave.
-  claim if query is :missed(_) | :referred(_) {
+  // Only staff can list who missed a grave, or who is on a walk.
+  claim if query is :missed(_) | :referred(_) | :walks(_) {
     if caller.role is :staff { succeeds } else { fails :denied }
   }
 
@@ -57,6 +58,7 @@ pub fn run(state: State, caller: Caller, query: Query) -> Text {
     }
     :missed(after) => list_misses(state.misses, "once", after)
     :referred(after) => list_misses(state.misses, "referred", after)
+    :walks(after) => list_walks(state.walks, after)
     :route => replies.directions(state.cemetery, state.walks.of(caller.name))
   }
 }
@@ -79,6 +81,12 @@ fn list_graves(cemetery: Cemetery, after: Name?) -> Text {
 fn list_misses(misses: Misses, status: Str, after: Name?) -> Text {
   page = misses.by_grave.all_with_key(it => it.status, status).after(after).limit(page_size)
   listing(page.map(row => replies.miss_line(row.key(), row.value())))
+}
+
+// `read` doesn't copy a walk's route, which may have thousands of legs.
+fn list_walks(walks: Walks, after: Name?) -> Text {
+  page = walks.by_visitor.all().after(after).limit(page_size)
+  listing(page.map(row => row.read(walk => replies.walk_line(row.key(), walk))))
 }
 
 // ## How two replies compare

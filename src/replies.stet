@@ -46,6 +46,12 @@ pub fn miss_line(grave: Str, miss: Miss) -> Text {
   }
 }
 
+pub fn walk_line(visitor: Str, walk: Walk) -> Text {
+  var line = "{visitor} {walk.route.outing.gate} {walk.expires}"
+  for grave in walk.unfinished { line.add(" {grave}") }
+  line
+}
+
 // This is the only way that a route reaches a visitor. It's checked against the map as it is now.
 pub fn directions(cemetery: Cemetery, walk: Walk) -> Text {
   claim if walk.keeps_promises(cemetery) { succeeds } else { fails :blocked }

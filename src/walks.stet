@@ -10,7 +10,7 @@ import ./values { Name }
 const grace = 1h
 
 // The route has the times that it was planned with, except that a confirmed stop has the one that
-// it had when it was confirmed.
+// it had when it was confirmed. `unfinished` is in walking order.
 pub data Walk { route: Route, unfinished: List<Name>, expires: Moment }
 
 pub data WalkIndexes { unfinished: store.Index<Name>, expires: store.Due }
