@@ -312,6 +312,127 @@ test "a family's WALK is denied, however often it's sent" {
   })
 }
 
+// ## A day of corrections
+// These steps run in order on one server.
+
+// Returns Vic's token, and the walk's expiry.
+fn begin_the_day() -> (Text, Text) {
+  for line in [
+    "PLACE north gate",
+    "PLACE chapel junction",
+    "PLACE pond junction",
+    "PATH ramp north chapel 200 level",
+    "PATH lane chapel pond 100 level",
+    "GRAVE ada chapel 120 Ada Byrne",
+    "GRAVE bo chapel 60 Bo Cole",
+  ] {
+    expect send("staff", line) == "OK"
+  }
+
+  _ = enroll("family", "byrne")
+  vic = enroll("visitor", "vic")
+  expect send("byrne", "REQUEST ada\nREQUEST bo") == "OK 1\nOK 2"
+  reply = send("vic", "WALK north 600 any")
+  (vic, reply.lines()[1].strip_prefix("walk north 580 ") else panic("the walk isn't 580 seconds"))
+}
+
+// Vic's directions, once Ada's grave has been missed.
+fn directions(expiry: Str, total: Int, ramp: Int = 200, bo: Str = "60 unfinished") -> Text {
+  """
+    OK 5
+    walk north {total} {expiry}
+    go ramp chapel {ramp} level
+    stop bo {bo} Bo Cole
+    stop ada 120 confirmed Ada Byrne, by the pond
+    go ramp north {ramp} level
+    """
+}
+
+fn correct_the_map(expiry: Str) {
+  expect send("vic", "MISSING ada") == "OK 1 clear"
+  corrections: List<(Text, Text)> = [
+    ("GRAVE ada pond 300 Ada Byrne, by the pond", directions(expiry, 580)),
+    ("PATH ramp north chapel 199 level", directions(expiry, 578, ramp: 199)),
+    ("PATH ramp north chapel 210 level", directions(expiry, 600, ramp: 210)),
+    ("PATH ramp north chapel 211 level", "ERR blocked"),
+    ("PATH ramp north chapel 200 level", directions(expiry, 580)),
+    ("GRAVE bo chapel 81 Bo Cole", "ERR blocked"),
+    ("GRAVE bo pond 60 Bo Cole", "ERR blocked"),
+    ("GRAVE bo chapel 70 Bo Cole", directions(expiry, 590, bo: "70 unfinished")),
+    ("CLOSE ramp", "ERR blocked"),
+    ("OPEN ramp", directions(expiry, 590, bo: "70 unfinished")),
+  ]
+  for (correction, reply) in corrections {
+    expect send("staff", correction) == "OK"
+    expect send("vic", "ROUTE") == reply
+  }
+}
+
+fn see_what_is_stuck(expiry: Str) {
+  expect send("staff", "MISSED") == "OK 1\nada vic"
+  expect send("staff", "MISSED ada") == "OK 0"
+  expect send("staff", "WALKS") == "OK 1\nvic north {expiry} bo"
+  for name in ["byrne", "vic"] {
+    expect send(name, "MISSED\nWALKS") == "ERR denied\nERR denied"
+  }
+}
+
+fn send_links() {
+  for link in ["javascript:alert(1)", "bo.jpg", "http://photos.example/bo.jpg", "https://"] {
+    expect send("vic", "PHOTO bo {link}") == "ERR bad"
+    expect send("byrne", "REQUESTS 1").ends_with(" on_walk")
+  }
+
+  expect send("staff", "DELIVER ada ada.jpg") == "ERR bad"
+  expect send("vic", "PHOTO bo https://photos.example/bo.jpg") == "OK 0 clear"
+}
+
+fn correct_and_restart(vic: Str, expiry: Str) {
+  expect send("staff", "GRAVE bo pond 500 Bo Cole") == "OK"
+  kill()
+  start([])
+  for (name, token) in [("vic", vic), ("staff", staff_token)] {
+    close(name)
+    log_in(name, token)
+  }
+
+  expect send("vic", "ROUTE") == directions(expiry, 590, bo: "70 confirmed")
+
+  // `send` would trim a space from the end.
+  expect write_bytes("staff", "WALKS\n", 10s).bytes().utf8_lossy() == "OK 1\nvic north {expiry}\n"
+}
+
+fn send_a_second_visitor(wes: Str) {
+  log_in("wes again", wes)
+  reply = send("wes again", "WALK north 900 any")
+  expiry = reply.lines()[1].strip_prefix("walk north 900 ") else panic("the walk isn't 900 seconds")
+  expect send("staff", "MISSED") == "OK 1\nada vic"
+  expect send("staff", "WALKS vic") == "OK 1\nwes north {expiry} ada"
+  expect send("wes again", "MISSING ada") == "OK 0 clear"
+  expect send("staff", "MISSED") == "OK 0"
+  expect send("staff", "REFERRED") == "OK 1\nada vic wes"
+}
+
+fn paste_an_inscription() {
+  expect send("staff", "GRAVE dov pond 60 Dov\u{200f} 1901") == "OK"
+  expect send("staff", "GRAVES bo") == "OK 1\ndov pond 60 Dov\u{200f} 1901"
+  expect send("staff", "GRAVE dov pond 60 Dov\u{202e} 1901") == "ERR bad"
+  expect send("staff", "DELIVER dov https://photos.example/\u{200f}") == "ERR bad"
+}
+
+test "a walk outlasts a day of corrections and a restart, and staff can see where it stands" {
+  with_server(() => {
+    wes = enroll("visitor", "wes")
+    (vic, expiry) = begin_the_day()
+    correct_the_map(expiry)
+    see_what_is_stuck(expiry)
+    send_links()
+    correct_and_restart(vic, expiry)
+    send_a_second_visitor(wes)
+    paste_an_inscription()
+  })
+}
+
 // ## Races and failures
 
 test "visitors who ask at once never get the same grave" {
@@ -347,6 +468,23 @@ test "a request that races with a photograph is either answered or left waiting"
 
     is_answered = statuses(byrne) == ["photographed https://x.test/ada"]
     expect send("vic", "WALK north 220 any").contains("stop ada ") == not is_answered
+  })
+}
+
+test "a correction that races with a confirmation counts exactly if the visitor is warned" {
+  with_server(() => {
+    _ = request_graves(["ada"])
+    _ = enroll("visitor", "vic")
+    expect send("vic", "WALK north 220 any").starts_with("OK 4\n")
+
+    (confirmed, corrected) = simulate(only: [], () => {
+      tasks.all(() => send("vic", "MISSING ada"), () => send("staff", "GRAVE ada chapel 101 Ada"))
+    })
+
+    expect corrected == "OK"
+    route = send("vic", "ROUTE")
+    expect (confirmed == "OK 0 clear" and route.contains("\nstop ada 100 confirmed Ada\n"))
+      or (confirmed == "OK 0 blocked" and route == "ERR blocked")
   })
 }
 

@@ -1,5 +1,6 @@
 #!/usr/bin/env python3
 """Fills the built server to its quotas, plans the largest walks, and kills and restarts it.
+Then fills a second server with the longest pages of WALKS and MISSED.
 
 The test runner sets PROGRAM and PORT, and starts this in an empty folder. The map's graves stop at
 100,000 unless the first argument gives another number.
@@ -16,7 +17,7 @@ PORT = int(os.environ["PORT"])
 STAFF = secrets.token_hex(16)
 PLACES, PATHS, OPEN_REQUESTS, PER_FAMILY, PER_GRAVE = 10_000, 30_000, 100_000, 500, 10_000
 GRAVES = int(sys.argv[1]) if len(sys.argv) > 1 else 100_000
-CONNECTIONS = 100
+CONNECTIONS, PAGE, STOPS = 100, 500, 100
 LONGEST_LINK = "https://".ljust(1_000, "x")
 
 
@@ -46,9 +47,9 @@ class Client:
         return [self.replies.readline().split() for _ in range(int(reply[3:]))]
 
 
-def start_server():
+def start_server(data="data"):
     server = subprocess.Popen(
-        [os.environ["PROGRAM"], "--listen", f"127.0.0.1:{PORT}"],
+        [os.environ["PROGRAM"], "--listen", f"127.0.0.1:{PORT}", "--data", data],
         env={**os.environ, "STAFF_TOKENS": f"sam:{STAFF}"},
         stdout=subprocess.PIPE,
     )
@@ -61,6 +62,10 @@ def timed(what, action):
     result = action()
     print(f"{what}: {time.monotonic() - began:.2f} s", flush=True)
     return result
+
+
+def chunks(items, size):
+    return [items[at : at + size] for at in range(0, len(items), size)]
 
 
 def run_batches(batches):
@@ -77,7 +82,7 @@ def run_batches(batches):
 
 
 def as_staff(lines):
-    return run_batches([(STAFF, lines[at : at + 100]) for at in range(0, len(lines), 100)])
+    return run_batches([(STAFF, batch) for batch in chunks(lines, 100)])
 
 
 def enroll(role, prefix, count):
@@ -127,9 +132,60 @@ def check_famous_grave(staff):
 def fill_queue():
     families = enroll("family", "f", OPEN_REQUESTS // PER_FAMILY + 1)
     requests = [f"REQUEST g{i}" for i in range(OPEN_REQUESTS)]
-    batches = [requests[at : at + PER_FAMILY] for at in range(0, OPEN_REQUESTS, PER_FAMILY)]
-    run_batches(list(zip(families, batches)))
+    run_batches(list(zip(families, chunks(requests, PER_FAMILY))))
     return families[-1]
+
+
+def check_corrections(visitor, missed):
+    """The visitor's walk has thousands of legs, and stays clear."""
+    summary, *legs = visitor.listing("ROUTE")
+    assert timed("MISSING", lambda: visitor.send(f"MISSING {missed}")) == "OK 98 clear"
+    path = next(leg[1] for leg in legs if leg[0] == "go")
+    place = int(path[1:])
+    as_staff([f"GRAVE {missed} p1 86400 Moved"])
+    as_staff([f"PATH {path} p{place} p{(place + 1) % PLACES} 2 level"])
+    corrected, *_ = timed(f"ROUTE of {len(legs)} legs", lambda: visitor.listing("ROUTE"))
+    assert int(corrected[2]) == int(summary[2]) + sum(leg[1] == path for leg in legs)
+
+
+def begin_full_walks(gate, graves, families, visitors):
+    """Returns each visitor's stops. Their requests are canceled, so that planning stays quick."""
+    requests = [f"REQUEST {grave}" for grave in graves]
+    ids = run_batches(list(zip(families, chunks(requests, STOPS))))
+    stops = []
+    for token in visitors:
+        with Client(token) as visitor:
+            stops.append([leg[1] for leg in visitor.listing(f"WALK {gate} {STOPS} any")[1:]])
+    run_batches(list(zip(families, chunks([f"CANCEL {reply[3:]}" for reply in ids], STOPS))))
+    return stops
+
+
+def check_longest_listings():
+    """Fills a page of WALKS, and then of MISSED, with the longest names and the most stops."""
+    gate = "p" * 64
+    graves = [f"{i:064}" for i in range((PAGE + 1) * STOPS)]
+    names = [f"{i:v>64}" for i in range(PAGE + 1)]
+    as_staff([f"PLACE {gate} gate"])
+    as_staff([f"GRAVE {grave} {gate} 1 Someone" for grave in graves])
+    tokens = [reply[3:] for reply in as_staff([f"ENROLL visitor {name}" for name in names])]
+    families = enroll("family", "f", 20)
+    walks = []
+    for wanted, visitors in zip(chunks(graves, 20 * STOPS), chunks(tokens, 20)):
+        walks += begin_full_walks(gate, wanted, families, visitors)
+    assert all(len(walk) == STOPS for walk in walks)
+    stops = dict(zip(names, walks))
+
+    with Client(STAFF) as staff:
+        listed = both_pages(staff, "WALKS")
+        assert [(line[0], line[3:]) for line in listed] == sorted(stops.items())
+        run_batches([(token, [f"MISSING {stops[name][0]}"]) for name, token in zip(names, tokens)])
+        assert both_pages(staff, "MISSED") == sorted([stops[name][0], name] for name in names)
+
+
+def both_pages(staff, command):
+    first = timed(command, lambda: staff.listing(command))
+    assert len(first) == PAGE
+    return first + staff.listing(f"{command} {first[-1][0]}")
 
 
 server = start_server()
@@ -147,15 +203,19 @@ try:
         assert oldest in walks[0] and len(walks[0]) == len(walks[1]) == 100
         assert len(set(sum(walks, []))) == len(sum(walks, []))
         assert timed("PHOTO", lambda: vic.send(f"PHOTO {oldest} {LONGEST_LINK}")) == "OK 99 clear"
+        check_corrections(vic, next(grave for grave in walks[0] if grave != oldest))
 
     server.kill()
     server.wait()
     server = timed("restarting", start_server)
     with Client(tokens[0]) as vic:
         assert vic.send(f"PHOTO {oldest} {LONGEST_LINK}") == "ERR confirmed"
-        assert vic.send("END") == "OK 99"
+        assert vic.send("END") == "OK 98"
 
     server.terminate()
     assert server.wait(30) == 0
+
+    server = start_server("more-data")
+    timed("the longest listings", check_longest_listings)
 finally:
     server.kill()
