@@ -56,6 +56,12 @@ pub fn run(edit state: State, caller: Caller, command: Command, now: Moment) -> 
     }
   }
 
+  // Correcting a grave leaves the gates and the paths alone, so it can't block a walk that way.
+  claim if command is :set_grave(..) {
+    identical(state.cemetery.places, old state.cemetery.places)
+      and identical(state.cemetery.paths, old state.cemetery.paths)
+  }
+
   // ## Requests
 
   // A family's request is refused only if the grave isn't on the map, or a quota has been reached.

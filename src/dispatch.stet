@@ -16,6 +16,7 @@ pub fn begin_walk(edit state: State, visitor: Name, outing: Outing, now: Moment)
       and walk.route.keeps_promises(state.cemetery)
   }
 
+  claim if succeeds and (old state).is_valid() { state.is_valid() }
   claim if succeeds { promises.stops_are_wanted(old state, state, visitor) }
 
   claim every id: RequestId {
@@ -46,12 +47,16 @@ fn graves_for(state: State, visitor: Name) -> List<Name> {
 }
 
 pub fn report_photograph(edit state: State, visitor: Name, grave: Name, link: Link, now: Moment) {
+  claim if succeeds and (old state).is_valid() { state.is_valid() }
+
   state.walks.confirm(state.cemetery, visitor, grave, now)
   _ = state.requests.answer_all(grave, :photographed(link))
   state.misses.forget(grave)
 }
 
 pub fn report_missing(edit state: State, visitor: Name, grave: Name, now: Moment) {
+  claim if succeeds and (old state).is_valid() { state.is_valid() }
+
   state.walks.confirm(state.cemetery, visitor, grave, now)
   state.misses.record(visitor, grave)
 }
