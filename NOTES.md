@@ -25,7 +25,7 @@ None.
 - A visitor has one walk at a time. A new one is refused while it has unfinished stops. They keep those for their time limit and one hour more, and may `END` and take the same stops again.
 - A stop is confirmed once, in any order, and not after its walk has ended or expired. An expired walk is removed within seconds, or once the server can save again. Until then it keeps its stops, and `ROUTE` and `WALKS` list it.
 - A visitor isn't sent back to a grave that they couldn't find. Its misses are forgotten when it's photographed, answered or requeued, but not when its place is corrected or its requests are canceled.
-- A walk's paths and unfinished stops count at today's times. A confirmed stop keeps its place in the directions, and the time that its grave had when it was confirmed, even if the grave had been moved by then. Its description is today's. If the server that confirmed it didn't yet save that time, it keeps its planned one.
+- A walk's paths and unfinished stops count at today's times. A confirmed stop keeps its place in the directions, and the time that its grave had when it was confirmed, even if the grave had been moved by then, or that time puts the walk over its limit. Its description is today's. A stop that was confirmed before the server saved such times keeps its planned one.
 - A walk is blocked while those times add up to more than its limit, its gate is shut, one of its paths is closed or moved (even one that's been walked), it's step-free and has steps, or an unfinished stop has moved. Its stops can still be confirmed, its expiry stays the same, and no detour is planned.
 - Staff can answer any grave that isn't an unfinished stop on a walk. Revoking a visitor ends their walk. A revoked family's requests stay in the queue.
 - A connection whose token has been revoked or replaced is closed at its next line, whatever that is. `REISSUE` also lets a revoked account back in.
