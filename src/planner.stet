@@ -31,9 +31,9 @@ pub fn plan(cemetery: Cemetery, outing: Outing, queue: [Name]) -> Route? {
   ways = Ways(cemetery, outing.is_step_free)
   var tour = Tour(ways, ways.number_of(outing.gate))
   var reachable = tour.stops_in_reach(ways, cemetery, queue, outing.limit)
+  spec from_gate = tour.waypoints[0].quickest
 
   // No path leads anywhere sooner than the search says, so no route can reach a grave left out.
-  spec from_gate = tour.waypoints[0].quickest
   prove ways.has_no_shortcut(cemetery, outing, from_gate)
   prove every grave in queue {
     if routes.is_in_reach(cemetery, outing, grave) {
