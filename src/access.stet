@@ -8,7 +8,7 @@ pub fn may_run(role: Role, command: Command) -> Bool {
     :enroll(..) | :reissue(_) | :revoke(_) => role is :staff
     :answer(..) | :requeue(_) => role is :staff
     :request(_) | :cancel(_) => role is :family
-    :begin_walk(_) | :photographed(..) | :missing(_) | :end_walk => role is :visitor
+    :begin_walk(_) | :photographed(..) | :missing(_) | :skip(_) | :end_walk => role is :visitor
   }
 }
 

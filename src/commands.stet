@@ -298,6 +298,10 @@ pub fn run(edit state: State, caller: Caller, command: Command, now: Moment) -> 
       dispatch.report_missing(edit state, caller.name, grave, now)
       return replies.progress(state.cemetery, state.walks.of(caller.name))
     }
+    :skip(grave) => {
+      state.walks.skip(caller.name, grave, now)
+      return replies.progress(state.cemetery, state.walks.of(caller.name))
+    }
     :end_walk => return "OK {state.walks.end(caller.name)}"
   }
 

@@ -109,7 +109,23 @@ fn Model.confirm(edit self, edit state: State, visitor: Name, grave: Name, is_fo
   }
 }
 
-type Step = request | cancel | walk | photo | missing | end | decline | requeue | toggle_stairs
+fn Model.skip(edit self, edit state: State, visitor: Name, grave: Name) {
+  found = @stops.find((visitor, grave))
+  expect as_visitor(edit state, visitor, "SKIP {grave}").starts_with("OK") == (found is not none)
+  if found is some(at) { _ = @stops.remove(at) }
+}
+
+type Step =
+  | request
+  | cancel
+  | walk
+  | photo
+  | missing
+  | skip
+  | end
+  | decline
+  | requeue
+  | toggle_stairs
 
 // The steps that lead to a second miss come up more often.
 const steps: List<Step> = Step.all + [:request, :request, :walk, :walk, :walk, :missing, :missing]
@@ -128,6 +144,7 @@ fn Model.take_step(edit self, edit state: State) {
     :walk => @walk(edit state, sim.one_of(visitors), 200 + 10 * Sim.below(110), Sim.below(3) == 0)
     :photo => @confirm(edit state, visitor, grave, is_found: true)
     :missing => @confirm(edit state, visitor, grave, is_found: false)
+    :skip => @skip(edit state, visitor, grave)
     :end => {
       count = @stops.count(((holder, _)) => holder == visitor)
       expect as_visitor(edit state, visitor, "END") == "OK {count}"

@@ -191,6 +191,51 @@ test "a stop can still be confirmed after its request is canceled" {
   expect statuses(edit state, "byrne") == []
 }
 
+// ## Handing a stop back
+
+test "a skipped stop leaves the directions, and its paths stay" {
+  var state = with_requests([("cole", "ben"), ("cole", "ada")])
+  expect stops_for(edit state, "vic", 1_800) == "ada ben"
+  expect as_visitor(edit state, "vic", "SKIP ben") == "OK 1 clear"
+  expect as_visitor(edit state, "vic", "ROUTE").lines() == [
+    "OK 6",
+    "walk north 820 1970-01-01T01:30:00.000Z",
+    "go stairs chapel 60 steps",
+    "stop ada 100 unfinished Ada Byrne, 1901",
+    "go avenue pond 300 level",
+    "go avenue chapel 300 level",
+    "go stairs north 60 steps",
+  ]
+}
+
+test "a skipped stop keeps its place in the queue, and anyone may be sent there again" {
+  var state = with_requests([("cole", "ben"), ("cole", "ada")])
+  expect stops_for(edit state, "vic", 820) == "ben"
+  expect as_visitor(edit state, "vic", "SKIP ben") == "OK 0 clear"
+  expect statuses(edit state, "cole") == ["waiting", "waiting"]
+  expect as_staff(edit state, "MISSED") == "OK 0"
+  expect stops_for(edit state, each("vic", "wes"), 820) == "ben"
+}
+
+test "only an unfinished stop can be skipped, and then it can't be confirmed" {
+  var state = with_requests([("cole", "ben"), ("cole", "ada")])
+  expect stops_for(edit state, "vic", 1_800) == "ada ben"
+  expect as_visitor(edit state, "wes", "SKIP ben") == "ERR no_walk"
+  for (line, reply) in [
+    ("SKIP", "ERR args"),
+    ("SKIP Ben", "ERR bad"),
+    ("SKIP cy", "ERR no_stop"),
+    ("MISSING ada", "OK 1 clear"),
+    ("SKIP ada", "ERR confirmed"),
+    ("SKIP ben", "OK 0 clear"),
+    ("SKIP ben", "ERR no_stop"),
+    ("MISSING ben", "ERR no_stop"),
+    ("PHOTO ben https://x.test/ben", "ERR no_stop"),
+  ] {
+    expect as_visitor(edit state, "vic", line) == reply
+  }
+}
+
 // ## Graves that can't be found
 
 fn miss_ben(edit state: State, visitor: Name) {

@@ -100,6 +100,7 @@ fn lines_for(role: Role) -> List<Text> {
       "ROUTE",
       "PHOTO ada https://x.test/ada",
       "MISSING ada",
+      "SKIP ada",
       "END",
     ]
   }
@@ -231,14 +232,15 @@ test "a walk outlasts its connection, and expires an hour after its time is up" 
   })
 }
 
-test "a stop can't be confirmed after its walk's expiry, even before the walk is cleared away" {
+test "a walk can't be changed after its expiry, even before it's cleared away" {
   with_server(() => {
     cole = request_graves(["ada"])
     _ = enroll("visitor", "vic")
     expect send("vic", "WALK north 1800 any").starts_with("OK 4\n")
 
     move_clock(91m)
-    expect send("vic", each("PHOTO ada https://x.test/ada", "MISSING ada")) == "ERR no_walk"
+    line = each("PHOTO ada https://x.test/ada", "MISSING ada", "SKIP ada")
+    expect send("vic", line) == "ERR no_walk"
     wait(1m)
     expect statuses(cole) == ["waiting"]
   })

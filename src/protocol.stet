@@ -35,6 +35,7 @@ pub type Command =
   | begin_walk(Outing)
   | photographed(grave: Name, link: Link)
   | missing(grave: Name)
+  | skip(grave: Name)
   | end_walk
 
 // Returns the token from a connection's first line.
@@ -71,6 +72,7 @@ pub fn parse(line: [u8]) -> Message {
     "WALK" => :command(parse_walk(args))
     "PHOTO" => :command(parse_photo(args))
     "MISSING" => :command(:missing(only_name(args)))
+    "SKIP" => :command(:skip(only_name(args)))
     "END" if args.is_empty() => :command(:end_walk)
     "PLACES" => :query(:places(optional_name(args)))
     "PATHS" => :query(:paths(optional_name(args)))

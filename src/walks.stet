@@ -39,6 +39,12 @@ pub fn Walks.of(self, visitor: Name) -> Walk {
   @by_visitor.get(visitor) else fail Rejection.no_walk
 }
 
+pub fn Walks.unexpired(self, visitor: Name, now: Moment) -> Walk {
+  walk = @of(visitor)
+  if now >= walk.expires { fail Rejection.no_walk }  // The job that removes it can run late.
+  walk
+}
+
 // Whether the grave is an unfinished stop on this visitor's walk.
 pub spec fn Walks.has_stop(self, visitor: Name, grave: Name) -> Bool {
   @by_visitor.row(visitor) is some(walk) and walk.unfinished.has(grave)
@@ -62,19 +68,31 @@ pub fn Walks.begin(edit self, visitor: Name, take route: Route, now: Moment) {
 
 // Finishes one of the visitor's stops. The walk stays, since they still need the way back.
 pub fn Walks.confirm(edit self, cemetery: Cemetery, visitor: Name, grave: Name, now: Moment) {
-  var walk = @of(visitor)
-  if now >= walk.expires { fail Rejection.no_walk }  // The job that removes it can run late.
-  if not walk.unfinished.has(grave) {
-    fail if walk.route.graves().has(grave) { Rejection.confirmed } else { Rejection.no_stop }
-  }
+  var walk = @unexpired(visitor, now)
+  walk.remove_unfinished(grave)
 
   seconds = cemetery.graves.get(grave)?.seconds else panic("a grave is never removed from the map")
   for edit leg in walk.route.legs {
     if leg.action is :visit(name) and name == grave { leg.seconds = seconds }
   }
 
-  walk.unfinished.retain(stop => stop != grave)
   @by_visitor.put(visitor, walk)
+}
+
+// Hands one of the visitor's stops back to the queue. The paths to it stay in the route.
+pub fn Walks.skip(edit self, visitor: Name, grave: Name, now: Moment) {
+  var walk = @unexpired(visitor, now)
+  walk.remove_unfinished(grave)
+  walk.route.legs.retain(leg => leg.action != :visit(grave))
+  @by_visitor.put(visitor, walk)
+}
+
+fn Walk.remove_unfinished(edit self, grave: Name) {
+  if not @unfinished.has(grave) {
+    fail if @route.graves().has(grave) { Rejection.confirmed } else { Rejection.no_stop }
+  }
+
+  @unfinished.retain(stop => stop != grave)
 }
 
 // Returns the number of stops that go back to the queue.

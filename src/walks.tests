@@ -63,6 +63,7 @@ data Plot {
   seconds: Int = 100,
   is_moved: Bool = false,
   confirmed_at: Int? = none,  // the time that it had when it was confirmed
+  is_skipped: Bool = false,
 }
 
 type Model {
@@ -78,9 +79,14 @@ type Model {
   ],
 }
 
-fn Plot.time(self) -> Int { @confirmed_at else @seconds }
+fn Plot.is_unfinished(self) -> Bool { @confirmed_at is none and not @is_skipped }
+
+fn Plot.time(self) -> Int {
+  if @is_skipped { 0 } else { @confirmed_at else @seconds }
+}
 
 fn Plot.line(self) -> Text {
+  if @is_skipped { return "" }
   status = if @confirmed_at is none { "unfinished" } else { "confirmed" }
   "stop {@name} {@time()} {status} {@description}"
 }
@@ -94,14 +100,14 @@ fn Model.total(self) -> Int {
 fn Model.is_blocked(self) -> Bool {
   not @is_gate_open
     or @lanes.any(it => it.is_moved or not it.is_open or (@is_step_free and it.surface == "steps"))
-    or @plots.any(it => it.is_moved and it.confirmed_at is none)
+    or @plots.any(it => it.is_moved and it.is_unfinished())
     or @total() > 1_250
 }
 
 fn Model.directions(self) -> List<Text> {
   if @is_blocked() { return ["ERR blocked"] }
   [
-    "OK 7",
+    "OK {7 - @plots.count(it => it.is_skipped)}",
     "walk north {@total()} 1970-01-01T01:20:50.000Z",
     @lanes[0].line("chapel"),
     @plots[0].line(),
@@ -109,7 +115,7 @@ fn Model.directions(self) -> List<Text> {
     @plots[1].line(),
     @lanes[1].line("chapel"),
     @lanes[0].line("north"),
-  ]
+  ].filter(line => line != "")
 }
 
 // What blocks a walk is rare, so that it's often the only thing that does.
@@ -139,24 +145,25 @@ fn Plot.correct(edit self) -> Text {
   "GRAVE {@name} {if @is_moved { "island" } else { @place }} {@seconds} {@description}"
 }
 
-fn Model.confirm(edit self, edit state: State, at: Size) {
+fn Model.finish(edit self, edit state: State, at: Size) {
   name = @plots[at].name
-  line = sim.one_of(["PHOTO {name} https://photos.example/1", "MISSING {name}"])
+  line = sim.one_of(["PHOTO {name} https://photos.example/1", "MISSING {name}", "SKIP {name}"])
   reply = as_visitor(edit state, "vic", line)
-  if @plots[at].confirmed_at is not none {
-    expect reply == "ERR confirmed"
+  if not @plots[at].is_unfinished() {
+    expect reply == if @plots[at].is_skipped { "ERR no_stop" } else { "ERR confirmed" }
     return
   }
 
-  @plots[at].confirmed_at = @plots[at].seconds
-  left = @plots.count(it => it.confirmed_at is none)
+  @plots[at].is_skipped = line.starts_with("SKIP")
+  if not @plots[at].is_skipped { @plots[at].confirmed_at = @plots[at].seconds }
+  left = @plots.count(it => it.is_unfinished())
   expect reply == "OK {left} {if @is_blocked() { "blocked" } else { "clear" }}"
 }
 
 fn Model.take_step(edit self, edit state: State) {
   at = Sim.below(2)
   line = match Sim.below(10) {
-    0 => return @confirm(edit state, at)
+    0 => return @finish(edit state, at)
     1 => {
       @is_gate_open = not rarely()
       "PLACE north {if @is_gate_open { "gate" } else { "junction" }}"
