@@ -9,13 +9,14 @@ pub fn may_run(role: Role, command: Command) -> Bool {
     :answer(..) | :requeue(_) => role is :staff
     :request(_) | :cancel(_) => role is :family
     :begin_walk(_) | :photographed(..) | :missing(_) | :skip(_) | :end_walk => role is :visitor
+    :report(_) | :retract(_) => role is :visitor
   }
 }
 
 pub fn may_ask(role: Role, query: Query) -> Bool {
   match query {
     :places(_) | :paths(_) | :graves(_) => true
-    :queue(_) | :missed(_) | :referred(_) | :walks(_) => role is :staff
+    :queue(_) | :missed(_) | :referred(_) | :walks(_) | :reports(_) => role is :staff
     :requests(_) => role is :family
     :route => role is :visitor
   }

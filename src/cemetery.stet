@@ -27,6 +27,7 @@ pub Cemetery is store.Tables
 
 pub fn Cemetery.new() -> Cemetery { Cemetery {} }
 
+pub fn Cemetery.path(self, name: Name) -> Footpath { @paths.get(name) else fail Rejection.no_path }
 pub fn Cemetery.grave(self, name: Name) -> Grave { @graves.get(name) else fail Rejection.no_grave }
 
 // Adds a place, or changes its kind.

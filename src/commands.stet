@@ -263,7 +263,10 @@ pub fn run(edit state: State, caller: Caller, command: Command, now: Moment) -> 
     :set_place(name, kind) => state.cemetery.set_place(name, kind)
     :set_path(name, from, to, seconds, surface) =>
       state.cemetery.set_path(name, from, to, seconds, surface)
-    :set_open(path, is_open) => state.cemetery.set_open(path, is_open)
+    :set_open(path, is_open) => {
+      state.cemetery.set_open(path, is_open)
+      state.reports.clear(path)
+    }
     :set_grave(name, grave) => state.cemetery.set_grave(name, grave)
     :enroll(role, name) => {
       token = accounts.new_token()
@@ -303,6 +306,8 @@ pub fn run(edit state: State, caller: Caller, command: Command, now: Moment) -> 
       return replies.progress(state.cemetery, state.walks.of(caller.name))
     }
     :end_walk => return "OK {state.walks.end(caller.name)}"
+    :report(path) => state.reports.add(state.cemetery, caller.name, path)
+    :retract(path) => state.reports.retract(state.cemetery, caller.name, path)
   }
 
   "OK"

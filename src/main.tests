@@ -93,6 +93,7 @@ fn lines_for(role: Role) -> List<Text> {
       "MISSED",
       "REFERRED",
       "WALKS",
+      "REPORTS",
     ]
     :family => ["REQUEST ada", "CANCEL 1", "REQUESTS"]
     :visitor => [
@@ -102,6 +103,8 @@ fn lines_for(role: Role) -> List<Text> {
       "MISSING ada",
       "SKIP ada",
       "END",
+      "REPORT ramp",
+      "RETRACT ramp",
     ]
   }
 }

@@ -18,6 +18,7 @@ pub type Query =
   | missed(after: Name?)
   | referred(after: Name?)
   | walks(after: Name?)
+  | reports(after: Name?)
   | route
 
 pub type Command =
@@ -37,6 +38,8 @@ pub type Command =
   | missing(grave: Name)
   | skip(grave: Name)
   | end_walk
+  | report(path: Name)
+  | retract(path: Name)
 
 // Returns the token from a connection's first line.
 pub fn parse_login(line: [u8]) -> Text {
@@ -74,6 +77,8 @@ pub fn parse(line: [u8]) -> Message {
     "MISSING" => :command(:missing(only_name(args)))
     "SKIP" => :command(:skip(only_name(args)))
     "END" if args.is_empty() => :command(:end_walk)
+    "REPORT" => :command(:report(only_name(args)))
+    "RETRACT" => :command(:retract(only_name(args)))
     "PLACES" => :query(:places(optional_name(args)))
     "PATHS" => :query(:paths(optional_name(args)))
     "GRAVES" => :query(:graves(optional_name(args)))
@@ -82,6 +87,7 @@ pub fn parse(line: [u8]) -> Message {
     "MISSED" => :query(:missed(optional_name(args)))
     "REFERRED" => :query(:referred(optional_name(args)))
     "WALKS" => :query(:walks(optional_name(args)))
+    "REPORTS" => :query(:reports(optional_name(args)))
     "ROUTE" if args.is_empty() => :query(:route)
     "END" | "ROUTE" => fail Rejection.args
     else => fail Rejection.unknown

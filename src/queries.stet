@@ -6,6 +6,7 @@ import ./misses { Misses }
 import ./protocol { Query }
 import ./rejection { Rejection }
 import ./replies { listing }
+import ./reports { Reports }
 import ./state { State }
 import ./values { Name }
 import ./walks { Walks }
@@ -37,8 +38,8 @@ pub fn run(state: State, caller: Caller, query: Query) -> Text {
     }
   }
 
-  // Only staff can list who missed a grave, or who is on a walk.
-  claim if query is :missed(_) | :referred(_) | :walks(_) {
+  // Only staff can list who missed a grave, who is on a walk, or who reported a path.
+  claim if query is :missed(_) | :referred(_) | :walks(_) | :reports(_) {
     if caller.role is :staff { succeeds } else { fails :denied }
   }
 
@@ -59,6 +60,7 @@ pub fn run(state: State, caller: Caller, query: Query) -> Text {
     :missed(after) => list_misses(state.misses, "once", after)
     :referred(after) => list_misses(state.misses, "referred", after)
     :walks(after) => list_walks(state.walks, after)
+    :reports(after) => list_reports(state.reports, after)
     :route => replies.directions(state.cemetery, state.walks.of(caller.name))
   }
 }
@@ -87,6 +89,17 @@ fn list_misses(misses: Misses, status: Str, after: Name?) -> Text {
 fn list_walks(walks: Walks, after: Name?) -> Text {
   page = walks.by_visitor.all().after(after).limit(page_size)
   listing(page.map(row => row.read(walk => replies.walk_line(row.key(), walk))))
+}
+
+fn list_reports(reports: Reports, after: Name?) -> Text {
+  var lines = Map<Name, Text>()
+  for row in reports.by_path.all().after(after) {
+    (path, visitor) = row.key()
+    if lines.size == page_size and not lines.has(path) { break }
+    lines.get_or_insert(path, path).add(" {visitor}")
+  }
+
+  listing(lines.values())
 }
 
 // ## How two replies compare

@@ -4,6 +4,7 @@ import server/store
 import ./accounts { Accounts }
 import ./cemetery { Cemetery }
 import ./misses { Misses }
+import ./reports { Reports }
 import ./requests { Requests }
 import ./values { Name }
 import ./walks { Walks }
@@ -14,6 +15,7 @@ pub data State {
   requests: Requests = Requests.new(),
   walks: Walks = Walks.new(),
   misses: Misses = Misses.new(),
+  reports: Reports = Reports.new(),
 }
 
 pub State is store.Tables
