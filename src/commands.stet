@@ -160,9 +160,9 @@ pub fn run(edit state: State, caller: Caller, command: Command, now: Moment) -> 
   claim if succeeds and command is :begin_walk(outing) {
     state.walks.by_visitor.row(caller.name) is some(walk)
       and walk.route.outing == outing
-      and walk.route.keeps_promises(state.cemetery)
+      and walk.route.keeps_promises(state.cemetery, state.reports.of(caller.name))
       and walk.expires == now + Duration.from_seconds(outing.limit) + 1h
-      and result == replies.directions(state.cemetery, walk)
+      and result == replies.directions(state.cemetery, state.reports.of(caller.name), walk)
   }
 
   // Its stops are the graves on its route, and each was wanted and free.
@@ -196,7 +196,7 @@ pub fn run(edit state: State, caller: Caller, command: Command, now: Moment) -> 
   // A visitor who confirms a stop is told "clear" exactly when ROUTE would now answer them.
   claim if succeeds and command is :photographed(..) | :missing(_) {
     state.walks.by_visitor.row(caller.name) is some(after)
-      and if after.keeps_promises(state.cemetery) {
+      and if after.keeps_promises(state.cemetery, state.reports.of(caller.name)) {
         result == "OK {after.unfinished.size} clear"
       } else {
         result == "OK {after.unfinished.size} blocked"
@@ -291,19 +291,19 @@ pub fn run(edit state: State, caller: Caller, command: Command, now: Moment) -> 
     :requeue(grave) => dispatch.requeue(edit state, grave)
     :begin_walk(outing) => {
       dispatch.begin_walk(edit state, caller.name, outing, now)
-      return replies.directions(state.cemetery, state.walks.of(caller.name))
+      return directions(state, caller.name)
     }
     :photographed(grave, link) => {
       dispatch.report_photograph(edit state, caller.name, grave, link, now)
-      return replies.progress(state.cemetery, state.walks.of(caller.name))
+      return progress(state, caller.name)
     }
     :missing(grave) => {
       dispatch.report_missing(edit state, caller.name, grave, now)
-      return replies.progress(state.cemetery, state.walks.of(caller.name))
+      return progress(state, caller.name)
     }
     :skip(grave) => {
       state.walks.skip(caller.name, grave, now)
-      return replies.progress(state.cemetery, state.walks.of(caller.name))
+      return progress(state, caller.name)
     }
     :end_walk => return "OK {state.walks.end(caller.name)}"
     :report(path) => state.reports.add(state.cemetery, caller.name, path)
@@ -311,6 +311,14 @@ pub fn run(edit state: State, caller: Caller, command: Command, now: Moment) -> 
   }
 
   "OK"
+}
+
+fn directions(state: State, visitor: Name) -> Text {
+  replies.directions(state.cemetery, state.reports.of(visitor), state.walks.of(visitor))
+}
+
+fn progress(state: State, visitor: Name) -> Text {
+  replies.progress(state.cemetery, state.reports.of(visitor), state.walks.of(visitor))
 }
 
 spec fn has_stop(state: State, caller: Caller, grave: Name) -> Bool {

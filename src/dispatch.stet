@@ -13,7 +13,7 @@ pub fn begin_walk(edit state: State, visitor: Name, outing: Outing, now: Moment)
   claim if succeeds {
     state.walks.by_visitor.row(visitor) is some(walk)
       and walk.route.outing == outing
-      and walk.route.keeps_promises(state.cemetery)
+      and walk.route.keeps_promises(state.cemetery, state.reports.of(visitor))
   }
 
   claim if succeeds and (old state).is_valid() { state.is_valid() }
@@ -29,7 +29,8 @@ pub fn begin_walk(edit state: State, visitor: Name, outing: Outing, now: Moment)
   if state.walks.has_unfinished_stops(visitor) { fail Rejection.walking }
 
   queue = graves_for(state, visitor)
-  route = planner.plan(state.cemetery, outing, queue) else fail Rejection.nothing
+  route = planner.plan(state.cemetery, state.reports.of(visitor), outing, queue)
+    else fail Rejection.nothing
   state.walks.begin(visitor, route, now)
 }
 

@@ -13,8 +13,11 @@ const max_stops = 100
 
 // `queue` has each waiting grave once, oldest first, and the outing's gate is on the map. Returns
 // none if the visitor can't reach any of the graves in time.
-pub fn plan(cemetery: Cemetery, outing: Outing, queue: [Name]) -> Route? {
-  claim if result is some(route) { route.outing == outing and route.keeps_promises(cemetery) }
+pub fn plan(cemetery: Cemetery, reported: Set<Name>, outing: Outing, queue: [Name]) -> Route? {
+  claim if result is some(route) {
+    route.outing == outing and route.keeps_promises(cemetery, reported)
+  }
+
   claim if result is some(route) {
     every grave: Name {
       if routes.visits(route.legs, grave) { queue.has(grave) }
@@ -23,24 +26,24 @@ pub fn plan(cemetery: Cemetery, outing: Outing, queue: [Name]) -> Route? {
 
   // If any route at all could get to a grave, this one has that grave or an older one.
   claim every at in 0..queue.size {
-    if routes.is_in_reach(cemetery, outing, queue[at]) {
+    if routes.is_in_reach(cemetery, reported, outing, queue[at]) {
       result is some(route) and any i in 0..=at { routes.visits(route.legs, queue[i]) }
     }
   }
 
-  ways = Ways(cemetery, outing.is_step_free)
+  ways = Ways(cemetery, reported, outing.is_step_free)
   var tour = Tour(ways, ways.number_of(outing.gate))
   var reachable = tour.stops_in_reach(ways, cemetery, queue, outing.limit)
   spec from_gate = tour.waypoints[0].quickest
 
   // No path leads anywhere sooner than the search says, so no route can reach a grave left out.
-  prove ways.has_no_shortcut(cemetery, outing, from_gate)
+  prove ways.has_no_shortcut(cemetery, reported, outing, from_gate)
   prove every grave in queue {
-    if routes.is_in_reach(cemetery, outing, grave) {
+    if routes.is_in_reach(cemetery, reported, outing, grave) {
       ways.trip_fits(cemetery, from_gate, grave, outing.limit)
     }
   } by {
-    no_route_is_quicker(ways, cemetery, outing, from_gate, grave)
+    no_route_is_quicker(ways, cemetery, reported, outing, from_gate, grave)
   }
 
   if reachable.is_empty() { return none }
@@ -59,7 +62,7 @@ pub fn plan(cemetery: Cemetery, outing: Outing, queue: [Name]) -> Route? {
   }
 
   route = Route { outing, legs: tour.legs(ways) }
-  if not route.is_sound(cemetery) { panic("the planner made a route that isn't sound") }
+  if not route.is_sound(cemetery, reported) { panic("the planner made a route that isn't sound") }
   route
 }
 
@@ -76,8 +79,8 @@ type Ways {
 
 data Stop { grave: Name, place: Size, seconds: Seconds }
 
-fn Ways.new(cemetery: Cemetery, is_step_free: Bool) -> Ways {
-  claim result.has_every_path(cemetery, is_step_free)
+fn Ways.new(cemetery: Cemetery, reported: Set<Name>, is_step_free: Bool) -> Ways {
+  claim result.has_every_path(cemetery, reported, is_step_free)
 
   places = cemetery.places.all().keys()
   var numbers = Map<Name, Size>()
@@ -88,7 +91,7 @@ fn Ways.new(cemetery: Cemetery, is_step_free: Bool) -> Ways {
     invariant paths.size == edges.size
     invariant every name: Name {
       if cemetery.paths.row(name) is some(path)
-          and is_usable(path, is_step_free)
+          and is_usable(name, path, reported, is_step_free)
           and _rest.rows_left().get(name) is none {
         numbers.get(path.from) is some(from)
           and numbers.get(path.to) is some(to)
@@ -100,6 +103,7 @@ fn Ways.new(cemetery: Cemetery, is_step_free: Bool) -> Ways {
 
     path = row.value()
     if not path.is_open or (is_step_free and path.surface is :steps) { continue }
+    if reported.has(row.key()) { continue }
     paths.push((row.key(), path.seconds))
     edges.push((number_in(numbers, path.from), number_in(numbers, path.to)))
   }

@@ -5,8 +5,8 @@ import ./state { State }
 
 // The names of the route's paths and graves, in order, and its time.
 fn planned(state: State, queue: List<Name>, limit: Seconds, is_step_free: Bool = false) -> Text {
-  route =
-    plan(state.cemetery, Outing { gate: "north", limit, is_step_free }, queue) else return "nothing"
+  route = plan(state.cemetery, Set(), Outing { gate: "north", limit, is_step_free }, queue)
+    else return "nothing"
   names = route.legs.map(leg => match leg.action {
     :follow(name) | :visit(name) => name
   })
@@ -61,8 +61,29 @@ type Short = Int where 1 <= it <= 20
 type Limit = Int where 1 <= it <= 120
 
 // Spot 0 is the gate.
-data Lane { from: Size, to: Size, seconds: Seconds, has_steps: Bool, is_closed: Bool }
+data Lane {
+  from: Size,
+  to: Size,
+  seconds: Seconds,
+  has_steps: Bool,
+  is_closed: Bool,
+  is_reported: Bool,
+}
+
 data Plot { spot: Size, seconds: Seconds }
+
+fn Lane.is_usable(self, is_step_free: Bool) -> Bool {
+  not @is_closed and not @is_reported and not (is_step_free and @has_steps)
+}
+
+fn reported_among(lanes: [Lane]) -> Set<Name> {
+  var reported = Set<Name>()
+  for i, lane in lanes {
+    if lane.is_reported { reported.add("l{i}") }
+  }
+
+  reported
+}
 
 const no_way = 1_000_000
 
@@ -103,10 +124,7 @@ fn cemetery_of(spots: Size, lanes: [Lane], plots: [Plot]) -> Cemetery {
 // The plots are the queue, oldest first. `plan` itself panics on a route that isn't sound, and no
 // proof rules that out.
 fn expect_good_plan(spots: Size, lanes: [Lane], plots: [Plot], limit: Seconds, is_step_free: Bool) {
-  distances = distances_from_gate(
-    spots,
-    lanes.filter(lane => not lane.is_closed and not (is_step_free and lane.has_steps)),
-  )
+  distances = distances_from_gate(spots, lanes.filter(lane => lane.is_usable(is_step_free)))
   var queue = List<Name>(), in_reach = List<Name>(), separate_trips = 0
   for i, plot in plots {
     queue.push("g{i}")
@@ -117,7 +135,8 @@ fn expect_good_plan(spots: Size, lanes: [Lane], plots: [Plot], limit: Seconds, i
     }
   }
 
-  found = plan(cemetery_of(spots, lanes, plots), Outing { gate: "p0", limit, is_step_free }, queue)
+  outing = Outing { gate: "p0", limit, is_step_free }
+  found = plan(cemetery_of(spots, lanes, plots), reported_among(lanes), outing, queue)
   expect (found is none) == in_reach.is_empty()
   route = found else return
   expect route.graves().has(in_reach[0])
@@ -127,19 +146,20 @@ fn expect_good_plan(spots: Size, lanes: [Lane], plots: [Plot], limit: Seconds, i
 }
 
 test "a walk has the oldest grave in reach, and every one if there's plenty of time" (
-  lanes: List<(Spot, Spot, Short, Bool, Bool)>,
+  lanes: List<(Spot, Spot, Short, Bool, Bool, Bool)>,
   plots: List<(Spot, Short)>,
   limit: Limit,
   is_step_free: Bool,
 ) {
   expect_good_plan(
     6,
-    lanes.map(((from, to, seconds, has_steps, is_closed)) => Lane {
+    lanes.map(((from, to, seconds, has_steps, is_closed, is_reported)) => Lane {
       from,
       to,
       seconds,
       has_steps,
       is_closed,
+      is_reported,
     }),
     plots.map(((spot, seconds)) => Plot { spot, seconds }),
     limit,
@@ -158,6 +178,7 @@ test "the same holds on a large map, whether its times are all alike or far apar
     seconds: 1 + rng.below(longest),
     has_steps: rng.below(5) == 0,
     is_closed: rng.below(8) == 0,
+    is_reported: rng.below(12) == 0,
   })
 
   plots = List.filled_by(rng.below(140), _ => Plot {

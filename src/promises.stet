@@ -1,5 +1,6 @@
 // The rules in NOTES.md, in the words that the claims use. Nothing here runs. It calls none of
-// the code, so that a mistake in one of the code's helpers doesn't change a rule along with it.
+// the code, so that a mistake in one of the code's helpers doesn't change a rule along with it. The
+// exception is `Reports.of`, whose own claim says exactly what it returns.
 import ./cemetery { Footpath }
 import ./protocol { Command }
 import ./requests { Answer }
@@ -87,7 +88,7 @@ pub spec fn could_serve(state: State, visitor: Name, outing: Outing, id: Request
     and state.requests.by_id.row(id) is some(request)
     and request.answer is none
     and is_free_for(state, visitor, request.grave)
-    and routes.is_in_reach(state.cemetery, outing, request.grave)
+    and routes.is_in_reach(state.cemetery, state.reports.of(visitor), outing, request.grave)
 }
 
 // The visitor has an unfinished stop for this request, or for an older one.

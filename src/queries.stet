@@ -18,8 +18,9 @@ pub fn run(state: State, caller: Caller, query: Query) -> Text {
   // A visitor gets their own directions exactly when those still keep their promises.
   claim if query is :route {
     if caller.role is :visitor and state.walks.by_visitor.row(caller.name) is some(walk) {
-      if walk.keeps_promises(state.cemetery) {
-        succeeds and result == replies.directions(state.cemetery, walk)
+      if walk.keeps_promises(state.cemetery, state.reports.of(caller.name)) {
+        succeeds
+          and result == replies.directions(state.cemetery, state.reports.of(caller.name), walk)
       } else {
         fails :blocked
       }
@@ -61,7 +62,8 @@ pub fn run(state: State, caller: Caller, query: Query) -> Text {
     :referred(after) => list_misses(state.misses, "referred", after)
     :walks(after) => list_walks(state.walks, after)
     :reports(after) => list_reports(state.reports, after)
-    :route => replies.directions(state.cemetery, state.walks.of(caller.name))
+    :route =>
+      replies.directions(state.cemetery, state.reports.of(caller.name), state.walks.of(caller.name))
   }
 }
 

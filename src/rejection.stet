@@ -19,6 +19,6 @@ pub type Rejection =
   | nothing     // No waiting grave is within the visitor's reach.
   | walking     // The visitor's current walk has unfinished stops.
   | on_walk     // The grave is an unfinished stop on a walk.
-  | blocked     // The map has changed, and no longer allows the walk's route.
+  | blocked     // The map, or a report of the visitor's, no longer allows the walk's route.
   | exists      // Somebody is already enrolled under that name.
   | full        // A quota has been reached.

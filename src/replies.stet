@@ -4,7 +4,7 @@ import ./misses { Miss, Misses }
 import ./rejection { Rejection }
 import ./requests { Request }
 import ./routes { Leg }
-import ./values { RequestId }
+import ./values { Name, RequestId }
 import ./walks { Walk, Walks }
 
 pub fn listing(lines: [Text]) -> Text {
@@ -52,11 +52,12 @@ pub fn walk_line(visitor: Str, walk: Walk) -> Text {
   line
 }
 
-// This is the only way that a route reaches a visitor. It's checked against the map as it is now.
-pub fn directions(cemetery: Cemetery, walk: Walk) -> Text {
-  claim if walk.keeps_promises(cemetery) { succeeds } else { fails :blocked }
+// This is the only way that a route reaches a visitor. It's checked against the map and their
+// reports as they are now.
+pub fn directions(cemetery: Cemetery, reported: Set<Name>, walk: Walk) -> Text {
+  claim if walk.keeps_promises(cemetery, reported) { succeeds } else { fails :blocked }
 
-  route = walk.route_today(cemetery) else fail Rejection.blocked
+  route = walk.route_today(cemetery, reported) else fail Rejection.blocked
   summary = "walk {route.outing.gate} {route.seconds()} {walk.expires}"
   listing([summary] + route.legs.map(leg => leg_line(cemetery, walk, leg)))
 }
@@ -76,13 +77,13 @@ fn leg_line(cemetery: Cemetery, walk: Walk, leg: Leg) -> Text {
 }
 
 // The reply to a confirmed or skipped stop, which warns a visitor whose walk is blocked.
-pub fn progress(cemetery: Cemetery, walk: Walk) -> Text {
-  claim if walk.keeps_promises(cemetery) {
+pub fn progress(cemetery: Cemetery, reported: Set<Name>, walk: Walk) -> Text {
+  claim if walk.keeps_promises(cemetery, reported) {
     result == "OK {walk.unfinished.size} clear"
   } else {
     result == "OK {walk.unfinished.size} blocked"
   }
 
-  status = if walk.route_today(cemetery) is none { "blocked" } else { "clear" }
+  status = if walk.route_today(cemetery, reported) is none { "blocked" } else { "clear" }
   "OK {walk.unfinished.size} {status}"
 }

@@ -27,6 +27,15 @@ pub Reports is store.Tables
 
 pub fn Reports.new() -> Reports { Reports {} }
 
+// The paths that count as closed for this visitor alone.
+pub fn Reports.of(self, visitor: Name) -> Set<Name> {
+  claim every path: Name {
+    result.has(path) == (@by_path.row((path, visitor)) is not none)
+  }
+
+  Set.of(@by_path.all_with_key(it => it.visitor, visitor).keys().map(((path, _)) => path))
+}
+
 pub fn Reports.add(edit self, cemetery: Cemetery, visitor: Name, path: Name) {
   if not cemetery.path(path).is_open or @by_path.has((path, visitor)) { return }
   if @by_path.count_by(it => it.visitor, visitor) >= max_per_visitor { fail Rejection.full }

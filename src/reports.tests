@@ -1,4 +1,4 @@
-import ./helpers { as_staff, as_visitor, small_cemetery }
+import ./helpers { as_family, as_staff, as_visitor, small_cemetery }
 import ./state { State }
 
 // Each report is a visitor and a path.
@@ -53,6 +53,16 @@ test "a report outlasts a correction to its path, END and REVOKE" {
   }
 
   expect as_staff(edit state, "REPORTS") == "OK 1\nramp vic"
+}
+
+test "a report closes a path to its visitor's WALK, and leaves the map and the others alone" {
+  var state = with_reports([("vic", "stairs")])
+  expect as_family(edit state, "cole", "REQUEST ada") == "OK 1"
+  expect as_staff(edit state, "PATHS ramp-2") == "OK 1\nstairs north chapel 60 steps open"
+  expect as_visitor(edit state, "vic", "WALK north 499 any") == "ERR nothing"
+  expect as_visitor(edit state, "vic", "WALK north 500 any").contains("\ngo ramp chapel ")
+  expect as_visitor(edit state, "vic", "END") == "OK 1"
+  expect as_visitor(edit state, "wes", "WALK north 500 any").contains("\ngo stairs chapel ")
 }
 
 test "a visitor may have 100 reports, and one that changes nothing isn't refused" {

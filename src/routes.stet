@@ -65,14 +65,20 @@ pub spec fn mapped_seconds(leg: Leg, cemetery: Cemetery) -> Int {
   }
 }
 
-// It has no closed path, and no steps if the visitor asked for none.
-pub spec fn Route.is_passable(self, cemetery: Cemetery) -> Bool {
-  every leg in @legs { can_pass(leg, cemetery, @outing.is_step_free) }
+// It has no path that's closed or that the visitor has reported, and no steps if they asked for
+// none.
+pub spec fn Route.is_passable(self, cemetery: Cemetery, reported: Set<Name>) -> Bool {
+  every leg in @legs { can_pass(leg, cemetery, reported, @outing.is_step_free) }
 }
 
-pub spec fn can_pass(leg: Leg, cemetery: Cemetery, is_step_free: Bool) -> Bool {
+pub spec fn can_pass(
+  leg: Leg,
+  cemetery: Cemetery,
+  reported: Set<Name>,
+  is_step_free: Bool,
+) -> Bool {
   if leg.action is :follow(name) and cemetery.paths.row(name) is some(path) {
-    path.is_open and (path.surface is :level or not is_step_free)
+    path.is_open and not reported.has(name) and (path.surface is :level or not is_step_free)
   } else {
     true
   }
@@ -86,30 +92,37 @@ pub spec fn has_no_second_visit(legs: [Leg]) -> Bool {
   }
 }
 
-pub spec fn Route.keeps_promises(self, cemetery: Cemetery) -> Bool {
+pub spec fn Route.keeps_promises(self, cemetery: Cemetery, reported: Set<Name>) -> Bool {
   @is_joined_up(cemetery)
     and @fits_in_time(cemetery)
-    and @is_passable(cemetery)
+    and @is_passable(cemetery, reported)
     and has_no_second_visit(@legs)
 }
 
 // Some route, however it might be found, visits the grave and keeps all of those promises.
-pub spec fn is_in_reach(cemetery: Cemetery, outing: Outing, grave: Name) -> Bool {
+pub spec fn is_in_reach(
+  cemetery: Cemetery,
+  reported: Set<Name>,
+  outing: Outing,
+  grave: Name,
+) -> Bool {
   opaque
   any route: Route {
-    route.outing == outing and route.keeps_promises(cemetery) and visits(route.legs, grave)
+    route.outing == outing
+      and route.keeps_promises(cemetery, reported)
+      and visits(route.legs, grave)
   }
 }
 
 // ## The check
 
 // This is for a new route. `Walk.route_today` checks one that's under way.
-pub fn Route.is_sound(self, cemetery: Cemetery) -> Bool {
-  claim result == @keeps_promises(cemetery)
+pub fn Route.is_sound(self, cemetery: Cemetery, reported: Set<Name>) -> Bool {
+  claim result == @keeps_promises(cemetery, reported)
 
   @is_circuit(cemetery)
     and @legs.all(
-      leg => seconds_if_allowed(leg, cemetery, @outing.is_step_free) == some(leg.seconds)
+      leg => seconds_if_allowed(leg, cemetery, reported, @outing.is_step_free) == some(leg.seconds)
     )
     and @seconds() <= @outing.limit
 }
@@ -139,9 +152,14 @@ fn is_round_trip(legs: [Leg], gate: Name) -> Bool {
 }
 
 // The time that the map gives the leg, or none if it has moved or the visitor can't use it.
-pub fn seconds_if_allowed(leg: Leg, cemetery: Cemetery, is_step_free: Bool) -> Seconds? {
+pub fn seconds_if_allowed(
+  leg: Leg,
+  cemetery: Cemetery,
+  reported: Set<Name>,
+  is_step_free: Bool,
+) -> Seconds? {
   claim (result is not none)
-    == (is_in_place(leg, cemetery) and can_pass(leg, cemetery, is_step_free))
+    == (is_in_place(leg, cemetery) and can_pass(leg, cemetery, reported, is_step_free))
   claim if result is some(seconds) { seconds == mapped_seconds(leg, cemetery) }
 
   match leg.action {
@@ -149,7 +167,8 @@ pub fn seconds_if_allowed(leg: Leg, cemetery: Cemetery, is_step_free: Bool) -> S
       path = try cemetery.paths.get(name)
       joins = (path.from == leg.from and path.to == leg.to)
         or (path.from == leg.to and path.to == leg.from)
-      is_usable = path.is_open and not (is_step_free and path.surface is :steps)
+      is_usable =
+        path.is_open and not reported.has(name) and not (is_step_free and path.surface is :steps)
       if joins and is_usable { path.seconds } else { none }
     }
     :visit(name) => {

@@ -6,7 +6,7 @@ const down = Leg { action: :follow("stairs"), from: "chapel", to: "north", secon
 
 fn passes(legs: List<Leg>, limit: Seconds = 1_000, is_step_free: Bool = false) -> Bool {
   route = Route { outing: Outing { gate: "north", limit, is_step_free }, legs }
-  route.is_sound(small_cemetery().cemetery)
+  route.is_sound(small_cemetery().cemetery, Set())
 }
 
 test "a route may take all of the time, and no more" {
@@ -35,9 +35,9 @@ test "a change to the map can spoil a route" {
   outing = Outing { gate: "north", limit: 1_000, is_step_free: false }
   route = Route { outing, legs: [up, stop, down] }
   expect as_staff(edit state, "CLOSE ramp") == "OK"
-  expect route.is_sound(state.cemetery)
+  expect route.is_sound(state.cemetery, Set())
 
   change = each("CLOSE stairs", "PLACE north junction", "GRAVE ada pond 100 Ada Byrne")
   expect as_staff(edit state, change) == "OK"
-  expect not route.is_sound(state.cemetery)
+  expect not route.is_sound(state.cemetery, Set())
 }

@@ -114,17 +114,17 @@ pub spec fn Walk.seconds_for(self, leg: Leg, cemetery: Cemetery) -> Int {
 
 // These are a new route's promises, except that its paths and unfinished stops count at the map's
 // times, and that the map has no say in a confirmed stop.
-pub spec fn Walk.keeps_promises(self, cemetery: Cemetery) -> Bool {
+pub spec fn Walk.keeps_promises(self, cemetery: Cemetery, reported: Set<Name>) -> Bool {
   @route.is_joined_up(cemetery)
     and (every leg in @route.legs { @has_confirmed(leg) or routes.is_in_place(leg, cemetery) })
     and @route.legs.sum(leg => @seconds_for(leg, cemetery)) <= @route.outing.limit
-    and @route.is_passable(cemetery)
+    and @route.is_passable(cemetery, reported)
     and routes.has_no_second_visit(@route.legs)
 }
 
 // The route with today's times, or none if the walk is blocked.
-pub fn Walk.route_today(self, cemetery: Cemetery) -> Route? {
-  claim (result is not none) == @keeps_promises(cemetery)
+pub fn Walk.route_today(self, cemetery: Cemetery, reported: Set<Name>) -> Route? {
+  claim (result is not none) == @keeps_promises(cemetery, reported)
 
   // Only the times change.
   claim if result is some(route) {
@@ -136,9 +136,11 @@ pub fn Walk.route_today(self, cemetery: Cemetery) -> Route? {
       }
   }
 
-  // What the visitor is shown fits their time, and has no closed path or unwanted steps.
+  // What the visitor is shown fits their time, and has no closed or reported path, nor unwanted
+  // steps.
   claim if result is some(route) {
-    route.legs.sum(leg => leg.seconds) <= @route.outing.limit and route.is_passable(cemetery)
+    route.legs.sum(leg => leg.seconds) <= @route.outing.limit
+      and route.is_passable(cemetery, reported)
   }
 
   if not @route.is_circuit(cemetery) { return none }
@@ -147,11 +149,11 @@ pub fn Walk.route_today(self, cemetery: Cemetery) -> Route? {
   for at, edit leg in route.legs {
     invariant every done in @route.legs[..at] {
       (@has_confirmed(done) or routes.is_in_place(done, cemetery))
-        and routes.can_pass(done, cemetery, @route.outing.is_step_free)
+        and routes.can_pass(done, cemetery, reported, @route.outing.is_step_free)
     }
 
     if leg.action is :visit(grave) and not @unfinished.has(grave) { continue }
-    leg.seconds = try routes.seconds_if_allowed(leg, cemetery, @route.outing.is_step_free)
+    leg.seconds = try routes.seconds_if_allowed(leg, cemetery, reported, @route.outing.is_step_free)
   }
 
   if route.seconds() <= route.outing.limit { route } else { none }

@@ -54,6 +54,7 @@ data Lane {
   surface: Text = "level",
   is_moved: Bool = false,
   is_open: Bool = true,
+  is_reported: Bool = false,
 }
 
 data Plot {
@@ -99,7 +100,8 @@ fn Model.total(self) -> Int {
 
 fn Model.is_blocked(self) -> Bool {
   not @is_gate_open
-    or @lanes.any(it => it.is_moved or not it.is_open or (@is_step_free and it.surface == "steps"))
+    or @lanes.any(it => it.is_moved or not it.is_open or it.is_reported)
+    or (@is_step_free and @lanes.any(it => it.surface == "steps"))
     or @plots.any(it => it.is_moved and it.is_unfinished())
     or @total() > 1_250
 }
@@ -128,6 +130,7 @@ fn near(seconds: Int) -> Int { seconds + sim.one_of([0, 0, -1, -30, 1, 24, 25, 2
 fn Lane.correct(edit self) -> Text {
   if Sim.below(3) == 0 {
     @is_open = not rarely()
+    @is_reported = false
     return "{if @is_open { "OPEN" } else { "CLOSE" }} {@name}"
   }
 
@@ -136,6 +139,14 @@ fn Lane.correct(edit self) -> Text {
   @is_moved = rarely()
   (from, to) = if Sim.below(2) == 0 { @ends } else { (@ends.1, @ends.0) }
   "PATH {@name} {from} {if @is_moved { "island" } else { to }} {@seconds} {@surface}"
+}
+
+// Only Vic's own reports count.
+fn Lane.report_or_retract(edit self, edit state: State) {
+  visitor: Name = if Sim.below(2) == 0 { "vic" } else { "wes" }
+  verb = sim.one_of(["REPORT", "RETRACT"])
+  expect as_visitor(edit state, visitor, "{verb} {@name}") == "OK"
+  if visitor == "vic" { @is_reported = verb == "REPORT" and @is_open }
 }
 
 fn Plot.correct(edit self) -> Text {
@@ -162,20 +173,21 @@ fn Model.finish(edit self, edit state: State, at: Size) {
 
 fn Model.take_step(edit self, edit state: State) {
   at = Sim.below(2)
-  line = match Sim.below(10) {
+  line = match Sim.below(11) {
     0 => return @finish(edit state, at)
     1 => {
       @is_gate_open = not rarely()
       "PLACE north {if @is_gate_open { "gate" } else { "junction" }}"
     }
     2..=5 => @lanes[at].correct()
+    6 => return @lanes[at].report_or_retract(edit state)
     else => @plots[at].correct()
   }
 
   expect as_staff(edit state, line) == "OK"
 }
 
-test "whatever staff correct, the directions and the warnings agree with a plain model" {
+test "whatever is corrected or reported, the directions and the warnings agree with a plain model" {
   simulate(() => {
     for surface in ["step-free", "any"].repeat(10) {
       var state = on_walk(surface), model = Model { is_step_free: surface == "step-free" }

@@ -2,8 +2,8 @@
 // that the search from the gate found.
 part of planner
 
-spec fn is_usable(path: Footpath, is_step_free: Bool) -> Bool {
-  path.is_open and (path.surface is :level or not is_step_free)
+spec fn is_usable(name: Name, path: Footpath, reported: Set<Name>, is_step_free: Bool) -> Bool {
+  path.is_open and not reported.has(name) and (path.surface is :level or not is_step_free)
 }
 
 // The network has an edge from one place to the other that takes this long.
@@ -13,9 +13,14 @@ spec fn Ways.joins(self, from: Name, to: Name, seconds: Int) -> Bool {
   }
 }
 
-spec fn Ways.has_every_path(self, cemetery: Cemetery, is_step_free: Bool) -> Bool {
+spec fn Ways.has_every_path(
+  self,
+  cemetery: Cemetery,
+  reported: Set<Name>,
+  is_step_free: Bool,
+) -> Bool {
   every name: Name {
-    if cemetery.paths.row(name) is some(path) and is_usable(path, is_step_free) {
+    if cemetery.paths.row(name) is some(path) and is_usable(name, path, reported, is_step_free) {
       @joins(path.from, path.to, path.seconds) and @joins(path.to, path.from, path.seconds)
     }
   }
@@ -36,11 +41,13 @@ spec fn Ways.seconds_to(self, quickest: graph.ShortestPaths, place: Name) -> Int
 spec fn Ways.has_no_shortcut(
   self,
   cemetery: Cemetery,
+  reported: Set<Name>,
   outing: Outing,
   from_gate: graph.ShortestPaths,
 ) -> Bool {
   @seconds_to(from_gate, outing.gate) == 0 and every name: Name {
-    if cemetery.paths.row(name) is some(path) and is_usable(path, outing.is_step_free) {
+    if cemetery.paths.row(name) is some(path)
+        and is_usable(name, path, reported, outing.is_step_free) {
       @seconds_to(from_gate, path.to) <= @seconds_to(from_gate, path.from) + path.seconds
         and @seconds_to(from_gate, path.from) <= @seconds_to(from_gate, path.to) + path.seconds
     }
@@ -62,25 +69,26 @@ spec fn Ways.trip_fits(
 proof fn no_route_is_quicker(
   ways: Ways,
   cemetery: Cemetery,
+  reported: Set<Name>,
   outing: Outing,
   from_gate: graph.ShortestPaths,
   grave: Name,
 ) {
-  require ways.has_no_shortcut(cemetery, outing, from_gate)
-  claim if routes.is_in_reach(cemetery, outing, grave) {
+  require ways.has_no_shortcut(cemetery, reported, outing, from_gate)
+  claim if routes.is_in_reach(cemetery, reported, outing, grave) {
     ways.trip_fits(cemetery, from_gate, grave, outing.limit)
   }
 
   prove every route: Route {
     if route.outing == outing
-        and route.keeps_promises(cemetery)
+        and route.keeps_promises(cemetery, reported)
         and routes.visits(route.legs, grave) {
       ways.trip_fits(cemetery, from_gate, grave, outing.limit)
     }
   } by {
     if route.legs.find_where(leg => leg.action == :visit(grave)) is some(at) {
-      way_there(ways, cemetery, route, from_gate, at)
-      way_back(ways, cemetery, route, from_gate, at)
+      way_there(ways, cemetery, reported, route, from_gate, at)
+      way_back(ways, cemetery, reported, route, from_gate, at)
     }
   }
 }
@@ -89,33 +97,37 @@ proof fn no_route_is_quicker(
 proof fn way_there(
   ways: Ways,
   cemetery: Cemetery,
+  reported: Set<Name>,
   route: Route,
   from_gate: graph.ShortestPaths,
   at: Int,
 ) {
-  require ways.has_no_shortcut(cemetery, route.outing, from_gate),
-    route.keeps_promises(cemetery),
+  require ways.has_no_shortcut(cemetery, reported, route.outing, from_gate),
+    route.keeps_promises(cemetery, reported),
     0 <= at < route.legs.size
   claim ways.seconds_to(from_gate, route.legs[at].from) <= route.legs[..at].sum(leg => leg.seconds)
   decreases at
 
-  if at > 0 { way_there(ways, cemetery, route, from_gate, at - 1) }
+  if at > 0 {
+    way_there(ways, cemetery, reported, route, from_gate, at - 1)
+  }
 }
 
 // So do the legs after it, since a path takes the same time both ways.
 proof fn way_back(
   ways: Ways,
   cemetery: Cemetery,
+  reported: Set<Name>,
   route: Route,
   from_gate: graph.ShortestPaths,
   at: Int,
 ) {
-  require ways.has_no_shortcut(cemetery, route.outing, from_gate),
-    route.keeps_promises(cemetery),
+  require ways.has_no_shortcut(cemetery, reported, route.outing, from_gate),
+    route.keeps_promises(cemetery, reported),
     0 <= at < route.legs.size
   claim ways.seconds_to(from_gate, route.legs[at].to)
     <= route.legs[at + 1..].sum(leg => leg.seconds)
   decreases route.legs.size - at
 
-  if at + 1 < route.legs.size { way_back(ways, cemetery, route, from_gate, at + 1) }
+  if at + 1 < route.legs.size { way_back(ways, cemetery, reported, route, from_gate, at + 1) }
 }
