@@ -160,6 +160,7 @@ pub fn run(edit state: State, caller: Caller, command: Command, now: Moment) -> 
   claim if succeeds and command is :begin_walk(outing) {
     state.walks.by_visitor.row(caller.name) is some(walk)
       and walk.route.outing == outing
+      and walk.route.start is none
       and walk.route.keeps_promises(state.cemetery, state.reports.of(caller.name))
       and walk.expires == now + Duration.from_seconds(outing.limit) + 1h
       and result == replies.directions(state.cemetery, state.reports.of(caller.name), walk)

@@ -13,6 +13,7 @@ pub fn begin_walk(edit state: State, visitor: Name, outing: Outing, now: Moment)
   claim if succeeds {
     state.walks.by_visitor.row(visitor) is some(walk)
       and walk.route.outing == outing
+      and walk.route.start is none
       and walk.route.keeps_promises(state.cemetery, state.reports.of(visitor))
   }
 

@@ -15,7 +15,7 @@ const max_stops = 100
 // none if the visitor can't reach any of the graves in time.
 pub fn plan(cemetery: Cemetery, reported: Set<Name>, outing: Outing, queue: [Name]) -> Route? {
   claim if result is some(route) {
-    route.outing == outing and route.keeps_promises(cemetery, reported)
+    route.outing == outing and route.start is none and route.keeps_promises(cemetery, reported)
   }
 
   claim if result is some(route) {
@@ -32,7 +32,8 @@ pub fn plan(cemetery: Cemetery, reported: Set<Name>, outing: Outing, queue: [Nam
   }
 
   ways = Ways(cemetery, reported, outing.is_step_free)
-  var tour = Tour(ways, ways.number_of(outing.gate))
+  gate = ways.waypoint(ways.number_of(outing.gate))
+  var tour = Tour(start: gate, gate: gate)
   var reachable = tour.stops_in_reach(ways, cemetery, queue, outing.limit)
   spec from_gate = tour.waypoints[0].quickest
 
@@ -147,21 +148,25 @@ fn Ways.legs_along(self, way: graph.ShortestPath) -> List<Leg> {
 
 // ## The order of the stops
 
-// The gate, which has no stop, or a grave.
+// A grave, or else one of the route's ends, which has no stop.
 type Waypoint { place: Size, stop: Stop?, quickest: graph.ShortestPaths }
 
-// The first waypoint is the gate, and the last one leads back to it.
-type Tour { waypoints: List<Waypoint>, seconds: Int = 0 } where waypoints.size >= 1
+// The first waypoint is the start, and the last one leads to the gate.
+type Tour { waypoints: List<Waypoint>, gate: Waypoint, seconds: Int } where waypoints.size >= 1
 
 // The extra walking that it takes to go by a place, on leaving the waypoint at `after`.
 data Detour { after: Size, seconds: Int }
+
+fn Ways.waypoint(self, place: Size, take stop: Stop? = none) -> Waypoint {
+  Waypoint { place, stop, quickest: @quickest_from(place) }
+}
 
 fn Waypoint.seconds_to(self, place: Size) -> Int {
   @quickest.cost(place) else panic("every place that's tried can be reached from the gate")
 }
 
-fn Tour.new(ways: Ways, gate: Size) -> Tour {
-  Tour { waypoints: [Waypoint { place: gate, stop: none, quickest: ways.quickest_from(gate) }] }
+fn Tour.new(take start: Waypoint, take gate: Waypoint) -> Tour {
+  Tour { seconds: start.seconds_to(gate.place), waypoints: [start], gate }
 }
 
 spec fn Tour.stops_at(self, grave: Name) -> Bool {
@@ -170,7 +175,9 @@ spec fn Tour.stops_at(self, grave: Name) -> Bool {
 
 fn Tour.stop_count(self) -> Int { @waypoints.size - 1 }
 
-fn Tour.next(self, at: Size) -> read Waypoint { @waypoints[(at + 1) % @waypoints.size] }
+fn Tour.next(self, at: Size) -> read Waypoint {
+  if at < @stop_count() { @waypoints[at + 1] } else { @gate }
+}
 
 // The stops that would fit in the time on a walk of their own, in the queue's order.
 fn Tour.stops_in_reach(
@@ -205,7 +212,8 @@ fn Tour.round_trip_to(self, stop: Stop) -> Int? {
 
 fn Tour.least_detour(self, place: Size) -> Detour {
   claim if @waypoints.size == 1
-      and @waypoints[0].quickest.cost(@waypoints[0].place) == some(0)
+      and @waypoints[0].quickest.cost(@gate.place) == some(0)
+      and @gate.quickest.cost(place) == @waypoints[0].quickest.cost(place)
       and @waypoints[0].quickest.cost(place) is some(seconds) {
     result.seconds <= 2 * seconds
   }
@@ -233,8 +241,7 @@ fn Tour.add_if_it_fits(edit self, ways: Ways, stop: Stop, limit: Seconds) {
   seconds = @seconds + detour.seconds + stop.seconds
   if seconds > limit { return }
 
-  waypoint = Waypoint { place: stop.place, stop, quickest: ways.quickest_from(stop.place) }
-  @waypoints.insert(detour.after + 1, waypoint)
+  @waypoints.insert(detour.after + 1, ways.waypoint(stop.place, stop))
   @seconds = seconds
 }
 

@@ -128,6 +128,7 @@ pub spec fn finishes_stop(before: State, after: State, visitor: Name, grave: Nam
   before.walks.by_visitor.row(visitor) is some(was)
     and after.walks.by_visitor.row(visitor) is some(walk)
     and walk.route.outing == was.route.outing
+    and walk.route.start == was.route.start
     and walk.route.legs.size == was.route.legs.size
     and (every i in 0..walk.route.legs.size {
       leg = was.route.legs[i]

@@ -10,7 +10,8 @@ pub data Outing { gate: Name, limit: Seconds, is_step_free: Bool }
 pub type Action = follow(path: Name) | visit(grave: Name)
 pub data Leg { action: Action, from: Name, to: Name, seconds: Seconds }
 
-pub data Route { outing: Outing, legs: List<Leg> }
+// `start` is where the visitor stood when they replanned. A route with none leaves from its gate.
+pub data Route { outing: Outing, legs: List<Leg>, start: Name? = none }
 
 pub fn Route.seconds(self) -> Int { @legs.sum(leg => leg.seconds) }
 
@@ -27,13 +28,14 @@ pub spec fn visits(legs: [Leg], grave: Name) -> Bool {
 
 // ## What a visitor is promised
 
-// It leaves from a gate, and comes back to it with no jumps.
+// It leads from its start to its gate, with no jumps.
 pub spec fn Route.is_joined_up(self, cemetery: Cemetery) -> Bool {
-  cemetery.places.row(@outing.gate) is some(:gate) and joins_up(@legs, @outing.gate)
+  cemetery.places.row(@outing.gate) is some(:gate)
+    and joins_up(@legs, @start else @outing.gate, @outing.gate)
 }
 
-spec fn joins_up(legs: [Leg], gate: Name) -> Bool {
-  (legs.size == 0 or (legs[0].from == gate and legs[legs.size - 1].to == gate))
+spec fn joins_up(legs: [Leg], from: Name, to: Name) -> Bool {
+  (if legs.size == 0 { from == to } else { legs[0].from == from and legs[legs.size - 1].to == to })
     and every i in 1..legs.size { legs[i - 1].to == legs[i].from }
 }
 
@@ -99,7 +101,8 @@ pub spec fn Route.keeps_promises(self, cemetery: Cemetery, reported: Set<Name>) 
     and has_no_second_visit(@legs)
 }
 
-// Some route, however it might be found, visits the grave and keeps all of those promises.
+// Some route from the gate, however it might be found, visits the grave and keeps all of those
+// promises.
 pub spec fn is_in_reach(
   cemetery: Cemetery,
   reported: Set<Name>,
@@ -109,6 +112,7 @@ pub spec fn is_in_reach(
   opaque
   any route: Route {
     route.outing == outing
+      and route.start is none
       and route.keeps_promises(cemetery, reported)
       and visits(route.legs, grave)
   }
@@ -120,35 +124,35 @@ pub spec fn is_in_reach(
 pub fn Route.is_sound(self, cemetery: Cemetery, reported: Set<Name>) -> Bool {
   claim result == @keeps_promises(cemetery, reported)
 
-  @is_circuit(cemetery)
+  @is_well_formed(cemetery)
     and @legs.all(
       leg => seconds_if_allowed(leg, cemetery, reported, @outing.is_step_free) == some(leg.seconds)
     )
     and @seconds() <= @outing.limit
 }
 
-pub fn Route.is_circuit(self, cemetery: Cemetery) -> Bool {
+pub fn Route.is_well_formed(self, cemetery: Cemetery) -> Bool {
   claim result == (@is_joined_up(cemetery) and has_no_second_visit(@legs))
 
   cemetery.places.get(@outing.gate) is some(:gate)
-    and is_round_trip(@legs, @outing.gate)
+    and leads(@legs, @start else @outing.gate, @outing.gate)
     and visits_once(@legs)
 }
 
-fn is_round_trip(legs: [Leg], gate: Name) -> Bool {
-  claim result == joins_up(legs, gate)
+fn leads(legs: [Leg], from: Name, to: Name) -> Bool {
+  claim result == joins_up(legs, from, to)
 
-  var place = gate
+  var place = from
   for at, leg in legs {
-    invariant place == if at == 0 { gate } else { legs[at - 1].to }
-    invariant at == 0 or legs[0].from == gate
+    invariant place == if at == 0 { from } else { legs[at - 1].to }
+    invariant at == 0 or legs[0].from == from
     invariant every i in 1..at { legs[i - 1].to == legs[i].from }
 
     if leg.from != place { return false }
     place = leg.to
   }
 
-  place == gate
+  place == to
 }
 
 // The time that the map gives the leg, or none if it has moved or the visitor can't use it.

@@ -23,6 +23,19 @@ test "a route has to be joined up, from the gate and back" {
   expect not passes([Leg { ..up, action: :follow("avenue"), seconds: 300 }, stop, down])
 }
 
+fn passes_from(start: Name, legs: List<Leg>) -> Bool {
+  outing = Outing { gate: "north", limit: 1_000, is_step_free: false }
+  Route { outing, legs, start }.is_sound(small_cemetery().cemetery, Set())
+}
+
+test "a route with a start has to lead from there to the gate" {
+  expect passes_from("chapel", [stop, down]) and passes_from("north", [])
+  expect not passes_from("chapel", [])
+  expect not passes_from("chapel", [stop])
+  expect not passes_from("chapel", [up, stop, down])
+  expect not passes_from("pond", [stop, down])
+}
+
 test "a route can't understate a time, or visit a grave twice or from the wrong place" {
   expect not passes([Leg { ..up, seconds: 59 }, stop, down])
   expect not passes([up, Leg { ..stop, seconds: 99 }, down])

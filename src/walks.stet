@@ -129,6 +129,7 @@ pub fn Walk.route_today(self, cemetery: Cemetery, reported: Set<Name>) -> Route?
   // Only the times change.
   claim if result is some(route) {
     route.outing == @route.outing
+      and route.start == @route.start
       and route.legs.size == @route.legs.size
       and every i in 0..route.legs.size {
         route.legs[i] == Leg { ..@route.legs[i], seconds: route.legs[i].seconds }
@@ -143,7 +144,7 @@ pub fn Walk.route_today(self, cemetery: Cemetery, reported: Set<Name>) -> Route?
       and route.is_passable(cemetery, reported)
   }
 
-  if not @route.is_circuit(cemetery) { return none }
+  if not @route.is_well_formed(cemetery) { return none }
 
   var route = copy @route
   for at, edit leg in route.legs {

@@ -81,6 +81,7 @@ proof fn no_route_is_quicker(
 
   prove every route: Route {
     if route.outing == outing
+        and route.start is none
         and route.keeps_promises(cemetery, reported)
         and routes.visits(route.legs, grave) {
       ways.trip_fits(cemetery, from_gate, grave, outing.limit)
@@ -104,6 +105,7 @@ proof fn way_there(
 ) {
   require ways.has_no_shortcut(cemetery, reported, route.outing, from_gate),
     route.keeps_promises(cemetery, reported),
+    route.start is none,
     0 <= at < route.legs.size
   claim ways.seconds_to(from_gate, route.legs[at].from) <= route.legs[..at].sum(leg => leg.seconds)
   decreases at
