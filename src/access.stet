@@ -8,7 +8,8 @@ pub fn may_run(role: Role, command: Command) -> Bool {
     :enroll(..) | :reissue(_) | :revoke(_) => role is :staff
     :answer(..) | :requeue(_) => role is :staff
     :request(_) | :cancel(_) => role is :family
-    :begin_walk(_) | :photographed(..) | :missing(_) | :skip(_) | :end_walk => role is :visitor
+    :begin_walk(_) | :replan(..) | :end_walk => role is :visitor
+    :photographed(..) | :missing(_) | :skip(_) => role is :visitor
     :report(_) | :retract(_) => role is :visitor
   }
 }

@@ -294,6 +294,10 @@ pub fn run(edit state: State, caller: Caller, command: Command, now: Moment) -> 
       dispatch.begin_walk(edit state, caller.name, outing, now)
       return directions(state, caller.name)
     }
+    :replan(place, limit) => {
+      dispatch.replan(edit state, caller.name, place, limit, now)
+      return directions(state, caller.name)
+    }
     :photographed(grave, link) => {
       dispatch.report_photograph(edit state, caller.name, grave, link, now)
       return progress(state, caller.name)

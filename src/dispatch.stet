@@ -6,7 +6,7 @@ import ./rejection { Rejection }
 import ./requests { Answer }
 import ./routes { Outing }
 import ./state { State }
-import ./values { Link, Name, RequestId }
+import ./values { Link, Name, RequestId, Seconds }
 
 pub fn begin_walk(edit state: State, visitor: Name, outing: Outing, now: Moment) {
   // A route's promises are about its own outing, so that has to be the one that was asked for.
@@ -46,6 +46,19 @@ fn graves_for(state: State, visitor: Name) -> List<Name> {
 
   state.requests.wanted_graves()
     .filter(grave => not state.walks.has_stop_at(grave) and state.misses.may_send(visitor, grave))
+}
+
+// Replaces the visitor's walk with one from where they stand. The stops that it leaves out go back
+// to the queue.
+pub fn replan(edit state: State, visitor: Name, place: Name, limit: Seconds, now: Moment) {
+  walk = state.walks.unexpired(visitor, now)
+  if not state.cemetery.places.has(place) { fail Rejection.no_place }
+
+  stops = walk.unfinished.filter(grave => state.requests.has_open_for(grave))
+  queue = stops.sorted_by(grave => state.requests.oldest_open_for(grave) else panic("it's wanted"))
+  outing = Outing { ..walk.route.outing, limit }
+  route = planner.replan(state.cemetery, state.reports.of(visitor), outing, place, stops, queue)
+  state.walks.begin(visitor, route, now)
 }
 
 pub fn report_photograph(edit state: State, visitor: Name, grave: Name, link: Link, now: Moment) {

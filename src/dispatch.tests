@@ -10,9 +10,12 @@ fn with_requests(requests: [(Name, Name)]) -> State {
   state
 }
 
-// Asks for a walk. Returns its graves in order, or else the error.
 fn stops_for(edit state: State, visitor: Name, seconds: Int) -> Text {
-  reply = as_visitor(edit state, visitor, "WALK north {seconds} any")
+  stops_in(as_visitor(edit state, visitor, "WALK north {seconds} any"))
+}
+
+// The graves in these directions, in order, or else the error.
+fn stops_in(reply: Str) -> Text {
   if reply.starts_with("ERR") { return reply }
   reply.lines().filter_map(line => line.strip_prefix("stop ")?.words().first()).join(" ")
 }
@@ -233,6 +236,108 @@ test "only an unfinished stop can be skipped, and then it can't be confirmed" {
     ("PHOTO ben https://x.test/ben", "ERR no_stop"),
   ] {
     expect as_visitor(edit state, "vic", line) == reply
+  }
+}
+
+// ## Changing plans
+
+// Vic is on a walk to Ada's, Cy's and Ben's graves, in that order. Ben's is the oldest, and Ada's
+// the newest.
+fn on_long_walk(surface: Str = "any") -> State {
+  var state = with_requests([("cole", "ben"), ("cole", "cy"), ("cole", "ada")])
+  expect stops_in(as_visitor(edit state, "vic", "WALK north 1800 {surface}")) == "ada cy ben"
+  state
+}
+
+fn replanned(edit state: State, place: Name, seconds: Int) -> Text {
+  stops_in(as_visitor(edit state, "vic", "REPLAN {place} {seconds}"))
+}
+
+test "new directions begin where the visitor stands, and leave out a confirmed stop" {
+  var state = on_long_walk("step-free")
+  expect as_visitor(edit state, "vic", "MISSING ada") == "OK 2 clear"
+  reply = as_visitor(edit state, "vic", "REPLAN pond 700")
+  expect reply.lines() == [
+    "OK 5",
+    "walk north 650 1970-01-01T01:11:40.000Z",
+    "stop cy 50 unfinished Cy Dunn, 1917",
+    "stop ben 100 unfinished Ben Cole, 1888",
+    "go avenue chapel 300 level",
+    "go ramp north 200 level",
+  ]
+  expect as_visitor(edit state, "vic", "ROUTE") == reply
+  expect as_visitor(edit state, "vic", "MISSING ada") == "ERR no_stop"
+  expect as_staff(edit state, "MISSED") == "OK 1\nada vic"
+}
+
+test "the stops keep their order if they all fit in it, and otherwise the oldest come first" {
+  var state = on_long_walk()
+  (seconds, stops) = each(
+    (1_210, "ada cy ben"),
+    (1_209, "cy ben ada"),
+    (609, "cy ben"),
+    (509, "ben"),
+    (459, "cy"),
+    (409, ""),
+  )
+  expect replanned(edit state, "pond", seconds) == stops
+}
+
+test "a stop is as old as its oldest open request, and is dropped if it has none" {
+  var state = on_long_walk()
+  expect as_family(edit state, "dunn", "REQUEST ben") == "OK 4"
+  expect as_family(edit state, "cole", "CANCEL 1") == "OK"
+  expect replanned(edit state, "pond", 509) == "cy"
+  expect as_family(edit state, "cole", "CANCEL 2") == "OK"
+  expect replanned(edit state, "pond", 86_400) == ""
+  expect stops_for(edit state, "wes", 820) == "ada"
+}
+
+test "a stop that has moved out of reach goes back to the queue" {
+  var state = on_long_walk()
+  expect as_staff(edit state, "GRAVE cy island 50 Cy Dunn") == "OK"
+  expect replanned(edit state, "chapel", 86_400) == "ada ben"
+  expect statuses(edit state, "cole") == ["on_walk", "waiting", "on_walk"]
+}
+
+test "a visitor keeps their gate while they can reach it, and otherwise gets the quickest" {
+  var state = on_long_walk()
+  for (gate, seconds) in [("west", 10), ("south", 10), ("east", 11)] {
+    expect as_staff(edit state, "PLACE {gate} gate") == "OK"
+    expect as_staff(edit state, "PATH {gate}-lane pond {gate} {seconds} level") == "OK"
+  }
+
+  expect replanned(edit state, "pond", 359) == "ERR late 360"
+  expect as_staff(edit state, each("PLACE north junction", "CLOSE avenue")) == "OK"
+  expect replanned(edit state, "pond", 9) == "ERR late 10"
+  expect as_staff(edit state, "WALKS").contains("\nvic north ")
+  expect as_visitor(edit state, "vic", "REPLAN pond 10").contains("\nwalk south 10 ")
+
+  for line in ["PLACE north gate", "OPEN avenue"] { expect as_staff(edit state, line) == "OK" }
+  expect replanned(edit state, "north", 1) == "ERR late 370"
+}
+
+test "REPLAN frees a walk that a confirmed stop has put over its limit" {
+  var state = on_long_walk()
+  expect as_staff(edit state, "GRAVE ada chapel 5000 Ada Byrne") == "OK"
+  expect as_visitor(edit state, "vic", "PHOTO ada https://x.test/ada") == "OK 2 blocked"
+  expect replanned(edit state, "chapel", 810) == "cy ben"
+}
+
+test "a rejected REPLAN is told why" {
+  var state = on_long_walk()
+  expect as_visitor(edit state, "wes", "REPLAN nowhere 1") == "ERR no_walk"
+  expect as_staff(edit state, "PATH avenue chapel pond 86400 level") == "OK"
+  for (line, rejection) in [
+    ("REPLAN pond", "args"),
+    ("REPLAN pond 0", "bad"),
+    ("REPLAN pond 86401", "bad"),
+    ("REPLAN nowhere 1", "no_place"),
+    ("REPLAN island 1", "no_way"),
+    ("REPLAN chapel 59", "late 60"),
+    ("REPLAN pond 86400", "late 86460"),
+  ] {
+    expect as_visitor(edit state, "vic", line) == "ERR {rejection}"
   }
 }
 

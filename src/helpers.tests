@@ -9,7 +9,7 @@ import ./values { Name }
 // Handles a line as talk.stet does. A rejected command's draft is discarded.
 fn send(edit state: State, caller: Caller, line: Str) -> Text {
   var draft = copy state
-  reply = respond(edit draft, caller, line) catch e { return "ERR {e.name}" }
+  reply = respond(edit draft, caller, line) catch e { return e.reply() }
   state = draft
   reply
 }

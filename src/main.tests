@@ -98,6 +98,7 @@ fn lines_for(role: Role) -> List<Text> {
     :family => ["REQUEST ada", "CANCEL 1", "REQUESTS"]
     :visitor => [
       "WALK north 1800 any",
+      "REPLAN pond 900",
       "ROUTE",
       "PHOTO ada https://x.test/ada",
       "MISSING ada",
@@ -242,8 +243,25 @@ test "a walk can't be changed after its expiry, even before it's cleared away" {
     expect send("vic", "WALK north 1800 any").starts_with("OK 4\n")
 
     move_clock(91m)
-    line = each("PHOTO ada https://x.test/ada", "MISSING ada", "SKIP ada")
+    line = each("PHOTO ada https://x.test/ada", "MISSING ada", "SKIP ada", "REPLAN north 900")
     expect send("vic", line) == "ERR no_walk"
+    wait(1m)
+    expect statuses(cole) == ["waiting"]
+  })
+}
+
+test "a walk that's replanned expires an hour after its new time is up, sooner or later" {
+  with_server(() => {
+    cole = request_graves(["ada"])
+    _ = enroll("visitor", "vic")
+    expect send("vic", "WALK north 7200 any").starts_with("OK 4\n")
+    move_clock(1h)
+    seconds = each(600, 14_400)
+    expect send("vic", "REPLAN chapel {seconds}").starts_with("OK 3\n")
+
+    move_clock(Duration.from_seconds(seconds) + 59m)
+    wait(5s)
+    expect statuses(cole) == ["on_walk"]
     wait(1m)
     expect statuses(cole) == ["waiting"]
   })
@@ -307,6 +325,16 @@ test "a visitor can ask for 20 walks a minute" {
 
     wait(2m)
     expect send("vic", "WALK north 1800 any") == "ERR nothing"
+  })
+}
+
+test "REPLAN counts among those 20" {
+  with_server(() => {
+    _ = request_graves(["ada"])
+    _ = enroll("visitor", "vic")
+    expect send("vic", "WALK north 1800 any").starts_with("OK 4\n")
+    for _ in 0..19 { expect send("vic", "REPLAN chapel 1") == "ERR late 60" }
+    expect send("vic", "REPLAN chapel 900\nWALK north 900 any") == "ERR busy\nERR busy"
   })
 }
 

@@ -1,10 +1,11 @@
 // Plans a walk. It starts as the quickest round trip to the oldest grave that the visitor can
 // reach. The other graves are then tried, those least out of that way first, and each one that fits
-// goes where it adds the least time.
+// goes where it adds the least time. A walk that's replanned starts as the quickest way to a gate.
 part proofs/planner
 
 import graph
 import ./cemetery { Cemetery, Footpath }
+import ./rejection { Rejection }
 import ./routes { Leg, Outing, Route }
 import ./values { Name, Seconds }
 
@@ -50,7 +51,7 @@ pub fn plan(cemetery: Cemetery, reported: Set<Name>, outing: Outing, queue: [Nam
   if reachable.is_empty() { return none }
 
   spec oldest = reachable[0].grave
-  tour.add_if_it_fits(ways, reachable.remove(0), outing.limit)
+  tour.add_where_it_fits(ways, reachable.remove(0), outing.limit)
   reachable.sort_by_int(stop => tour.least_detour(stop.place).seconds)  // Ties stay oldest first.
   for stop in reachable {
     invariant tour.stops_at(oldest)
@@ -59,10 +60,35 @@ pub fn plan(cemetery: Cemetery, reported: Set<Name>, outing: Outing, queue: [Nam
     }
 
     if tour.stop_count() == max_stops { break }
-    tour.add_if_it_fits(ways, stop, outing.limit)
+    tour.add_where_it_fits(ways, stop, outing.limit)
   }
 
-  route = Route { outing, legs: tour.legs(ways) }
+  checked(Route { outing, legs: tour.legs(ways) }, cemetery, reported)
+}
+
+// Plans the rest of a walk from `place`, which is on the map. `stops` has the graves to choose
+// among, in their present order, and `queue` has the same ones, oldest first.
+pub fn replan(
+  cemetery: Cemetery,
+  reported: Set<Name>,
+  outing: Outing,
+  place: Name,
+  stops: [Name],
+  queue: [Name],
+) -> Route {
+  ways = Ways(cemetery, reported, outing.is_step_free)
+  start = ways.waypoint(ways.number_of(place))
+  gate = ways.way_out(cemetery, start, outing.gate) else fail Rejection.no_way
+  direct = Tour(start, ways.waypoint(ways.number_of(gate)))
+  if direct.seconds > outing.limit { fail Rejection.late(direct.seconds) }
+
+  tour = direct.with_all_in_order(ways, cemetery, stops, outing.limit)
+    else direct.with_each_that_fits(ways, cemetery, queue, outing.limit)
+  route = Route { outing: Outing { ..outing, gate }, legs: tour.legs(ways), start: place }
+  checked(route, cemetery, reported)
+}
+
+fn checked(take route: Route, cemetery: Cemetery, reported: Set<Name>) -> Route {
   if not route.is_sound(cemetery, reported) { panic("the planner made a route that isn't sound") }
   route
 }
@@ -132,6 +158,15 @@ fn Ways.quickest_from(self, place: Size) -> graph.ShortestPaths {
   @network.shortest_paths([place], @costs)
 }
 
+// The walk's own gate, unless that's shut or cut off, and then the one that's quickest to reach.
+fn Ways.way_out(self, cemetery: Cemetery, start: Waypoint, own_gate: Name) -> Name? {
+  gates = @places.filter(
+    place => cemetery.places.get(place) is some(:gate) and start.leads_to(@number_of(place))
+  )
+  if gates.has(own_gate) { return own_gate }
+  gates.min_by(gate => (start.seconds_to(@number_of(gate)), gate[..]))
+}
+
 fn Ways.legs_along(self, way: graph.ShortestPath) -> List<Leg> {
   claim every leg in result { leg.action is :follow(_) }
 
@@ -160,6 +195,8 @@ data Detour { after: Size, seconds: Int }
 fn Ways.waypoint(self, place: Size, take stop: Stop? = none) -> Waypoint {
   Waypoint { place, stop, quickest: @quickest_from(place) }
 }
+
+fn Waypoint.leads_to(self, place: Size) -> Bool { @quickest.cost(place) is not none }
 
 fn Waypoint.seconds_to(self, place: Size) -> Int {
   @quickest.cost(place) else panic("every place that's tried can be reached from the gate")
@@ -210,6 +247,13 @@ fn Tour.round_trip_to(self, stop: Stop) -> Int? {
   2 * (try @waypoints[0].quickest.cost(stop.place)) + stop.seconds
 }
 
+fn Tour.detour(self, after: Size, place: Size) -> Detour {
+  here = @waypoints[after]
+  next = @next(after)
+  seconds = here.seconds_to(place) + next.seconds_to(place) - here.seconds_to(next.place)
+  Detour { after, seconds }
+}
+
 fn Tour.least_detour(self, place: Size) -> Detour {
   claim if @waypoints.size == 1
       and @waypoints[0].quickest.cost(@gate.place) == some(0)
@@ -219,30 +263,64 @@ fn Tour.least_detour(self, place: Size) -> Detour {
   }
 
   var least = Detour { after: 0, seconds: Int.max_value() }
-  for at, here in @waypoints {
-    next = @next(at)
-    seconds = here.seconds_to(place) + next.seconds_to(place) - here.seconds_to(next.place)
-    if seconds < least.seconds { least = Detour { after: at, seconds } }
+  for after in 0..@waypoints.size {
+    detour = @detour(after, place)
+    if detour.seconds < least.seconds { least = detour }
   }
 
   least
 }
 
-fn Tour.add_if_it_fits(edit self, ways: Ways, stop: Stop, limit: Seconds) {
+fn Tour.add_if_it_fits(edit self, ways: Ways, stop: Stop, detour: Detour, limit: Seconds) -> Bool {
   claim every grave: Name {
     if grave != stop.grave { @stops_at(grave) == (old self).stops_at(grave) }
   }
 
-  claim @stops_at(stop.grave)
-    == ((old self).stops_at(stop.grave)
-      or old @seconds + (old self).least_detour(stop.place).seconds + stop.seconds <= limit)
+  claim result == (old @seconds + detour.seconds + stop.seconds <= limit)
+  claim @stops_at(stop.grave) == ((old self).stops_at(stop.grave) or result)
 
-  detour = @least_detour(stop.place)
   seconds = @seconds + detour.seconds + stop.seconds
-  if seconds > limit { return }
+  if seconds > limit { return false }
 
   @waypoints.insert(detour.after + 1, ways.waypoint(stop.place, stop))
   @seconds = seconds
+  true
+}
+
+fn Tour.add_where_it_fits(edit self, ways: Ways, stop: Stop, limit: Seconds) {
+  _ = @add_if_it_fits(ways, stop, @least_detour(stop.place), limit)
+}
+
+// Adding a stop never saves time, so if the first few don't fit, nor do they all.
+fn Tour.with_all_in_order(
+  take self,
+  ways: Ways,
+  cemetery: Cemetery,
+  graves: [Name],
+  limit: Seconds,
+) -> Tour? {
+  for grave in graves {
+    stop = ways.stop_at(cemetery, grave)
+    if not @gate.leads_to(stop.place) { return none }
+    if not @add_if_it_fits(ways, stop, @detour(@stop_count(), stop.place), limit) { return none }
+  }
+
+  self
+}
+
+fn Tour.with_each_that_fits(
+  take self,
+  ways: Ways,
+  cemetery: Cemetery,
+  graves: [Name],
+  limit: Seconds,
+) -> Tour {
+  for grave in graves {
+    stop = ways.stop_at(cemetery, grave)
+    if @gate.leads_to(stop.place) { @add_where_it_fits(ways, stop, limit) }
+  }
+
+  self
 }
 
 fn Tour.legs(self, ways: Ways) -> List<Leg> {

@@ -34,6 +34,7 @@ pub type Command =
   | answer(grave: Name, answer: Answer)
   | requeue(grave: Name)
   | begin_walk(Outing)
+  | replan(place: Name, limit: Seconds)
   | photographed(grave: Name, link: Link)
   | missing(grave: Name)
   | skip(grave: Name)
@@ -73,6 +74,7 @@ pub fn parse(line: [u8]) -> Message {
     "DECLINE" => :command(parse_decline(args))
     "REQUEUE" => :command(:requeue(only_name(args)))
     "WALK" => :command(parse_walk(args))
+    "REPLAN" => :command(parse_replan(args))
     "PHOTO" => :command(parse_photo(args))
     "MISSING" => :command(:missing(only_name(args)))
     "SKIP" => :command(:skip(only_name(args)))
@@ -145,6 +147,11 @@ fn parse_walk(args: [Str]) -> Command {
   }
 
   :begin_walk(Outing { gate: parse_name(gate), limit: parse_seconds(limit), is_step_free })
+}
+
+fn parse_replan(args: [Str]) -> Command {
+  [place, limit] = args else fail Rejection.args
+  :replan(parse_name(place), parse_seconds(limit))
 }
 
 fn parse_photo(args: [Str]) -> Command {

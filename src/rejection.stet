@@ -1,4 +1,4 @@
-// Why a command was rejected. The client gets "ERR" and the case's name.
+// Why a command was rejected. The client gets "ERR", the case's name and any number in it.
 pub type Rejection =
   | login       // The client hasn't signed in, or its token is no good.
   | busy        // The client has to wait, and try again.
@@ -20,5 +20,11 @@ pub type Rejection =
   | walking     // The visitor's current walk has unfinished stops.
   | on_walk     // The grave is an unfinished stop on a walk.
   | blocked     // The map, or a report of the visitor's, no longer allows the walk's route.
+  | no_way      // The visitor can't get to any gate from where they stand.
+  | late(Int)   // Going straight to the gate takes this many seconds, which is too long.
   | exists      // Somebody is already enrolled under that name.
   | full        // A quota has been reached.
+
+pub fn Rejection.reply(self) -> Text {
+  if self is :late(seconds) { "ERR late {seconds}" } else { "ERR {@name}" }
+}

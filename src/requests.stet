@@ -96,6 +96,10 @@ pub fn Requests.has_open_for(self, grave: Name) -> Bool {
   @by_id.count_by(it => it.open_by_grave, grave) > 0
 }
 
+pub fn Requests.oldest_open_for(self, grave: Name) -> RequestId? {
+  @by_id.all_with_key(it => it.open_by_grave, grave).limit(1).keys().first()
+}
+
 // Each grave that somebody is waiting for, once, in the order of its oldest request.
 pub fn Requests.wanted_graves(self) -> List<Name> {
   claim every grave: Name {

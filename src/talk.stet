@@ -19,6 +19,7 @@ import ./state { database }
 const max_line_size = 2_048
 
 // Other writers wait while a walk is planned, which takes a third of a second at the largest size.
+// WALK and REPLAN share this.
 const walk_rate = rate.Rate { name: "walks", n: 20, per: 1m }
 
 // This is enough for a phone that drops a connection every ten seconds, each of which is held until
@@ -34,7 +35,7 @@ pub const options: listener.Options = listener.Options {
 pub fn handle_connection(edit connection: listener.Connection, staff_tokens: config.Tokens) {
   first_line = connection.read_line(max_line_size)
   (session, caller) = log_in(connection.socket, first_line, staff_tokens) catch reason {
-    return connection.send("ERR {reason.name}\n")
+    return connection.send("{reason.reply()}\n")
   }
 
   match session {
@@ -66,7 +67,7 @@ fn serve_commands(edit connection: listener.Connection, session: Session, caller
         // The client may be speaking another protocol, so its later lines mustn't run as commands.
         Rejection(:unknown) => return connection.send("ERR unknown\n")
         Rejection(:login) => return connection.send("ERR login\n")
-        Rejection(reason) => "ERR {reason.name}"
+        Rejection(reason) => reason.reply()
         error.Error(failure) => {
           Log.line("can't save a change: {failure}")
           return connection.send("ERR down\n")
@@ -92,7 +93,10 @@ fn respond(session: Session, line: [u8]) -> Text {
   match protocol.parse(line) {
     :query(query) => queries.run(database.state(), caller, query)
     :command(command) => {
-      if command is :begin_walk(_) and caller.role is :visitor { pace_walks(caller.name) }
+      if command is :begin_walk(_) | :replan(..) and caller.role is :visitor {
+        pace_walks(caller.name)
+      }
+
       save(session, command)
     }
   }
