@@ -15,7 +15,9 @@ type Model {
   stops: List<(Name, Name)> = [],   // a visitor, and a grave that they've yet to confirm
   misses: List<(Name, Name)> = [],  // a visitor, and a grave that they couldn't find
   limits: Map<Name, Int> = Map(),   // the time that each visitor gave for their current walk
+  step_free: Map<Name, Bool> = Map(),
   are_stairs_open: Bool = true,
+  reporters: List<Name> = [],  // the visitors who have reported the stairs
 }
 
 fn Model.status(self, grave: Name) -> Text {
@@ -23,9 +25,13 @@ fn Model.status(self, grave: Name) -> Text {
   if @misses.count(((_, missed)) => missed == grave) >= 2 { "with_staff" } else { "waiting" }
 }
 
+fn Model.to_chapel(self, visitor: Name, is_step_free: Bool) -> Int {
+  if @are_stairs_open and not is_step_free and not @reporters.has(visitor) { 60 } else { 200 }
+}
+
 // The time to go to this grave alone, worked out by hand from the small map.
-fn Model.round_trip(self, grave: Name, is_step_free: Bool) -> Int? {
-  to_chapel = if @are_stairs_open and not is_step_free { 60 } else { 200 }
+fn Model.round_trip(self, visitor: Name, grave: Name, is_step_free: Bool) -> Int? {
+  to_chapel = @to_chapel(visitor, is_step_free)
   match grave[..] {
     "ada" => 2 * to_chapel + 100
     "ben" => 2 * to_chapel + 700
@@ -73,14 +79,26 @@ fn Model.walk(edit self, edit state: State, visitor: Name, limit: Int, is_step_f
     wish.answer is none
       and @status(wish.grave) == "waiting"
       and not @misses.has((visitor, wish.grave))
-      and @round_trip(wish.grave, is_step_free) is some(seconds)
+      and @round_trip(visitor, wish.grave, is_step_free) is some(seconds)
       and seconds <= limit
   })
 
   expect (reply == "ERR nothing") == in_reach.is_empty()
   oldest = in_reach.first() else return
   expect reply.contains("\nstop {oldest.grave} ")
-  if is_step_free or not @are_stairs_open { expect not reply.contains("stairs") }
+  @follow(reply, visitor, in_reach.map(wish => wish.grave), limit, is_step_free)
+}
+
+// Checks a visitor's new directions, and takes their stops.
+fn Model.follow(
+  edit self,
+  reply: Str,
+  visitor: Name,
+  allowed: [Name],
+  limit: Int,
+  is_step_free: Bool,
+) {
+  if @to_chapel(visitor, is_step_free) == 200 { expect not reply.contains("stairs") }
 
   var total = 0
   for line in reply.lines()[2..] {
@@ -88,13 +106,44 @@ fn Model.walk(edit self, edit state: State, visitor: Name, limit: Int, is_step_f
     is_stop = words[0] == "stop"
     total += words[if is_stop { 2 } else { 3 }].to_int() else panic("no time")
     if is_stop {
-      expect in_reach.any(wish => wish.grave == words[1]) and @status(words[1]) == "waiting"
+      expect allowed.any(grave => grave == words[1]) and @status(words[1]) == "waiting"
       @stops.push((visitor, words[1]))
     }
   }
 
   expect total <= limit
   @limits[visitor] = limit
+  @step_free[visitor] = is_step_free
+}
+
+// Every grave in reach is on the way from the pond to the gate, so each adds just its own time.
+fn Model.replan_at_pond(edit self, edit state: State, visitor: Name, spare: Int) {
+  is_step_free = @step_free.get(visitor) else false
+  direct = 300 + @to_chapel(visitor, is_step_free)
+  reply = as_visitor(edit state, visitor, "REPLAN pond {direct + spare}")
+  if not @limits.has(visitor) or spare < 0 {
+    expect reply == if @limits.has(visitor) { "ERR late {direct}" } else { "ERR no_walk" }
+    return
+  }
+
+  var kept = List<Name>(), left = spare
+  for wish in @wishes.filter(it => it.answer is none and @stops.has((visitor, it.grave))) {
+    seconds = if wish.grave == "cy" { 50 } else { 100 }
+    if seconds <= left and not kept.has(wish.grave) {
+      kept.push(wish.grave)
+      left -= seconds
+    }
+  }
+
+  expect reply.count("\nstop ") == kept.size
+  @stops.retain(((holder, _)) => holder != visitor)
+  @follow(reply, visitor, kept, direct + spare, is_step_free)
+}
+
+fn Model.report_or_retract(edit self, edit state: State, visitor: Name, verb: Str) {
+  expect as_visitor(edit state, visitor, "{verb} stairs") == "OK"
+  @reporters.retain(reporter => reporter != visitor)
+  if verb == "REPORT" and @are_stairs_open { @reporters.push(visitor) }
 }
 
 fn Model.confirm(edit self, edit state: State, visitor: Name, grave: Name, is_found: Bool) {
@@ -122,6 +171,8 @@ type Step =
   | photo
   | missing
   | skip
+  | replan
+  | report
   | end
   | decline
   | requeue
@@ -145,6 +196,8 @@ fn Model.take_step(edit self, edit state: State) {
     :photo => @confirm(edit state, visitor, grave, is_found: true)
     :missing => @confirm(edit state, visitor, grave, is_found: false)
     :skip => @skip(edit state, visitor, grave)
+    :replan => @replan_at_pond(edit state, visitor, 50 * Sim.below(7) - Sim.below(2))
+    :report => @report_or_retract(edit state, visitor, sim.one_of(["REPORT", "RETRACT"]))
     :end => {
       count = @stops.count(((holder, _)) => holder == visitor)
       expect as_visitor(edit state, visitor, "END") == "OK {count}"
@@ -162,6 +215,7 @@ fn Model.take_step(edit self, edit state: State) {
     }
     :toggle_stairs => {
       @are_stairs_open = not @are_stairs_open
+      @reporters.clear()
       expect as_staff(edit state, if @are_stairs_open { "OPEN stairs" } else { "CLOSE stairs" })
         == "OK"
     }
@@ -192,7 +246,12 @@ fn Model.expect_same_walks(self, edit state: State) {
   expect as_staff(edit state, "WALKS") == "OK {expected.size}{expected.sorted().join("")}"
 }
 
-test "requests, walks and misses agree with a plain model" {
+fn Model.expect_same_reports(self, edit state: State) {
+  expect as_staff(edit state, "REPORTS")
+    == if @reporters.is_empty() { "OK 0" } else { "OK 1\nstairs {@reporters.sorted().join(" ")}" }
+}
+
+test "requests, walks, misses and reports agree with a plain model" {
   simulate(() => {
     var state = small_cemetery(), model = Model {}
     for _ in 0..150 {
@@ -200,6 +259,7 @@ test "requests, walks and misses agree with a plain model" {
       for family in families { model.expect_same_requests(edit state, family) }
       model.expect_same_misses(edit state)
       model.expect_same_walks(edit state)
+      model.expect_same_reports(edit state)
       referred = graves.count(grave => model.status(grave) == "with_staff")
       expect as_staff(edit state, "REFERRED").lines()[0] == "OK {referred}"
     }
@@ -207,6 +267,15 @@ test "requests, walks and misses agree with a plain model" {
 }
 
 test "any bytes in a line are parsed or rejected" (rest: List<u8>) {
-  verb = each("", "PATH a b c ", "GRAVE a b 1 ", "CANCEL ", "WALK a ", "PHOTO a ", "DECLINE a ")
+  verb = each(
+    "",
+    "PATH a b c ",
+    "GRAVE a b 1 ",
+    "CANCEL ",
+    "WALK a ",
+    "REPLAN a ",
+    "PHOTO a ",
+    "DECLINE a ",
+  )
   _ = protocol.parse(concat([verb, rest])) catch _ { return }
 }

@@ -87,9 +87,9 @@ fn reported_among(lanes: [Lane]) -> Set<Name> {
 
 const no_way = 1_000_000
 
-fn distances_from_gate(spots: Size, lanes: [Lane]) -> List<Int> {
+fn distances_from(start: Size, spots: Size, lanes: [Lane]) -> List<Int> {
   var distances = List.filled(spots, no_way)
-  distances[0] = 0
+  distances[start] = 0
   for _ in 0..spots {
     for lane in lanes {
       distances[lane.to] = min(distances[lane.to], distances[lane.from] + lane.seconds)
@@ -124,7 +124,7 @@ fn cemetery_of(spots: Size, lanes: [Lane], plots: [Plot]) -> Cemetery {
 // The plots are the queue, oldest first. `plan` itself panics on a route that isn't sound, and no
 // proof rules that out.
 fn expect_good_plan(spots: Size, lanes: [Lane], plots: [Plot], limit: Seconds, is_step_free: Bool) {
-  distances = distances_from_gate(spots, lanes.filter(lane => lane.is_usable(is_step_free)))
+  distances = distances_from(0, spots, lanes.filter(lane => lane.is_usable(is_step_free)))
   var queue = List<Name>(), in_reach = List<Name>(), separate_trips = 0
   for i, plot in plots {
     queue.push("g{i}")
@@ -168,11 +168,8 @@ test "a walk has the oldest grave in reach, and every one if there's plenty of t
 }
 
 // Lanes join spots that are close in number, so the ways are long and have many forks.
-test "the same holds on a large map, whether its times are all alike or far apart" (seed: u64) {
-  var rng = random.new(seed)
-  spots = 20 + rng.below(130)
-  longest = [1, 3, 300][rng.below(3)]
-  lanes = List.filled_by(spots * (2 + rng.below(3)), i => Lane {
+fn random_lanes(edit rng: random.Rng, spots: Size, longest: Seconds) -> List<Lane> {
+  List.filled_by(spots * (2 + rng.below(3)), i => Lane {
     from: i % spots,
     to: (i + 1 + rng.below(6)) % spots,
     seconds: 1 + rng.below(longest),
@@ -180,12 +177,120 @@ test "the same holds on a large map, whether its times are all alike or far apar
     is_closed: rng.below(8) == 0,
     is_reported: rng.below(12) == 0,
   })
+}
 
-  plots = List.filled_by(rng.below(140), _ => Plot {
-    spot: rng.below(spots),
-    seconds: 1 + rng.below(longest),
-  })
+fn random_plots(edit rng: random.Rng, count: Size, spots: Size, longest: Seconds) -> List<Plot> {
+  List.filled_by(count, _ => Plot { spot: rng.below(spots), seconds: 1 + rng.below(longest) })
+}
 
+test "the same holds on a large map, whether its times are all alike or far apart" (seed: u64) {
+  var rng = random.new(seed)
+  spots = 20 + rng.below(130)
+  longest = [1, 3, 300][rng.below(3)]
+  lanes = random_lanes(edit rng, spots, longest)
+  count = rng.below(140)
+  plots = random_plots(edit rng, count, spots, longest)
   limit = min(1 + rng.below(longest * [10, 100, 10_000][rng.below(3)]), 86_400)
   expect_good_plan(spots, lanes, plots, limit, is_step_free: rng.below(2) == 0)
+}
+
+// ## Replanning on random maps, against a plain model
+
+// The walk's gate is spot 0, which may be shut. A stop is a position in `plots`, and they're in
+// their present order.
+data Model {
+  distances: List<List<Int>>,
+  gates: List<Size>,
+  plots: List<Plot>,
+  oldest_first: List<Int>,
+  start: Size,
+}
+
+fn Model.gate(self) -> Size? {
+  in_reach = @gates.filter(gate => @distances[@start][gate] < no_way)
+  if in_reach.has(0) { return 0 }
+  in_reach.sorted_by(gate => (@distances[@start][gate], "p{gate}")).first()
+}
+
+fn Model.seconds(self, stops: [Int], gate: Size) -> Int {
+  var total = 0, here = @start
+  for stop in stops {
+    total += @distances[here][@plots[stop].spot] + @plots[stop].seconds
+    here = @plots[stop].spot
+  }
+
+  total + @distances[here][gate]
+}
+
+fn Model.kept(self, gate: Size, limit: Int) -> List<Int> {
+  all = List.filled_by(@plots.size, i => i)
+  if @seconds(all, gate) <= limit { return all }
+
+  var kept = List<Int>()
+  for stop in @oldest_first {
+    orders = List.filled_by(kept.size + 1, at => kept[..at] + [stop] + kept[at..])
+    quickest = orders.sorted_by(order => @seconds(order, gate))[0]
+    if @seconds(quickest, gate) <= limit { kept = quickest }
+  }
+
+  kept
+}
+
+fn graves_named(stops: [Int]) -> List<Name> { stops.map(stop => Name("g{stop}")) }
+
+fn Model.outcome(self, limit: Int) -> Text {
+  gate = @gate() else return "ERR no_way"
+  if @seconds([], gate) > limit { return "ERR late {@seconds([], gate)}" }
+  kept = @kept(gate, limit)
+  "{graves_named(kept)} p{gate} {@seconds(kept, gate)}"
+}
+
+// Most are on the edge of what just fits: the way out, or that and some of the stops.
+fn Model.limits(self, edit rng: random.Rng) -> List<Seconds> {
+  gate = @gate() else return [1, 86_400]
+  totals = [
+    @seconds([], gate),
+    @seconds(List.filled_by(@plots.size, i => i), gate),
+    @seconds(@kept(gate, @seconds([], gate) + rng.below(40)), gate),
+    @seconds(@kept(gate, @seconds([], gate) + rng.below(4_000)), gate),
+  ]
+  totals.flat_map(total => [total - 1, total]).filter_map(limit => Seconds.of(limit))
+}
+
+// `replan` too panics on a route that isn't sound.
+test "a replanned walk has the model's gate, stops and time, or its rejection" (seed: u64) {
+  var rng = random.new(seed)
+  spots = 2 + rng.below([6, 40][rng.below(2)])
+  longest = [1, 3, 300][rng.below(3)]
+  is_step_free = rng.below(2) == 0
+  lanes = random_lanes(edit rng, spots, longest).filter(_ => rng.below(4) > 0)
+  usable = lanes.filter(lane => lane.is_usable(is_step_free))
+  count = rng.below(12)
+  var model = Model {
+    distances: List.filled_by(spots, spot => distances_from(spot, spots, usable)),
+    gates: List.filled_by(spots, spot => Size(spot)).filter(_ => rng.below(3) == 0),
+    plots: random_plots(edit rng, count, spots, longest),
+    oldest_first: List.filled_by(count, i => i),
+    start: rng.below(spots),
+  }
+
+  stops = graves_named(model.oldest_first)
+  rng.shuffle(edit model.oldest_first)
+  queue = graves_named(model.oldest_first)
+
+  var cemetery = cemetery_of(spots, lanes, model.plots)
+  cemetery.set_place("p0", :junction)
+  for gate in model.gates { cemetery.set_place("p{gate}", :gate) }
+
+  for limit in model.limits(edit rng) {
+    outing = Outing { gate: "p0", limit, is_step_free }
+    outcome = {
+      route = replan(cemetery, reported_among(lanes), outing, "p{model.start}", stops, queue)
+      "{route.graves()} {route.outing.gate} {route.seconds()}"
+    } catch reason {
+      reason.reply()
+    }
+
+    expect outcome == model.outcome(limit)
+  }
 }
