@@ -453,16 +453,223 @@ fn paste_an_inscription() {
   expect send("staff", "DELIVER dov https://photos.example/\u{200f}") == "ERR bad"
 }
 
+fn run_the_day() {
+  wes = enroll("visitor", "wes")
+  (vic, expiry) = begin_the_day()
+  correct_the_map(expiry)
+  see_what_is_stuck(expiry)
+  send_links()
+  correct_and_restart(vic, expiry)
+  send_a_second_visitor(wes)
+  paste_an_inscription()
+}
+
 test "a walk outlasts a day of corrections and a restart, and staff can see where it stands" {
+  with_server(run_the_day)
+}
+
+// ## A change of plans
+// These steps go on from that day, on the same server.
+
+fn sign_everyone_in() {
+  close("staff")
+  log_in("staff", staff_token)
+  for name in ["byrne", "vic", "wes"] {
+    close(name)
+    log_in(name, send("staff", "REISSUE {name}").trim_prefix("OK "))
+  }
+}
+
+fn crash_and_restart() {
+  kill()
+  start([])
+  sign_everyone_in()
+}
+
+// Sends a WALK or a REPLAN. `expected` leaves out the expiry, which has to be the line's seconds
+// and an hour from now, and is returned.
+fn expect_way(visitor: Str, line: Str, expected: [Str]) -> Text {
+  seconds = line.words().get(2)?.to_int() else panic("the line has no time")
+  before = Moment.from_ms(checkpoint().at)
+  reply = send(visitor, line)
+  expiry: Text = reply.lines()[1].words().last() else panic("the reply has no expiry")
+  planned = (time.parse(expiry) else panic("it's a time")) - Duration.from_seconds(seconds) - 1h
+  expect before <= planned <= Moment.from_ms(checkpoint().at)
+  expect reply.replace(" {expiry}", "") == expected.join("\n")
+  expiry
+}
+
+fn is_waiting(id: Int) -> Bool {
+  send("staff", "QUEUE").lines().any(it => it.starts_with("{id} ") and it.ends_with(" waiting"))
+}
+
+fn begin_a_longer_walk() {
+  run_the_day()
+  sign_everyone_in()
+  for line in [
+    "PLACE south gate",
+    "PLACE yew junction",
+    "PATH hedge chapel pond 180 level",
+    "PATH stairs pond north 150 steps",
+    "PATH avenue pond south 400 level",
+    "PATH mall pond yew 50 level",
+    "GRAVE eve chapel 200 Eve Dunn",
+    "GRAVE fay pond 60 Fay Dunn",
+    "GRAVE gil yew 40 Gil Dunn",
+  ] {
+    expect send("staff", line) == "OK"
+  }
+
+  expect send("byrne", "REQUEST eve\nREQUEST fay\nREQUEST gil") == "OK 3\nOK 4\nOK 5"
+  reply = send("vic", "WALK north 1200 step-free")
+  expect reply.contains("\nwalk north 1000 ") and reply.count("\nstop ") == 3
+}
+
+fn go_around_a_closed_path() {
+  expect send("staff", "CLOSE lane") == "OK"
+  expect send("vic", "ROUTE") == "ERR blocked"
+  lines = [
+    "OK 9",
+    "walk north 960",
+    "go hedge pond 180 level",
+    "go mall yew 50 level",
+    "stop gil 40 unfinished Gil Dunn",
+    "go mall pond 50 level",
+    "stop fay 60 unfinished Fay Dunn",
+    "go hedge chapel 180 level",
+    "stop eve 200 unfinished Eve Dunn",
+    "go ramp north 200 level",
+  ]
+  expiry = expect_way("vic", "REPLAN chapel 960", lines)
+  route = lines.join("\n").replace("960", "960 {expiry}")
+  expect send("vic", "ROUTE") == route
+  crash_and_restart()
+  expect send("vic", "ROUTE") == route
+}
+
+// Returns the walk's new expiry.
+fn run_late() -> Text {
+  expiry = expect_way("vic", "REPLAN yew 700", [
+    "OK 6",
+    "walk north 690",
+    "go mall pond 50 level",
+    "stop fay 60 unfinished Fay Dunn",
+    "go hedge chapel 180 level",
+    "stop eve 200 unfinished Eve Dunn",
+    "go ramp north 200 level",
+  ])
+  expect is_waiting(5)
+  expect send("vic", "MISSING gil") == "ERR no_stop"
+
+  expect send("staff", "PATH hedge chapel pond 190 level") == "OK"
+  expect send("vic", "ROUTE").contains("\nwalk north 700 ")
+  expect send("staff", "PATH hedge chapel pond 191 level") == "OK"
+  expect send("vic", "ROUTE") == "ERR blocked"
+  expect send("staff", "PATH hedge chapel pond 180 level") == "OK"
+  expiry
+}
+
+fn be_refused(expiry: Str) {
+  route = send("vic", "ROUTE")
+  expect route.starts_with("OK 6\nwalk north 690 {expiry}\n")
+  expect send("vic", "REPLAN pond 379") == "ERR late 380"
+  expect send("vic", "REPLAN nowhere 900") == "ERR no_place"
+  expect send("vic", "REPLAN pond 0") == "ERR bad"
+  expect send("vic", "ROUTE") == route
+
+  for line in ["REPLAN pond 900", "SKIP eve", "REPORT ramp", "RETRACT ramp"] {
+    for name in ["byrne", "staff"] { expect send(name, line) == "ERR denied" }
+  }
+
+  for name in ["byrne", "vic"] { expect send(name, "REPORTS") == "ERR denied" }
+}
+
+fn hand_a_stop_back(expiry: Str) {
+  expect send("vic", "SKIP eve") == "OK 1 clear"
+  route = send("vic", "ROUTE")
+  expect route.starts_with("OK 5\nwalk north 490 {expiry}\n") and not route.contains("stop eve ")
+  expect is_waiting(3)
+  expect send("staff", "MISSED") == "OK 0"
+  expect send("vic", "SKIP eve") == "ERR no_stop"
+  expect send("vic", "PHOTO fay https://photos.example/fay.jpg") == "OK 0 clear"
+  expect send("vic", "SKIP fay") == "ERR confirmed"
+}
+
+fn report_a_fallen_tree() {
+  expect send("vic", "REPORT ramp\nROUTE") == "OK\nERR blocked"
+  expect send("vic", "PATHS").contains("\nramp north chapel 200 level open\n")
+  expiry =
+    expect_way("vic", "REPLAN pond 500", ["OK 2", "walk south 400", "go avenue south 400 level"])
+  expect send("staff", "WALKS").contains("\nvic south {expiry}\n")
+
+  _ = expect_way("wes", "WALK north 600 step-free", [
+    "OK 4",
+    "walk north 600",
+    "go ramp chapel 200 level",
+    "stop eve 200 unfinished Eve Dunn",
+    "go ramp north 200 level",
+  ])
+  expect send("wes", "REPORT ramp\nREPORT ramp") == "OK\nOK"
+  expect send("staff", "REPORTS") == "OK 1\nramp vic wes"
+  expect send("staff", "REPORTS ramp") == "OK 0"
+}
+
+fn retract_and_clear_reports() {
+  expect send("vic", "REPORT avenue\nREPLAN pond 9000") == "OK\nERR no_way"
+  expect send("vic", "RETRACT avenue") == "OK"
+  expect send("vic", "ROUTE").contains("\nwalk south 400 ")
+  expect send("vic", "REPORT lane\nREPORT nowhere") == "OK\nERR no_path"
+
+  crash_and_restart()
+  expect send("staff", "REPORTS") == "OK 1\nramp vic wes"
+  expect send("vic", "WALK north 2000 step-free") == "ERR nothing"
+  expect send("staff", "OPEN ramp\nREPORTS") == "OK\nOK 0"
+  reply = send("vic", "WALK north 2000 step-free")
+  expect reply.contains("\nwalk north 900 ") and reply.contains("\nstop gil ")
+}
+
+fn leave_by_another_gate() {
+  expect send("staff", "GRAVE eve pond 100 Eve Dunn\nPLACE north junction") == "OK\nOK"
+  _ = expect_way("wes", "REPLAN chapel 680", [
+    "OK 4",
+    "walk south 680",
+    "go hedge pond 180 level",
+    "stop eve 100 unfinished Eve Dunn",
+    "go avenue south 400 level",
+  ])
+  expect send("byrne", "CANCEL 3") == "OK"
+  _ = expect_way("wes", "REPLAN pond 5000", ["OK 2", "walk south 400", "go avenue south 400 level"])
+  _ = expect_way("wes", "REPLAN south 1", ["OK 1", "walk south 0"])
+  expect send("wes", "END\nREPLAN south 1") == "OK 0\nERR no_walk"
+}
+
+test "visitors change plans, hand a stop back and report paths, through two crashes" {
   with_server(() => {
-    wes = enroll("visitor", "wes")
-    (vic, expiry) = begin_the_day()
-    correct_the_map(expiry)
-    see_what_is_stuck(expiry)
-    send_links()
-    correct_and_restart(vic, expiry)
-    send_a_second_visitor(wes)
-    paste_an_inscription()
+    begin_a_longer_walk()
+    go_around_a_closed_path()
+    expiry = run_late()
+    be_refused(expiry)
+    hand_a_stop_back(expiry)
+    report_a_fallen_tree()
+    retract_and_clear_reports()
+    leave_by_another_gate()
+  })
+}
+
+test "an oldest stop that no longer fits makes way for the newer ones" {
+  with_server(() => {
+    begin_a_longer_walk()
+    go_around_a_closed_path()
+    _ = expect_way("vic", "REPLAN yew 629", [
+      "OK 6",
+      "walk north 530",
+      "stop gil 40 unfinished Gil Dunn",
+      "go mall pond 50 level",
+      "stop fay 60 unfinished Fay Dunn",
+      "go hedge chapel 180 level",
+      "go ramp north 200 level",
+    ])
+    expect is_waiting(3)
   })
 }
 
