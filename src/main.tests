@@ -728,6 +728,47 @@ test "a correction that races with a confirmation counts exactly if the visitor 
   })
 }
 
+test "a stop that's handed back while others ask for a walk goes to one of them at most" {
+  with_server(() => {
+    cole = request_graves(["ada"])
+    for visitor in ["vic", "wes", "zoe"] { _ = enroll("visitor", visitor) }
+    expect send("vic", "WALK north 220 any").starts_with("OK 4\n")
+
+    line = each("SKIP ada", "REPLAN north 1")
+    (handed_back, first, second) = simulate(only: [], () => {
+      tasks.all(
+        () => send("vic", line),
+        () => send("wes", "WALK north 220 any"),
+        () => send("zoe", "WALK north 220 any"),
+      )
+    })
+
+    expect handed_back.starts_with("OK ")
+    refusals = [first, second].count(reply => reply == "ERR nothing")
+    expect refusals >= 1
+    expect statuses(cole) == [if refusals == 2 { "waiting" } else { "on_walk" }]
+    expect send("vic", "MISSING ada") == "ERR no_stop"
+  })
+}
+
+test "reports that race with CLOSE are never left on the closed path" {
+  with_server(() => {
+    _ = request_graves([])
+    for visitor in ["vic", "wes"] { _ = enroll("visitor", visitor) }
+
+    replies = simulate(only: [], () => {
+      tasks.all(
+        () => send("vic", "REPORT ramp"),
+        () => send("staff", "CLOSE ramp"),
+        () => send("wes", "REPORT ramp"),
+      )
+    })
+
+    expect replies == ("OK", "OK", "OK")
+    expect send("staff", "REPORTS") == "OK 0"
+  })
+}
+
 test "a request that's sent while its family's revocation is being saved is refused" {
   with_server(() => {
     _ = request_graves([])
@@ -787,6 +828,26 @@ test "whatever fails, a photograph reaches both families or neither, and a confi
   })
 }
 
+test "whatever fails, a stop leaves the directions exactly when it's back in the queue" {
+  with_server(() => {
+    cole = request_graves(["ada"])
+    vic = enroll("visitor", "vic")
+    before = send("vic", "WALK north 220 any")
+
+    line = each("SKIP ada", "REPLAN chapel 60")
+    reply = simulate(() => send("vic", line))
+    if not reply.starts_with("OK") { wait(10s) }
+
+    log_in("retry", vic)
+    route = send("retry", "ROUTE")
+    if statuses(cole) == ["waiting"] {
+      expect route.starts_with("OK ") and not route.contains("stop ada ")
+    } else {
+      expect route == before and not reply.starts_with("OK")
+    }
+  })
+}
+
 test "a request that can't be saved isn't confirmed, and reads go on" {
   with_server(() => {
     cole = request_graves(["ada"])
@@ -827,6 +888,19 @@ test "an earlier server's accounts, links and walks still open" {
       "stop ada 120 unfinished Ada Byrne",
       "go ramp north 200 level",
     ]
+  })
+}
+
+test "an earlier server's walk can be replanned, around a path that's reported" {
+  with_old_data(old_killed, () => {
+    log_in("vic", "be09c9c8f1e9abb25747ab307938aafb")
+    expect send("vic", "REPORT lane\nREPLAN pond 900") == "OK\nERR no_way"
+    _ = expect_way("vic", "REPLAN chapel 320", [
+      "OK 3",
+      "walk north 320",
+      "stop ada 120 unfinished Ada Byrne",
+      "go ramp north 200 level",
+    ])
   })
 }
 

@@ -1,9 +1,10 @@
 #!/usr/bin/env python3
 """Fills the built server to its quotas, plans the largest walks, and kills and restarts it.
-Then fills a second server with the longest pages of WALKS and MISSED.
+Then fills a second server with the longest pages of WALKS and MISSED, and long ones of REPORTS.
 
 The test runner sets PROGRAM and PORT, and starts this in an empty folder. The map's graves stop at
-100,000 unless the first argument gives another number.
+100,000 unless the first argument gives another number, and the visitors who report paths at 1,000
+unless the second does.
 """
 import os
 import secrets
@@ -17,7 +18,8 @@ PORT = int(os.environ["PORT"])
 STAFF = secrets.token_hex(16)
 PLACES, PATHS, OPEN_REQUESTS, PER_FAMILY, PER_GRAVE = 10_000, 30_000, 100_000, 500, 10_000
 GRAVES = int(sys.argv[1]) if len(sys.argv) > 1 else 100_000
-CONNECTIONS, PAGE, STOPS = 100, 500, 100
+REPORTERS = int(sys.argv[2]) if len(sys.argv) > 2 else 1_000
+CONNECTIONS, PAGE, STOPS, REPORTS = 100, 500, 100, 100
 LONGEST_LINK = "https://".ljust(1_000, "x")
 
 
@@ -108,9 +110,9 @@ def check_quotas(staff, spare_family):
     assert spare_family.send("REQUEST g0") == "ERR full"
 
 
-def walk(visitor, seconds, surface):
-    """Asks for a walk, checks it, and returns its graves."""
-    line = f"WALK p0 {seconds} {surface}"
+def walk(visitor, seconds, surface, replan_at=None):
+    """Asks for a walk, or replans one, checks it, and returns its graves."""
+    line = f"REPLAN {replan_at} {seconds}" if replan_at else f"WALK p0 {seconds} {surface}"
     summary, *legs = timed(line, lambda: visitor.listing(line))
     paths = [leg for leg in legs if leg[0] == "go"]
     stops = [leg for leg in legs if leg[0] == "stop"]
@@ -148,6 +150,23 @@ def check_corrections(visitor, missed):
     assert int(corrected[2]) == int(summary[2]) + sum(leg[1] == path for leg in legs)
 
 
+def check_change_of_plans(visitor):
+    """The visitor has 100 stops, and makes as many reports as they may."""
+    stops = walk(visitor, 86_400, "any")
+    replies = visitor.send_all([f"REPORT s{i}" for i in range(REPORTS + 1)])
+    assert replies == ["OK"] * REPORTS + ["ERR full"]
+    assert walk(visitor, 86_400, "any", replan_at="p2500") == stops
+
+    # All but the last fit in their order, so each is searched from twice.
+    total = int(visitor.listing("ROUTE")[0][2])
+    kept = walk(visitor, total - 1, "any", replan_at="p2500")
+    assert set(kept) <= set(stops)
+    assert timed("SKIP", lambda: visitor.send(f"SKIP {kept[0]}")) == f"OK {len(kept) - 1} clear"
+
+    needed = int(visitor.send("REPLAN p5000 1").removeprefix("ERR late "))
+    assert walk(visitor, needed, "any", replan_at="p5000") == []
+
+
 def begin_full_walks(gate, graves, families, visitors):
     """Returns each visitor's stops. Their requests are canceled, so that planning stays quick."""
     requests = [f"REQUEST {grave}" for grave in graves]
@@ -182,6 +201,28 @@ def check_longest_listings():
         assert both_pages(staff, "MISSED") == sorted([stops[name][0], name] for name in names)
 
 
+def check_many_reports():
+    """Everyone has the most reports and the longest name, and has reported the first path."""
+    paths = [f"{i:064}" for i in range(PAGE + 1)]
+    names = [f"{i:r>64}" for i in range(REPORTERS)]
+    as_staff(["PLACE a junction", "PLACE b junction"])
+    as_staff([f"PATH {path} a b 1 level" for path in paths])
+    tokens = [reply[3:] for reply in as_staff([f"ENROLL visitor {name}" for name in names])]
+    reporters = {path: [] for path in paths}
+    batches = []
+    for i, name in enumerate(names):
+        reported = [paths[0]] + [paths[1 + (i + j) % PAGE] for j in range(REPORTS - 1)]
+        batches.append((tokens[i], [f"REPORT {path}" for path in reported]))
+        for path in reported:
+            reporters[path].append(name)
+    run_batches(batches)
+
+    with Client(STAFF) as staff:
+        assert both_pages(staff, "REPORTS") == [[path, *sorted(reporters[path])] for path in paths]
+        assert timed("CLOSE", lambda: staff.send(f"CLOSE {paths[0]}")) == "OK"
+        assert [line[0] for line in staff.listing("REPORTS")] == paths[1:]
+
+
 def both_pages(staff, command):
     first = timed(command, lambda: staff.listing(command))
     assert len(first) == PAGE
@@ -204,6 +245,8 @@ try:
         assert len(set(sum(walks, []))) == len(sum(walks, []))
         assert timed("PHOTO", lambda: vic.send(f"PHOTO {oldest} {LONGEST_LINK}")) == "OK 99 clear"
         check_corrections(vic, next(grave for grave in walks[0] if grave != oldest))
+    with Client(enroll("visitor", "w", 1)[0]) as visitor:
+        check_change_of_plans(visitor)
 
     server.kill()
     server.wait()
@@ -217,5 +260,6 @@ try:
 
     server = start_server("more-data")
     timed("the longest listings", check_longest_listings)
+    timed("many reports", check_many_reports)
 finally:
     server.kill()
