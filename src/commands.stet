@@ -194,8 +194,9 @@ pub fn run(edit state: State, caller: Caller, command: Command, now: Moment) -> 
       and if succeeds { promises.finishes_stop(old state, state, caller.name, grave) }
   }
 
-  // A visitor who confirms a stop is told "clear" exactly when ROUTE would now answer them.
-  claim if succeeds and command is :photographed(..) | :missing(_) {
+  // A visitor who confirms or skips a stop is told "clear" exactly when ROUTE would now answer
+  // them.
+  claim if succeeds and command is :photographed(..) | :missing(_) | :skip(_) {
     state.walks.by_visitor.row(caller.name) is some(after)
       and if after.keeps_promises(state.cemetery, state.reports.of(caller.name)) {
         result == "OK {after.unfinished.size} clear"
@@ -217,6 +218,81 @@ pub fn run(edit state: State, caller: Caller, command: Command, now: Moment) -> 
     state.accounts.only_revokes(old state.accounts, name)
       and promises.only_ends_walk(old state, state, name)
       and if (old state).is_valid() { promises.returns_stops(old state, state, name) }
+  }
+
+  // ## Changing plans
+
+  // A stop can be skipped by its own visitor until their walk expires, and by nobody else.
+  claim if command is :skip(grave) {
+    succeeds
+        == (has_stop(old state, caller, grave)
+          and (old state.walks.by_visitor).row(caller.name) is some(walk)
+          and now < walk.expires)
+      and if succeeds { promises.skips_stop(old state, state, caller.name, grave) }
+  }
+
+  // New directions are the ones that were asked for, they add no grave, and the reply has them.
+  claim if succeeds and command is :replan(place, limit) {
+    promises.is_replanned(old state, state, caller.name, place, limit, now)
+      and state.walks.by_visitor.row(caller.name) is some(walk)
+      and result == replies.directions(state.cemetery, state.reports.of(caller.name), walk)
+  }
+
+  // A visitor who could get to any gate gets directions, or is told that they need longer.
+  claim if command is :replan(place, limit) and caller.role is :visitor {
+    if promises.could_leave(old state, caller.name, place, now) {
+      succeeds or (fails :late(needed) and needed > limit)
+    }
+  }
+
+  // If that's their own gate, they keep it, and aren't told that they need longer than they do.
+  claim if command is :replan(place, _) and caller.role is :visitor {
+    every seconds: Int {
+      if promises.could_return(old state, caller.name, place, seconds, now) {
+        (succeeds and promises.keeps_gate(old state, state, caller.name))
+          or (fails :late(needed) and needed <= seconds)
+      }
+    }
+  }
+
+  // A stop that's handed back is free again, keeps its place in the queue, and isn't a miss.
+  claim if succeeds and command is :skip(_) | :replan(..) {
+    promises.only_changes_walk(old state, state, caller.name)
+      and if (old state).is_valid() { promises.returns_stops(old state, state, caller.name) }
+  }
+
+  // ## Reports
+
+  // A report is made only by its visitor, of an open path. It lasts until they retract it, or staff
+  // close or open that path.
+  claim every visitor: Name {
+    every path: Name {
+      was_reported = promises.has_reported(old state, visitor, path)
+      is_own = caller == Caller { role: :visitor, name: visitor }
+      if succeeds {
+        promises.has_reported(state, visitor, path) == match command {
+          :report(name) if name == path and is_own =>
+            was_reported or not promises.is_closed(state, path)
+          :retract(name) if name == path and is_own => false
+          :set_open(name, _) if name == path => false
+          else => was_reported
+        }
+      }
+    }
+  }
+
+  // Making or retracting one changes nothing else, and is refused only if the path isn't on the
+  // map, or at the quota.
+  claim if command is :report(path) | :retract(path) and caller.role is :visitor {
+    identical(state, State { ..old state, reports: state.reports })
+      and if state.cemetery.paths.row(path) is none {
+        fails :no_path
+      } else {
+        succeeds
+          or (fails :full
+            and command is :report(_)
+            and (old state.reports.by_path).rows_with(it => it.visitor, caller.name).size() >= 100)
+      }
   }
 
   // ## Misses

@@ -51,6 +51,29 @@ fn graves_for(state: State, visitor: Name) -> List<Name> {
 // Replaces the visitor's walk with one from where they stand. The stops that it leaves out go back
 // to the queue.
 pub fn replan(edit state: State, visitor: Name, place: Name, limit: Seconds, now: Moment) {
+  claim if succeeds and (old state).is_valid() { state.is_valid() }
+  claim if succeeds {
+    promises.is_replanned(old state, state, visitor, place, limit, now)
+  }
+
+  claim promises.only_changes_walk(old state, state, visitor)
+
+  claim if succeeds {
+    state.walks.by_visitor.row(visitor) is some(after)
+      and after.keeps_promises(state.cemetery, state.reports.of(visitor))
+  }
+
+  claim if promises.could_leave(old state, visitor, place, now) {
+    succeeds or (fails :late(needed) and needed > limit)
+  }
+
+  claim every seconds: Int {
+    if promises.could_return(old state, visitor, place, seconds, now) {
+      (succeeds and promises.keeps_gate(old state, state, visitor))
+        or (fails :late(needed) and needed <= seconds)
+    }
+  }
+
   walk = state.walks.unexpired(visitor, now)
   if not state.cemetery.places.has(place) { fail Rejection.no_place }
 

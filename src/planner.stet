@@ -39,7 +39,7 @@ pub fn plan(cemetery: Cemetery, reported: Set<Name>, outing: Outing, queue: [Nam
   spec from_gate = tour.waypoints[0].quickest
 
   // No path leads anywhere sooner than the search says, so no route can reach a grave left out.
-  prove ways.has_no_shortcut(cemetery, reported, outing, from_gate)
+  prove ways.has_no_shortcut(cemetery, reported, outing.is_step_free, outing.gate, from_gate)
   prove every grave in queue {
     if routes.is_in_reach(cemetery, reported, outing, grave) {
       ways.trip_fits(cemetery, from_gate, grave, outing.limit)
@@ -76,8 +76,53 @@ pub fn replan(
   stops: [Name],
   queue: [Name],
 ) -> Route {
+  claim if succeeds {
+    result.start == some(place)
+      and result.outing == Outing { ..outing, gate: result.outing.gate }
+      and result.keeps_promises(cemetery, reported)
+  }
+
+  claim if succeeds {
+    every grave: Name {
+      if routes.visits(result.legs, grave) { stops.has(grave) or queue.has(grave) }
+    }
+  }
+
+  // A visitor who could get to any gate gets a route, or is told that they need longer.
+  claim every exit: Name {
+    every seconds: Int {
+      if routes.can_leave(cemetery, reported, outing.is_step_free, place, exit, seconds) {
+        succeeds or (fails :late(needed) and needed > outing.limit)
+      }
+    }
+  }
+
+  // If that's their own gate, they keep it, and aren't told that they need longer than they do.
+  claim every seconds: Int {
+    if routes.can_leave(cemetery, reported, outing.is_step_free, place, outing.gate, seconds) {
+      (succeeds and result.outing.gate == outing.gate)
+        or (fails :late(needed) and needed <= seconds)
+    }
+  }
+
   ways = Ways(cemetery, reported, outing.is_step_free)
   start = ways.waypoint(ways.number_of(place))
+
+  // No path leads anywhere sooner than the search says, so the search overlooks no gate.
+  prove ways.has_no_shortcut(cemetery, reported, outing.is_step_free, place, start.quickest)
+  prove every exit: Name {
+    every seconds: Int {
+      if routes.can_leave(cemetery, reported, outing.is_step_free, place, exit, seconds) {
+        cemetery.places.row(exit) is some(:gate)
+          and ways.seconds_to(start.quickest, exit) <= seconds < Int.max_value()
+      }
+    }
+  } by {
+    no_way_is_quicker(
+      ways, cemetery, reported, outing.is_step_free, place, start.quickest, exit, seconds,
+    )
+  }
+
   gate = ways.way_out(cemetery, start, outing.gate) else fail Rejection.no_way
   direct = Tour(start, ways.waypoint(ways.number_of(gate)))
   if direct.seconds > outing.limit { fail Rejection.late(direct.seconds) }
@@ -108,6 +153,9 @@ data Stop { grave: Name, place: Size, seconds: Seconds }
 
 fn Ways.new(cemetery: Cemetery, reported: Set<Name>, is_step_free: Bool) -> Ways {
   claim result.has_every_path(cemetery, reported, is_step_free)
+  claim every place: Name {
+    cemetery.places.row(place) is none or result.places.has(place)
+  }
 
   places = cemetery.places.all().keys()
   var numbers = Map<Name, Size>()
@@ -160,6 +208,13 @@ fn Ways.quickest_from(self, place: Size) -> graph.ShortestPaths {
 
 // The walk's own gate, unless that's shut or cut off, and then the one that's quickest to reach.
 fn Ways.way_out(self, cemetery: Cemetery, start: Waypoint, own_gate: Name) -> Name? {
+  claim every gate in @places {
+    if cemetery.places.row(gate) is some(:gate)
+        and @seconds_to(start.quickest, gate) < Int.max_value() {
+      result is some(chosen) and (chosen == own_gate or gate != own_gate)
+    }
+  }
+
   gates = @places.filter(
     place => cemetery.places.get(place) is some(:gate) and start.leads_to(@number_of(place))
   )
@@ -299,6 +354,12 @@ fn Tour.with_all_in_order(
   graves: [Name],
   limit: Seconds,
 ) -> Tour? {
+  claim if result is some(tour) {
+    every grave: Name {
+      if tour.stops_at(grave) { (old self).stops_at(grave) or graves.has(grave) }
+    }
+  }
+
   for grave in graves {
     stop = ways.stop_at(cemetery, grave)
     if not @gate.leads_to(stop.place) { return none }
@@ -315,6 +376,10 @@ fn Tour.with_each_that_fits(
   graves: [Name],
   limit: Seconds,
 ) -> Tour {
+  claim every grave: Name {
+    if result.stops_at(grave) { (old self).stops_at(grave) or graves.has(grave) }
+  }
+
   for grave in graves {
     stop = ways.stop_at(cemetery, grave)
     if @gate.leads_to(stop.place) { @add_where_it_fits(ways, stop, limit) }

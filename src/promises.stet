@@ -6,7 +6,7 @@ import ./protocol { Command }
 import ./requests { Answer }
 import ./routes { Leg, Outing, visits }
 import ./state { State }
-import ./values { Name, RequestId }
+import ./values { Name, RequestId, Seconds }
 
 // ## The map
 
@@ -108,11 +108,13 @@ pub spec fn only_ends_walk(before: State, after: State, visitor: Name) -> Bool {
     and identical(after, State { ..before, walks: after.walks, accounts: after.accounts })
 }
 
-// Each of the visitor's unfinished stops can be handed out again, to anyone who hasn't missed it.
+// Each unfinished stop that the visitor no longer has can be handed out again, to anyone who hasn't
+// missed it.
 pub spec fn returns_stops(before: State, after: State, visitor: Name) -> Bool {
   every grave: Name {
     every next: Name {
       if before.walks.has_stop(visitor, grave)
+          and not after.walks.has_stop(visitor, grave)
           and before.misses.by_grave.row(grave) != some(:once(next)) {
         is_free_for(after, next, grave)
       }
@@ -143,6 +145,96 @@ pub spec fn finishes_stop(before: State, after: State, visitor: Name, grave: Nam
     and every stop: Name {
       walk.unfinished.has(stop) == (was.unfinished.has(stop) and stop != grave)
     }
+}
+
+// ## Changing plans
+
+// The other walks, the requests, the misses, the reports and the map are as they were.
+pub spec fn only_changes_walk(before: State, after: State, visitor: Name) -> Bool {
+  after.walks.by_visitor.differs_only_at(before.walks.by_visitor, visitor)
+    and identical(after, State { ..before, walks: after.walks })
+}
+
+// That stop has left the walk, and the rest of the walk is as it was.
+pub spec fn skips_stop(before: State, after: State, visitor: Name, grave: Name) -> Bool {
+  before.walks.by_visitor.row(visitor) is some(was)
+    and after.walks.by_visitor.row(visitor) is some(walk)
+    and walk.route.outing == was.route.outing
+    and walk.route.start == was.route.start
+    and walk.route.legs == was.route.legs.filter(leg => leg.action != :visit(grave))
+    and walk.expires == was.expires
+    and every stop: Name {
+      walk.unfinished.has(stop) == (was.unfinished.has(stop) and stop != grave)
+    }
+}
+
+// The walk leads from that place within that time, and keeps its promises. Its stops are the graves
+// on its route. Each was one of its unfinished stops before, and somebody is waiting for it.
+pub spec fn is_replanned(
+  before: State,
+  after: State,
+  visitor: Name,
+  place: Name,
+  limit: Seconds,
+  now: Moment,
+) -> Bool {
+  before.walks.by_visitor.row(visitor) is some(was)
+    and after.walks.by_visitor.row(visitor) is some(walk)
+    and walk.route.start == some(place)
+    and walk.route.outing.limit == limit
+    and walk.route.outing.is_step_free == was.route.outing.is_step_free
+    and walk.route.keeps_promises(before.cemetery, before.reports.of(visitor))
+    and walk.expires == now + Duration.from_seconds(limit) + 1h
+    and (every grave: Name { walk.unfinished.has(grave) == visits(walk.route.legs, grave) })
+    and every grave in walk.unfinished { was.unfinished.has(grave) and is_wanted(before, grave) }
+}
+
+// The visitor's walk hasn't expired, and they could get from the place to some gate.
+pub spec fn could_leave(state: State, visitor: Name, place: Name, now: Moment) -> Bool {
+  any gate: Name {
+    any seconds: Int { could_leave_by(state, visitor, place, gate, seconds, now) }
+  }
+}
+
+// They could get to their walk's own gate, in this time.
+pub spec fn could_return(
+  state: State,
+  visitor: Name,
+  place: Name,
+  seconds: Int,
+  now: Moment,
+) -> Bool {
+  state.walks.by_visitor.row(visitor) is some(walk)
+    and could_leave_by(state, visitor, place, walk.route.outing.gate, seconds, now)
+}
+
+spec fn could_leave_by(
+  state: State,
+  visitor: Name,
+  place: Name,
+  gate: Name,
+  seconds: Int,
+  now: Moment,
+) -> Bool {
+  reported = state.reports.of(visitor)
+  state.walks.by_visitor.row(visitor) is some(walk)
+    and now < walk.expires
+    and state.cemetery.places.row(place) is not none
+    and routes.can_leave(
+      state.cemetery, reported, walk.route.outing.is_step_free, place, gate, seconds,
+    )
+}
+
+pub spec fn keeps_gate(before: State, after: State, visitor: Name) -> Bool {
+  before.walks.by_visitor.row(visitor) is some(was)
+    and after.walks.by_visitor.row(visitor) is some(walk)
+    and walk.route.outing.gate == was.route.outing.gate
+}
+
+// ## Reports
+
+pub spec fn has_reported(state: State, visitor: Name, path: Name) -> Bool {
+  state.reports.by_path.row((path, visitor)) is not none
 }
 
 // ## Graves that can't be found

@@ -113,7 +113,8 @@ fn outcome_of(state: State, caller: Caller, query: Query) -> Outcome {
 }
 
 // Apart from REQUESTS, no query tells a family or a visitor anything about the requests or the
-// misses, even by a rejection. Nothing calls this: it's here to be proved.
+// misses, even by a rejection, and only ROUTE reads a report. Nothing calls this: it's here to be
+// proved.
 pub fn hides_requests(edit state: State, take other: State, caller: Caller, query: Query) -> Bool
     fails nothing {
   claim result
@@ -122,6 +123,7 @@ pub fn hides_requests(edit state: State, take other: State, caller: Caller, quer
   before = outcome_of(state, caller, query)
   state.requests = take other.requests
   state.misses = take other.misses
+  if query is not :route { state.reports = take other.reports }
   before == outcome_of(state, caller, query)
 }
 
@@ -134,5 +136,15 @@ pub fn keeps_directions(edit state: State, visitor: Caller, name: Name, take gra
   walk = state.walks.by_visitor.get(visitor.name) else return true
   if walk.unfinished.has(name) or outcome_of(state, visitor, :route) is :rejected(_) { return true }
   state.cemetery.set_grave(name, grave) catch _ { return true }
+  outcome_of(state, visitor, :route) is :replied(_)
+}
+
+// Nor does somebody else's report.
+pub fn spares_others(edit state: State, visitor: Caller, reporter: Name, path: Name) -> Bool
+    fails nothing {
+  claim result
+
+  if reporter == visitor.name or outcome_of(state, visitor, :route) is :rejected(_) { return true }
+  state.reports.add(state.cemetery, reporter, path) catch _ { return true }
   outcome_of(state, visitor, :route) is :replied(_)
 }

@@ -47,4 +47,10 @@ pub fn Reports.retract(edit self, cemetery: Cemetery, visitor: Name, path: Name)
   @by_path.remove((path, visitor))
 }
 
-pub fn Reports.clear(edit self, path: Name) { _ = @by_path.remove_range(:under(path)) }
+pub fn Reports.clear(edit self, path: Name) {
+  claim every key: ReportKey {
+    @by_path.row(key) == if key.0 == path { none } else { (old @by_path).row(key) }
+  }
+
+  _ = @by_path.remove_range(:under(path))
+}

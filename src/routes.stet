@@ -118,6 +118,37 @@ pub spec fn is_in_reach(
   }
 }
 
+// The legs lead from one place to the other, as the map has them, and the visitor can use them all.
+pub spec fn is_way(
+  cemetery: Cemetery,
+  reported: Set<Name>,
+  is_step_free: Bool,
+  from: Name,
+  to: Name,
+  legs: [Leg],
+) -> Bool {
+  joins_up(legs, from, to) and every leg in legs {
+    is_as_mapped(leg, cemetery) and can_pass(leg, cemetery, reported, is_step_free)
+  }
+}
+
+// The gate is open, and some way from the place gets there in this time, which may be far over a
+// day.
+pub spec fn can_leave(
+  cemetery: Cemetery,
+  reported: Set<Name>,
+  is_step_free: Bool,
+  place: Name,
+  gate: Name,
+  seconds: Int,
+) -> Bool {
+  opaque
+  cemetery.places.row(gate) is some(:gate) and any legs: List<Leg> {
+    is_way(cemetery, reported, is_step_free, place, gate, legs)
+      and legs.sum(leg => leg.seconds) <= seconds < Int.max_value()
+  }
+}
+
 // ## The check
 
 // This is for a new route. `Walk.route_today` checks one that's under way.

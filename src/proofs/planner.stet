@@ -1,5 +1,5 @@
-// Why the planner overlooks no grave: no route gets to one and back in less than twice the time
-// that the search from the gate found.
+// Why the planner overlooks no grave and no gate. No way gets anywhere sooner than the search says,
+// so no route gets to a grave and back in less than twice that time.
 part of planner
 
 spec fn is_usable(name: Name, path: Footpath, reported: Set<Name>, is_step_free: Bool) -> Bool {
@@ -42,14 +42,14 @@ spec fn Ways.has_no_shortcut(
   self,
   cemetery: Cemetery,
   reported: Set<Name>,
-  outing: Outing,
-  from_gate: graph.ShortestPaths,
+  is_step_free: Bool,
+  start: Name,
+  quickest: graph.ShortestPaths,
 ) -> Bool {
-  @seconds_to(from_gate, outing.gate) == 0 and every name: Name {
-    if cemetery.paths.row(name) is some(path)
-        and is_usable(name, path, reported, outing.is_step_free) {
-      @seconds_to(from_gate, path.to) <= @seconds_to(from_gate, path.from) + path.seconds
-        and @seconds_to(from_gate, path.from) <= @seconds_to(from_gate, path.to) + path.seconds
+  @seconds_to(quickest, start) == 0 and every name: Name {
+    if cemetery.paths.row(name) is some(path) and is_usable(name, path, reported, is_step_free) {
+      @seconds_to(quickest, path.to) <= @seconds_to(quickest, path.from) + path.seconds
+        and @seconds_to(quickest, path.from) <= @seconds_to(quickest, path.to) + path.seconds
     }
   }
 }
@@ -74,7 +74,7 @@ proof fn no_route_is_quicker(
   from_gate: graph.ShortestPaths,
   grave: Name,
 ) {
-  require ways.has_no_shortcut(cemetery, reported, outing, from_gate)
+  require ways.has_no_shortcut(cemetery, reported, outing.is_step_free, outing.gate, from_gate)
   claim if routes.is_in_reach(cemetery, reported, outing, grave) {
     ways.trip_fits(cemetery, from_gate, grave, outing.limit)
   }
@@ -88,30 +88,63 @@ proof fn no_route_is_quicker(
     }
   } by {
     if route.legs.find_where(leg => leg.action == :visit(grave)) is some(at) {
-      way_there(ways, cemetery, reported, route, from_gate, at)
+      way_there(
+        ways, cemetery, reported, outing.is_step_free, outing.gate, from_gate, outing.gate,
+        route.legs, at,
+      )
       way_back(ways, cemetery, reported, route, from_gate, at)
     }
   }
 }
 
-// The legs before this one take at least the search's time.
+proof fn no_way_is_quicker(
+  ways: Ways,
+  cemetery: Cemetery,
+  reported: Set<Name>,
+  is_step_free: Bool,
+  start: Name,
+  quickest: graph.ShortestPaths,
+  gate: Name,
+  seconds: Int,
+) {
+  require ways.has_no_shortcut(cemetery, reported, is_step_free, start, quickest)
+  claim if routes.can_leave(cemetery, reported, is_step_free, start, gate, seconds) {
+    cemetery.places.row(gate) is some(:gate)
+      and ways.seconds_to(quickest, gate) <= seconds < Int.max_value()
+  }
+
+  prove every legs: List<Leg> {
+    if routes.is_way(cemetery, reported, is_step_free, start, gate, legs) {
+      ways.seconds_to(quickest, gate) <= legs.sum(leg => leg.seconds)
+    }
+  } by {
+    if legs.size > 0 {
+      way_there(ways, cemetery, reported, is_step_free, start, quickest, gate, legs, legs.size - 1)
+    }
+  }
+}
+
+// The legs up to and including this one take at least the search's time, as do those before it.
 proof fn way_there(
   ways: Ways,
   cemetery: Cemetery,
   reported: Set<Name>,
-  route: Route,
-  from_gate: graph.ShortestPaths,
+  is_step_free: Bool,
+  start: Name,
+  quickest: graph.ShortestPaths,
+  end: Name,
+  legs: [Leg],
   at: Int,
 ) {
-  require ways.has_no_shortcut(cemetery, reported, route.outing, from_gate),
-    route.keeps_promises(cemetery, reported),
-    route.start is none,
-    0 <= at < route.legs.size
-  claim ways.seconds_to(from_gate, route.legs[at].from) <= route.legs[..at].sum(leg => leg.seconds)
+  require ways.has_no_shortcut(cemetery, reported, is_step_free, start, quickest),
+    routes.is_way(cemetery, reported, is_step_free, start, end, legs),
+    0 <= at < legs.size
+  claim ways.seconds_to(quickest, legs[at].from) <= legs[..at].sum(leg => leg.seconds)
+  claim ways.seconds_to(quickest, legs[at].to) <= legs[..at + 1].sum(leg => leg.seconds)
   decreases at
 
   if at > 0 {
-    way_there(ways, cemetery, reported, route, from_gate, at - 1)
+    way_there(ways, cemetery, reported, is_step_free, start, quickest, end, legs, at - 1)
   }
 }
 
@@ -124,7 +157,9 @@ proof fn way_back(
   from_gate: graph.ShortestPaths,
   at: Int,
 ) {
-  require ways.has_no_shortcut(cemetery, reported, route.outing, from_gate),
+  require ways.has_no_shortcut(
+    cemetery, reported, route.outing.is_step_free, route.outing.gate, from_gate,
+  ),
     route.keeps_promises(cemetery, reported),
     0 <= at < route.legs.size
   claim ways.seconds_to(from_gate, route.legs[at].to)
