@@ -18,7 +18,7 @@ import ./state { database }
 
 const max_line_size = 2_048
 
-// Other writers wait while a walk is planned, which takes a third of a second at the largest size.
+// Other writers wait while a walk is planned, which takes up to half a second at the largest size.
 // WALK and REPLAN share this.
 const walk_rate = rate.Rate { name: "walks", n: 20, per: 1m }
 
