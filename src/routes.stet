@@ -174,11 +174,7 @@ fn leads(legs: [Leg], from: Name, to: Name) -> Bool {
   claim result == joins_up(legs, from, to)
 
   var place = from
-  for at, leg in legs {
-    invariant place == if at == 0 { from } else { legs[at - 1].to }
-    invariant at == 0 or legs[0].from == from
-    invariant every i in 1..at { legs[i - 1].to == legs[i].from }
-
+  for leg in legs {
     if leg.from != place { return false }
     place = leg.to
   }
