@@ -1,7 +1,8 @@
 # Notes
 
 ## Open questions for the owner
-- `ERR late n` is about the walk's gate, as the ticket says, even when another gate is near enough. Should such a visitor be offered the nearer one? And n may be over 86,400, which is more than `REPLAN` accepts. For now, that visitor is told the true number, and gets no directions.
+- Should a visitor be able to take back a miss once the grave has gone to staff? Rule 6 keeps it there until staff have dealt with it, so for now `UNDO` gets `ERR with_staff`, and both misses stay. A second visitor who taps the wrong button has to ask staff to `REQUEUE` it.
+- What should `UNDO` do once the grave is an unfinished stop on somebody else's walk? Rule 4 allows one walk at a time, so for now it gets `ERR on_walk`, and the miss stays. It could instead withdraw the miss and leave the stop confirmed, so that the other visitor's miss wouldn't send the grave to staff.
 
 ## Rules that must always hold
 1. The directions that I'm shown, with their stops and the way back to my gate, fit the time that I gave.
@@ -16,6 +17,8 @@
 10. If I can get to a gate, `REPLAN` never leaves me stranded. It tells me how long I need, or gives directions from where I stand that fit my time, with no closed or reported path, nor steps if I asked for none.
 11. A stop that I hand back keeps its place in the queue, and never counts as a miss.
 12. My report never changes the map or blocks another's walk, and only staff can list it.
+13. A miss that I've taken back no longer counts against the grave, and I can never take back somebody else's.
+14. `UNDO` never changes an answer, or a request's place in the queue.
 
 ## Other rules
 - Staff enroll every family and visitor. Nobody can sign up.
@@ -27,11 +30,13 @@
 - A family that asks for a grave while it's on a walk gets that walk's photograph. Canceling a request doesn't take its stop off a walk, until the visitor sends `REPLAN`.
 - A visitor has one walk at a time. A new one is refused while it has unfinished stops. They keep those for their time limit and one hour more, and may `END` and take the same stops again. Each `REPLAN` starts that time afresh.
 - `REPLAN` ends at the walk's gate, or if that's shut or cut off, at the one that's quickest to reach, with ties by name. That gate stays the walk's even if the first reopens. Steps count as cutting off a step-free walk.
+- `ERR late n` is about the gate that `REPLAN` would end at, even when another is near enough, since the walk's gate is where the visitor left their car. n is the true number, even over 86,400.
 - `REPLAN` drops the unfinished stops that nobody is waiting for. It keeps the rest if they all fit in their present order, by the quickest ways. Otherwise it tries them oldest first, and puts each that fits where it adds the least time, the earliest among equals. Confirmed stops keep their answers and misses, and leave the directions.
 - `SKIP` leaves the paths and the expiry as they were. Anyone may be sent to a stop that was handed back, even the same visitor.
-- A stop is confirmed once, in any order, and not after it has left the directions, or its walk has ended or expired. An expired walk is removed within seconds, or once the server can save again. Until then it keeps its stops, and `ROUTE` and `WALKS` list it.
-- A visitor isn't sent back to a grave that they couldn't find. Its misses are forgotten when it's photographed, answered or requeued, but not when its place is corrected or its requests are canceled.
-- A walk's paths and unfinished stops count at today's times. Until a `REPLAN`, a confirmed stop keeps its place in the directions, and the time that its grave had when it was confirmed, even if the grave had been moved by then, or that time puts the walk over its limit. Its description is today's. A stop that was confirmed before the server saved such times keeps its planned one.
+- `UNDO` makes a missed stop unfinished again, in its old position, and leaves the paths, the limit and the expiry as they were. The stop then counts at today's place and time, even if that blocks the walk. It works on a blocked walk, after the last stop and after the grave's requests have been canceled, and isn't among the 20 `WALK`s a minute.
+- A stop is confirmed once, unless `UNDO` reopens it. Stops are confirmed in any order, and not after they have left the directions, or their walk has ended or expired. An expired walk is removed within seconds, or once the server can save again. Until then it keeps its stops, and `ROUTE` and `WALKS` list it.
+- A visitor isn't sent back to a grave that they couldn't find, unless they've taken that miss back. Its misses are forgotten when it's photographed, answered or requeued, but not when its place is corrected or its requests are canceled.
+- A walk's paths and unfinished stops count at today's times. Until a `REPLAN` or its `UNDO`, a confirmed stop keeps its place in the directions, and the time that its grave had when it was confirmed, even if the grave had been moved by then, or that time puts the walk over its limit. Its description is today's. A stop that was confirmed before the server saved such times keeps its planned one.
 - A walk is blocked while those times add up to more than its limit, its gate is shut, one of its paths is closed, moved or reported by its visitor (even one that's been walked), it's step-free and has steps, or an unfinished stop has moved. Its stops can still be confirmed or skipped, its expiry stays the same, and no detour is planned until the visitor sends `REPLAN`.
 - A report lasts until its visitor sends `RETRACT`, or staff send `CLOSE` or `OPEN` for its path. It outlasts a walk, a correction to the path and `REVOKE`. Repeating a report or reporting a closed path saves nothing, and gets `OK` even at the quota.
 - Staff can answer any grave that isn't an unfinished stop on a walk. Revoking a visitor ends their walk. A revoked family's requests stay in the queue.
