@@ -9,7 +9,7 @@ pub fn may_run(role: Role, command: Command) -> Bool {
     :answer(..) | :requeue(_) => role is :staff
     :request(_) | :cancel(_) => role is :family
     :begin_walk(_) | :replan(..) | :end_walk => role is :visitor
-    :photographed(..) | :missing(_) | :skip(_) => role is :visitor
+    :photographed(..) | :missing(_) | :undo(_) | :skip(_) => role is :visitor
     :report(_) | :retract(_) => role is :visitor
   }
 }

@@ -303,12 +303,12 @@ pub fn run(edit state: State, caller: Caller, command: Command, now: Moment) -> 
       and identical(state.requests, old state.requests)
   }
 
-  // A photograph, an answer or REQUEUE clears a grave's misses. Only MISSING changes them
+  // A photograph, an answer or REQUEUE clears a grave's misses. Only MISSING and UNDO change them
   // otherwise.
   claim every grave: Name {
     if succeeds and promises.settles(command, grave) {
       state.misses.by_grave.row(grave) is none
-    } else if succeeds and command != :missing(grave) {
+    } else if succeeds and command != :missing(grave) and command != :undo(grave) {
       state.misses.by_grave.row(grave) == (old state.misses.by_grave).row(grave)
     }
   }
@@ -380,6 +380,10 @@ pub fn run(edit state: State, caller: Caller, command: Command, now: Moment) -> 
     }
     :missing(grave) => {
       dispatch.report_missing(edit state, caller.name, grave, now)
+      return progress(state, caller.name)
+    }
+    :undo(grave) => {
+      dispatch.undo_miss(edit state, caller.name, grave, now)
       return progress(state, caller.name)
     }
     :skip(grave) => {

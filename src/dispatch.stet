@@ -99,6 +99,16 @@ pub fn report_missing(edit state: State, visitor: Name, grave: Name, now: Moment
   state.misses.record(visitor, grave)
 }
 
+// A missed grave goes back to the queue, so another visitor may have been sent there since.
+pub fn undo_miss(edit state: State, visitor: Name, grave: Name, now: Moment) {
+  claim if succeeds and (old state).is_valid() { state.is_valid() }
+
+  if not state.walks.unexpired(visitor, now).route.graves().has(grave) { fail Rejection.no_stop }
+  state.misses.withdraw(visitor, grave)
+  if state.walks.has_stop_at(grave) { fail Rejection.on_walk }
+  state.walks.reopen(visitor, grave)
+}
+
 // This is the only change to the State that isn't a command.
 pub fn expire_walk(edit state: State, visitor: Name, now: Moment) {
   claim if (old state.walks.by_visitor).row(visitor) is some(walk) and now >= walk.expires {

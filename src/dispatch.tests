@@ -420,3 +420,103 @@ test "a miss is forgotten once someone finds the grave" {
   miss_ben(edit state, "zoe")
   expect statuses(edit state, "dunn") == ["waiting"]
 }
+
+// ## Taking back a miss
+
+test "a miss that's taken back leaves the walk and the queue as they were" {
+  var state = on_long_walk()
+  route = as_visitor(edit state, "vic", "ROUTE")
+  listings = ["WALKS", "QUEUE", "MISSED"]
+  before = listings.map(line => as_staff(edit state, line))
+  for grave in ["ada", "cy", "ben"] {
+    expect as_visitor(edit state, "vic", "MISSING {grave}").starts_with("OK ")
+  }
+
+  for i, grave in each(["ada", "cy", "ben"], ["ben", "cy", "ada"], ["ben", "ada", "cy"]) {
+    expect as_visitor(edit state, "vic", "UNDO {grave}") == "OK {i + 1} clear"
+  }
+
+  expect as_visitor(edit state, "vic", "ROUTE") == route
+  expect listings.map(line => as_staff(edit state, line)) == before
+}
+
+test "a reopened stop can be photographed, missed again, skipped or replanned" {
+  var state = with_requests([("cole", "ben")])
+  miss_ben(edit state, "vic")
+  expect as_visitor(edit state, "vic", "UNDO ben") == "OK 1 clear"
+  (line, status) = each(
+    ("PHOTO ben https://x.test/ben", "photographed https://x.test/ben"),
+    ("MISSING ben", "waiting"),
+    ("SKIP ben", "waiting"),
+    ("REPLAN pond 460", "on_walk"),
+  )
+  expect as_visitor(edit state, "vic", line).starts_with("OK ")
+  expect statuses(edit state, "cole") == [status]
+}
+
+test "a miss that's taken back neither keeps its visitor away nor helps send the grave to staff" {
+  var state = with_requests([("cole", "ben")])
+  miss_ben(edit state, "vic")
+  expect as_visitor(edit state, "vic", "UNDO ben") == "OK 1 clear"
+  expect as_visitor(edit state, "vic", "END") == "OK 1"
+  miss_ben(edit state, "wes")
+  expect as_staff(edit state, "MISSED") == "OK 1\nben wes"
+  expect stops_for(edit state, "vic", 820) == "ben"
+}
+
+test "a rejected UNDO is told why" {
+  var state = on_long_walk()
+  expect as_visitor(edit state, "wes", "UNDO nowhere") == "ERR no_walk"
+  for (line, reply) in [
+    ("UNDO", "ERR args"),
+    ("UNDO ada ben", "ERR args"),
+    ("UNDO Ada", "ERR bad"),
+    ("UNDO dot", "ERR no_stop"),
+    ("UNDO ada", "ERR no_miss"),
+    ("PHOTO ada https://x.test/ada", "OK 2 clear"),
+    ("UNDO ada", "ERR no_miss"),
+    ("SKIP cy", "OK 1 clear"),
+    ("UNDO cy", "ERR no_stop"),
+    ("MISSING ben", "OK 0 clear"),
+    ("END", "OK 0"),
+    ("UNDO ben", "ERR no_walk"),
+  ] {
+    expect as_visitor(edit state, "vic", line) == reply
+  }
+}
+
+test "a miss can't be taken back while somebody else has the stop" {
+  var state = with_requests([("cole", "ben")])
+  miss_ben(edit state, "vic")
+  expect stops_for(edit state, "wes", 820) == "ben"
+  expect as_visitor(edit state, "vic", "UNDO ben") == "ERR on_walk"
+  expect as_visitor(edit state, "wes", "UNDO ben") == "ERR no_miss"
+  expect as_staff(edit state, "MISSED") == "OK 1\nben vic"
+
+  (line, reply) = each(
+    ("SKIP ben", "OK 1 clear"),
+    ("END", "OK 1 clear"),
+    ("PHOTO ben https://x.test/ben", "ERR no_miss"),
+  )
+  expect as_visitor(edit state, "wes", line).starts_with("OK ")
+  expect as_visitor(edit state, "vic", "UNDO ben") == reply
+}
+
+test "neither visitor can take a grave back from staff" {
+  var state = with_requests([("cole", "ben")])
+  for visitor in ["vic", "wes"] { miss_ben(edit state, visitor) }
+  expect as_visitor(edit state, each("vic", "wes"), "UNDO ben") == "ERR with_staff"
+  expect as_staff(edit state, "REFERRED") == "OK 1\nben vic wes"
+}
+
+test "a visitor whose miss was cleared can't take back a later one of somebody else's" {
+  var state = with_requests([("cole", "ben")])
+  miss_ben(edit state, "vic")
+  expect as_staff(edit state, "REQUEUE ben") == "OK"
+  for visitor in ["wes", "zoe"] {
+    miss_ben(edit state, visitor)
+    expect as_visitor(edit state, "vic", "UNDO ben") == "ERR no_miss"
+  }
+
+  expect as_staff(edit state, "REFERRED") == "OK 1\nben wes zoe"
+}

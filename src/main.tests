@@ -102,6 +102,7 @@ fn lines_for(role: Role) -> List<Text> {
       "ROUTE",
       "PHOTO ada https://x.test/ada",
       "MISSING ada",
+      "UNDO ada",
       "SKIP ada",
       "END",
       "REPORT ramp",

@@ -1,6 +1,7 @@
-// The graves that visitors couldn't find. A grave's misses are kept until it's photographed, or
-// staff deal with it.
+// The graves that visitors couldn't find. A grave's misses are kept until it's photographed, staff
+// deal with it, or its only miss is withdrawn.
 import server/store
+import ./rejection { Rejection }
 import ./values { Name }
 
 pub type Miss = once(by: Name) | referred(first: Name, second: Name)
@@ -49,6 +50,16 @@ pub fn Misses.record(edit self, visitor: Name, grave: Name) {
     none => @by_grave.put(grave, :once(visitor))
     some(:once(first)) if first != visitor => @by_grave.put(grave, :referred(first, visitor))
     some(_) => {}
+  }
+}
+
+// Only staff can take a grave off their list, so neither of its two misses can be withdrawn.
+pub fn Misses.withdraw(edit self, visitor: Name, grave: Name) {
+  match @by_grave.get(grave) {
+    some(:once(by)) if by == visitor => @forget(grave)
+    some(:referred(first, second)) if visitor == first or visitor == second =>
+      fail Rejection.with_staff
+    else => fail Rejection.no_miss
   }
 }
 

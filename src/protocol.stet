@@ -37,6 +37,7 @@ pub type Command =
   | replan(place: Name, limit: Seconds)
   | photographed(grave: Name, link: Link)
   | missing(grave: Name)
+  | undo(grave: Name)
   | skip(grave: Name)
   | end_walk
   | report(path: Name)
@@ -77,6 +78,7 @@ pub fn parse(line: [u8]) -> Message {
     "REPLAN" => :command(parse_replan(args))
     "PHOTO" => :command(parse_photo(args))
     "MISSING" => :command(:missing(only_name(args)))
+    "UNDO" => :command(:undo(only_name(args)))
     "SKIP" => :command(:skip(only_name(args)))
     "END" if args.is_empty() => :command(:end_walk)
     "REPORT" => :command(:report(only_name(args)))

@@ -16,9 +16,11 @@ pub type Rejection =
   | no_walk     // The visitor isn't on a walk.
   | no_stop     // The grave isn't a stop on the visitor's walk.
   | confirmed   // The stop has been confirmed already.
+  | no_miss     // The visitor has no miss on record for that stop.
   | nothing     // No waiting grave is within the visitor's reach.
   | walking     // The visitor's current walk has unfinished stops.
   | on_walk     // The grave is an unfinished stop on a walk.
+  | with_staff  // Two visitors couldn't find the grave, and staff have yet to deal with it.
   | blocked     // The map, or a report of the visitor's, no longer allows the walk's route.
   | no_way      // The visitor can't get to any gate from where they stand.
   | late(Int)   // Going straight to the gate takes this many seconds, which is too long.

@@ -76,7 +76,7 @@ fn leg_line(cemetery: Cemetery, walk: Walk, leg: Leg) -> Text {
   }
 }
 
-// The reply to a confirmed or skipped stop, which warns a visitor whose walk is blocked.
+// The reply to a confirmed, reopened or skipped stop, which warns a visitor whose walk is blocked.
 pub fn progress(cemetery: Cemetery, reported: Set<Name>, walk: Walk) -> Text {
   claim if walk.keeps_promises(cemetery, reported) {
     result == "OK {walk.unfinished.size} clear"

@@ -9,8 +9,8 @@ import ./values { Name }
 // Leaves time to get to the gate, to dawdle, and to find a signal.
 const grace = 1h
 
-// The route has the times that it was planned with, except that a confirmed stop has the one that
-// it had when it was confirmed. `unfinished` is in walking order.
+// The route has the times that it was planned with, except that a stop has the one that it had when
+// it was last confirmed. `unfinished` is in walking order.
 pub data Walk { route: Route, unfinished: List<Name>, expires: Moment }
 
 pub data WalkIndexes { unfinished: store.Index<Name>, expires: store.Due }
@@ -76,6 +76,13 @@ pub fn Walks.confirm(edit self, cemetery: Cemetery, visitor: Name, grave: Name, 
     if leg.action is :visit(name) and name == grave { leg.seconds = seconds }
   }
 
+  @by_visitor.put(visitor, walk)
+}
+
+// Makes one of the visitor's stops unfinished again, in its old position.
+pub fn Walks.reopen(edit self, visitor: Name, grave: Name) {
+  var walk = @of(visitor)
+  walk.unfinished = walk.route.graves().filter(stop => stop == grave or walk.unfinished.has(stop))
   @by_visitor.put(visitor, walk)
 }
 
