@@ -16,6 +16,7 @@ type Model {
   misses: List<(Name, Name)> = [],  // a visitor, and a grave that they couldn't find
   limits: Map<Name, Int> = Map(),   // the time that each visitor gave for their current walk
   step_free: Map<Name, Bool> = Map(),
+  directions: List<(Name, Name)> = [],  // every visitor's stops in order, confirmed or not
   are_stairs_open: Bool = true,
   reporters: List<Name> = [],  // the visitors who have reported the stairs
 }
@@ -100,6 +101,7 @@ fn Model.follow(
 ) {
   if @to_chapel(visitor, is_step_free) == 200 { expect not reply.contains("stairs") }
 
+  @directions.retain(((holder, _)) => holder != visitor)
   var total = 0
   for line in reply.lines()[2..] {
     words = line.words().list()
@@ -108,6 +110,7 @@ fn Model.follow(
     if is_stop {
       expect allowed.any(grave => grave == words[1]) and @status(words[1]) == "waiting"
       @stops.push((visitor, words[1]))
+      @directions.push((visitor, words[1]))
     }
   }
 
@@ -161,7 +164,28 @@ fn Model.confirm(edit self, edit state: State, visitor: Name, grave: Name, is_fo
 fn Model.skip(edit self, edit state: State, visitor: Name, grave: Name) {
   found = @stops.find((visitor, grave))
   expect as_visitor(edit state, visitor, "SKIP {grave}").starts_with("OK") == (found is not none)
-  if found is some(at) { _ = @stops.remove(at) }
+  _ = @stops.remove(found else return)
+  @directions.retain(stop => stop != (visitor, grave))
+}
+
+fn Model.undo_refusal(self, visitor: Name, grave: Name) -> Text? {
+  if not @limits.has(visitor) { return "no_walk" }
+  if not @directions.has((visitor, grave)) { return "no_stop" }
+  if not @misses.has((visitor, grave)) { return "no_miss" }
+  if @status(grave) == "waiting" { none } else { @status(grave) }
+}
+
+fn Model.undo(edit self, edit state: State, visitor: Name, grave: Name) {
+  reply = as_visitor(edit state, visitor, "UNDO {grave}")
+  if @undo_refusal(visitor, grave) is some(refusal) {
+    expect reply == "ERR {refusal}"
+    return
+  }
+
+  @misses.retain(miss => miss != (visitor, grave))
+  @stops.push((visitor, grave))
+  @stops.sort_by(stop => @directions.find(stop) else panic("it's in the directions"))
+  expect reply.starts_with("OK {@stops.count(((holder, _)) => holder == visitor)} ")
 }
 
 type Step =
@@ -170,6 +194,7 @@ type Step =
   | walk
   | photo
   | missing
+  | undo
   | skip
   | replan
   | report
@@ -195,6 +220,11 @@ fn Model.take_step(edit self, edit state: State) {
     :walk => @walk(edit state, sim.one_of(visitors), 200 + 10 * Sim.below(110), Sim.below(3) == 0)
     :photo => @confirm(edit state, visitor, grave, is_found: true)
     :missing => @confirm(edit state, visitor, grave, is_found: false)
+    :undo if @misses.is_empty() or Sim.below(3) == 0 => @undo(edit state, visitor, grave)
+    :undo => {
+      (by, missed) = sim.one_of(@misses)
+      @undo(edit state, by, missed)
+    }
     :skip => @skip(edit state, visitor, grave)
     :replan => @replan_at_pond(edit state, visitor, 50 * Sim.below(7) - Sim.below(2))
     :report => @report_or_retract(edit state, visitor, sim.one_of(["REPORT", "RETRACT"]))

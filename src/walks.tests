@@ -64,6 +64,7 @@ data Plot {
   seconds: Int = 100,
   is_moved: Bool = false,
   confirmed_at: Int? = none,  // the time that it had when it was confirmed
+  is_missed: Bool = false,
   is_skipped: Bool = false,
 }
 
@@ -167,13 +168,29 @@ fn Model.finish(edit self, edit state: State, at: Size) {
 
   @plots[at].is_skipped = line.starts_with("SKIP")
   if not @plots[at].is_skipped { @plots[at].confirmed_at = @plots[at].seconds }
-  left = @plots.count(it => it.is_unfinished())
-  expect reply == "OK {left} {if @is_blocked() { "blocked" } else { "clear" }}"
+  @plots[at].is_missed = line.starts_with("MISSING")
+  expect reply == @progress()
+}
+
+fn Model.undo(edit self, edit state: State, at: Size) {
+  reply = as_visitor(edit state, "vic", "UNDO {@plots[at].name}")
+  if not @plots[at].is_missed {
+    expect reply == if @plots[at].is_skipped { "ERR no_stop" } else { "ERR no_miss" }
+    return
+  }
+
+  @plots[at].is_missed = false
+  @plots[at].confirmed_at = none
+  expect reply == @progress()
+}
+
+fn Model.progress(self) -> Text {
+  "OK {@plots.count(it => it.is_unfinished())} {if @is_blocked() { "blocked" } else { "clear" }}"
 }
 
 fn Model.take_step(edit self, edit state: State) {
   at = Sim.below(2)
-  line = match Sim.below(11) {
+  line = match Sim.below(12) {
     0 => return @finish(edit state, at)
     1 => {
       @is_gate_open = not rarely()
@@ -181,6 +198,7 @@ fn Model.take_step(edit self, edit state: State) {
     }
     2..=5 => @lanes[at].correct()
     6 => return @lanes[at].report_or_retract(edit state)
+    7 => return @undo(edit state, at)
     else => @plots[at].correct()
   }
 
