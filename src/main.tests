@@ -644,17 +644,19 @@ fn leave_by_another_gate() {
   expect send("wes", "END\nREPLAN south 1") == "OK 0\nERR no_walk"
 }
 
+fn change_plans() {
+  begin_a_longer_walk()
+  go_around_a_closed_path()
+  expiry = run_late()
+  be_refused(expiry)
+  hand_a_stop_back(expiry)
+  report_a_fallen_tree()
+  retract_and_clear_reports()
+  leave_by_another_gate()
+}
+
 test "visitors change plans, hand a stop back and report paths, through two crashes" {
-  with_server(() => {
-    begin_a_longer_walk()
-    go_around_a_closed_path()
-    expiry = run_late()
-    be_refused(expiry)
-    hand_a_stop_back(expiry)
-    report_a_fallen_tree()
-    retract_and_clear_reports()
-    leave_by_another_gate()
-  })
+  with_server(change_plans)
 }
 
 test "an oldest stop that no longer fits makes way for the newer ones" {
@@ -671,6 +673,120 @@ test "an oldest stop that no longer fits makes way for the newer ones" {
       "go ramp north 200 level",
     ])
     expect is_waiting(3)
+  })
+}
+
+// ## Taking back a miss
+// These steps go on from that change of plans, on the same server.
+
+fn has_status(id: Int, status: Str) -> Bool {
+  send("byrne", "REQUESTS").lines().any(it => it.starts_with("{id} ") and it.ends_with(" {status}"))
+}
+
+fn expect_total(seconds: Int) {
+  expect send("vic", "ROUTE").contains("\nwalk north {seconds} ")
+}
+
+// Returns Vic's directions.
+fn begin_a_walk_to_the_pond() -> Text {
+  change_plans()
+  expect send("staff", "PLACE north gate") == "OK"
+  expect send("vic", "END") == "OK 1"
+  expect send("byrne", "REQUEST eve\nREQUEST dov") == "OK 6\nOK 7"
+  route = send("vic", "WALK north 1200 step-free")
+  expect route.starts_with("OK 10\nwalk north 1060 ")
+  stops = route.lines().filter_map(line => line.strip_prefix("stop ")?.words().first())
+  expect stops == ["dov", "eve", "gil"]
+  route
+}
+
+fn expect_no_trace_of_the_miss(route: Str) {
+  expiry = route.lines()[1].trim_prefix("walk north 1060 ")
+  expect send("vic", "ROUTE") == route
+  expect send("staff", "MISSED") == "OK 0"
+  expect has_status(6, "on_walk")
+  expect send("staff", "WALKS") == "OK 1\nvic north {expiry} dov eve gil"
+}
+
+fn take_back_a_miss(route: Str) {
+  expect send("vic", "MISSING eve") == "OK 2 clear"
+  expect send("staff", "MISSED") == "OK 1\neve vic"
+  expect has_status(6, "waiting")
+  expect send("vic", "PHOTO eve https://photos.example/eve.jpg") == "ERR confirmed"
+  expect send("vic", "UNDO eve") == "OK 3 clear"
+  expect_no_trace_of_the_miss(route)
+  crash_and_restart()
+  expect_no_trace_of_the_miss(route)
+}
+
+fn have_nothing_to_take_back() {
+  expect send("vic", "UNDO eve") == "ERR no_miss"
+  expect send("vic", "PHOTO eve https://photos.example/eve.jpg") == "OK 2 clear"
+  expect has_status(6, "photographed https://photos.example/eve.jpg")
+  expect send("vic", "UNDO eve") == "ERR no_miss"
+  expect has_status(6, "photographed https://photos.example/eve.jpg")
+  expect send("vic", "UNDO fay\nUNDO nowhere") == "ERR no_stop\nERR no_stop"
+  expect send("wes", "UNDO eve") == "ERR no_walk"
+  for name in ["byrne", "staff"] { expect send(name, "UNDO eve") == "ERR denied" }
+}
+
+fn reopen_a_slower_stop() {
+  expect send("vic", "MISSING dov") == "OK 1 clear"
+  expect send("staff", "GRAVE dov pond 80 Dov") == "OK"
+  expect_total(1_060)
+  expect send("vic", "UNDO dov") == "OK 2 clear"
+  expect_total(1_080)
+  expect send("vic", "ROUTE").contains("\nstop dov 80 unfinished Dov\n")
+}
+
+fn reopen_a_moved_stop() {
+  expect send("vic", "MISSING dov") == "OK 1 clear"
+  expect send("staff", "REFERRED") == "OK 1\nada vic wes"
+  expect send("staff", "GRAVE dov chapel 80 Dov") == "OK"
+  expect_total(1_080)
+  expect send("vic", "UNDO dov\nROUTE") == "OK 2 blocked\nERR blocked"
+  expect send("staff", "GRAVE dov pond 60 Dov") == "OK"
+  expect_total(1_060)
+}
+
+fn reopen_an_unwanted_stop_on_a_blocked_walk() {
+  expect send("vic", "MISSING dov") == "OK 1 clear"
+  expect send("byrne", "CANCEL 7") == "OK"
+  expect send("staff", "CLOSE mall") == "OK"
+  expect send("vic", "UNDO dov") == "OK 2 blocked"
+  expect send("staff", "OPEN mall") == "OK"
+  expect send("vic", "MISSING dov") == "OK 1 clear"
+  expect send("staff", "REQUEUE dov") == "OK"
+  expect send("vic", "UNDO dov") == "ERR no_miss"
+  expect send("vic", "ROUTE").contains("\nstop dov 60 confirmed Dov\n")
+}
+
+fn reopen_the_last_stop() {
+  expect send("vic", "MISSING gil\nUNDO gil") == "OK 0 clear\nOK 1 clear"
+  expect send("vic", "WALK north 1200 any\nEND") == "ERR walking\nOK 1"
+  reply = send("wes", "WALK north 900 step-free")
+  expect reply.contains("\nwalk north 900 ") and reply.contains("\nstop gil ")
+  expect send("wes", "MISSING gil") == "OK 0 clear"
+  expect send("staff", "MISSED") == "OK 1\ngil wes"
+  expect send("staff", "REFERRED") == "OK 1\nada vic wes"
+}
+
+fn replan_past_a_miss() {
+  reply = send("wes", "REPLAN yew 600")
+  expect reply.contains("\nwalk north 430 ") and not reply.contains("\nstop ")
+  expect send("wes", "UNDO gil") == "ERR no_stop"
+  expect send("staff", "MISSED") == "OK 1\ngil wes"
+}
+
+test "a visitor takes back misses, through a crash and corrections to the map" {
+  with_server(() => {
+    take_back_a_miss(begin_a_walk_to_the_pond())
+    have_nothing_to_take_back()
+    reopen_a_slower_stop()
+    reopen_a_moved_stop()
+    reopen_an_unwanted_stop_on_a_blocked_walk()
+    reopen_the_last_stop()
+    replan_past_a_miss()
   })
 }
 
