@@ -251,6 +251,23 @@ test "a walk can't be changed after its expiry, even before it's cleared away" {
   })
 }
 
+test "a miss can be taken back until the walk expires, and that doesn't put the expiry off" {
+  with_server(() => {
+    cole = request_graves(["ada", "ben"])
+    _ = enroll("visitor", "vic")
+    expect send("vic", "WALK north 1800 any").starts_with("OK 7\n")
+    expect send("vic", "MISSING ada\nMISSING ben") == "OK 1 clear\nOK 0 clear"
+
+    move_clock(89m)
+    expect send("vic", "UNDO ada") == "OK 1 clear"
+    move_clock(2m)
+    expect send("vic", "UNDO ben") == "ERR no_walk"
+    wait(1m)
+    expect statuses(cole) == ["waiting", "waiting"]
+    expect send("staff", "MISSED") == "OK 1\nben vic"
+  })
+}
+
 test "a walk that's replanned expires an hour after its new time is up, sooner or later" {
   with_server(() => {
     cole = request_graves(["ada"])
@@ -336,6 +353,21 @@ test "REPLAN counts among those 20" {
     expect send("vic", "WALK north 1800 any").starts_with("OK 4\n")
     for _ in 0..19 { expect send("vic", "REPLAN chapel 1") == "ERR late 60" }
     expect send("vic", "REPLAN chapel 900\nWALK north 900 any") == "ERR busy\nERR busy"
+  })
+}
+
+test "UNDO doesn't count among those 20" {
+  with_server(() => {
+    _ = request_graves(["ada"])
+    _ = enroll("visitor", "vic")
+    expect send("vic", "WALK north 1800 any").starts_with("OK 4\n")
+    for _ in 0..30 {
+      expect send("vic", "MISSING ada\nUNDO ada") == "OK 0 clear\nOK 1 clear"
+    }
+
+    for _ in 0..19 { expect send("vic", "WALK north 1800 any") == "ERR walking" }
+    expect send("vic", "MISSING ada\nWALK north 1800 any\nUNDO ada")
+      == "OK 0 clear\nERR busy\nOK 1 clear"
   })
 }
 
@@ -868,6 +900,50 @@ test "a stop that's handed back while others ask for a walk goes to one of them 
   })
 }
 
+// Vic has missed Ada's grave, which Cole is waiting for. Returns Cole's token, and Vic's.
+fn miss_ada() -> (Text, Text) {
+  cole = request_graves(["ada"])
+  vic = enroll("visitor", "vic")
+  expect send("vic", "WALK north 220 any").starts_with("OK 4\n")
+  expect send("vic", "MISSING ada") == "OK 0 clear"
+  (cole, vic)
+}
+
+test "when UNDO races with another visitor's WALK, exactly one of them gets the stop" {
+  with_server(() => {
+    _ = miss_ada()
+    _ = enroll("visitor", "wes")
+
+    (undone, walked) = simulate(only: [], () => {
+      tasks.all(() => send("vic", "UNDO ada"), () => send("wes", "WALK north 220 any"))
+    })
+
+    missed = send("staff", "MISSED")
+    if walked == "ERR nothing" {
+      expect undone == "OK 1 clear" and missed == "OK 0"
+    } else {
+      expect walked.contains("\nstop ada ")
+      expect undone == "ERR on_walk" and missed == "OK 1\nada vic"
+    }
+  })
+}
+
+test "when UNDO races with an answer from staff, exactly one of them counts" {
+  with_server(() => {
+    (cole, _) = miss_ada()
+
+    replies = simulate(only: [], () => {
+      tasks.all(() => send("vic", "UNDO ada"), () => send("staff", "DECLINE ada Gone"))
+    })
+
+    if statuses(cole) == ["declined Gone"] {
+      expect replies == ("ERR no_miss", "OK 1")
+    } else {
+      expect replies == ("OK 1 clear", "ERR on_walk") and statuses(cole) == ["on_walk"]
+    }
+  })
+}
+
 test "reports that race with CLOSE are never left on the closed path" {
   with_server(() => {
     _ = request_graves([])
@@ -965,6 +1041,22 @@ test "whatever fails, a stop leaves the directions exactly when it's back in the
   })
 }
 
+test "whatever fails, a stop is reopened exactly when its miss is withdrawn" {
+  with_server(() => {
+    (cole, vic) = miss_ada()
+
+    reply = simulate(() => send("vic", "UNDO ada"))
+    if not reply.starts_with("OK") { wait(10s) }
+
+    was_saved = statuses(cole) == ["on_walk"]
+    expect was_saved or not reply.starts_with("OK")
+    log_in("staff again", staff_token)
+    expect send("staff again", "MISSED") == if was_saved { "OK 0" } else { "OK 1\nada vic" }
+    log_in("retry", vic)
+    expect send("retry", "UNDO ada") == if was_saved { "ERR no_miss" } else { "OK 1 clear" }
+  })
+}
+
 test "a request that can't be saved isn't confirmed, and reads go on" {
   with_server(() => {
     cole = request_graves(["ada"])
@@ -1031,5 +1123,14 @@ test "an earlier server's misses still open" {
     directions = send("wes", "ROUTE")  // Dot's grave was moved after it was confirmed.
     expect directions.contains("walk north 700 ") and directions.contains("stop dot 50 confirmed ")
     expect send("wes", "WALK north 1800 any") == "ERR nothing"
+  })
+}
+
+test "a miss that an earlier server saved can be taken back" {
+  with_old_data(old_stopped, () => {
+    log_in("wes", "4581418fb99be507e7b4af054bf72262")
+    expect send("wes", "UNDO cy") == "ERR with_staff"
+    expect send("wes", "UNDO dot") == "OK 1 blocked"  // Its grave has been moved.
+    expect send("staff", "MISSED") == "OK 0"
   })
 }

@@ -142,6 +142,9 @@ def check_corrections(visitor, missed):
     """The visitor's walk has thousands of legs, and stays clear."""
     summary, *legs = visitor.listing("ROUTE")
     assert timed("MISSING", lambda: visitor.send(f"MISSING {missed}")) == "OK 98 clear"
+    assert timed("UNDO", lambda: visitor.send(f"UNDO {missed}")) == "OK 99 clear"
+    assert visitor.listing("ROUTE") == [summary, *legs]
+    assert visitor.send(f"MISSING {missed}") == "OK 98 clear"
     path = next(leg[1] for leg in legs if leg[0] == "go")
     place = int(path[1:])
     as_staff([f"GRAVE {missed} p1 86400 Moved"])
