@@ -194,9 +194,9 @@ pub fn run(edit state: State, caller: Caller, command: Command, now: Moment) -> 
       and if succeeds { promises.finishes_stop(old state, state, caller.name, grave) }
   }
 
-  // A visitor who confirms or skips a stop is told "clear" exactly when ROUTE would now answer
-  // them.
-  claim if succeeds and command is :photographed(..) | :missing(_) | :skip(_) {
+  // A visitor who confirms, reopens or skips a stop is told "clear" exactly when ROUTE would now
+  // answer them.
+  claim if succeeds and command is :photographed(..) | :missing(_) | :undo(_) | :skip(_) {
     state.walks.by_visitor.row(caller.name) is some(after)
       and if after.keeps_promises(state.cemetery, state.reports.of(caller.name)) {
         result == "OK {after.unfinished.size} clear"
@@ -330,6 +330,40 @@ pub fn run(edit state: State, caller: Caller, command: Command, now: Moment) -> 
         and (old state).is_valid() {
       caller.role is :staff
     }
+  }
+
+  // ## Taking back a miss
+
+  // UNDO is refused for these reasons, in this order, and otherwise reopens that stop.
+  claim if command is :undo(grave) {
+    if caller.role is not :visitor {
+      fails :denied
+    } else if not promises.is_walking(old state, caller.name, now) {
+      fails :no_walk
+    } else if not promises.is_in_directions(old state, caller.name, grave) {
+      fails :no_stop
+    } else if not promises.has_missed(old state, caller.name, grave) {
+      fails :no_miss
+    } else if promises.is_with_staff(old state, grave) {
+      fails :with_staff
+    } else if any visitor: Name { (old state.walks).has_stop(visitor, grave) } {
+      fails :on_walk
+    } else {
+      succeeds and promises.reopens_stop(old state, state, caller.name, grave)
+    }
+  }
+
+  // The visitor's miss no longer counts, and nobody else's is taken back.
+  claim if succeeds and command is :undo(grave) {
+    not promises.has_missed(state, caller.name, grave) and every other: Name {
+      other == caller.name
+        or promises.has_missed(state, other, grave) == promises.has_missed(old state, other, grave)
+    }
+  }
+
+  // Only the walks and the misses change, so no answer does, nor a request's place in the queue.
+  claim if command is :undo(_) {
+    identical(state, State { ..old state, walks: state.walks, misses: state.misses })
   }
 
   // ## The command itself

@@ -253,10 +253,40 @@ pub spec fn records_miss(before: State, after: State, visitor: Name, grave: Name
   }
 }
 
+pub spec fn has_missed(state: State, visitor: Name, grave: Name) -> Bool {
+  match state.misses.by_grave.row(grave) {
+    none => false
+    some(:once(by)) => by == visitor
+    some(:referred(first, second)) => first == visitor or second == visitor
+  }
+}
+
 // Whether the command is one that clears the grave's misses.
 pub spec fn settles(command: Command, grave: Name) -> Bool {
   match command {
     :photographed(name, _) | :answer(name, _) | :requeue(name) => name == grave
     else => false
   }
+}
+
+// ## Taking back a miss
+
+pub spec fn is_walking(state: State, visitor: Name, now: Moment) -> Bool {
+  state.walks.by_visitor.row(visitor) is some(walk) and now < walk.expires
+}
+
+pub spec fn is_in_directions(state: State, visitor: Name, grave: Name) -> Bool {
+  state.walks.by_visitor.row(visitor) is some(walk) and visits(walk.route.legs, grave)
+}
+
+// That stop is unfinished again. The route, its other stops and the expiry are as they were.
+pub spec fn reopens_stop(before: State, after: State, visitor: Name, grave: Name) -> Bool {
+  before.walks.by_visitor.row(visitor) is some(was)
+    and after.walks.by_visitor.row(visitor) is some(walk)
+    and walk.route == was.route
+    and walk.expires == was.expires
+    and every stop: Name {
+      walk.unfinished.has(stop)
+        == (visits(was.route.legs, stop) and (was.unfinished.has(stop) or stop == grave))
+    }
 }
