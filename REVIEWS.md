@@ -33,3 +33,29 @@ In a scratch copy, all 112 claims were still proved with these five slips put in
 - A family's answered requests count toward its 500.
 - `REPLAN` says `ERR late 999999` whenever it would have to use another gate.
 - The lines of directions show the saved times, and not today's.
+
+## 2027-01-07, a second review, at 707dc41
+**No bug found.** This one looked where the first didn't. It didn't go over what's called proved again.
+
+### What was tried, on the built server
+- 38 upgrades and restarts, through every sequence of the builds at 6d2fdb6, 3d27494 and 38a1407 to today's, with walks under way. Half had kills during startup. Every listing and route stayed the same. Going back to an older build either kept everything or was refused.
+- Ten kills and shutdowns in the middle of a rewrite of the log, under 30 writers, which lost no confirmed write. Also a shutdown with 39 `WALK`s waiting, and a data folder that was removed, moved, replaced or emptied while in use.
+- A server with its memory full, before and after a restart, and 512 connections that never read their listings.
+- 3,000 walks expiring together on the real clock, on upgraded data and with memory nearly full. All were gone within 3 seconds, and the queue was as before. Also 300 `REPLAN`s racing their walks' expiry.
+- 100,000 graves piped in on one connection that's then half closed, a bad line in the middle of a batch, CRLF, a byte at a time, an HTTP request, and 1,500 reset connections, which used up none of a token's 64.
+- Nearly every Unicode character in descriptions, across restarts, and pages of `REPORTS` after each of 1,364 names that begin with one another.
+- 5,688 `REPLAN`s, one after each leg of a walk, with exactly the time that was left. None dropped or moved a stop. On those 300 walks of seven stops, the order took 3% longer than the best on average, and 22% at worst.
+- Planning with the longest names and 100,000 wanted graves, all of which had to be tried. It took 0.3 seconds.
+
+### For the owner to decide
+These are in addition to the nine above. Each was seen, and none is counted as a bug, since an owner could have wanted it, or it's the server library's way. The worst are first.
+
+1. **A grave that everybody has to skip can hold up the queue.** ada has the oldest request and a funeral beside it. bo is in the other direction, and either fits in 600 seconds, but not both. After `SKIP ada`, vic's next `WALK north 600 any` goes only to ada again, and so does wes's. No listing shows staff that it's being skipped, and a false `MISSING` is a visitor's easy way past it.
+2. **Staff can't see that a visitor is cut off.** vic is at chapel on a step-free walk, and staff `CLOSE` the only ramp, which gets a plain `OK`. vic's `REPLAN chapel 9000` gets `ERR no_way`, and `WALKS` shows nothing wrong. If vic sends `END` to free the stops, `REPLAN` gets `ERR no_walk` even once the ramp has reopened.
+3. **Answered requests have no quota, and can't be removed, so memory can fill.** With `STET_MEMORY=128M`, that took 90,000 requests, answered with the longest links. `REQUEST`, `REPORT` and a `REPLAN` with longer directions then got `ERR down`. `CLOSE`, `REVOKE` and `ROUTE` still worked, and no restart failed. README.md doesn't say how much memory to allow.
+4. **A staff token can't be withdrawn without a restart, and `REVOKE` can seem to do it.** `REVOKE sam` gets `ERR no_account`. But if sam is enrolled as a visitor too, it gets `OK`, and sam's staff token still works.
+5. **A declined grave is searched for all over again.** vic and wes miss ada, and staff send `DECLINE ada The stone was removed`. Another family's request is then plain `waiting`, and vic is sent back there.
+6. **A revoked visitor's misses still count.** After vic's `MISSING ada` and `REVOKE vic`, wes's one miss sends ada to staff.
+7. **A visitor can't list their own reports.** With a forgotten `REPORT lane`, vic's `WALK` gets `ERR nothing`, while `PATHS` shows lane as open.
+8. **A few families can break others' listings on a small server.** With `STET_MEMORY=64M`, two families each sent `GRAVES` repeatedly on 64 connections, and read nothing. Staff's `GRAVES` then had its connection reset, though their writes worked. At 256M it took six families.
+9. **Replacing the data folder under a running server can lose the next few writes.** In one try, 93 got `OK` within 9 ms, and were only in the folder that had been moved away. Later ones got `ERR down`. On a server that had been idle for half a second, the very first did.
