@@ -62,6 +62,23 @@ test "a family can have 500 open requests" {
   expect requests.add("cole", "ada", Moment.epoch()) == RequestId(502)
 }
 
+// ## Recalling a photograph
+
+test "a photograph of the wrong stone can be recalled, and its request has its old place" {
+  var state = small_cemetery()
+  expect as_family(edit state, "cole", "REQUEST ada") == "OK 1"
+  expect as_family(edit state, "byrne", "REQUEST ben") == "OK 2"
+  queue = as_staff(edit state, "QUEUE")
+  expect as_visitor(edit state, "vic", "WALK north 220 any").contains("stop ada ")
+  expect as_visitor(edit state, "vic", "PHOTO ada https://x") == "OK 0 clear"
+
+  expect as_staff(edit state, "RECALL ada https://x") == "OK 1"
+  expect as_staff(edit state, "QUEUE") == queue
+  expect as_staff(edit state, "DELIVER ada https://x.test/ada") == "OK 1"
+  expect as_family(edit state, "cole", "REQUESTS")
+    == "OK 1\n1 cole ada {asked_at} photographed https://x.test/ada"
+}
+
 // ## What one family can learn of another's requests
 
 test "a page is filled with the family's own requests, however many others come between" {
