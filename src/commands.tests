@@ -7,6 +7,11 @@ const families: List<Name> = ["byrne", "cole"]
 const visitors: List<Name> = ["vic", "wes", "zoe"]
 const graves: List<Name> = ["ada", "ben", "cy", "dot"]
 
+// The visitors' links, the beginning of them all, and the reason that staff give.
+const links: List<Text> = [
+  "https://x.test/vic", "https://x.test/wes", "https://x.test/zoe", "https://x.test/", "Gone",
+]
+
 data Wish { id: Int, family: Name, grave: Name, answer: Text? = none }
 
 type Model {
@@ -51,9 +56,26 @@ fn Model.answer(edit self, grave: Name, answer: Str) {
 
 fn Model.forget_misses(edit self, grave: Name) { @misses.retain(((_, missed)) => missed != grave) }
 
+fn Model.is_waiting(self, family: Name, grave: Name) -> Bool {
+  @wishes.any(it => it.family == family and it.grave == grave and it.answer is none)
+}
+
+fn Model.recall(edit self, edit state: State, grave: Name, link: Str) {
+  var count = 0
+  for at in 0..@wishes.size {
+    if @wishes[at].grave == grave
+        and @wishes[at].answer == some("photographed {link}")
+        and not @is_waiting(@wishes[at].family, grave) {
+      @wishes[at].answer = none
+      count += 1
+    }
+  }
+
+  expect as_staff(edit state, "RECALL {grave} {link}") == "OK {count}"
+}
+
 fn Model.request(edit self, edit state: State, family: Name, grave: Name) {
-  is_open = @wishes.any(it => it.family == family and it.grave == grave and it.answer is none)
-  if not is_open {
+  if not @is_waiting(family, grave) {
     @last_id += 1
     @wishes.push(Wish { id: @last_id, family, grave })
   }
@@ -200,6 +222,7 @@ type Step =
   | report
   | end
   | decline
+  | recall
   | requeue
   | toggle_stairs
 
@@ -239,6 +262,7 @@ fn Model.take_step(edit self, edit state: State) {
       expect as_staff(edit state, "DECLINE {grave} Gone").starts_with("OK") == is_free
       if is_free { @answer(grave, "declined Gone") }
     }
+    :recall => @recall(edit state, grave, sim.one_of(links))
     :requeue => {
       expect as_staff(edit state, "REQUEUE {grave}") == "OK"
       @forget_misses(grave)
@@ -258,6 +282,14 @@ fn Model.expect_same_requests(self, edit state: State, family: Name) {
   })
 
   expect as_family(edit state, family, "REQUESTS").lines()[1..].join("\n") == expected.join("\n")
+}
+
+fn Model.expect_same_queue(self, edit state: State) {
+  expected = @wishes.filter(wish => wish.answer is none).map(wish => {
+    "\n{wish.id} {wish.family} {wish.grave} {Moment.epoch()} {@status(wish.grave)}"
+  })
+
+  expect as_staff(edit state, "QUEUE") == "OK {expected.size}{expected.join("")}"
 }
 
 fn Model.expect_same_misses(self, edit state: State) {
@@ -287,6 +319,7 @@ test "requests, walks, misses and reports agree with a plain model" {
     for _ in 0..150 {
       model.take_step(edit state)
       for family in families { model.expect_same_requests(edit state, family) }
+      model.expect_same_queue(edit state)
       model.expect_same_misses(edit state)
       model.expect_same_walks(edit state)
       model.expect_same_reports(edit state)
@@ -305,6 +338,7 @@ test "any bytes in a line are parsed or rejected" (rest: List<u8>) {
     "WALK a ",
     "REPLAN a ",
     "PHOTO a ",
+    "RECALL a ",
     "DECLINE a ",
   )
   _ = protocol.parse(concat([verb, rest])) catch _ { return }
