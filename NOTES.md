@@ -19,10 +19,12 @@
 12. My report never changes the map or blocks another's walk, and only staff can list it.
 13. A miss that I've taken back no longer counts against the grave, and I can never take back somebody else's.
 14. `UNDO` never changes an answer, or a request's place in the queue.
+15. Only staff's `RECALL` of that very link takes away my answer, and my request then has its old place in the queue.
 
 ## Other rules
 - Staff enroll every family and visitor. Nobody can sign up.
-- The server keeps a link to a photograph, and not the picture. An answer is final, and who sent it isn't recorded.
+- The server keeps a link to a photograph, and not the picture. An answer is final, unless staff `RECALL` its link, and who sent it isn't recorded.
+- `RECALL` doesn't remember the link. It can be sent as an answer again, and a request that was left with it is reopened only by a later `RECALL`.
 - A family may learn that somebody else asked for a grave, but never who.
 - A request is within reach if a trip to its grave alone, with the stop and the way back, fits the visitor's limit. One that's out of reach keeps its place, and holds up nobody.
 - A new walk's spare time goes first to the graves that are least out of the way to its oldest request, and among equals to the older. The order of the stops is good, but not always the quickest.

@@ -6,7 +6,7 @@ pub fn may_run(role: Role, command: Command) -> Bool {
   match command {
     :set_place(..) | :set_path(..) | :set_open(..) | :set_grave(..) => role is :staff
     :enroll(..) | :reissue(_) | :revoke(_) => role is :staff
-    :answer(..) | :requeue(_) => role is :staff
+    :answer(..) | :recall(..) | :requeue(_) => role is :staff
     :request(_) | :cancel(_) => role is :family
     :begin_walk(_) | :replan(..) | :end_walk => role is :visitor
     :photographed(..) | :missing(_) | :undo(_) | :skip(_) => role is :visitor

@@ -399,6 +399,10 @@ pub fn run(edit state: State, caller: Caller, command: Command, now: Moment) -> 
     }
     :cancel(id) => state.requests.cancel(caller.name, id)
     :answer(grave, answer) => return "OK {dispatch.answer_for_staff(edit state, grave, answer)}"
+    :recall(grave, link) => {
+      _ = state.cemetery.grave(grave)
+      return "OK {state.requests.recall(grave, link)}"
+    }
     :requeue(grave) => dispatch.requeue(edit state, grave)
     :begin_walk(outing) => {
       dispatch.begin_walk(edit state, caller.name, outing, now)

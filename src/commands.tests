@@ -56,8 +56,8 @@ fn Model.answer(edit self, grave: Name, answer: Str) {
 
 fn Model.forget_misses(edit self, grave: Name) { @misses.retain(((_, missed)) => missed != grave) }
 
-fn Model.is_waiting(self, family: Name, grave: Name) -> Bool {
-  @wishes.any(it => it.family == family and it.grave == grave and it.answer is none)
+fn Model.open_wish(self, family: Name, grave: Name) -> Wish? {
+  @wishes.first_where(it => it.family == family and it.grave == grave and it.answer is none)
 }
 
 fn Model.recall(edit self, edit state: State, grave: Name, link: Str) {
@@ -65,7 +65,7 @@ fn Model.recall(edit self, edit state: State, grave: Name, link: Str) {
   for at in 0..@wishes.size {
     if @wishes[at].grave == grave
         and @wishes[at].answer == some("photographed {link}")
-        and not @is_waiting(@wishes[at].family, grave) {
+        and @open_wish(@wishes[at].family, grave) is none {
       @wishes[at].answer = none
       count += 1
     }
@@ -75,12 +75,12 @@ fn Model.recall(edit self, edit state: State, grave: Name, link: Str) {
 }
 
 fn Model.request(edit self, edit state: State, family: Name, grave: Name) {
-  if not @is_waiting(family, grave) {
+  if @open_wish(family, grave) is none {
     @last_id += 1
     @wishes.push(Wish { id: @last_id, family, grave })
   }
 
-  id = @wishes.last_where(it => it.family == family and it.grave == grave)?.id else panic("no wish")
+  id = @open_wish(family, grave)?.id else panic("no wish")
   expect as_family(edit state, family, "REQUEST {grave}") == "OK {id}"
 }
 

@@ -88,6 +88,7 @@ fn lines_for(role: Role) -> List<Text> {
       "REVOKE eve",
       "DELIVER ada https://x.test/ada",
       "DECLINE ada No",
+      "RECALL ada https://x.test/ada",
       "REQUEUE ada",
       "QUEUE",
       "MISSED",
@@ -1097,6 +1098,13 @@ test "an earlier server's accounts, links and walks still open" {
       "stop ada 120 unfinished Ada Byrne",
       "go ramp north 200 level",
     ]
+  })
+}
+
+test "a link that an earlier server saved can be recalled, though it isn't https" {
+  with_old_data(old_killed, () => {
+    expect send("staff", "RECALL bo bo.jpg") == "OK 1"
+    expect statuses("9042ec8fef792172b7c713200a0bd604") == ["on_walk", "waiting"]
   })
 }
 

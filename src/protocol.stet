@@ -32,6 +32,7 @@ pub type Command =
   | request(grave: Name)
   | cancel(id: RequestId)
   | answer(grave: Name, answer: Answer)
+  | recall(grave: Name, link: Link)
   | requeue(grave: Name)
   | begin_walk(Outing)
   | replan(place: Name, limit: Seconds)
@@ -73,6 +74,7 @@ pub fn parse(line: [u8]) -> Message {
     "CANCEL" => :command(:cancel(only_id(args)))
     "DELIVER" => :command(parse_deliver(args))
     "DECLINE" => :command(parse_decline(args))
+    "RECALL" => :command(parse_recall(args))
     "REQUEUE" => :command(:requeue(only_name(args)))
     "WALK" => :command(parse_walk(args))
     "REPLAN" => :command(parse_replan(args))
@@ -138,6 +140,12 @@ fn parse_deliver(args: [Str]) -> Command {
 fn parse_decline(args: [Str]) -> Command {
   [grave, _, ..] = args else fail Rejection.args
   :answer(parse_name(grave), :declined(parse_description(args[1..])))
+}
+
+// An earlier server may have saved a link that doesn't begin https://.
+fn parse_recall(args: [Str]) -> Command {
+  [grave, link] = args else fail Rejection.args
+  :recall(parse_name(grave), Link.of(link) else fail Rejection.bad)
 }
 
 fn parse_walk(args: [Str]) -> Command {

@@ -10,7 +10,7 @@ const max_open_per_grave = 10_000  // One change has to answer them all.
 
 pub type Answer = photographed(Link) | declined(reason: Description)
 
-// A request is open until it has an answer.
+// A request is open while it has no answer.
 pub data Request { family: Name, grave: Name, asked_at: Moment, answer: Answer? = none }
 
 pub data RequestIndexes {
@@ -19,6 +19,7 @@ pub data RequestIndexes {
   open_by_family: store.Index<Name>,
   open_by_grave: store.Index<Name>,
   open_by_both: store.Index<(Name, Name)>,
+  photographed_by_grave: store.Index<Name>,
 }
 
 pub RequestIndexes is store.Indexes<RequestId, Request> {
@@ -30,6 +31,8 @@ pub RequestIndexes is store.Indexes<RequestId, Request> {
       @open_by_grave.add(request.grave)
       @open_by_both.add_unique((request.family, request.grave))
     }
+
+    if request.answer is some(:photographed(_)) { @photographed_by_grave.add(request.grave) }
   }
 }
 
@@ -132,15 +135,22 @@ pub fn Requests.wanted_graves(self) -> List<Name> {
   graves.keys()
 }
 
+fn Requests.open_id(self, family: Name, grave: Name) -> RequestId? {
+  (id, _) = try @by_id.find(it => it.open_by_both, (family, grave))
+  id
+}
+
+// Whether the quotas allow one more open request.
+fn Requests.has_room_for(self, family: Name, grave: Name) -> Bool {
+  @by_id.count_by(it => it.is_open, "open") < max_open
+    and @by_id.count_by(it => it.open_by_family, family) < max_open_per_family
+    and @by_id.count_by(it => it.open_by_grave, grave) < max_open_per_grave
+}
+
 // If the family is already waiting for this grave, returns that request, so it's safe to repeat.
 pub fn Requests.add(edit self, family: Name, grave: Name, now: Moment) -> RequestId {
-  if @by_id.find(it => it.open_by_both, (family, grave)) is some((id, _)) { return id }
-
-  if @by_id.count_by(it => it.is_open, "open") >= max_open
-      or @by_id.count_by(it => it.open_by_family, family) >= max_open_per_family
-      or @by_id.count_by(it => it.open_by_grave, grave) >= max_open_per_grave {
-    fail Rejection.full
-  }
+  if @open_id(family, grave) is some(id) { return id }
+  if not @has_room_for(family, grave) { fail Rejection.full }
 
   @last_id = RequestId(Int(@last_id) + 1)
   @by_id.insert(@last_id, Request { family, grave, asked_at: now })
@@ -186,4 +196,21 @@ spec fn answered_if_waiting(row: Request?, grave: Name, answer: Answer) -> Reque
   } else {
     request
   }
+}
+
+// Reopens the requests for a grave that were answered with this link, oldest first, and returns how
+// many. One stays answered if its family is waiting for the grave by then, or there's no room.
+pub fn Requests.recall(edit self, grave: Name, link: Link) -> Size {
+  var count = 0
+  for id in @by_id.all_with_key(it => it.photographed_by_grave, grave).keys() {
+    request = @by_id.get(id) else panic("an index has only stored requests")
+    if request.answer == some(:photographed(link))
+        and @open_id(request.family, grave) is none
+        and @has_room_for(request.family, grave) {
+      @by_id.put(id, Request { ..request, answer: none })
+      count += 1
+    }
+  }
+
+  count
 }

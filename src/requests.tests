@@ -34,7 +34,7 @@ test "only its family can cancel a request, and its id isn't used again" {
   expect as_family(edit state, "cole", "REQUEST ben") == "OK 2"
 }
 
-test "staff can answer everyone who is waiting for a grave, and an answer is final" {
+test "staff can answer everyone who is waiting for a grave, and an earlier answer stays" {
   var state = small_cemetery()
   expect as_family(edit state, "cole", "REQUEST dot") == "OK 1"
   expect as_family(edit state, "byrne", "REQUEST dot") == "OK 2"
@@ -77,6 +77,71 @@ test "a photograph of the wrong stone can be recalled, and its request has its o
   expect as_staff(edit state, "DELIVER ada https://x.test/ada") == "OK 1"
   expect as_family(edit state, "cole", "REQUESTS")
     == "OK 1\n1 cole ada {asked_at} photographed https://x.test/ada"
+}
+
+test "RECALL takes away only that very link, from that grave" {
+  var state = small_cemetery()
+  for answer in ["DELIVER ada https://x", "DECLINE ada https://y", "DELIVER ben https://y"] {
+    grave = answer.words().list()[1]
+    expect as_family(edit state, "cole", "REQUEST {grave}").starts_with("OK ")
+    expect as_staff(edit state, answer) == "OK 1"
+  }
+
+  before = as_family(edit state, "cole", "REQUESTS")
+  for (line, reply) in [
+    ("RECALL ada", "ERR args"),
+    ("RECALL ada https://x https://x", "ERR args"),
+    ("RECALL Ada https://x", "ERR bad"),
+    ("RECALL ada {"x".repeat(1_001)}", "ERR bad"),
+    ("RECALL eli https://x", "ERR no_grave"),
+    ("RECALL ada https://y", "OK 0"),
+    ("RECALL ada https://X", "OK 0"),
+    ("RECALL ada https://x/", "OK 0"),
+    ("RECALL ada https://", "OK 0"),
+    ("RECALL ben https://x", "OK 0"),
+  ] {
+    expect as_staff(edit state, line) == reply
+  }
+
+  expect as_family(edit state, "cole", "REQUESTS") == before
+}
+
+fn deliver_ada(edit requests: Requests, families: [Name]) {
+  for family in families { _ = requests.add(family, "ada", Moment.epoch()) }
+  expect requests.answer_all("ada", :photographed("x")) == families.size
+}
+
+fn waiting_for_ada(requests: Requests) -> List<Int> {
+  requests.by_id.all_with_key(it => it.open_by_grave, "ada").keys().map(id => Int(id))
+}
+
+test "a family that got the same link twice has just its older request reopened" {
+  var requests = Requests.new()
+  for _ in 0..2 { deliver_ada(edit requests, ["cole"]) }
+  expect requests.recall("ada", "x") == 1
+  expect requests.recall("ada", "x") == 0
+  expect waiting_for_ada(requests) == [1]
+  expect requests.add("cole", "ada", Moment.epoch()) == RequestId(1)
+}
+
+test "a family that's at its quota keeps its link until it has room, and holds up nobody" {
+  var requests = Requests.new()
+  deliver_ada(edit requests, ["cole", "byrne"])
+  for number in 0..500 { _ = requests.add("cole", "g{number}", Moment.epoch()) }
+  expect requests.recall("ada", "x") == 1
+  expect waiting_for_ada(requests) == [2]
+
+  requests.cancel("cole", RequestId(3))
+  expect requests.recall("ada", "x") == 1
+  expect waiting_for_ada(requests) == [1, 2]
+}
+
+test "the last of a grave's quota goes to the oldest request" {
+  var requests = Requests.new()
+  deliver_ada(edit requests, ["cole", "byrne"])
+  for number in 0..9_999 { _ = requests.add("f{number}", "ada", Moment.epoch()) }
+  expect requests.recall("ada", "x") == 1
+  expect waiting_for_ada(requests)[..2] == [1, 3]
 }
 
 // ## What one family can learn of another's requests

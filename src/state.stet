@@ -5,7 +5,7 @@ import ./accounts { Accounts }
 import ./cemetery { Cemetery }
 import ./misses { Misses }
 import ./reports { Reports }
-import ./requests { Requests }
+import ./requests { Request, Requests }
 import ./values { Name }
 import ./walks { Walks }
 
@@ -44,9 +44,19 @@ pub State is saved_state.Stored {
   fn rules(before: State, after: State, edit tx: saved_state.Tx) {
     requests = after.requests.by_id
 
-    answers_are_final =
-      requests.all_old_rows(before.requests.by_id, request => request.answer is none)
-    kept_answers = tx.keeps_rule("an answer is never changed or removed", answers_are_final)
+    answers_are_kept = requests.all_changes(before.requests.by_id, (_, earlier, request) => {
+      was = earlier else return true
+      match was.answer {
+        none => true
+        some(:photographed(_)) => request == some(Request { ..was, answer: none })
+        some(:declined(_)) => false
+      }
+    })
+
+    kept_answers = tx.keeps_rule(
+      "an answered request never changes, except that a photographed one may be reopened",
+      answers_are_kept,
+    )
     proved require kept_answers
 
     nobody_is_left_out = requests.all_changes(before.requests.by_id, (_, _, request) => {

@@ -4,13 +4,13 @@ import ./rejection { Rejection }
 import ./values { RequestId }
 
 // Returns whether the rules allow this edit. It starts from a State in which Ada's grave is on
-// Vic's walk, and Dot's has been declined.
-fn is_allowed(make_edit: fn(edit State) fails Rejection) -> Bool {
+// Vic's walk, and Dot's has this answer.
+fn is_allowed(make_edit: fn(edit State) fails Rejection, answer: Str = "DECLINE dot No") -> Bool {
   var before = small_cemetery()
   expect as_family(edit before, "byrne", "REQUEST ada") == "OK 1"
   expect as_family(edit before, "eyre", "REQUEST dot") == "OK 2"
   expect as_visitor(edit before, "vic", "WALK north 220 any").starts_with("OK ")
-  expect as_staff(edit before, "DECLINE dot No") == "OK 1"
+  expect as_staff(edit before, answer) == "OK 1"
 
   var after = copy before, tx = saved_state.fake_tx("", Moment.epoch())
   make_edit(edit after)
@@ -21,6 +21,21 @@ fn is_allowed(make_edit: fn(edit State) fails Rejection) -> Bool {
 test "an answer can't be removed" {
   expect is_allowed(state => state.requests.cancel("byrne", RequestId(1)))
   expect not is_allowed(state => { state.requests = Requests.new() })
+}
+
+fn is_allowed_with_recall(make_edit: fn(edit State) fails Rejection) -> Bool {
+  is_allowed(answer: "DELIVER dot https://x", make_edit: state => {
+    expect state.requests.recall("dot", "https://x") == 1
+    make_edit(edit state)
+  })
+}
+
+test "a photographed request can be reopened, but not replaced or removed in the same change" {
+  expect is_allowed_with_recall(_ => {})
+  expect not is_allowed_with_recall(state => state.requests.cancel("eyre", RequestId(2)))
+  expect not is_allowed_with_recall(state => {
+    _ = state.requests.answer_all("dot", :photographed("https://y"))
+  })
 }
 
 test "an answer can't leave a family waiting" {
