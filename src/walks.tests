@@ -29,6 +29,14 @@ test "moving a grave that was reported missing leaves the directions as they wer
   ]
 }
 
+test "a stop can't be confirmed at the place that its grave was moved from" {
+  var state = on_walk()
+  expect as_staff(edit state, "GRAVE ada pond 100 Ada Byrne") == "OK"
+  expect as_visitor(edit state, "vic", each("PHOTO ada https://x", "MISSING ada")) == "ERR moved"
+  expect as_family(edit state, "cole", "REQUESTS 1").ends_with(" on_walk")
+  expect as_staff(edit state, "MISSED") == "OK 0"
+}
+
 test "a second off a path comes off the directions, both ways" {
   var state = on_walk()
   expect as_staff(edit state, "PATH ramp north chapel 199 level") == "OK"
