@@ -194,6 +194,13 @@ pub fn run(edit state: State, caller: Caller, command: Command, now: Moment) -> 
       and if succeeds { promises.finishes_stop(old state, state, caller.name, grave) }
   }
 
+  // Whatever the command, a visitor gives a grave an answer or a miss only where it lies.
+  claim every grave: Name {
+    if succeeds and caller.role is :visitor and promises.is_answered_or_missed(old state, state, grave) {
+      promises.stops_at_its_place(old state, caller.name, grave)
+    }
+  }
+
   // A visitor who confirms, reopens or skips a stop is told "clear" exactly when ROUTE would now
   // answer them.
   claim if succeeds and command is :photographed(..) | :missing(_) | :undo(_) | :skip(_) {

@@ -124,6 +124,21 @@ pub spec fn returns_stops(before: State, after: State, visitor: Name) -> Bool {
 
 // ## Confirming a stop
 
+// The visitor's directions stop for the grave at the place where the map has it now.
+pub spec fn stops_at_its_place(state: State, visitor: Name, grave: Name) -> Bool {
+  state.walks.by_visitor.row(visitor) is some(walk)
+    and state.cemetery.graves.row(grave) is some(mapped)
+    and any leg in walk.route.legs { leg.action == :visit(grave) and leg.from == mapped.place }
+}
+
+// A request for the grave has been answered, or somebody has newly missed it.
+pub spec fn is_answered_or_missed(before: State, after: State, grave: Name) -> Bool {
+  (any id: RequestId {
+    before.requests.is_waiting(id, grave) and not after.requests.is_waiting(id, grave)
+  })
+    or any by: Name { has_missed(after, by, grave) and not has_missed(before, by, grave) }
+}
+
 // That stop is finished, and has the time that the map gives it now. The rest of the walk is as it
 // was.
 pub spec fn finishes_stop(before: State, after: State, visitor: Name, grave: Name) -> Bool {

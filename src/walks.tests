@@ -174,6 +174,11 @@ fn Model.finish(edit self, edit state: State, at: Size) {
     return
   }
 
+  if @plots[at].is_moved and not line.starts_with("SKIP") {
+    expect reply == "ERR moved"
+    return
+  }
+
   @plots[at].is_skipped = line.starts_with("SKIP")
   if not @plots[at].is_skipped { @plots[at].confirmed_at = @plots[at].seconds }
   @plots[at].is_missed = line.starts_with("MISSING")
