@@ -20,6 +20,7 @@
 13. A miss that I've taken back no longer counts against the grave, and I can never take back somebody else's.
 14. `UNDO` never changes an answer, or a request's place in the queue.
 15. Only staff's `RECALL` of that very link takes away my answer, and my request then has its old place in the queue.
+16. I can't confirm a stop while its grave isn't where my directions stop for it.
 
 ## Other rules
 - Staff enroll every family and visitor. Nobody can sign up.
@@ -38,8 +39,8 @@
 - `UNDO` makes a missed stop unfinished again, in its old position, and leaves the paths, the limit and the expiry as they were. The stop then counts at today's place and time, even if that blocks the walk. It works on a blocked walk, after the last stop and after the grave's requests have been canceled, and isn't among the 20 `WALK`s a minute.
 - A stop is confirmed once, unless `UNDO` reopens it. Stops are confirmed in any order, and not after they have left the directions, or their walk has ended or expired. An expired walk is removed within seconds, or once the server can save again. Until then it keeps its stops, and `ROUTE` and `WALKS` list it.
 - A visitor isn't sent back to a grave that they couldn't find, unless they've taken that miss back. Its misses are forgotten when it's photographed, answered or requeued, but not when its place is corrected or its requests are canceled.
-- A walk's paths and unfinished stops count at today's times. Until a `REPLAN` or its `UNDO`, a confirmed stop keeps its place in the directions, and the time that its grave had when it was confirmed, even if the grave had been moved by then, or that time puts the walk over its limit. Its description is today's. A stop that was confirmed before the server saved such times keeps its planned one.
-- A walk is blocked while those times add up to more than its limit, its gate is shut, one of its paths is closed, moved or reported by its visitor (even one that's been walked), it's step-free and has steps, or an unfinished stop has moved. Its stops can still be confirmed or skipped, its expiry stays the same, and no detour is planned until the visitor sends `REPLAN`.
+- A walk's paths and unfinished stops count at today's times. Until a `REPLAN` or its `UNDO`, a confirmed stop keeps its place in the directions, and the time that its grave had when it was confirmed, even if that time puts the walk over its limit. Its description is today's. A stop that was confirmed before the server saved such times keeps its planned one.
+- A walk is blocked while those times add up to more than its limit, its gate is shut, one of its paths is closed, moved or reported by its visitor (even one that's been walked), it's step-free and has steps, or an unfinished stop has moved. Its stops can still be skipped, and confirmed unless they've moved, its expiry stays the same, and no detour is planned until the visitor sends `REPLAN`.
 - A report lasts until its visitor sends `RETRACT`, or staff send `CLOSE` or `OPEN` for its path. It outlasts a walk, a correction to the path and `REVOKE`. Repeating a report or reporting a closed path saves nothing, and gets `OK` even at the quota.
 - Staff can answer any grave that isn't an unfinished stop on a walk. Revoking a visitor ends their walk. A revoked family's requests stay in the queue.
 - A connection whose token has been revoked or replaced is closed at its next line, whatever that is. `REISSUE` also lets a revoked account back in.

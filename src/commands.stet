@@ -185,18 +185,25 @@ pub fn run(edit state: State, caller: Caller, command: Command, now: Moment) -> 
     }
   }
 
-  // A stop can be confirmed by its own visitor until their walk expires, and by nobody else.
+  // A stop can be confirmed by its own visitor until their walk expires, and by nobody else. If its
+  // grave has moved, they're told so, unless they'd be refused anyway.
   claim if command is :photographed(grave, _) | :missing(grave) {
-    succeeds
-        == (has_stop(old state, caller, grave)
-          and (old state.walks.by_visitor).row(caller.name) is some(walk)
-          and now < walk.expires)
-      and if succeeds { promises.finishes_stop(old state, state, caller.name, grave) }
+    is_theirs =
+      has_stop(old state, caller, grave) and promises.is_walking(old state, caller.name, now)
+    if not is_theirs {
+      fails and not fails :moved
+    } else if not promises.stops_at_its_place(old state, caller.name, grave) {
+      fails :moved
+    } else {
+      succeeds and promises.finishes_stop(old state, state, caller.name, grave)
+    }
   }
 
   // Whatever the command, a visitor gives a grave an answer or a miss only where it lies.
   claim every grave: Name {
-    if succeeds and caller.role is :visitor and promises.is_answered_or_missed(old state, state, grave) {
+    if succeeds
+        and caller.role is :visitor
+        and promises.is_answered_or_missed(old state, state, grave) {
       promises.stops_at_its_place(old state, caller.name, grave)
     }
   }

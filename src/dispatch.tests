@@ -177,7 +177,6 @@ test "a visitor is warned of every change that spoils their route, and of no oth
     ("PATH ramp north chapel 201 level", "clear"),
     ("PATH ramp north chapel 199 level", "clear"),
     ("GRAVE ada chapel 200 Ada Byrne", "clear"),
-    ("GRAVE ada pond 100 Ada Byrne", "clear"),  // It's no longer unfinished when the reply is made.
     ("PATH ramp chapel north 200 level", "clear"),
     ("GRAVE ada chapel 100 Ada Byrne, under the yew", "clear"),
   )

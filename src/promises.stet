@@ -136,7 +136,9 @@ pub spec fn is_answered_or_missed(before: State, after: State, grave: Name) -> B
   (any id: RequestId {
     before.requests.is_waiting(id, grave) and not after.requests.is_waiting(id, grave)
   })
-    or any by: Name { has_missed(after, by, grave) and not has_missed(before, by, grave) }
+    or any by: Name {
+      has_missed(after, by, grave) and not has_missed(before, by, grave)
+    }
 }
 
 // That stop is finished, and has the time that the map gives it now. The rest of the walk is as it

@@ -16,6 +16,7 @@ pub type Rejection =
   | no_walk     // The visitor isn't on a walk.
   | no_stop     // The grave isn't a stop on the visitor's walk.
   | confirmed   // The stop has been confirmed already.
+  | moved       // The grave isn't at the place where the directions stop for it.
   | no_miss     // The visitor has no miss on record for that stop.
   | nothing     // No waiting grave is within the visitor's reach.
   | walking     // The visitor's current walk has unfinished stops.

@@ -71,9 +71,13 @@ pub fn Walks.confirm(edit self, cemetery: Cemetery, visitor: Name, grave: Name, 
   var walk = @unexpired(visitor, now)
   walk.remove_unfinished(grave)
 
-  seconds = cemetery.graves.get(grave)?.seconds else panic("a grave is never removed from the map")
+  mapped = cemetery.graves.get(grave) else panic("a grave is never removed from the map")
+  if not walk.route.legs.any(leg => leg.action == :visit(grave) and leg.from == mapped.place) {
+    fail Rejection.moved
+  }
+
   for edit leg in walk.route.legs {
-    if leg.action is :visit(name) and name == grave { leg.seconds = seconds }
+    if leg.action is :visit(name) and name == grave { leg.seconds = mapped.seconds }
   }
 
   @by_visitor.put(visitor, walk)

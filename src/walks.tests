@@ -37,6 +37,20 @@ test "a stop can't be confirmed at the place that its grave was moved from" {
   expect as_staff(edit state, "MISSED") == "OK 0"
 }
 
+test "a moved stop can be confirmed once it's moved back, or a REPLAN has kept it" {
+  var state = on_walk()
+  expect as_staff(edit state, "GRAVE ada pond 100 Ada Byrne") == "OK"
+  expect as_visitor(edit state, "vic", "PHOTO ada ada.jpg") == "ERR bad"
+  expect as_visitor(edit state, "vic", "MISSING ben") == "OK 1 blocked"
+  if each(true, false) {
+    expect as_staff(edit state, "GRAVE ada chapel 100 Ada Byrne") == "OK"
+  } else {
+    expect as_visitor(edit state, "vic", "REPLAN chapel 900").contains("\nstop ada ")
+  }
+
+  expect as_visitor(edit state, "vic", each("PHOTO ada https://x", "MISSING ada")) == "OK 0 clear"
+}
+
 test "a second off a path comes off the directions, both ways" {
   var state = on_walk()
   expect as_staff(edit state, "PATH ramp north chapel 199 level") == "OK"
