@@ -219,6 +219,13 @@ test "a skipped stop keeps its place in the queue, and anyone may be sent there 
   expect stops_for(edit state, each("vic", "wes"), 820) == "ben"
 }
 
+test "a visitor isn't sent straight back to a grave that they skipped" {
+  var state = with_requests([("cole", "ben"), ("cole", "ada")])
+  expect stops_for(edit state, "vic", 820) == "ben"
+  expect as_visitor(edit state, "vic", "SKIP ben") == "OK 0 clear"
+  expect stops_for(edit state, "vic", each(820, 3_600)) == "ada"
+}
+
 test "only an unfinished stop can be skipped, and then it can't be confirmed" {
   var state = with_requests([("cole", "ben"), ("cole", "ada")])
   expect stops_for(edit state, "vic", 1_800) == "ada ben"
