@@ -19,6 +19,7 @@ type Model {
   last_id: Int = 0,
   stops: List<(Name, Name)> = [],   // a visitor, and a grave that they've yet to confirm
   misses: List<(Name, Name)> = [],  // a visitor, and a grave that they couldn't find
+  skips: List<(Name, Name)> = [],   // a visitor, and a grave that they've skipped since their END
   limits: Map<Name, Int> = Map(),   // the time that each visitor gave for their current walk
   step_free: Map<Name, Bool> = Map(),
   directions: List<(Name, Name)> = [],  // every visitor's stops in order, confirmed or not
@@ -102,6 +103,7 @@ fn Model.walk(edit self, edit state: State, visitor: Name, limit: Int, is_step_f
     wish.answer is none
       and @status(wish.grave) == "waiting"
       and not @misses.has((visitor, wish.grave))
+      and not @skips.has((visitor, wish.grave))
       and @round_trip(visitor, wish.grave, is_step_free) is some(seconds)
       and seconds <= limit
   })
@@ -188,6 +190,7 @@ fn Model.skip(edit self, edit state: State, visitor: Name, grave: Name) {
   expect as_visitor(edit state, visitor, "SKIP {grave}").starts_with("OK") == (found is not none)
   _ = @stops.remove(found else return)
   @directions.retain(stop => stop != (visitor, grave))
+  @skips.push((visitor, grave))
 }
 
 fn Model.undo_refusal(self, visitor: Name, grave: Name) -> Text? {
@@ -255,6 +258,7 @@ fn Model.take_step(edit self, edit state: State) {
       count = @stops.count(((holder, _)) => holder == visitor)
       expect as_visitor(edit state, visitor, "END") == "OK {count}"
       @stops.retain(((holder, _)) => holder != visitor)
+      @skips.retain(((holder, _)) => holder != visitor)
       @limits.retain((holder, _) => holder != visitor)
     }
     :decline => {
