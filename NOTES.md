@@ -7,7 +7,7 @@
 ## Rules that must always hold
 1. The directions that I'm shown, with their stops and the way back to my gate, fit the time that I gave.
 2. I'm never sent along a path that's closed or that I've reported, or over steps if I asked for a step-free route.
-3. The walk that `WALK` gives me includes the oldest request that I could reach in my time. `REPLAN` never adds a grave.
+3. The walk that `WALK` gives me includes the oldest request that I could reach in my time, leaving out the graves that I've skipped. `REPLAN` never adds a grave.
 4. A grave is visited once for all the families who asked: it's on one walk at a time, once, and one photograph answers them all.
 5. My request is never lost. Until it's answered or I cancel it, it keeps its place in the queue, even if a walk is left unfinished or the server crashes.
 6. A grave goes to staff when two different visitors can't find it, and no sooner. Nobody else is sent there until staff have dealt with it.
@@ -21,6 +21,7 @@
 14. `UNDO` never changes an answer, or a request's place in the queue.
 15. Only staff's `RECALL` of that very link takes away my answer, and my request then has its old place in the queue.
 16. I can't confirm a stop while its grave isn't where my directions stop for it.
+17. My skip never keeps a grave from another visitor.
 
 ## Other rules
 - Staff enroll every family and visitor. Nobody can sign up.
@@ -35,7 +36,7 @@
 - `REPLAN` ends at the walk's gate, or if that's shut or cut off, at the one that's quickest to reach, with ties by name. That gate stays the walk's even if the first reopens. Steps count as cutting off a step-free walk.
 - `ERR late n` is about the gate that `REPLAN` would end at, even when another is near enough, since the walk's gate is where the visitor left their car. n is the true number, even over 86,400.
 - `REPLAN` drops the unfinished stops that nobody is waiting for. It keeps the rest if they all fit in their present order, by the quickest ways. Otherwise it tries them oldest first, and puts each that fits where it adds the least time, the earliest among equals. Confirmed stops keep their answers and misses, and leave the directions.
-- `SKIP` leaves the paths and the expiry as they were. Anyone may be sent to a stop that was handed back, even the same visitor.
+- `SKIP` leaves the paths and the expiry as they were. A skip is of the grave, so it outlasts a correction, a `REQUEUE`, an answer and a new request. It ends at the moment that the visitor's walk expires, even if that walk hasn't been removed. A skip from before the server saved them doesn't count.
 - `UNDO` makes a missed stop unfinished again, in its old position, and leaves the paths, the limit and the expiry as they were. The stop then counts at today's place and time, even if that blocks the walk. It works on a blocked walk, after the last stop and after the grave's requests have been canceled, and isn't among the 20 `WALK`s a minute.
 - A stop is confirmed once, unless `UNDO` reopens it. Stops are confirmed in any order, and not after they have left the directions, or their walk has ended or expired. An expired walk is removed within seconds, or once the server can save again. Until then it keeps its stops, and `ROUTE` and `WALKS` list it.
 - A visitor isn't sent back to a grave that they couldn't find, unless they've taken that miss back. Its misses are forgotten when it's photographed, answered or requeued, but not when its place is corrected or its requests are canceled.

@@ -29,14 +29,14 @@ pub fn begin_walk(edit state: State, visitor: Name, outing: Outing, now: Moment)
   if state.cemetery.places.get(outing.gate) is not some(:gate) { fail Rejection.no_gate }
   if state.walks.has_unfinished_stops(visitor) { fail Rejection.walking }
 
-  queue = graves_for(state, visitor)
+  queue = graves_for(state, visitor, now)
   route = planner.plan(state.cemetery, state.reports.of(visitor), outing, queue)
     else fail Rejection.nothing
   state.walks.begin(visitor, route, now)
 }
 
 // Each grave that this visitor could be sent to, in the order of its oldest request.
-fn graves_for(state: State, visitor: Name) -> List<Name> {
+fn graves_for(state: State, visitor: Name, now: Moment) -> List<Name> {
   claim every grave: Name {
     result.has(grave)
       == (promises.is_wanted(state, grave) and promises.is_free_for(state, visitor, grave))
@@ -44,8 +44,12 @@ fn graves_for(state: State, visitor: Name) -> List<Name> {
 
   claim state.requests.is_oldest_first(result)
 
-  state.requests.wanted_graves()
-    .filter(grave => not state.walks.has_stop_at(grave) and state.misses.may_send(visitor, grave))
+  skipped = Set.of(state.walks.skipped_by(visitor, now))
+  state.requests.wanted_graves().filter(grave => {
+    not state.walks.has_stop_at(grave)
+      and state.misses.may_send(visitor, grave)
+      and not skipped.has(grave)
+  })
 }
 
 // Replaces the visitor's walk with one from where they stand. The stops that it leaves out go back

@@ -210,13 +210,13 @@ test "a skipped stop leaves the directions, and its paths stay" {
   ]
 }
 
-test "a skipped stop keeps its place in the queue, and anyone may be sent there again" {
+test "a skipped stop keeps its place in the queue, and anyone else is sent there as before" {
   var state = with_requests([("cole", "ben"), ("cole", "ada")])
   expect stops_for(edit state, "vic", 820) == "ben"
   expect as_visitor(edit state, "vic", "SKIP ben") == "OK 0 clear"
   expect statuses(edit state, "cole") == ["waiting", "waiting"]
   expect as_staff(edit state, "MISSED") == "OK 0"
-  expect stops_for(edit state, each("vic", "wes"), 820) == "ben"
+  expect stops_for(edit state, "wes", 820) == "ben"
 }
 
 test "a visitor isn't sent straight back to a grave that they skipped" {
@@ -224,6 +224,60 @@ test "a visitor isn't sent straight back to a grave that they skipped" {
   expect stops_for(edit state, "vic", 820) == "ben"
   expect as_visitor(edit state, "vic", "SKIP ben") == "OK 0 clear"
   expect stops_for(edit state, "vic", each(820, 3_600)) == "ada"
+}
+
+test "a skip outlasts new walks, and ends with END or REVOKE" {
+  var state = with_requests([("cole", "ben"), ("cole", "ada")])
+  expect as_staff(edit state, "ENROLL visitor vic").starts_with("OK ")
+  for grave in ["ben", "ada"] {
+    expect stops_for(edit state, "vic", 820) == grave
+    expect as_visitor(edit state, "vic", "SKIP {grave}") == "OK 0 clear"
+  }
+
+  expect replanned(edit state, "pond", 900) == ""
+  for line in ["REQUEUE ben", "REISSUE vic"] { expect as_staff(edit state, line).starts_with("OK") }
+  expect stops_for(edit state, "vic", 3_600) == "ERR nothing"
+
+  if each(true, false) {
+    expect as_visitor(edit state, "vic", "END") == "OK 0"
+  } else {
+    expect as_staff(edit state, "REVOKE vic") == "OK"
+  }
+
+  expect stops_for(edit state, "vic", 3_600) == "ada ben"
+}
+
+test "a skip ends when its walk expires, even if the walk hasn't been removed" {
+  var state = with_requests([("cole", "ben"), ("cole", "ada")])
+  expect stops_for(edit state, "vic", 820) == "ben"
+  expect as_visitor(edit state, "vic", "SKIP ben") == "OK 0 clear"
+
+  (early, stop, skip_count) = each((1ms, "ada", 1), (0ms, "ben", 0))
+  now = state.walks.of("vic").expires - early
+  begin_walk(edit state, "vic", Outing { gate: "north", limit: 820, is_step_free: false }, now)
+  expect state.walks.of("vic").unfinished.join(" ") == stop
+  expect state.walks.skipped_by("vic", now).size == skip_count
+}
+
+test "a stop that REPLAN drops isn't a skip" {
+  var state = with_requests([("cole", "ben")])
+  expect stops_for(edit state, "vic", 820) == "ben"
+  expect replanned(edit state, "north", 1) == ""
+  expect stops_for(edit state, "vic", 820) == "ben"
+}
+
+test "only a visitor's latest 100 skips count" {
+  var state = small_cemetery()
+  for number in 0..102 {
+    expect as_staff(edit state, "GRAVE g{number} north 1 Someone") == "OK"
+    expect as_family(edit state, "cole", "REQUEST g{number}") == "OK {number + 1}"
+  }
+
+  // The 101st skip frees the first grave, and skipping that again frees the second.
+  for number in List.filled_by(101, i => i) + [0, 1] {
+    expect stops_for(edit state, "vic", 1) == "g{number}"
+    expect as_visitor(edit state, "vic", "SKIP g{number}") == "OK 0 clear"
+  }
 }
 
 test "only an unfinished stop can be skipped, and then it can't be confirmed" {

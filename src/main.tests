@@ -286,6 +286,22 @@ test "a walk that's replanned expires an hour after its new time is up, sooner o
   })
 }
 
+test "a skip counts until the visitor's current walk expires, and not the one that it was on" {
+  with_server(() => {
+    _ = request_graves(["ada"])
+    _ = enroll("visitor", "vic")
+    expect send("vic", "WALK north 220 any\nSKIP ada").ends_with("\nOK 0 clear")
+    expect send("cole", "REQUEST cy") == "OK 2"
+    expect send("vic", "WALK north 7200 any\nMISSING cy").ends_with("\nOK 0 clear")
+
+    move_clock(179m)
+    wait(5s)
+    expect send("vic", "WALK north 220 any") == "ERR nothing"
+    wait(1m)
+    expect send("vic", "WALK north 220 any").contains("\nstop ada ")
+  })
+}
+
 test "staff see an expired walk for as long as it holds its stops" {
   with_server(() => {
     _ = request_graves(["ada"])

@@ -18,7 +18,7 @@ pub type Rejection =
   | confirmed   // The stop has been confirmed already.
   | moved       // The grave isn't at the place where the directions stop for it.
   | no_miss     // The visitor has no miss on record for that stop.
-  | nothing     // No waiting grave is within the visitor's reach.
+  | nothing     // No grave that the visitor may be sent to is within their reach.
   | walking     // The visitor's current walk has unfinished stops.
   | on_walk     // The grave is an unfinished stop on a walk.
   | with_staff  // Two visitors couldn't find the grave, and staff have yet to deal with it.

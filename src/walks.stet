@@ -9,9 +9,13 @@ import ./values { Name }
 // Leaves time to get to the gate, to dawdle, and to find a signal.
 const grace = 1h
 
+const max_skips = 100
+
 // The route has the times that it was planned with, except that a stop has the one that it had when
-// it was last confirmed. `unfinished` is in walking order.
-pub data Walk { route: Route, unfinished: List<Name>, expires: Moment }
+// it was last confirmed. `unfinished` is in walking order. `skipped` has the visitor's latest
+// skips, oldest first. Each of their walks passes those on to the next, and removing a walk forgets
+// them.
+pub data Walk { route: Route, unfinished: List<Name>, expires: Moment, skipped: List<Name> = [] }
 
 pub data WalkIndexes { unfinished: store.Index<Name>, expires: store.Due }
 
@@ -60,10 +64,16 @@ pub fn Walks.has_unfinished_stops(self, visitor: Name) -> Bool {
   @by_visitor.get(visitor) is some(walk) and not walk.unfinished.is_empty()
 }
 
+// The visitor's skips that still count, even if the job has yet to remove their expired walk.
+pub fn Walks.skipped_by(self, visitor: Name, now: Moment) -> List<Name> {
+  if @by_visitor.get(visitor) is some(walk) and now < walk.expires { walk.skipped } else { [] }
+}
+
 // This replaces the visitor's last walk, if there is one.
 pub fn Walks.begin(edit self, visitor: Name, take route: Route, now: Moment) {
   expires = now + Duration.from_seconds(route.outing.limit) + grace
-  @by_visitor.put(visitor, Walk { unfinished: route.graves(), route, expires })
+  skipped = @skipped_by(visitor, now)
+  @by_visitor.put(visitor, Walk { unfinished: route.graves(), route, expires, skipped })
 }
 
 // Finishes one of the visitor's stops. The walk stays, since they still need the way back.
@@ -95,6 +105,7 @@ pub fn Walks.skip(edit self, visitor: Name, grave: Name, now: Moment) {
   var walk = @unexpired(visitor, now)
   walk.remove_unfinished(grave)
   walk.route.legs.retain(leg => leg.action != :visit(grave))
+  walk.skipped = walk.skipped.last_items(max_skips - 1) + [grave]
   @by_visitor.put(visitor, walk)
 }
 
