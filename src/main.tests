@@ -138,6 +138,14 @@ test "a token that's revoked or replaced stops working, even on an open connecti
   })
 }
 
+test "REVOKE says when it has left a staff token working" {
+  with_server(() => {
+    _ = enroll("visitor", "sam")
+    expect send("staff", "REVOKE sam") == "OK still_staff"
+    expect_last_reply("sam", "PLACES", "ERR login")
+  })
+}
+
 test "a revoked account can't keep its connection by sending a malformed command" {
   with_server(() => {
     _ = enroll("family", "eve")
