@@ -146,6 +146,51 @@ test "REVOKE says when it has left a staff token working" {
   })
 }
 
+// These names begin alike.
+type Person = sa | sami | samir
+type Change = enroll | reissue | revoke
+
+test "after a plain OK from REVOKE, no token signs in under that name" (
+  staff: List<Person>,
+  changes: List<(Change, Person)>,
+) {
+  var tokens = List<(Person, Text)>(), enrolled = Set<Text>()
+  for person in Person.all.filter(it => staff.has(it)) {
+    tokens.push((person, "{staff_token}{person.name}"))
+  }
+
+  pairs = ["sam:{staff_token}"] + tokens.map(((person, token)) => "{person.name}:{token}")
+  settings: List<Text> = ["--listen", "127.0.0.1:8090", "STAFF_TOKENS={pairs.join(",")}"]
+  scenarios.run(main, settings: settings, () => {
+    log_in("staff", staff_token)
+    for (change, person) in changes {
+      role = if person is :sami { "family" } else { "visitor" }
+      reply = send("staff", match change {
+        :enroll => "ENROLL {role} {person.name}"
+        :reissue => "REISSUE {person.name}"
+        :revoke => "REVOKE {person.name}"
+      })
+
+      if change is :enroll { enrolled.add(person.name) }
+      if not enrolled.has(person.name) {
+        expect reply == "ERR no_account"
+      } else if change is :revoke {
+        can_sign_in = tokens.any(((owner, token)) => owner == person and signs_in(token))
+        expect reply == if can_sign_in { "OK still_staff" } else { "OK" }
+      } else if reply.strip_prefix("OK ") is some(token) {
+        tokens.push((person, token))
+      }
+    }
+  })
+}
+
+fn signs_in(token: Str) -> Bool {
+  reply = send("probe", "LOGIN {token}")
+  close("probe")
+  expect reply == "ERR login" or reply.starts_with("OK ")
+  reply != "ERR login"
+}
+
 test "a revoked account can't keep its connection by sending a malformed command" {
   with_server(() => {
     _ = enroll("family", "eve")
