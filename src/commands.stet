@@ -1,5 +1,6 @@
 // The commands that write. Each one edits a draft of the State, which is discarded if the command
 // is rejected, so a command doesn't have to undo its earlier edits.
+import server/config
 import ./access
 import ./accounts { Caller }
 import ./dispatch
@@ -11,7 +12,13 @@ import ./state { State }
 import ./values { Name, RequestId }
 
 // Returns the reply.
-pub fn run(edit state: State, caller: Caller, command: Command, now: Moment) -> Text {
+pub fn run(
+  edit state: State,
+  staff_tokens: config.Tokens,
+  caller: Caller,
+  command: Command,
+  now: Moment,
+) -> Text {
   // ## Every command
 
   // No grave gets onto two walks, or onto one while it's with staff, and ids stay in order.
@@ -406,6 +413,7 @@ pub fn run(edit state: State, caller: Caller, command: Command, now: Moment) -> 
     :revoke(name) => {
       state.accounts.set_token(name, none)
       _ = state.walks.end(name)
+      if staff_tokens.has(name) { return "OK still_staff" }
     }
     :request(grave) => {
       _ = state.cemetery.grave(grave)

@@ -146,6 +146,15 @@ test "REVOKE says when it has left a staff token working" {
   })
 }
 
+test "a staff token is withdrawn by starting the server without it" {
+  with_server(() => {
+    other = "f".repeat(32)
+    start(["--listen", "127.0.0.1:8090", "STAFF_TOKENS=tess:{other}"])
+    expect_last_reply("staff again", "LOGIN {staff_token}", "ERR login")
+    expect signs_in(other)
+  })
+}
+
 // These names begin alike.
 type Person = sa | sami | samir
 type Change = enroll | reissue | revoke
