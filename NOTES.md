@@ -1,8 +1,7 @@
 # Notes
 
 ## Open questions for the owner
-- Should a visitor be able to take back a miss once the grave has gone to staff? Rule 6 keeps it there until staff have dealt with it, so for now `UNDO` gets `ERR with_staff`, and both misses stay. A second visitor who taps the wrong button has to ask staff to `REQUEUE` it.
-- What should `UNDO` do once the grave is an unfinished stop on somebody else's walk? Rule 4 allows one walk at a time, so for now it gets `ERR on_walk`, and the miss stays. It could instead withdraw the miss and leave the stop confirmed, so that the other visitor's miss wouldn't send the grave to staff.
+None.
 
 ## Rules that must always hold
 1. The directions that I'm shown, with their stops and the way back to my gate, fit the time that I gave.
@@ -38,6 +37,7 @@
 - `REPLAN` drops the unfinished stops that nobody is waiting for. It keeps the rest if they all fit in their present order, by the quickest ways. Otherwise it tries them oldest first, and puts each that fits where it adds the least time, the earliest among equals. Confirmed stops keep their answers and misses, and leave the directions.
 - `SKIP` leaves the paths and the expiry as they were. A skip is of the grave, so it outlasts a correction, a `REQUEUE`, an answer and a new request. It ends at the moment that the visitor's walk expires, even if that walk hasn't been removed. A skip from before the server saved them doesn't count.
 - `UNDO` makes a missed stop unfinished again, in its old position, and leaves the paths, the limit and the expiry as they were. The stop then counts at today's place and time, even if that blocks the walk. It works on a blocked walk, after the last stop and after the grave's requests have been canceled, and isn't among the 20 `WALK`s a minute.
+- `UNDO` is refused while the grave is with staff or on somebody else's walk, and the misses stay. A second visitor who taps the wrong button has to ask staff to `REQUEUE` it.
 - A stop is confirmed once, unless `UNDO` reopens it. Stops are confirmed in any order, and not after they have left the directions, or their walk has ended or expired. An expired walk is removed within seconds, or once the server can save again. Until then it keeps its stops, and `ROUTE` and `WALKS` list it.
 - A visitor isn't sent back to a grave that they couldn't find, unless they've taken that miss back. Its misses are forgotten when it's photographed, answered or requeued, but not when its place is corrected or its requests are canceled.
 - A walk's paths and unfinished stops count at today's times. Until a `REPLAN` or its `UNDO`, a confirmed stop keeps its place in the directions, and the time that its grave had when it was confirmed, even if that time puts the walk over its limit. Its description is today's. A stop that was confirmed before the server saved such times keeps its planned one.
@@ -46,5 +46,6 @@
 - Staff can answer any grave that isn't an unfinished stop on a walk. Revoking a visitor ends their walk. A revoked family's requests stay in the queue.
 - A connection whose token has been revoked or replaced is closed at its next line, whatever that is. `REISSUE` also lets a revoked account back in.
 - Correcting a closed path leaves it closed. Nothing is removed from the map, and an account's name is never given out again.
-- A description, a reason or a link is refused if it has a control character, a line or paragraph separator, or a character that changes the direction of text. But a description or a reason may have the marks U+200E, U+200F and U+061C, as pasted Hebrew and Arabic do, and they're given back unchanged.
+- A tab, a carriage return or a form feed between words counts as a space, and any run of those and spaces is saved as one space.
+- A description, a reason or a link is refused if it has any other control character, a line or paragraph separator, or a character that changes the direction of text. But a description or a reason may have the marks U+200E, U+200F and U+061C, as pasted Hebrew and Arabic do, and they're given back unchanged.
 - The quotas are 10,000 places, 30,000 paths and 500,000 graves; 100,000 open requests, with 500 for a family and 10,000 for a grave; 100 stops on a walk; 100 reports, and 20 `WALK`s and `REPLAN`s together a minute, for a visitor; 64 connections at once for a family's or a visitor's token; and 1,000 bytes for a description, a reason or a link.

@@ -57,6 +57,15 @@ test "an inscription with a right-to-left mark is given back as it was pasted" {
   expect as_staff(edit state, "GRAVES dot") == "OK 1\ndov pond 60 Dov\u{200f} 1901"
 }
 
+test "a tab, a carriage return or a form feed between words is saved as a space" {
+  gap = each("\t", "\r", "\u{c}", " \t ")
+  var state = waiting()
+  expect as_staff(edit state, "GRAVE dov pond 60 Dov{gap}1901") == "OK"
+  expect as_staff(edit state, "GRAVES dot") == "OK 1\ndov pond 60 Dov 1901"
+  expect as_staff(edit state, "DECLINE ben Not{gap}here") == "OK 1"
+  expect as_family(edit state, "cole", "REQUESTS").ends_with(" declined Not here")
+}
+
 const marks: List<Char> = ['\u{200e}', '\u{200f}', '\u{61c}']
 
 fn is_parsed(line: Str) -> Bool {
