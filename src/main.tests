@@ -790,8 +790,8 @@ test "an oldest stop that no longer fits makes way for the newer ones" {
 // ## Taking back a miss
 // These steps go on from that change of plans, on the same server.
 
-fn has_status(id: Int, status: Str) -> Bool {
-  send("byrne", "REQUESTS").lines().any(it => it.starts_with("{id} ") and it.ends_with(" {status}"))
+fn has_status(id: Int, status: Str, family: Str = "byrne") -> Bool {
+  send(family, "REQUESTS").lines().any(it => it.starts_with("{id} ") and it.ends_with(" {status}"))
 }
 
 fn expect_total(seconds: Int) {
@@ -889,15 +889,155 @@ fn replan_past_a_miss() {
   expect send("staff", "MISSED") == "OK 1\ngil wes"
 }
 
+fn take_back_misses() {
+  take_back_a_miss(begin_a_walk_to_the_pond())
+  have_nothing_to_take_back()
+  reopen_a_slower_stop()
+  reopen_a_moved_stop()
+  reopen_an_unwanted_stop_on_a_blocked_walk()
+  reopen_the_last_stop()
+  replan_past_a_miss()
+}
+
 test "a visitor takes back misses, through a crash and corrections to the map" {
+  with_server(take_back_misses)
+}
+
+// ## Wrong photographs, skipped graves and moved stops
+// These steps go on from those misses, on the same server.
+
+// Each open request's id and status.
+fn queue() -> Text {
+  send("staff", "QUEUE")
+    .lines()[1..]
+    .map(line => {
+      words = line.words().list()
+      "{words[0]} {words[4]}"
+    })
+    .join(", ")
+}
+
+// Sends a WALK or a REPLAN, and returns its total time and its graves, by name.
+fn way(visitor: Str, line: Str) -> Text {
+  lines = send(visitor, line).lines()
+  stops = lines.filter_map(it => it.strip_prefix("stop ")?.words().first())
+  "{lines[1].words().list()[2]} {stops.sorted().join(" ")}"
+}
+
+fn sign_cole_in() {
+  close("cole")
+  log_in("cole", send("staff", "REISSUE cole").trim_prefix("OK "))
+}
+
+fn recall_a_photograph() {
+  _ = enroll("family", "cole")
+  expect send("byrne", "REQUEST dov") == "OK 8"
+  expect send("cole", "REQUEST dov") == "OK 9"
+  first_asked = send("staff", "QUEUE").lines()[1..].join("\n")
+  expect send("staff", "DELIVER dov https://x") == "OK 2"
+  expect send("cole", "REQUEST fay") == "OK 10"
+  for line in ["RECALL dov https://y", "RECALL dov x", "RECALL fay https://x"] {
+    expect send("staff", line) == "OK 0"
+  }
+
+  expect send("staff", "RECALL nowhere https://x") == "ERR no_grave"
+  for name in ["byrne", "vic"] { expect send(name, "RECALL dov https://x") == "ERR denied" }
+  expect send("staff", "RECALL dov https://x\nRECALL dov https://x") == "OK 2\nOK 0"
+  expect queue() == "1 with_staff, 5 waiting, 8 waiting, 9 waiting, 10 waiting"
+  listed = send("staff", "QUEUE")
+  expect listed.starts_with("OK 5\n{first_asked}\n")
+
+  crash_and_restart()
+  sign_cole_in()
+  expect send("staff", "QUEUE") == listed
+}
+
+fn recall_from_a_family_that_asked_again() {
+  expect send("staff", "DELIVER dov https://x") == "OK 2"
+  expect send("cole", "REQUEST dov") == "OK 11"
+  expect send("staff", "RECALL dov https://x") == "OK 1"
+  expect has_status(8, "waiting") and has_status(9, "photographed https://x", "cole")
+
+  expect send("staff", "DELIVER dov https://photos.example/dov.jpg") == "OK 2"
+  expect send("staff", "RECALL dov https://x") == "OK 1"
+  expect has_status(9, "waiting", "cole")
+  expect has_status(8, "photographed https://photos.example/dov.jpg")
+  expect has_status(11, "photographed https://photos.example/dov.jpg", "cole")
+  expect send("cole", "CANCEL 9") == "OK"
+}
+
+fn walk_past_a_skipped_grave() {
+  expect way("vic", "WALK north 450 any") == "440 gil"
+  expect send("vic", "SKIP gil") == "OK 0 clear"
+  expect way("vic", "WALK north 450 any") == "360 fay"
+  expect is_waiting(5)
+  expect send("staff", "MISSED") == "OK 1\ngil wes"
+}
+
+fn keep_skips_until_the_end() {
+  expect way("vic", "REPLAN pond 450") == "210 fay"
+  expect send("vic", "SKIP fay") == "OK 0 clear"
+  crash_and_restart()
+  sign_cole_in()
+  expect send("vic", "WALK north 1200 any") == "ERR nothing"
+  expect way("wes", "WALK north 450 any") == "360 fay"
+  expect send("wes", "END") == "OK 1"
+  expect send("vic", "END") == "OK 0"
+  expect way("vic", "WALK north 1200 any") == "500 fay gil"
+}
+
+const photo_of_fay = "PHOTO fay https://photos.example/fay2.jpg"
+
+fn move_a_stop_and_move_it_back() {
+  expect send("staff", "GRAVE fay chapel 60 Fay Dunn") == "OK"
+  expect send("vic", "{photo_of_fay}\nMISSING fay") == "ERR moved\nERR moved"
+  expect has_status(10, "on_walk", "cole")
+  expect send("staff", "MISSED") == "OK 1\ngil wes"
+  expect send("staff", "GRAVE gil yew 45 Gil Dunn, 1910") == "OK"
+  expect send("vic", "PHOTO gil https://photos.example/gil.jpg") == "OK 1 blocked"
+  expect send("staff", "GRAVE fay pond 60 Fay Dunn") == "OK"
+  expect send("vic", "MISSING fay") == "OK 0 clear"
+}
+
+fn replan_to_a_moved_stop() {
+  expect send("staff", "GRAVE fay chapel 60 Fay Dunn") == "OK"
+  expect send("vic", "MISSING fay\nUNDO fay") == "ERR confirmed\nOK 1 blocked"
+  expect send("vic", photo_of_fay) == "ERR moved"
+  expect way("vic", "REPLAN pond 440") == "440 fay"
+  expect send("vic", photo_of_fay) == "OK 0 clear"
+  expect has_status(10, "photographed https://photos.example/fay2.jpg", "cole")
+  expect has_status(4, "photographed https://photos.example/fay.jpg")
+}
+
+fn recall_during_a_walk() {
+  expect send("cole", "REQUEST eve") == "OK 12"
+  expect way("vic", "WALK north 450 any") == "400 eve"
+  expect send("staff", "RECALL eve https://photos.example/eve.jpg") == "OK 1"
+  expect queue() == "1 with_staff, 6 on_walk, 12 on_walk"
+  expect send("staff", "GRAVE eve yew 100 Eve Dunn") == "OK"
+  expect send("vic", "SKIP eve") == "OK 0 clear"
+  expect queue() == "1 with_staff, 6 waiting, 12 waiting"
+}
+
+fn revoke_a_member_of_staff() {
+  expect send("staff", "REVOKE sam") == "ERR no_account"
+  token = enroll("visitor", "sam")
+  expect send("staff", "REVOKE sam") == "OK still_staff"
+  expect not signs_in(token) and signs_in(staff_token)
+  expect send("staff", "REVOKE wes") == "OK"
+}
+
+test "photographs are recalled, and stops are skipped and moved, through two crashes" {
   with_server(() => {
-    take_back_a_miss(begin_a_walk_to_the_pond())
-    have_nothing_to_take_back()
-    reopen_a_slower_stop()
-    reopen_a_moved_stop()
-    reopen_an_unwanted_stop_on_a_blocked_walk()
-    reopen_the_last_stop()
-    replan_past_a_miss()
+    take_back_misses()
+    recall_a_photograph()
+    recall_from_a_family_that_asked_again()
+    walk_past_a_skipped_grave()
+    keep_skips_until_the_end()
+    move_a_stop_and_move_it_back()
+    replan_to_a_moved_stop()
+    recall_during_a_walk()
+    revoke_a_member_of_staff()
   })
 }
 
