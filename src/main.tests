@@ -1163,6 +1163,51 @@ test "when UNDO races with an answer from staff, exactly one of them counts" {
   })
 }
 
+test "a photograph that races with its grave's move either comes first or is refused" {
+  with_server(() => {
+    cole = request_graves(["ada"])
+    _ = enroll("visitor", "vic")
+    expect send("vic", "WALK north 220 any").starts_with("OK 4\n")
+
+    (confirmed, moved) = simulate(only: [], () => {
+      tasks.all(
+        () => send("vic", "PHOTO ada https://x"),
+        () => send("staff", "GRAVE ada pond 100 Ada\nQUEUE"),
+      )
+    })
+
+    if moved == "OK\nOK 0" {
+      expect confirmed == "OK 0 clear" and statuses(cole) == ["photographed https://x"]
+    } else {
+      expect confirmed == "ERR moved" and statuses(cole) == ["on_walk"]
+    }
+  })
+}
+
+test "a family that asks again while staff recall its photograph waits just once" {
+  with_server(() => {
+    cole = request_graves(["ada"])
+    expect send("staff", "DELIVER ada https://x") == "OK 1"
+    log_in("colleague", staff_token)
+
+    (asked, first, second) = simulate(only: [], () => {
+      tasks.all(
+        () => send("cole", "REQUEST ada"),
+        () => send("staff", "RECALL ada https://x"),
+        () => send("colleague", "RECALL ada https://x"),
+      )
+    })
+
+    recalls = [first, second].sorted().join(", ")
+    if asked == "OK 1" {
+      expect recalls == "OK 0, OK 1" and statuses(cole) == ["waiting"]
+    } else {
+      expect asked == "OK 2" and recalls == "OK 0, OK 0"
+      expect statuses(cole) == ["photographed https://x", "waiting"]
+    }
+  })
+}
+
 test "reports that race with CLOSE are never left on the closed path" {
   with_server(() => {
     _ = request_graves([])
@@ -1276,6 +1321,40 @@ test "whatever fails, a stop is reopened exactly when its miss is withdrawn" {
   })
 }
 
+test "whatever fails, a photograph is recalled from both families or neither" {
+  with_server(() => {
+    cole = request_graves(["ada"])
+    byrne = enroll("family", "byrne")
+    expect send("byrne", "REQUEST ada") == "OK 2"
+    expect send("staff", "DELIVER ada https://x") == "OK 2"
+
+    reply = simulate(() => send("staff", "RECALL ada https://x"))
+    if not reply.starts_with("OK") { wait(10s) }
+
+    was_saved = statuses(cole) == ["waiting"]
+    expect statuses(byrne) == statuses(cole) and (was_saved or not reply.starts_with("OK"))
+    log_in("retry", staff_token)
+    expect send("retry", "RECALL ada https://x") == if was_saved { "OK 0" } else { "OK 2" }
+  })
+}
+
+test "whatever fails, a visitor isn't sent back to a stop that they skipped" {
+  with_server(() => {
+    cole = request_graves(["ada"])
+    vic = enroll("visitor", "vic")
+    expect send("vic", "WALK north 220 any").starts_with("OK 4\n")
+
+    reply = simulate(() => send("vic", "SKIP ada"))
+    if not reply.starts_with("OK") { wait(10s) }
+
+    was_saved = statuses(cole) == ["waiting"]
+    expect was_saved or not reply.starts_with("OK")
+    log_in("retry", vic)
+    expect send("retry", "WALK north 220 any")
+      == if was_saved { "ERR nothing" } else { "ERR walking" }
+  })
+}
+
 test "a request that can't be saved isn't confirmed, and reads go on" {
   with_server(() => {
     cole = request_graves(["ada"])
@@ -1336,6 +1415,15 @@ test "an earlier server's walk can be replanned, around a path that's reported" 
       "stop ada 120 unfinished Ada Byrne",
       "go ramp north 200 level",
     ])
+  })
+}
+
+test "a stop on an earlier server's walk can be refused as moved, and skipped" {
+  with_old_data(old_killed, () => {
+    log_in("vic", "be09c9c8f1e9abb25747ab307938aafb")
+    expect send("staff", "GRAVE ada pond 120 Ada Byrne") == "OK"
+    expect send("vic", "MISSING ada\nSKIP ada\nWALK north 900 any")
+      == "ERR moved\nOK 0 clear\nERR nothing"
   })
 }
 

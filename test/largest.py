@@ -128,7 +128,8 @@ def check_famous_grave(staff):
     run_batches([(token, ["REQUEST g0"]) for token in families[:-1]])
     with Client(families[-1]) as late:
         assert late.send("REQUEST g0") == "ERR full"
-    assert timed("DELIVER", lambda: staff.send(f"DELIVER g0 {LONGEST_LINK}")) == f"OK {PER_GRAVE}"
+    for verb in ["DELIVER", "RECALL", "DELIVER"]:
+        assert timed(verb, lambda: staff.send(f"{verb} g0 {LONGEST_LINK}")) == f"OK {PER_GRAVE}"
 
 
 def fill_queue():
@@ -136,6 +137,25 @@ def fill_queue():
     requests = [f"REQUEST g{i}" for i in range(OPEN_REQUESTS)]
     run_batches(list(zip(families, chunks(requests, PER_FAMILY))))
     return families[-1]
+
+
+def check_recall_at_the_quota(staff):
+    """The queue is full, until one grave is declined. That makes room for the very first request."""
+    recall = f"RECALL g0 {LONGEST_LINK}"
+    assert timed("RECALL with no room", lambda: staff.send(recall)) == "OK 0"
+    assert staff.send_all(["DECLINE g1 Gone", recall, recall]) == ["OK 1", "OK 1", "OK 0"]
+    assert staff.listing("QUEUE")[0][0] == "1"
+
+
+def check_skips(visitor):
+    """The visitor skips a whole walk, which is as many skips as count."""
+    skipped = walk(visitor, 86_400, "any")
+    replies = timed("100 SKIPs", lambda: visitor.send_all([f"SKIP {grave}" for grave in skipped]))
+    assert replies == [f"OK {left} clear" for left in reversed(range(STOPS))]
+    stops = walk(visitor, 86_400, "any")
+    assert len(stops) == STOPS and not set(stops) & set(skipped)
+    assert visitor.send("END") == f"OK {STOPS}"
+    assert walk(visitor, 86_400, "any") == skipped
 
 
 def check_corrections(visitor, missed):
@@ -239,6 +259,7 @@ try:
         check_famous_grave(staff)
         with Client(timed("filling the queue", fill_queue)) as spare_family:
             check_quotas(staff, spare_family)
+        check_recall_at_the_quota(staff)
         oldest = staff.listing("QUEUE")[0][2]
 
     tokens = enroll("visitor", "v", 3)
@@ -250,6 +271,8 @@ try:
         check_corrections(vic, next(grave for grave in walks[0] if grave != oldest))
     with Client(enroll("visitor", "w", 1)[0]) as visitor:
         check_change_of_plans(visitor)
+    with Client(enroll("visitor", "x", 1)[0]) as visitor:
+        check_skips(visitor)
 
     server.kill()
     server.wait()
