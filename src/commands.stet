@@ -8,6 +8,7 @@ import ./promises
 import ./protocol { Command }
 import ./rejection { Rejection }
 import ./replies
+import ./requests { Request }
 import ./state { State }
 import ./values { Name, RequestId }
 
@@ -76,7 +77,7 @@ pub fn run(
     if (old state.cemetery.graves).row(grave) is none {
       fails :no_grave
     } else {
-      succeeds or (fails :full and promises.is_full(old state, caller.name, grave))
+      succeeds or (fails :full and (old state.requests).is_full(caller.name, grave))
     }
   }
 
@@ -106,7 +107,7 @@ pub fn run(
   claim every id: RequestId {
     if (old state.requests.by_id).row(id) is some(before) {
       match state.requests.by_id.row(id) {
-        some(after) => after.family == before.family and after.grave == before.grave
+        some(after) => after == Request { ..before, answer: after.answer }
         none => command == :cancel(id) and caller.role is :family and caller.name == before.family
       }
     }
@@ -124,16 +125,19 @@ pub fn run(
 
   // ## Answers
 
-  // An answer is final. It's the one that was sent for that grave, by staff or by the visitor who
-  // has that stop.
+  // An answer is the one that was sent for that grave, by staff or by the visitor who has that
+  // stop. It's never replaced, and only staff's RECALL of that very link takes it away.
   claim every id: RequestId {
     if (old state.requests.by_id).row(id) is some(before)
         and state.requests.by_id.row(id) is some(after)
         and after.answer != before.answer {
-      before.answer is none and match command {
-        :answer(grave, answer) =>
+      match (before.answer, command) {
+        (none, :answer(grave, answer)) =>
           caller.role is :staff and grave == before.grave and after.answer == some(answer)
-        :photographed(grave, _) => has_stop(old state, caller, grave) and grave == before.grave
+        (none, :photographed(grave, _)) =>
+          has_stop(old state, caller, grave) and grave == before.grave
+        (some(:photographed(sent)), :recall(grave, link)) =>
+          caller.role is :staff and grave == before.grave and link == sent and after.answer is none
         else => false
       }
     }
@@ -161,6 +165,17 @@ pub fn run(
       and if succeeds { promises.answers_everyone(old state, state, grave, answer) }
   }
 
+  // Staff can recall a link from any grave on the map, which changes only the requests. One keeps
+  // that link only if its family is waiting for the grave, or a quota has been reached.
+  claim if command is :recall(grave, link) and caller.role is :staff {
+    identical(state, State { ..old state, requests: state.requests })
+      and if state.cemetery.graves.row(grave) is none {
+        fails :no_grave
+      } else {
+        succeeds and every id: RequestId { state.requests.has_recalled(id, grave, link) }
+      }
+  }
+
   // ## Walks
 
   // A new walk is the one that was asked for, it keeps its promises, and the reply describes it.
@@ -173,9 +188,9 @@ pub fn run(
       and result == replies.directions(state.cemetery, state.reports.of(caller.name), walk)
   }
 
-  // Its stops are the graves on its route, and each was wanted and free.
+  // Its stops are the graves on its route, and each was wanted, free and not skipped by them.
   claim if succeeds and command is :begin_walk(_) {
-    promises.stops_are_wanted(old state, state, caller.name)
+    promises.stops_are_wanted(old state, state, caller.name, now)
   }
 
   // It never takes the place of a walk that has unfinished stops.
@@ -184,9 +199,10 @@ pub fn run(
   }
 
   // If any walk could serve a request, the visitor gets one, and it serves that or an older one.
+  // Nobody else's skips come into it.
   claim if command is :begin_walk(outing) and caller.role is :visitor {
     every id: RequestId {
-      if promises.could_serve(old state, caller.name, outing, id) {
+      if promises.could_serve(old state, caller.name, outing, id, now) {
         succeeds and promises.serves_by(state, caller.name, id)
       }
     }
@@ -226,7 +242,8 @@ pub fn run(
       }
   }
 
-  // A visitor can always end their walk. That returns its unfinished stops, and does nothing else.
+  // A visitor can always end their walk. That returns its unfinished stops and forgets its skips,
+  // and does nothing else.
   claim if command is :end_walk and caller.role is :visitor {
     succeeds
       and result == "OK {(old state.walks.by_visitor).row(caller.name)?.unfinished.size else 0}"
@@ -241,6 +258,11 @@ pub fn run(
       and if (old state).is_valid() { promises.returns_stops(old state, state, name) }
   }
 
+  // The reply is a plain OK only if the name has no staff token.
+  claim if succeeds and command is :revoke(name) {
+    result == if staff_tokens.has(name) { "OK still_staff" } else { "OK" }
+  }
+
   // ## Changing plans
 
   // A stop can be skipped by its own visitor until their walk expires, and by nobody else.
@@ -250,6 +272,21 @@ pub fn run(
           and (old state.walks.by_visitor).row(caller.name) is some(walk)
           and now < walk.expires)
       and if succeeds { promises.skips_stop(old state, state, caller.name, grave) }
+  }
+
+  // A visitor's skips are the latest 100 of their own SKIPs. Only their END or REVOKE forgets them,
+  // or their walk's expiry.
+  claim every visitor: Name {
+    before = promises.skips(old state, visitor, now)
+    is_own = caller == Caller { role: :visitor, name: visitor }
+    if succeeds {
+      promises.skips(state, visitor, now) == match command {
+        :skip(grave) if is_own => before.last_items(99) + [grave]
+        :end_walk if is_own => []
+        :revoke(name) if name == visitor => []
+        else => before
+      }
+    }
   }
 
   // New directions are the ones that were asked for, they add no grave, and the reply has them.

@@ -18,10 +18,10 @@ pub fn begin_walk(edit state: State, visitor: Name, outing: Outing, now: Moment)
   }
 
   claim if succeeds and (old state).is_valid() { state.is_valid() }
-  claim if succeeds { promises.stops_are_wanted(old state, state, visitor) }
+  claim if succeeds { promises.stops_are_wanted(old state, state, visitor, now) }
 
   claim every id: RequestId {
-    if promises.could_serve(old state, visitor, outing, id) {
+    if promises.could_serve(old state, visitor, outing, id, now) {
       succeeds and promises.serves_by(state, visitor, id)
     }
   }
@@ -38,8 +38,7 @@ pub fn begin_walk(edit state: State, visitor: Name, outing: Outing, now: Moment)
 // Each grave that this visitor could be sent to, in the order of its oldest request.
 fn graves_for(state: State, visitor: Name, now: Moment) -> List<Name> {
   claim every grave: Name {
-    result.has(grave)
-      == (promises.is_wanted(state, grave) and promises.is_free_for(state, visitor, grave))
+    result.has(grave) == promises.may_be_sent(state, visitor, grave, now)
   }
 
   claim state.requests.is_oldest_first(result)

@@ -35,15 +35,6 @@ pub spec fn grave_is_as_given(before: State, after: State, command: Command, nam
   }
 }
 
-// ## A new request
-
-pub spec fn is_full(state: State, family: Name, grave: Name) -> Bool {
-  requests = state.requests.by_id
-  requests.rows_with(it => it.is_open, "open").size() >= 100_000
-    or requests.rows_with(it => it.open_by_family, family).size() >= 500
-    or requests.rows_with(it => it.open_by_grave, grave).size() >= 10_000
-}
-
 // ## An answer
 
 // Every request that was waiting for the grave has this answer.
@@ -71,23 +62,41 @@ pub spec fn is_free_for(state: State, visitor: Name, grave: Name) -> Bool {
     }
 }
 
-// The new walk's unfinished stops are exactly the graves on its route. Somebody is waiting for each
-// of them, and each was free.
-pub spec fn stops_are_wanted(before: State, after: State, visitor: Name) -> Bool {
-  after.walks.by_visitor.row(visitor) is some(walk)
-    and (every grave: Name { walk.unfinished.has(grave) == visits(walk.route.legs, grave) })
-    and every grave in walk.unfinished {
-      is_wanted(before, grave) and is_free_for(before, visitor, grave)
-    }
+// The visitor's skips that count at this time, oldest first.
+pub spec fn skips(state: State, visitor: Name, now: Moment) -> [Name] {
+  walk = state.walks.by_visitor.row(visitor) else return []
+  if now < walk.expires { walk.skipped } else { [] }
 }
 
-// The visitor has no unfinished stops, the request is open, its grave is free, and some route could
-// get there.
-pub spec fn could_serve(state: State, visitor: Name, outing: Outing, id: RequestId) -> Bool {
+// Somebody is waiting for the grave, it's free, and this visitor hasn't skipped it.
+pub spec fn may_be_sent(state: State, visitor: Name, grave: Name, now: Moment) -> Bool {
+  is_wanted(state, grave)
+    and is_free_for(state, visitor, grave)
+    and not skips(state, visitor, now).has(grave)
+}
+
+// The new walk's unfinished stops are exactly the graves on its route, and the visitor could be
+// sent to each.
+pub spec fn stops_are_wanted(before: State, after: State, visitor: Name, now: Moment) -> Bool {
+  after.walks.by_visitor.row(visitor) is some(walk)
+    and (every grave: Name { walk.unfinished.has(grave) == visits(walk.route.legs, grave) })
+    and every grave in walk.unfinished { may_be_sent(before, visitor, grave, now) }
+}
+
+// The visitor has no unfinished stops, the request is open, its grave is free, they haven't skipped
+// it, and some route could get there.
+pub spec fn could_serve(
+  state: State,
+  visitor: Name,
+  outing: Outing,
+  id: RequestId,
+  now: Moment,
+) -> Bool {
   (every grave: Name { not state.walks.has_stop(visitor, grave) })
     and state.requests.by_id.row(id) is some(request)
     and request.answer is none
     and is_free_for(state, visitor, request.grave)
+    and not skips(state, visitor, now).has(request.grave)
     and routes.is_in_reach(state.cemetery, state.reports.of(visitor), outing, request.grave)
 }
 
@@ -108,8 +117,8 @@ pub spec fn only_ends_walk(before: State, after: State, visitor: Name) -> Bool {
     and identical(after, State { ..before, walks: after.walks, accounts: after.accounts })
 }
 
-// Each unfinished stop that the visitor no longer has can be handed out again, to anyone who hasn't
-// missed it.
+// Each unfinished stop that the visitor no longer has is free again, for anyone who hasn't missed
+// it.
 pub spec fn returns_stops(before: State, after: State, visitor: Name) -> Bool {
   every grave: Name {
     every next: Name {

@@ -77,6 +77,10 @@ pub spec fn Requests.is_waiting(self, id: RequestId, grave: Name) -> Bool {
   @by_id.row(id) is some(request) and request.grave == grave and request.answer is none
 }
 
+spec fn Requests.waits_for(self, family: Name, grave: Name) -> Bool {
+  any id: RequestId { @is_waiting(id, grave) and @by_id.row(id)?.family == family }
+}
+
 // Whether the grave has an open request that's at least as old as `id`.
 pub spec fn Requests.was_wanted_by(self, id: RequestId, grave: Name) -> Bool {
   any older: RequestId { older <= id and @is_waiting(older, grave) }
@@ -136,12 +140,22 @@ pub fn Requests.wanted_graves(self) -> List<Name> {
 }
 
 fn Requests.open_id(self, family: Name, grave: Name) -> RequestId? {
+  claim if result is not none { @waits_for(family, grave) }
+
   (id, _) = try @by_id.find(it => it.open_by_both, (family, grave))
   id
 }
 
+pub spec fn Requests.is_full(self, family: Name, grave: Name) -> Bool {
+  @by_id.rows_with(it => it.is_open, "open").size() >= 100_000
+    or @by_id.rows_with(it => it.open_by_family, family).size() >= 500
+    or @by_id.rows_with(it => it.open_by_grave, grave).size() >= 10_000
+}
+
 // Whether the quotas allow one more open request.
 fn Requests.has_room_for(self, family: Name, grave: Name) -> Bool {
+  claim result == not @is_full(family, grave)
+
   @by_id.count_by(it => it.is_open, "open") < max_open
     and @by_id.count_by(it => it.open_by_family, family) < max_open_per_family
     and @by_id.count_by(it => it.open_by_grave, grave) < max_open_per_grave
@@ -201,16 +215,53 @@ spec fn answered_if_waiting(row: Request?, grave: Name, answer: Answer) -> Reque
 // Reopens the requests for a grave that were answered with this link, oldest first, and returns how
 // many. One stays answered if its family is waiting for the grave by then, or there's no room.
 pub fn Requests.recall(edit self, grave: Name, link: Link) -> Size {
+  claim every id: RequestId {
+    @by_id.row(id) == (old @by_id).row(id)
+      or @by_id.row(id) == reopened_if_sent((old @by_id).row(id), grave, link)
+  }
+
+  claim every id: RequestId { @has_recalled(id, grave, link) }
+
+  ids = @by_id.all_with_key(it => it.photographed_by_grave, grave).keys()
   var count = 0
-  for id in @by_id.all_with_key(it => it.photographed_by_grave, grave).keys() {
+  for done, id in ids {
+    invariant every i in 0..done { @has_recalled(ids[i], grave, link) }
+
     request = @by_id.get(id) else panic("an index has only stored requests")
     if request.answer == some(:photographed(link))
         and @open_id(request.family, grave) is none
         and @has_room_for(request.family, grave) {
+      spec before = self
       @by_id.put(id, Request { ..request, answer: none })
+      prove every family: Name {
+        if before.is_full(family, grave) { @is_full(family, grave) }
+      }
+
+      prove every family: Name {
+        if before.waits_for(family, grave) { @waits_for(family, grave) }
+      }
+
       count += 1
     }
   }
 
   count
+}
+
+spec fn reopened_if_sent(row: Request?, grave: Name, link: Link) -> Request? {
+  request = row else return none
+  if request.grave == grave and request.answer == some(:photographed(link)) {
+    Request { ..request, answer: none }
+  } else {
+    request
+  }
+}
+
+// Whether the request doesn't have this link for this grave, or else can't be reopened.
+pub spec fn Requests.has_recalled(self, id: RequestId, grave: Name, link: Link) -> Bool {
+  request = @by_id.row(id) else return true
+  request.grave != grave
+    or request.answer != some(:photographed(link))
+    or @is_full(request.family, grave)
+    or @waits_for(request.family, grave)
 }
