@@ -43,7 +43,7 @@ None.
 - A walk's paths and unfinished stops count at today's times. Until a `REPLAN` or its `UNDO`, a confirmed stop keeps its place in the directions, and the time that its grave had when it was confirmed, even if that time puts the walk over its limit. Its description is today's. A stop that was confirmed before the server saved such times keeps its planned one.
 - A walk is blocked while those times add up to more than its limit, its gate is shut, one of its paths is closed, moved or reported by its visitor (even one that's been walked), it's step-free and has steps, or an unfinished stop has moved. Its stops can still be skipped, and confirmed unless they've moved, its expiry stays the same, and no detour is planned until the visitor sends `REPLAN`.
 - A report lasts until its visitor sends `RETRACT`, or staff send `CLOSE` or `OPEN` for its path. It outlasts a walk, a correction to the path and `REVOKE`. Repeating a report or reporting a closed path saves nothing, and gets `OK` even at the quota.
-- Staff can answer any grave that isn't an unfinished stop on a walk. Revoking a visitor ends their walk. A revoked family's requests stay in the queue.
+- Staff can answer any grave that isn't an unfinished stop on a walk. Revoking a visitor ends their walk. A revoked family's requests stay in the queue, and `RECALL` reopens theirs too.
 - A connection whose token has been revoked or replaced is closed at its next line, whatever that is. `REISSUE` also lets a revoked account back in.
 - Correcting a closed path leaves it closed. Nothing is removed from the map, and an account's name is never given out again.
 - A tab, a carriage return or a form feed between words counts as a space, and any run of those and spaces is saved as one space.

@@ -233,6 +233,8 @@ pub fn Requests.recall(edit self, grave: Name, link: Link) -> Size {
         and @has_room_for(request.family, grave) {
       spec before = self
       @by_id.put(id, Request { ..request, answer: none })
+
+      // Reopening one request never makes room for an earlier one that was left.
       prove every family: Name {
         if before.is_full(family, grave) { @is_full(family, grave) }
       }
