@@ -1,23 +1,17 @@
-import ./helpers { as_family, as_staff, as_visitor, small_cemetery }
-
-// Each request is a family and a grave, oldest first.
-fn with_requests(requests: [(Name, Name)]) -> State {
-  var state = small_cemetery()
-  for (family, grave) in requests {
-    expect as_family(edit state, family, "REQUEST {grave}").starts_with("OK ")
-  }
-
-  state
-}
+import ./helpers { as_family, as_staff, as_visitor, small_cemetery, with_requests }
+import ./reading { directions_in, statuses_in }
 
 fn stops_for(edit state: State, visitor: Name, seconds: Int) -> Text {
-  stops_in(as_visitor(edit state, visitor, "WALK north {seconds} any"))
+  stops_or_error(as_visitor(edit state, visitor, "WALK north {seconds} any"))
 }
 
 // The graves in these directions, in order, or else the error.
-fn stops_in(reply: Str) -> Text {
-  if reply.starts_with("ERR") { return reply }
-  reply.lines().filter_map(line => line.strip_prefix("stop ")?.words().first()).join(" ")
+fn stops_or_error(reply: Str) -> Text {
+  if reply.starts_with("ERR") { reply } else { directions_in(reply).stops() }
+}
+
+fn statuses(edit state: State, family: Name) -> List<Text> {
+  statuses_in(as_family(edit state, family, "REQUESTS"))
 }
 
 test "a walk comes with directions, which can be fetched again" {
@@ -110,18 +104,13 @@ test "staff see who has each stop, in walking order, even on a walk that's block
 
 // ## Confirming stops
 
-// The status of each of a family's requests.
-fn statuses(edit state: State, family: Name) -> List<Text> {
-  reply = as_family(edit state, family, "REQUESTS")
-  reply.lines()[1..].map(line => line.words().list()[4..].join(" "))
-}
-
 test "one photograph answers every family, even one that asked during the walk" {
   var state = with_requests([("cole", "ada"), ("byrne", "ada")])
   expect stops_for(edit state, "vic", 3_600) == "ada"
   expect as_family(edit state, "dunn", "REQUEST ada") == "OK 3"
   expect as_visitor(edit state, "vic", "PHOTO ada https://x.test/ada") == "OK 0 clear"
-  expect statuses(edit state, each("cole", "byrne", "dunn")) == ["photographed https://x.test/ada"]
+  (family, id) = each(("cole", 1), ("byrne", 2), ("dunn", 3))
+  expect statuses(edit state, family) == ["{id} photographed https://x.test/ada"]
   expect stops_for(edit state, "wes", 3_600) == "ERR nothing"
 }
 
@@ -130,10 +119,10 @@ test "each stop is confirmed separately, and only the others go back" {
   expect stops_for(edit state, "vic", 3_600) == "ada ben"
   expect as_visitor(edit state, "vic", "PHOTO ben https://x.test/ben") == "OK 1 clear"
   expect as_visitor(edit state, "vic", "ROUTE").contains("stop ben 100 confirmed ")
-  expect statuses(edit state, "cole") == ["photographed https://x.test/ben", "on_walk"]
+  expect statuses(edit state, "cole") == ["1 photographed https://x.test/ben", "2 on_walk"]
 
   expect as_visitor(edit state, "vic", "END") == "OK 1"
-  expect statuses(edit state, "cole") == ["photographed https://x.test/ben", "waiting"]
+  expect statuses(edit state, "cole") == ["1 photographed https://x.test/ben", "2 waiting"]
   expect stops_for(edit state, "wes", 3_600) == "ada"
 }
 
@@ -149,7 +138,7 @@ test "a stop is confirmed once, and only by its visitor" {
   // A late repeat mustn't answer a newer request with the old photograph.
   expect as_family(edit state, "dunn", "REQUEST ben") == "OK 3"
   expect as_visitor(edit state, "vic", "PHOTO ben https://x.test/ben") == "ERR confirmed"
-  expect statuses(edit state, "dunn") == ["waiting"]
+  expect statuses(edit state, "dunn") == ["3 waiting"]
   expect stops_for(edit state, "vic", 820) == "ben"
 }
 
@@ -158,7 +147,7 @@ test "a visitor whose way has been closed is warned, and their photograph still 
   expect stops_for(edit state, "vic", 220) == "ada"
   expect as_staff(edit state, "CLOSE stairs") == "OK"
   expect as_visitor(edit state, "vic", "PHOTO ada https://x.test/ada") == "OK 0 blocked"
-  expect statuses(edit state, "byrne") == ["photographed https://x.test/ada"]
+  expect statuses(edit state, "byrne") == ["1 photographed https://x.test/ada"]
 }
 
 test "a visitor is warned of every change that spoils their route, and of no other" {
@@ -214,7 +203,7 @@ test "a skipped stop keeps its place in the queue, and anyone else is sent there
   var state = with_requests([("cole", "ben"), ("cole", "ada")])
   expect stops_for(edit state, "vic", 820) == "ben"
   expect as_visitor(edit state, "vic", "SKIP ben") == "OK 0 clear"
-  expect statuses(edit state, "cole") == ["waiting", "waiting"]
+  expect statuses(edit state, "cole") == ["1 waiting", "2 waiting"]
   expect as_staff(edit state, "MISSED") == "OK 0"
   expect stops_for(edit state, "wes", 820) == "ben"
 }
@@ -305,12 +294,12 @@ test "only an unfinished stop can be skipped, and then it can't be confirmed" {
 // the newest.
 fn on_long_walk(surface: Str = "any") -> State {
   var state = with_requests([("cole", "ben"), ("cole", "cy"), ("cole", "ada")])
-  expect stops_in(as_visitor(edit state, "vic", "WALK north 1800 {surface}")) == "ada cy ben"
+  expect stops_or_error(as_visitor(edit state, "vic", "WALK north 1800 {surface}")) == "ada cy ben"
   state
 }
 
 fn replanned(edit state: State, place: Name, seconds: Int) -> Text {
-  stops_in(as_visitor(edit state, "vic", "REPLAN {place} {seconds}"))
+  stops_or_error(as_visitor(edit state, "vic", "REPLAN {place} {seconds}"))
 }
 
 test "new directions begin where the visitor stands, and leave out a confirmed stop" {
@@ -357,7 +346,7 @@ test "a stop that has moved out of reach goes back to the queue" {
   var state = on_long_walk()
   expect as_staff(edit state, "GRAVE cy island 50 Cy Dunn") == "OK"
   expect replanned(edit state, "chapel", 86_400) == "ada ben"
-  expect statuses(edit state, "cole") == ["on_walk", "waiting", "on_walk"]
+  expect statuses(edit state, "cole") == ["1 on_walk", "2 waiting", "3 on_walk"]
 }
 
 test "a visitor keeps their gate while they can reach it, and otherwise gets the quickest" {
@@ -414,7 +403,7 @@ test "one visitor can't send a grave to staff" {
   miss_ben(edit state, "vic")
   expect as_visitor(edit state, "vic", "MISSING ben") == "ERR confirmed"
   expect stops_for(edit state, "vic", 820) == "ERR nothing"
-  expect statuses(edit state, "cole") == ["waiting"]
+  expect statuses(edit state, "cole") == ["1 waiting"]
   expect as_staff(edit state, "REFERRED") == "OK 0"
 }
 
@@ -449,7 +438,8 @@ test "a grave that two visitors can't find stays with staff, even for a new requ
   for visitor in ["vic", "wes"] { miss_ben(edit state, visitor) }
   expect as_staff(edit state, "REFERRED") == "OK 1\nben vic wes"
   expect as_family(edit state, "dunn", "REQUEST ben") == "OK 2"
-  expect statuses(edit state, each("cole", "dunn")) == ["with_staff"]
+  (family, id) = each(("cole", 1), ("dunn", 2))
+  expect statuses(edit state, family) == ["{id} with_staff"]
   expect stops_for(edit state, "zoe", 3_600) == "ERR nothing"
 }
 
@@ -478,7 +468,7 @@ test "a miss is forgotten once someone finds the grave" {
 
   expect as_family(edit state, "dunn", "REQUEST ben") == "OK 2"
   miss_ben(edit state, "zoe")
-  expect statuses(edit state, "dunn") == ["waiting"]
+  expect statuses(edit state, "dunn") == ["2 waiting"]
 }
 
 // ## Taking back a miss
@@ -511,7 +501,7 @@ test "a reopened stop can be photographed, missed again, skipped or replanned" {
     ("REPLAN pond 460", "on_walk"),
   )
   expect as_visitor(edit state, "vic", line).starts_with("OK ")
-  expect statuses(edit state, "cole") == [status]
+  expect statuses(edit state, "cole") == ["1 {status}"]
 }
 
 test "a miss that's taken back neither keeps its visitor away nor helps send the grave to staff" {

@@ -1,9 +1,11 @@
-// Lets a test send lines to a State, with no server and no disk.
+// Lets a test send lines to a State, with no server and no disk, and builds the States that tests
+// start from.
 import server/config
 import ./accounts { Caller }
 import ./commands
 import ./protocol
 import ./queries
+import ./reading { directions_in }
 import ./state { State }
 import ./values { Name }
 
@@ -54,5 +56,22 @@ pub const small_map: List<Text> = [
 pub fn small_cemetery() -> State {
   var state = State {}
   for line in small_map { expect as_staff(edit state, line) == "OK" }
+  state
+}
+
+// Each request is a family and a grave, oldest first, so their ids count from 1.
+pub fn with_requests(requests: [(Name, Name)]) -> State {
+  var state = small_cemetery()
+  for i, (family, grave) in requests {
+    expect as_family(edit state, family, "REQUEST {grave}") == "OK {i + 1}"
+  }
+
+  state
+}
+
+// Cole is waiting for Ada's grave, which is on Vic's walk, and then for Ben's.
+pub fn with_ada_on_walk() -> State {
+  var state = with_requests([("cole", "ada"), ("cole", "ben")])
+  expect directions_in(as_visitor(edit state, "vic", "WALK north 220 any")).stops() == "ada"
   state
 }

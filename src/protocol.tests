@@ -1,18 +1,8 @@
 // Which text gets past the parser, and so reaches other people.
-import ./helpers { as_family, as_staff, as_visitor, small_cemetery }
-import ./state { State }
-
-// Cole is waiting for Ada's grave, which is on Vic's walk, and then for Ben's.
-fn waiting() -> State {
-  var state = small_cemetery()
-  expect as_family(edit state, "cole", "REQUEST ada") == "OK 1"
-  expect as_family(edit state, "cole", "REQUEST ben") == "OK 2"
-  expect as_visitor(edit state, "vic", "WALK north 220 any").contains("stop ada ")
-  state
-}
+import ./helpers { as_family, as_staff, as_visitor, small_cemetery, with_ada_on_walk }
 
 test "a script isn't a photograph, and the request stays open" {
-  var state = waiting()
+  var state = with_ada_on_walk()
   before = as_family(edit state, "cole", "REQUESTS")
   expect as_visitor(edit state, "vic", "PHOTO ada javascript:alert(1)") == "ERR bad"
   expect as_family(edit state, "cole", "REQUESTS") == before
@@ -24,7 +14,7 @@ const beginnings: List<Text> = [
 ]
 
 fn expect_link(link: Str, is_good: Bool) {
-  var state = waiting()
+  var state = with_ada_on_walk()
   before = as_family(edit state, "cole", "REQUESTS")
   replies =
     (as_visitor(edit state, "vic", "PHOTO ada {link}"), as_staff(edit state, "DELIVER ben {link}"))
@@ -59,7 +49,7 @@ test "an inscription with a right-to-left mark is given back as it was pasted" {
 
 test "a tab, a carriage return or a form feed between words is saved as a space" {
   gap = each("\t", "\r", "\u{c}", " \t ")
-  var state = waiting()
+  var state = with_ada_on_walk()
   expect as_staff(edit state, "GRAVE dov pond 60 Dov{gap}1901") == "OK"
   expect as_staff(edit state, "GRAVES dot") == "OK 1\ndov pond 60 Dov 1901"
   expect as_staff(edit state, "DECLINE ben Not{gap}here") == "OK 1"
@@ -88,7 +78,7 @@ test "of the characters that are unsafe to print, prose may have the three marks
 test "every reply that has a description or a reason keeps its marks" {
   mark = each(marks)
   text = "{mark}דב{mark} {mark} دوف 1901{mark}"
-  var state = waiting()
+  var state = with_ada_on_walk()
   expect as_staff(edit state, "GRAVE ada chapel 100 {text}") == "OK"
   expect as_staff(edit state, "DECLINE ben {text}") == "OK 1"
   expect as_staff(edit state, "GRAVES").contains("\nada chapel 100 {text}\n")

@@ -1,15 +1,12 @@
 // These tests break each rule in `State.rules` on purpose, which the commands never do.
-import ./helpers { as_family, as_staff, as_visitor, small_cemetery }
+import ./helpers { as_staff, with_ada_on_walk }
 import ./rejection { Rejection }
 import ./values { RequestId }
 
 // Returns whether the rules allow this edit. It starts from a State in which Ada's grave is on
-// Vic's walk, and Dot's has this answer.
-fn is_allowed(make_edit: fn(edit State) fails Rejection, answer: Str = "DECLINE dot No") -> Bool {
-  var before = small_cemetery()
-  expect as_family(edit before, "byrne", "REQUEST ada") == "OK 1"
-  expect as_family(edit before, "eyre", "REQUEST dot") == "OK 2"
-  expect as_visitor(edit before, "vic", "WALK north 220 any").starts_with("OK ")
+// Vic's walk, and Ben's has this answer.
+fn is_allowed(make_edit: fn(edit State) fails Rejection, answer: Str = "DECLINE ben No") -> Bool {
+  var before = with_ada_on_walk()
   expect as_staff(edit before, answer) == "OK 1"
 
   var after = copy before, tx = saved_state.fake_tx("", Moment.epoch())
@@ -19,29 +16,29 @@ fn is_allowed(make_edit: fn(edit State) fails Rejection, answer: Str = "DECLINE 
 }
 
 test "an answer can't be removed" {
-  expect is_allowed(state => state.requests.cancel("byrne", RequestId(1)))
+  expect is_allowed(state => state.requests.cancel("cole", RequestId(1)))
   expect not is_allowed(state => { state.requests = Requests.new() })
 }
 
 fn is_allowed_with_recall(make_edit: fn(edit State) fails Rejection) -> Bool {
-  is_allowed(answer: "DELIVER dot https://x", make_edit: state => {
-    expect state.requests.recall("dot", "https://x") == 1
+  is_allowed(answer: "DELIVER ben https://x", make_edit: state => {
+    expect state.requests.recall("ben", "https://x") == 1
     make_edit(edit state)
   })
 }
 
 test "a photographed request can be reopened, but not replaced or removed in the same change" {
   expect is_allowed_with_recall(_ => {})
-  expect not is_allowed_with_recall(state => state.requests.cancel("eyre", RequestId(2)))
+  expect not is_allowed_with_recall(state => state.requests.cancel("cole", RequestId(2)))
   expect not is_allowed_with_recall(state => {
-    _ = state.requests.answer_all("dot", :photographed("https://y"))
+    _ = state.requests.answer_all("ben", :photographed("https://y"))
   })
 }
 
 test "an answer can't leave a family waiting" {
   expect not is_allowed(state => {
     _ = state.requests.answer_all("ada", :photographed("ada.jpg"))
-    _ = state.requests.add("cole", "ada", Moment.epoch())
+    _ = state.requests.add("byrne", "ada", Moment.epoch())
   })
 }
 

@@ -1,20 +1,20 @@
 // What a correction to the map does to a walk that's under way.
 import sim
-import ./helpers { as_family, as_staff, as_visitor, small_cemetery }
+import ./helpers { as_family, as_staff, as_visitor, with_requests }
+import ./reading { directions_in }
 import ./state { State }
 
-// Vic has 1,250 seconds for a walk of 1,200, which stops at Ada's grave and then at Ben's.
-fn on_walk(surface: Str = "step-free") -> State {
-  var state = small_cemetery()
+// Vic has 1,250 seconds for a walk of 1,200 up the ramp, to Ada's grave and then to Ben's.
+fn on_ramp_walk(surface: Str = "step-free") -> State {
+  var state = with_requests([("cole", "ben"), ("cole", "ada")])
   expect as_staff(edit state, "CLOSE stairs") == "OK"
-  expect as_family(edit state, "cole", "REQUEST ben") == "OK 1"
-  expect as_family(edit state, "cole", "REQUEST ada") == "OK 2"
-  expect as_visitor(edit state, "vic", "WALK north 1250 {surface}").contains("walk north 1200 ")
+  reply = as_visitor(edit state, "vic", "WALK north 1250 {surface}")
+  expect directions_in(reply).outline() == "north 1200 ada ben"
   state
 }
 
 test "moving a grave that was reported missing leaves the directions as they were" {
-  var state = on_walk()
+  var state = on_ramp_walk()
   expect as_visitor(edit state, "vic", "MISSING ada") == "OK 1 clear"
   expect as_staff(edit state, "GRAVE ada pond 300 Ada Byrne, by the pond") == "OK"
   expect as_visitor(edit state, "vic", "ROUTE").lines() == [
@@ -30,7 +30,7 @@ test "moving a grave that was reported missing leaves the directions as they wer
 }
 
 test "a stop can't be confirmed at the place that its grave was moved from" {
-  var state = on_walk()
+  var state = on_ramp_walk()
   expect as_staff(edit state, "GRAVE ada pond 100 Ada Byrne") == "OK"
   expect as_visitor(edit state, "vic", each("PHOTO ada https://x", "MISSING ada")) == "ERR moved"
   expect as_family(edit state, "cole", "REQUESTS 1").ends_with(" on_walk")
@@ -38,7 +38,7 @@ test "a stop can't be confirmed at the place that its grave was moved from" {
 }
 
 test "a moved stop can be confirmed once it's moved back, or a REPLAN has kept it" {
-  var state = on_walk()
+  var state = on_ramp_walk()
   expect as_staff(edit state, "GRAVE ada pond 100 Ada Byrne") == "OK"
   expect as_visitor(edit state, "vic", "PHOTO ada ada.jpg") == "ERR bad"
   expect as_visitor(edit state, "vic", "MISSING ben") == "OK 1 blocked"
@@ -52,7 +52,7 @@ test "a moved stop can be confirmed once it's moved back, or a REPLAN has kept i
 }
 
 test "a second off a path comes off the directions, both ways" {
-  var state = on_walk()
+  var state = on_ramp_walk()
   expect as_staff(edit state, "PATH ramp north chapel 199 level") == "OK"
   expect as_visitor(edit state, "vic", "ROUTE").lines() == [
     "OK 7",
@@ -235,7 +235,7 @@ fn Model.take_step(edit self, edit state: State) {
 test "whatever is corrected or reported, the directions and the warnings agree with a plain model" {
   simulate(() => {
     for surface in ["step-free", "any"].repeat(10) {
-      var state = on_walk(surface), model = Model { is_step_free: surface == "step-free" }
+      var state = on_ramp_walk(surface), model = Model { is_step_free: surface == "step-free" }
       for _ in 0..40 {
         model.take_step(edit state)
         expect as_visitor(edit state, "vic", "ROUTE") == model.directions().join("\n")
