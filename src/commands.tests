@@ -14,21 +14,28 @@ const links: List<Text> = [
 
 data Wish { id: Int, family: Name, grave: Name, answer: Text? = none }
 
+data Walk {
+  limit: Int,
+  is_step_free: Bool,
+  stops: List<Name> = [],       // the graves in the directions, in order, confirmed or not
+  unfinished: List<Name> = [],  // the ones that the visitor has yet to confirm
+  skipped: List<Name> = [],     // the graves that they've skipped since their END
+}
+
 type Model {
   wishes: List<Wish> = [],
   last_id: Int = 0,
-  stops: List<(Name, Name)> = [],   // a visitor, and a grave that they've yet to confirm
+  walks: Map<Name, Walk> = Map(),   // by visitor
   misses: List<(Name, Name)> = [],  // a visitor, and a grave that they couldn't find
-  skips: List<(Name, Name)> = [],   // a visitor, and a grave that they've skipped since their END
-  limits: Map<Name, Int> = Map(),   // the time that each visitor gave for their current walk
-  step_free: Map<Name, Bool> = Map(),
-  directions: List<(Name, Name)> = [],  // every visitor's stops in order, confirmed or not
   are_stairs_open: Bool = true,
   reporters: List<Name> = [],  // the visitors who have reported the stairs
 }
 
+fn Model.unfinished(self, visitor: Name) -> List<Name> { @walks.get(visitor)?.unfinished else [] }
+fn Model.skipped(self, visitor: Name) -> List<Name> { @walks.get(visitor)?.skipped else [] }
+
 fn Model.status(self, grave: Name) -> Text {
-  if @stops.any(((_, stop)) => stop == grave) { return "on_walk" }
+  if @walks.any((_, walk) => walk.unfinished.has(grave)) { return "on_walk" }
   if @misses.count(((_, missed)) => missed == grave) >= 2 { "with_staff" } else { "waiting" }
 }
 
@@ -94,7 +101,7 @@ fn Model.cancel(edit self, edit state: State, family: Name, id: Int) {
 fn Model.walk(edit self, edit state: State, visitor: Name, limit: Int, is_step_free: Bool) {
   surface = if is_step_free { "step-free" } else { "any" }
   reply = as_visitor(edit state, visitor, "WALK north {limit} {surface}")
-  if @stops.any(((holder, _)) => holder == visitor) {
+  if not @unfinished(visitor).is_empty() {
     expect reply == "ERR walking"
     return
   }
@@ -103,7 +110,7 @@ fn Model.walk(edit self, edit state: State, visitor: Name, limit: Int, is_step_f
     wish.answer is none
       and @status(wish.grave) == "waiting"
       and not @misses.has((visitor, wish.grave))
-      and not @skips.has((visitor, wish.grave))
+      and not @skipped(visitor).has(wish.grave)
       and @round_trip(visitor, wish.grave, is_step_free) is some(seconds)
       and seconds <= limit
   })
@@ -114,7 +121,7 @@ fn Model.walk(edit self, edit state: State, visitor: Name, limit: Int, is_step_f
   @follow(reply, visitor, in_reach.map(wish => wish.grave), limit, is_step_free)
 }
 
-// Checks a visitor's new directions, and takes their stops.
+// Checks a visitor's new directions, which replace their last walk but for its skips.
 fn Model.follow(
   edit self,
   reply: Str,
@@ -125,7 +132,7 @@ fn Model.follow(
 ) {
   if @to_chapel(visitor, is_step_free) == 200 { expect not reply.contains("stairs") }
 
-  @directions.retain(((holder, _)) => holder != visitor)
+  @walks[visitor] = Walk { limit, is_step_free, skipped: @skipped(visitor) }
   var total = 0
   for line in reply.lines()[2..] {
     words = line.words().list()
@@ -133,28 +140,26 @@ fn Model.follow(
     total += words[if is_stop { 2 } else { 3 }].to_int() else panic("no time")
     if is_stop {
       expect allowed.any(grave => grave == words[1]) and @status(words[1]) == "waiting"
-      @stops.push((visitor, words[1]))
-      @directions.push((visitor, words[1]))
+      @walks[visitor].stops.push(words[1])
+      @walks[visitor].unfinished.push(words[1])
     }
   }
 
   expect total <= limit
-  @limits[visitor] = limit
-  @step_free[visitor] = is_step_free
 }
 
 // Every grave in reach is on the way from the pond to the gate, so each adds just its own time.
 fn Model.replan_at_pond(edit self, edit state: State, visitor: Name, spare: Int) {
-  is_step_free = @step_free.get(visitor) else false
+  is_step_free = @walks.get(visitor)?.is_step_free else false
   direct = 300 + @to_chapel(visitor, is_step_free)
   reply = as_visitor(edit state, visitor, "REPLAN pond {direct + spare}")
-  if not @limits.has(visitor) or spare < 0 {
-    expect reply == if @limits.has(visitor) { "ERR late {direct}" } else { "ERR no_walk" }
+  if not @walks.has(visitor) or spare < 0 {
+    expect reply == if @walks.has(visitor) { "ERR late {direct}" } else { "ERR no_walk" }
     return
   }
 
   var kept = List<Name>(), left = spare
-  for wish in @wishes.filter(it => it.answer is none and @stops.has((visitor, it.grave))) {
+  for wish in @wishes.filter(it => it.answer is none and @unfinished(visitor).has(it.grave)) {
     seconds = if wish.grave == "cy" { 50 } else { 100 }
     if seconds <= left and not kept.has(wish.grave) {
       kept.push(wish.grave)
@@ -163,7 +168,6 @@ fn Model.replan_at_pond(edit self, edit state: State, visitor: Name, spare: Int)
   }
 
   expect reply.count("\nstop ") == kept.size
-  @stops.retain(((holder, _)) => holder != visitor)
   @follow(reply, visitor, kept, direct + spare, is_step_free)
 }
 
@@ -175,9 +179,11 @@ fn Model.report_or_retract(edit self, edit state: State, visitor: Name, verb: St
 
 fn Model.confirm(edit self, edit state: State, visitor: Name, grave: Name, is_found: Bool) {
   line: Text = if is_found { "PHOTO {grave} https://x.test/{visitor}" } else { "MISSING {grave}" }
-  found = @stops.find((visitor, grave))
-  expect as_visitor(edit state, visitor, line).starts_with("OK") == (found is not none)
-  _ = @stops.remove(found else return)
+  is_theirs = @unfinished(visitor).has(grave)
+  expect as_visitor(edit state, visitor, line).starts_with("OK") == is_theirs
+  if not is_theirs { return }
+
+  @walks[visitor].unfinished.retain(stop => stop != grave)
   if is_found {
     @answer(grave, "photographed https://x.test/{visitor}")
   } else {
@@ -186,16 +192,19 @@ fn Model.confirm(edit self, edit state: State, visitor: Name, grave: Name, is_fo
 }
 
 fn Model.skip(edit self, edit state: State, visitor: Name, grave: Name) {
-  found = @stops.find((visitor, grave))
-  expect as_visitor(edit state, visitor, "SKIP {grave}").starts_with("OK") == (found is not none)
-  _ = @stops.remove(found else return)
-  @directions.retain(stop => stop != (visitor, grave))
-  @skips.push((visitor, grave))
+  is_theirs = @unfinished(visitor).has(grave)
+  expect as_visitor(edit state, visitor, "SKIP {grave}").starts_with("OK") == is_theirs
+  if not is_theirs { return }
+
+  edit walk = @walks[visitor]
+  walk.unfinished.retain(stop => stop != grave)
+  walk.stops.retain(stop => stop != grave)
+  walk.skipped.push(grave)
 }
 
 fn Model.undo_refusal(self, visitor: Name, grave: Name) -> Text? {
-  if not @limits.has(visitor) { return "no_walk" }
-  if not @directions.has((visitor, grave)) { return "no_stop" }
+  walk = @walks.get(visitor) else return "no_walk"
+  if not walk.stops.has(grave) { return "no_stop" }
   if not @misses.has((visitor, grave)) { return "no_miss" }
   if @status(grave) == "waiting" { none } else { @status(grave) }
 }
@@ -208,9 +217,10 @@ fn Model.undo(edit self, edit state: State, visitor: Name, grave: Name) {
   }
 
   @misses.retain(miss => miss != (visitor, grave))
-  @stops.push((visitor, grave))
-  @stops.sort_by(stop => @directions.find(stop) else panic("it's in the directions"))
-  expect reply.starts_with("OK {@stops.count(((holder, _)) => holder == visitor)} ")
+  edit walk = @walks[visitor]
+  walk.unfinished.push(grave)
+  walk.unfinished.sort_by(stop => walk.stops.find(stop) else panic("it's in the directions"))
+  expect reply.starts_with("OK {walk.unfinished.size} ")
 }
 
 type Step =
@@ -234,10 +244,11 @@ const steps: List<Step> = Step.all + [:request, :request, :walk, :walk, :walk, :
 
 fn Model.take_step(edit self, edit state: State) {
   family = sim.one_of(families)
-  (visitor, grave) = if @stops.is_empty() or Sim.below(3) == 0 {
+  stops = visitors.flat_map(name => @unfinished(name).map(stop => (name, stop)))
+  (visitor, grave) = if stops.is_empty() or Sim.below(3) == 0 {
     (sim.one_of(visitors), sim.one_of(graves))
   } else {
-    sim.one_of(@stops)
+    sim.one_of(stops)
   }
 
   match sim.one_of(steps) {
@@ -255,11 +266,8 @@ fn Model.take_step(edit self, edit state: State) {
     :replan => @replan_at_pond(edit state, visitor, 50 * Sim.below(7) - Sim.below(2))
     :report => @report_or_retract(edit state, visitor, sim.one_of(["REPORT", "RETRACT"]))
     :end => {
-      count = @stops.count(((holder, _)) => holder == visitor)
-      expect as_visitor(edit state, visitor, "END") == "OK {count}"
-      @stops.retain(((holder, _)) => holder != visitor)
-      @skips.retain(((holder, _)) => holder != visitor)
-      @limits.retain((holder, _) => holder != visitor)
+      expect as_visitor(edit state, visitor, "END") == "OK {@unfinished(visitor).size}"
+      _ = @walks.swap_remove(visitor)
     }
     :decline => {
       is_free = @status(grave) != "on_walk"
@@ -304,9 +312,9 @@ fn Model.expect_same_misses(self, edit state: State) {
 }
 
 fn Model.expect_same_walks(self, edit state: State) {
-  expected = @limits.map((visitor, limit) => {
-    stops = @stops.filter(((holder, _)) => holder == visitor).map(((_, grave)) => " {grave}")
-    "\n{visitor} north {Moment.from_seconds(limit + 3_600)}{stops.join("")}"
+  expected = @walks.map((visitor, walk) => {
+    stops = walk.unfinished.map(grave => " {grave}")
+    "\n{visitor} north {Moment.from_seconds(walk.limit + 3_600)}{stops.join("")}"
   })
 
   expect as_staff(edit state, "WALKS") == "OK {expected.size}{expected.sorted().join("")}"
@@ -331,19 +339,4 @@ test "requests, walks, misses and reports agree with a plain model" {
       expect as_staff(edit state, "REFERRED").lines()[0] == "OK {referred}"
     }
   })
-}
-
-test "any bytes in a line are parsed or rejected" (rest: List<u8>) {
-  verb = each(
-    "",
-    "PATH a b c ",
-    "GRAVE a b 1 ",
-    "CANCEL ",
-    "WALK a ",
-    "REPLAN a ",
-    "PHOTO a ",
-    "RECALL a ",
-    "DECLINE a ",
-  )
-  _ = protocol.parse(concat([verb, rest])) catch _ { return }
 }

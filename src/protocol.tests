@@ -1,4 +1,4 @@
-// Which text gets past the parser, and so reaches other people.
+// Which text gets past the parser, and so reaches other people, and that no line makes it panic.
 import ./helpers { as_family, as_staff, as_visitor, small_cemetery, with_ada_on_walk }
 
 test "a script isn't a photograph, and the request stays open" {
@@ -84,4 +84,19 @@ test "every reply that has a description or a reason keeps its marks" {
   expect as_staff(edit state, "GRAVES").contains("\nada chapel 100 {text}\n")
   expect as_visitor(edit state, "vic", "ROUTE").contains("\nstop ada 100 unfinished {text}\n")
   expect as_family(edit state, "cole", "REQUESTS").ends_with(" declined {text}")
+}
+
+test "any bytes in a line are parsed or rejected" (rest: List<u8>) {
+  verb = each(
+    "",
+    "PATH a b c ",
+    "GRAVE a b 1 ",
+    "CANCEL ",
+    "WALK a ",
+    "REPLAN a ",
+    "PHOTO a ",
+    "RECALL a ",
+    "DECLINE a ",
+  )
+  _ = parse(concat([verb, rest])) catch _ { return }
 }
