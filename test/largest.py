@@ -2,61 +2,20 @@
 """Fills the built server to its quotas, plans the largest walks, and kills and restarts it.
 Then fills a second server with the longest pages of WALKS and MISSED, and long ones of REPORTS.
 
-The test runner sets PROGRAM and PORT, and starts this in an empty folder. The map's graves stop at
-100,000 unless the first argument gives another number, and the visitors who report paths at 1,000
-unless the second does.
+The map's graves stop at 100,000 unless the first argument gives another number, and the visitors
+who report paths at 1,000 unless the second does.
 """
-import os
-import secrets
-import socket
-import subprocess
 import sys
 import time
 from concurrent.futures import ThreadPoolExecutor
 
-PORT = int(os.environ["PORT"])
-STAFF = secrets.token_hex(16)
+from harness import STAFF, running_server, signed_in
+
 PLACES, PATHS, OPEN_REQUESTS, PER_FAMILY, PER_GRAVE = 10_000, 30_000, 100_000, 500, 10_000
 GRAVES = int(sys.argv[1]) if len(sys.argv) > 1 else 100_000
 REPORTERS = int(sys.argv[2]) if len(sys.argv) > 2 else 1_000
 CONNECTIONS, PAGE, STOPS, REPORTS = 100, 500, 100, 100
 LONGEST_LINK = "https://".ljust(1_000, "x")
-
-
-class Client:
-    def __init__(self, token):
-        self.socket = socket.create_connection(("127.0.0.1", PORT), timeout=120)
-        self.replies = self.socket.makefile(encoding="utf-8")
-        assert self.send(f"LOGIN {token}").startswith("OK ")
-
-    def __enter__(self):
-        return self
-
-    def __exit__(self, *_):
-        self.replies.close()
-        self.socket.close()
-
-    def send_all(self, lines):
-        self.socket.sendall("".join(f"{line}\n" for line in lines).encode())
-        return [self.replies.readline().rstrip("\n") for _ in lines]
-
-    def send(self, line):
-        return self.send_all([line])[0]
-
-    def listing(self, line):
-        reply = self.send(line)
-        assert reply.startswith("OK "), reply
-        return [self.replies.readline().split() for _ in range(int(reply[3:]))]
-
-
-def start_server(data="data"):
-    server = subprocess.Popen(
-        [os.environ["PROGRAM"], "--listen", f"127.0.0.1:{PORT}", "--data", data],
-        env={**os.environ, "STAFF_TOKENS": f"sam:{STAFF}"},
-        stdout=subprocess.PIPE,
-    )
-    assert server.stdout.readline().startswith(b"listening on ")
-    return server
 
 
 def timed(what, action):
@@ -74,7 +33,7 @@ def run_batches(batches):
     """Sends each (token, lines) on its own connection. Returns the replies, which must be OK."""
 
     def run(batch):
-        with Client(batch[0]) as client:
+        with signed_in(batch[0]) as client:
             return client.send_all(batch[1])
 
     with ThreadPoolExecutor(CONNECTIONS) as pool:
@@ -126,7 +85,7 @@ def walk(visitor, seconds, surface, replan_at=None):
 def check_famous_grave(staff):
     families = enroll("family", "fan", PER_GRAVE + 1)
     run_batches([(token, ["REQUEST g0"]) for token in families[:-1]])
-    with Client(families[-1]) as late:
+    with signed_in(families[-1]) as late:
         assert late.send("REQUEST g0") == "ERR full"
     for verb in ["DELIVER", "RECALL", "DELIVER"]:
         assert timed(verb, lambda: staff.send(f"{verb} g0 {LONGEST_LINK}")) == f"OK {PER_GRAVE}"
@@ -196,7 +155,7 @@ def begin_full_walks(gate, graves, families, visitors):
     ids = run_batches(list(zip(families, chunks(requests, STOPS))))
     stops = []
     for token in visitors:
-        with Client(token) as visitor:
+        with signed_in(token) as visitor:
             stops.append([leg[1] for leg in visitor.listing(f"WALK {gate} {STOPS} any")[1:]])
     run_batches(list(zip(families, chunks([f"CANCEL {reply[3:]}" for reply in ids], STOPS))))
     return stops
@@ -217,7 +176,7 @@ def check_longest_listings():
     assert all(len(walk) == STOPS for walk in walks)
     stops = dict(zip(names, walks))
 
-    with Client(STAFF) as staff:
+    with signed_in(STAFF) as staff:
         listed = both_pages(staff, "WALKS")
         assert [(line[0], line[3:]) for line in listed] == sorted(stops.items())
         run_batches([(token, [f"MISSING {stops[name][0]}"]) for name, token in zip(names, tokens)])
@@ -240,7 +199,7 @@ def check_many_reports():
             reporters[path].append(name)
     run_batches(batches)
 
-    with Client(STAFF) as staff:
+    with signed_in(STAFF) as staff:
         assert both_pages(staff, "REPORTS") == [[path, *sorted(reporters[path])] for path in paths]
         assert timed("CLOSE", lambda: staff.send(f"CLOSE {paths[0]}")) == "OK"
         assert [line[0] for line in staff.listing("REPORTS")] == paths[1:]
@@ -252,40 +211,37 @@ def both_pages(staff, command):
     return first + staff.listing(f"{command} {first[-1][0]}")
 
 
-server = start_server()
-try:
+with running_server():
     timed("loading the map", load_map)
-    with Client(STAFF) as staff:
+    with signed_in(STAFF) as staff:
         check_famous_grave(staff)
-        with Client(timed("filling the queue", fill_queue)) as spare_family:
+        with signed_in(timed("filling the queue", fill_queue)) as spare_family:
             check_quotas(staff, spare_family)
         check_recall_at_the_quota(staff)
         oldest = staff.listing("QUEUE")[0][2]
 
     tokens = enroll("visitor", "v", 3)
-    with Client(tokens[0]) as vic, Client(tokens[1]) as wes, Client(tokens[2]) as zoe:
+    with signed_in(tokens[0]) as vic, signed_in(tokens[1]) as wes, signed_in(tokens[2]) as zoe:
         walks = [walk(vic, 86_400, "step-free"), walk(wes, 86_400, "any"), walk(zoe, 3_600, "any")]
         assert oldest in walks[0] and len(walks[0]) == len(walks[1]) == 100
         assert len(set(sum(walks, []))) == len(sum(walks, []))
         assert timed("PHOTO", lambda: vic.send(f"PHOTO {oldest} {LONGEST_LINK}")) == "OK 99 clear"
         check_corrections(vic, next(grave for grave in walks[0] if grave != oldest))
-    with Client(enroll("visitor", "w", 1)[0]) as visitor:
+    with signed_in(enroll("visitor", "w", 1)[0]) as visitor:
         check_change_of_plans(visitor)
-    with Client(enroll("visitor", "x", 1)[0]) as visitor:
+    with signed_in(enroll("visitor", "x", 1)[0]) as visitor:
         check_skips(visitor)
 
-    server.kill()
-    server.wait()
-    server = timed("restarting", start_server)
-    with Client(tokens[0]) as vic:
+killed_at = time.monotonic()
+with running_server() as server:
+    print(f"restarting: {time.monotonic() - killed_at:.2f} s", flush=True)
+    with signed_in(tokens[0]) as vic:
         assert vic.send(f"PHOTO {oldest} {LONGEST_LINK}") == "ERR confirmed"
         assert vic.send("END") == "OK 98"
 
     server.terminate()
     assert server.wait(30) == 0
 
-    server = start_server("more-data")
+with running_server("more-data"):
     timed("the longest listings", check_longest_listings)
     timed("many reports", check_many_reports)
-finally:
-    server.kill()
