@@ -7,6 +7,7 @@ import server/scenarios {
 }
 import ./accounts { Role }
 import ./helpers { small_map }
+import ./reading { Directions, directions_in, statuses_in }
 
 with scenarios
 
@@ -273,12 +274,23 @@ fn request_graves(graves: [Str]) -> Text {
   token
 }
 
-// Asks on a new connection, and returns the status of each of the family's requests.
+// Asks on a new connection, and returns the id and the status of each of the family's requests.
 fn statuses(token: Str) -> List<Text> {
   log_in("statuses", token)
   reply = send("statuses", "REQUESTS")
   close("statuses")
-  reply.lines()[1..].map(line => line.words().list()[4..].join(" "))
+  statuses_in(reply)
+}
+
+// Sends a WALK or a REPLAN, and checks that the walk expires the line's seconds and an hour from
+// now.
+fn ask_the_way(visitor: Str, line: Str) -> Directions {
+  seconds = line.words().get(2)?.to_int() else panic("the line has no time")
+  before = Moment.from_ms(checkpoint().at)
+  way = directions_in(send(visitor, line))
+  expiry = time.parse(way.expiry) else panic("it's a time")
+  expect before <= expiry - Duration.from_seconds(seconds) - 1h <= Moment.from_ms(checkpoint().at)
+  way
 }
 
 test "a walk outlasts its connection, and expires an hour after its time is up" {
@@ -292,10 +304,10 @@ test "a walk outlasts its connection, and expires an hour after its time is up" 
     wait(5s)
     log_in("vic", vic)
     expect send("vic", "PHOTO ada https://x.test/ada") == "OK 1 clear"
-    expect statuses(cole) == ["photographed https://x.test/ada", "on_walk"]
+    expect statuses(cole) == ["1 photographed https://x.test/ada", "2 on_walk"]
 
     wait(1m)
-    expect statuses(cole) == ["photographed https://x.test/ada", "waiting"]
+    expect statuses(cole) == ["1 photographed https://x.test/ada", "2 waiting"]
     expect send("vic", "PHOTO ben https://x.test/ben") == "ERR no_walk"
   })
 }
@@ -310,7 +322,7 @@ test "a walk can't be changed after its expiry, even before it's cleared away" {
     line = each("PHOTO ada https://x.test/ada", "MISSING ada", "SKIP ada", "REPLAN north 900")
     expect send("vic", line) == "ERR no_walk"
     wait(1m)
-    expect statuses(cole) == ["waiting"]
+    expect statuses(cole) == ["1 waiting"]
   })
 }
 
@@ -326,7 +338,7 @@ test "a miss can be taken back until the walk expires, and that doesn't put the 
     move_clock(2m)
     expect send("vic", "UNDO ben") == "ERR no_walk"
     wait(1m)
-    expect statuses(cole) == ["waiting", "waiting"]
+    expect statuses(cole) == ["1 waiting", "2 waiting"]
     expect send("staff", "MISSED") == "OK 1\nben vic"
   })
 }
@@ -342,9 +354,9 @@ test "a walk that's replanned expires an hour after its new time is up, sooner o
 
     move_clock(Duration.from_seconds(seconds) + 59m)
     wait(5s)
-    expect statuses(cole) == ["on_walk"]
+    expect statuses(cole) == ["1 on_walk"]
     wait(1m)
-    expect statuses(cole) == ["waiting"]
+    expect statuses(cole) == ["1 waiting"]
   })
 }
 
@@ -394,7 +406,7 @@ test "a walk that has been replaced doesn't take the new one with it when its ti
     reply = simulate(only: [], () => send("vic", "WALK north 1800 any"))
     expect reply.contains("stop ben ")
     wait(1m)
-    expect statuses(cole) == ["photographed https://x.test/ada", "on_walk"]
+    expect statuses(cole) == ["1 photographed https://x.test/ada", "2 on_walk"]
   })
 }
 
@@ -408,7 +420,7 @@ test "a walk that ran out while the server was down expires when it starts" {
     move_clock(2h)
     start([])
     wait(5s)
-    expect statuses(cole) == ["waiting"]
+    expect statuses(cole) == ["1 waiting"]
   })
 }
 
@@ -477,12 +489,13 @@ fn begin_the_day() -> (Text, Text) {
   _ = enroll("family", "byrne")
   vic = enroll("visitor", "vic")
   expect send("byrne", "REQUEST ada\nREQUEST bo") == "OK 1\nOK 2"
-  reply = send("vic", "WALK north 600 any")
-  (vic, reply.lines()[1].strip_prefix("walk north 580 ") else panic("the walk isn't 580 seconds"))
+  way = ask_the_way("vic", "WALK north 600 any")
+  expect way.outline() == "north 580 bo ada"
+  (vic, way.expiry)
 }
 
 // Vic's directions, once Ada's grave has been missed.
-fn directions(expiry: Str, total: Int, ramp: Int = 200, bo: Str = "60 unfinished") -> Text {
+fn corrected_route(expiry: Str, total: Int, ramp: Int = 200, bo: Str = "60 unfinished") -> Text {
   """
     OK 5
     walk north {total} {expiry}
@@ -496,16 +509,16 @@ fn directions(expiry: Str, total: Int, ramp: Int = 200, bo: Str = "60 unfinished
 fn correct_the_map(expiry: Str) {
   expect send("vic", "MISSING ada") == "OK 1 clear"
   corrections: List<(Text, Text)> = [
-    ("GRAVE ada pond 300 Ada Byrne, by the pond", directions(expiry, 580)),
-    ("PATH ramp north chapel 199 level", directions(expiry, 578, ramp: 199)),
-    ("PATH ramp north chapel 210 level", directions(expiry, 600, ramp: 210)),
+    ("GRAVE ada pond 300 Ada Byrne, by the pond", corrected_route(expiry, 580)),
+    ("PATH ramp north chapel 199 level", corrected_route(expiry, 578, ramp: 199)),
+    ("PATH ramp north chapel 210 level", corrected_route(expiry, 600, ramp: 210)),
     ("PATH ramp north chapel 211 level", "ERR blocked"),
-    ("PATH ramp north chapel 200 level", directions(expiry, 580)),
+    ("PATH ramp north chapel 200 level", corrected_route(expiry, 580)),
     ("GRAVE bo chapel 81 Bo Cole", "ERR blocked"),
     ("GRAVE bo pond 60 Bo Cole", "ERR blocked"),
-    ("GRAVE bo chapel 70 Bo Cole", directions(expiry, 590, bo: "70 unfinished")),
+    ("GRAVE bo chapel 70 Bo Cole", corrected_route(expiry, 590, bo: "70 unfinished")),
     ("CLOSE ramp", "ERR blocked"),
-    ("OPEN ramp", directions(expiry, 590, bo: "70 unfinished")),
+    ("OPEN ramp", corrected_route(expiry, 590, bo: "70 unfinished")),
   ]
   for (correction, reply) in corrections {
     expect send("staff", correction) == "OK"
@@ -525,7 +538,7 @@ fn see_what_is_stuck(expiry: Str) {
 fn send_links() {
   for link in ["javascript:alert(1)", "bo.jpg", "http://photos.example/bo.jpg", "https://"] {
     expect send("vic", "PHOTO bo {link}") == "ERR bad"
-    expect send("byrne", "REQUESTS 1").ends_with(" on_walk")
+    expect statuses_in(send("byrne", "REQUESTS 1")) == ["2 on_walk"]
   }
 
   expect send("staff", "DELIVER ada ada.jpg") == "ERR bad"
@@ -541,7 +554,7 @@ fn correct_and_restart(vic: Str, expiry: Str) {
     log_in(name, token)
   }
 
-  expect send("vic", "ROUTE") == directions(expiry, 590, bo: "70 confirmed")
+  expect send("vic", "ROUTE") == corrected_route(expiry, 590, bo: "70 confirmed")
 
   // `send` would trim a space from the end.
   expect write_bytes("staff", "WALKS\n", 10s).bytes().utf8_lossy() == "OK 1\nvic north {expiry}\n"
@@ -549,10 +562,10 @@ fn correct_and_restart(vic: Str, expiry: Str) {
 
 fn send_a_second_visitor(wes: Str) {
   log_in("wes again", wes)
-  reply = send("wes again", "WALK north 900 any")
-  expiry = reply.lines()[1].strip_prefix("walk north 900 ") else panic("the walk isn't 900 seconds")
+  way = ask_the_way("wes again", "WALK north 900 any")
+  expect way.outline() == "north 900 ada"
   expect send("staff", "MISSED") == "OK 1\nada vic"
-  expect send("staff", "WALKS vic") == "OK 1\nwes north {expiry} ada"
+  expect send("staff", "WALKS vic") == "OK 1\nwes north {way.expiry} ada"
   expect send("wes again", "MISSING ada") == "OK 0 clear"
   expect send("staff", "MISSED") == "OK 0"
   expect send("staff", "REFERRED") == "OK 1\nada vic wes"
@@ -598,23 +611,6 @@ fn crash_and_restart() {
   sign_everyone_in()
 }
 
-// Sends a WALK or a REPLAN. `expected` leaves out the expiry, which has to be the line's seconds
-// and an hour from now, and is returned.
-fn expect_way(visitor: Str, line: Str, expected: [Str]) -> Text {
-  seconds = line.words().get(2)?.to_int() else panic("the line has no time")
-  before = Moment.from_ms(checkpoint().at)
-  reply = send(visitor, line)
-  expiry: Text = reply.lines()[1].words().last() else panic("the reply has no expiry")
-  planned = (time.parse(expiry) else panic("it's a time")) - Duration.from_seconds(seconds) - 1h
-  expect before <= planned <= Moment.from_ms(checkpoint().at)
-  expect reply.replace(" {expiry}", "") == expected.join("\n")
-  expiry
-}
-
-fn is_waiting(id: Int) -> Bool {
-  send("staff", "QUEUE").lines().any(it => it.starts_with("{id} ") and it.ends_with(" waiting"))
-}
-
 fn begin_a_longer_walk() {
   run_the_day()
   sign_everyone_in()
@@ -633,16 +629,15 @@ fn begin_a_longer_walk() {
   }
 
   expect send("byrne", "REQUEST eve\nREQUEST fay\nREQUEST gil") == "OK 3\nOK 4\nOK 5"
-  reply = send("vic", "WALK north 1200 step-free")
-  expect reply.contains("\nwalk north 1000 ") and reply.count("\nstop ") == 3
+  expect ask_the_way("vic", "WALK north 1200 step-free").outline() == "north 1000 gil fay eve"
 }
 
 fn go_around_a_closed_path() {
   expect send("staff", "CLOSE lane") == "OK"
   expect send("vic", "ROUTE") == "ERR blocked"
-  lines = [
-    "OK 9",
-    "walk north 960",
+  way = ask_the_way("vic", "REPLAN chapel 960")
+  expect way.outline() == "north 960 gil fay eve"
+  expect way.legs == [
     "go hedge pond 180 level",
     "go mall yew 50 level",
     "stop gil 40 unfinished Gil Dunn",
@@ -652,42 +647,40 @@ fn go_around_a_closed_path() {
     "stop eve 200 unfinished Eve Dunn",
     "go ramp north 200 level",
   ]
-  expiry = expect_way("vic", "REPLAN chapel 960", lines)
-  route = lines.join("\n").replace("960", "960 {expiry}")
-  expect send("vic", "ROUTE") == route
+  expect directions_in(send("vic", "ROUTE")) == way
   crash_and_restart()
-  expect send("vic", "ROUTE") == route
+  expect directions_in(send("vic", "ROUTE")) == way
 }
 
 // Returns the walk's new expiry.
 fn run_late() -> Text {
-  expiry = expect_way("vic", "REPLAN yew 700", [
-    "OK 6",
-    "walk north 690",
+  way = ask_the_way("vic", "REPLAN yew 700")
+  expect way.outline() == "north 690 fay eve"
+  expect way.legs == [
     "go mall pond 50 level",
     "stop fay 60 unfinished Fay Dunn",
     "go hedge chapel 180 level",
     "stop eve 200 unfinished Eve Dunn",
     "go ramp north 200 level",
-  ])
-  expect is_waiting(5)
+  ]
+  expect statuses_in(send("staff", "QUEUE")).has("5 waiting")
   expect send("vic", "MISSING gil") == "ERR no_stop"
 
   expect send("staff", "PATH hedge chapel pond 190 level") == "OK"
-  expect send("vic", "ROUTE").contains("\nwalk north 700 ")
+  expect directions_in(send("vic", "ROUTE")).outline() == "north 700 fay eve"
   expect send("staff", "PATH hedge chapel pond 191 level") == "OK"
   expect send("vic", "ROUTE") == "ERR blocked"
   expect send("staff", "PATH hedge chapel pond 180 level") == "OK"
-  expiry
+  way.expiry
 }
 
 fn be_refused(expiry: Str) {
-  route = send("vic", "ROUTE")
-  expect route.starts_with("OK 6\nwalk north 690 {expiry}\n")
+  way = directions_in(send("vic", "ROUTE"))
+  expect way.outline() == "north 690 fay eve" and way.legs.size == 5 and way.expiry == expiry
   expect send("vic", "REPLAN pond 379") == "ERR late 380"
   expect send("vic", "REPLAN nowhere 900") == "ERR no_place"
   expect send("vic", "REPLAN pond 0") == "ERR bad"
-  expect send("vic", "ROUTE") == route
+  expect directions_in(send("vic", "ROUTE")) == way
 
   for line in ["REPLAN pond 900", "SKIP eve", "REPORT ramp", "RETRACT ramp"] {
     for name in ["byrne", "staff"] { expect send(name, line) == "ERR denied" }
@@ -698,9 +691,9 @@ fn be_refused(expiry: Str) {
 
 fn hand_a_stop_back(expiry: Str) {
   expect send("vic", "SKIP eve") == "OK 1 clear"
-  route = send("vic", "ROUTE")
-  expect route.starts_with("OK 5\nwalk north 490 {expiry}\n") and not route.contains("stop eve ")
-  expect is_waiting(3)
+  way = directions_in(send("vic", "ROUTE"))
+  expect way.outline() == "north 490 fay" and way.legs.size == 4 and way.expiry == expiry
+  expect statuses_in(send("staff", "QUEUE")).has("3 waiting")
   expect send("staff", "MISSED") == "OK 0"
   expect send("vic", "SKIP eve") == "ERR no_stop"
   expect send("vic", "PHOTO fay https://photos.example/fay.jpg") == "OK 0 clear"
@@ -710,17 +703,14 @@ fn hand_a_stop_back(expiry: Str) {
 fn report_a_fallen_tree() {
   expect send("vic", "REPORT ramp\nROUTE") == "OK\nERR blocked"
   expect send("vic", "PATHS").contains("\nramp north chapel 200 level open\n")
-  expiry =
-    expect_way("vic", "REPLAN pond 500", ["OK 2", "walk south 400", "go avenue south 400 level"])
-  expect send("staff", "WALKS").contains("\nvic south {expiry}\n")
+  way = ask_the_way("vic", "REPLAN pond 500")
+  expect way.outline() == "south 400" and way.legs == ["go avenue south 400 level"]
+  expect send("staff", "WALKS").contains("\nvic south {way.expiry}\n")
 
-  _ = expect_way("wes", "WALK north 600 step-free", [
-    "OK 4",
-    "walk north 600",
-    "go ramp chapel 200 level",
-    "stop eve 200 unfinished Eve Dunn",
-    "go ramp north 200 level",
-  ])
+  wes_way = ask_the_way("wes", "WALK north 600 step-free")
+  expect wes_way.outline() == "north 600 eve"
+  expect wes_way.legs
+    == ["go ramp chapel 200 level", "stop eve 200 unfinished Eve Dunn", "go ramp north 200 level"]
   expect send("wes", "REPORT ramp\nREPORT ramp") == "OK\nOK"
   expect send("staff", "REPORTS") == "OK 1\nramp vic wes"
   expect send("staff", "REPORTS ramp") == "OK 0"
@@ -729,29 +719,27 @@ fn report_a_fallen_tree() {
 fn retract_and_clear_reports() {
   expect send("vic", "REPORT avenue\nREPLAN pond 9000") == "OK\nERR no_way"
   expect send("vic", "RETRACT avenue") == "OK"
-  expect send("vic", "ROUTE").contains("\nwalk south 400 ")
+  expect directions_in(send("vic", "ROUTE")).outline() == "south 400"
   expect send("vic", "REPORT lane\nREPORT nowhere") == "OK\nERR no_path"
 
   crash_and_restart()
   expect send("staff", "REPORTS") == "OK 1\nramp vic wes"
   expect send("vic", "WALK north 2000 step-free") == "ERR nothing"
   expect send("staff", "OPEN ramp\nREPORTS") == "OK\nOK 0"
-  reply = send("vic", "WALK north 2000 step-free")
-  expect reply.contains("\nwalk north 900 ") and reply.contains("\nstop gil ")
+  expect ask_the_way("vic", "WALK north 2000 step-free").outline() == "north 900 gil"
 }
 
 fn leave_by_another_gate() {
   expect send("staff", "GRAVE eve pond 100 Eve Dunn\nPLACE north junction") == "OK\nOK"
-  _ = expect_way("wes", "REPLAN chapel 680", [
-    "OK 4",
-    "walk south 680",
-    "go hedge pond 180 level",
-    "stop eve 100 unfinished Eve Dunn",
-    "go avenue south 400 level",
-  ])
+  way = ask_the_way("wes", "REPLAN chapel 680")
+  expect way.outline() == "south 680 eve"
+  expect way.legs
+    == ["go hedge pond 180 level", "stop eve 100 unfinished Eve Dunn", "go avenue south 400 level"]
   expect send("byrne", "CANCEL 3") == "OK"
-  _ = expect_way("wes", "REPLAN pond 5000", ["OK 2", "walk south 400", "go avenue south 400 level"])
-  _ = expect_way("wes", "REPLAN south 1", ["OK 1", "walk south 0"])
+  way_out = ask_the_way("wes", "REPLAN pond 5000")
+  expect way_out.outline() == "south 400" and way_out.legs == ["go avenue south 400 level"]
+  at_the_gate = ask_the_way("wes", "REPLAN south 1")
+  expect at_the_gate.outline() == "south 0" and at_the_gate.legs.is_empty()
   expect send("wes", "END\nREPLAN south 1") == "OK 0\nERR no_walk"
 }
 
@@ -774,68 +762,56 @@ test "an oldest stop that no longer fits makes way for the newer ones" {
   with_server(() => {
     begin_a_longer_walk()
     go_around_a_closed_path()
-    _ = expect_way("vic", "REPLAN yew 629", [
-      "OK 6",
-      "walk north 530",
+    way = ask_the_way("vic", "REPLAN yew 629")
+    expect way.outline() == "north 530 gil fay"
+    expect way.legs == [
       "stop gil 40 unfinished Gil Dunn",
       "go mall pond 50 level",
       "stop fay 60 unfinished Fay Dunn",
       "go hedge chapel 180 level",
       "go ramp north 200 level",
-    ])
-    expect is_waiting(3)
+    ]
+    expect statuses_in(send("staff", "QUEUE")).has("3 waiting")
   })
 }
 
 // ## Taking back a miss
 // These steps go on from that change of plans, on the same server.
 
-fn has_status(id: Int, status: Str, family: Str = "byrne") -> Bool {
-  send(family, "REQUESTS").lines().any(it => it.starts_with("{id} ") and it.ends_with(" {status}"))
-}
-
-fn expect_total(seconds: Int) {
-  expect send("vic", "ROUTE").contains("\nwalk north {seconds} ")
-}
-
-// Returns Vic's directions.
-fn begin_a_walk_to_the_pond() -> Text {
+fn begin_a_walk_to_the_pond() -> Directions {
   change_plans()
   expect send("staff", "PLACE north gate") == "OK"
   expect send("vic", "END") == "OK 1"
   expect send("byrne", "REQUEST eve\nREQUEST dov") == "OK 6\nOK 7"
-  route = send("vic", "WALK north 1200 step-free")
-  expect route.starts_with("OK 10\nwalk north 1060 ")
-  stops = route.lines().filter_map(line => line.strip_prefix("stop ")?.words().first())
-  expect stops == ["dov", "eve", "gil"]
-  route
+  way = ask_the_way("vic", "WALK north 1200 step-free")
+  expect way.outline() == "north 1060 dov eve gil" and way.legs.size == 9
+  way
 }
 
-fn expect_no_trace_of_the_miss(route: Str) {
-  expiry = route.lines()[1].trim_prefix("walk north 1060 ")
-  expect send("vic", "ROUTE") == route
+fn expect_no_trace_of_the_miss(way: Directions) {
+  expect directions_in(send("vic", "ROUTE")) == way
   expect send("staff", "MISSED") == "OK 0"
-  expect has_status(6, "on_walk")
-  expect send("staff", "WALKS") == "OK 1\nvic north {expiry} dov eve gil"
+  expect statuses_in(send("byrne", "REQUESTS")).has("6 on_walk")
+  expect send("staff", "WALKS") == "OK 1\nvic north {way.expiry} dov eve gil"
 }
 
-fn take_back_a_miss(route: Str) {
+fn take_back_a_miss(way: Directions) {
   expect send("vic", "MISSING eve") == "OK 2 clear"
   expect send("staff", "MISSED") == "OK 1\neve vic"
-  expect has_status(6, "waiting")
+  expect statuses_in(send("byrne", "REQUESTS")).has("6 waiting")
   expect send("vic", "PHOTO eve https://photos.example/eve.jpg") == "ERR confirmed"
   expect send("vic", "UNDO eve") == "OK 3 clear"
-  expect_no_trace_of_the_miss(route)
+  expect_no_trace_of_the_miss(way)
   crash_and_restart()
-  expect_no_trace_of_the_miss(route)
+  expect_no_trace_of_the_miss(way)
 }
 
 fn have_nothing_to_take_back() {
   expect send("vic", "UNDO eve") == "ERR no_miss"
   expect send("vic", "PHOTO eve https://photos.example/eve.jpg") == "OK 2 clear"
-  expect has_status(6, "photographed https://photos.example/eve.jpg")
+  expect statuses_in(send("byrne", "REQUESTS")).has("6 photographed https://photos.example/eve.jpg")
   expect send("vic", "UNDO eve") == "ERR no_miss"
-  expect has_status(6, "photographed https://photos.example/eve.jpg")
+  expect statuses_in(send("byrne", "REQUESTS")).has("6 photographed https://photos.example/eve.jpg")
   expect send("vic", "UNDO fay\nUNDO nowhere") == "ERR no_stop\nERR no_stop"
   expect send("wes", "UNDO eve") == "ERR no_walk"
   for name in ["byrne", "staff"] { expect send(name, "UNDO eve") == "ERR denied" }
@@ -844,9 +820,9 @@ fn have_nothing_to_take_back() {
 fn reopen_a_slower_stop() {
   expect send("vic", "MISSING dov") == "OK 1 clear"
   expect send("staff", "GRAVE dov pond 80 Dov") == "OK"
-  expect_total(1_060)
+  expect directions_in(send("vic", "ROUTE")).outline() == "north 1060 dov eve gil"
   expect send("vic", "UNDO dov") == "OK 2 clear"
-  expect_total(1_080)
+  expect directions_in(send("vic", "ROUTE")).outline() == "north 1080 dov eve gil"
   expect send("vic", "ROUTE").contains("\nstop dov 80 unfinished Dov\n")
 }
 
@@ -854,10 +830,10 @@ fn reopen_a_moved_stop() {
   expect send("vic", "MISSING dov") == "OK 1 clear"
   expect send("staff", "REFERRED") == "OK 1\nada vic wes"
   expect send("staff", "GRAVE dov chapel 80 Dov") == "OK"
-  expect_total(1_080)
+  expect directions_in(send("vic", "ROUTE")).outline() == "north 1080 dov eve gil"
   expect send("vic", "UNDO dov\nROUTE") == "OK 2 blocked\nERR blocked"
   expect send("staff", "GRAVE dov pond 60 Dov") == "OK"
-  expect_total(1_060)
+  expect directions_in(send("vic", "ROUTE")).outline() == "north 1060 dov eve gil"
 }
 
 fn reopen_an_unwanted_stop_on_a_blocked_walk() {
@@ -875,16 +851,14 @@ fn reopen_an_unwanted_stop_on_a_blocked_walk() {
 fn reopen_the_last_stop() {
   expect send("vic", "MISSING gil\nUNDO gil") == "OK 0 clear\nOK 1 clear"
   expect send("vic", "WALK north 1200 any\nEND") == "ERR walking\nOK 1"
-  reply = send("wes", "WALK north 900 step-free")
-  expect reply.contains("\nwalk north 900 ") and reply.contains("\nstop gil ")
+  expect ask_the_way("wes", "WALK north 900 step-free").outline() == "north 900 gil"
   expect send("wes", "MISSING gil") == "OK 0 clear"
   expect send("staff", "MISSED") == "OK 1\ngil wes"
   expect send("staff", "REFERRED") == "OK 1\nada vic wes"
 }
 
 fn replan_past_a_miss() {
-  reply = send("wes", "REPLAN yew 600")
-  expect reply.contains("\nwalk north 430 ") and not reply.contains("\nstop ")
+  expect ask_the_way("wes", "REPLAN yew 600").outline() == "north 430"
   expect send("wes", "UNDO gil") == "ERR no_stop"
   expect send("staff", "MISSED") == "OK 1\ngil wes"
 }
@@ -906,24 +880,6 @@ test "a visitor takes back misses, through a crash and corrections to the map" {
 // ## Wrong photographs, skipped graves and moved stops
 // These steps go on from those misses, on the same server.
 
-// Each open request's id and status.
-fn queue() -> Text {
-  send("staff", "QUEUE")
-    .lines()[1..]
-    .map(line => {
-      words = line.words().list()
-      "{words[0]} {words[4]}"
-    })
-    .join(", ")
-}
-
-// Sends a WALK or a REPLAN, and returns its total time and its graves, by name.
-fn way(visitor: Str, line: Str) -> Text {
-  lines = send(visitor, line).lines()
-  stops = lines.filter_map(it => it.strip_prefix("stop ")?.words().first())
-  "{lines[1].words().list()[2]} {stops.sorted().join(" ")}"
-}
-
 fn sign_cole_in() {
   close("cole")
   log_in("cole", send("staff", "REISSUE cole").trim_prefix("OK "))
@@ -943,7 +899,8 @@ fn recall_a_photograph() {
   expect send("staff", "RECALL nowhere https://x") == "ERR no_grave"
   for name in ["byrne", "vic"] { expect send(name, "RECALL dov https://x") == "ERR denied" }
   expect send("staff", "RECALL dov https://x\nRECALL dov https://x") == "OK 2\nOK 0"
-  expect queue() == "1 with_staff, 5 waiting, 8 waiting, 9 waiting, 10 waiting"
+  expect statuses_in(send("staff", "QUEUE"))
+    == ["1 with_staff", "5 waiting", "8 waiting", "9 waiting", "10 waiting"]
   listed = send("staff", "QUEUE")
   expect listed.starts_with("OK 5\n{first_asked}\n")
 
@@ -956,34 +913,35 @@ fn recall_from_a_family_that_asked_again() {
   expect send("staff", "DELIVER dov https://x") == "OK 2"
   expect send("cole", "REQUEST dov") == "OK 11"
   expect send("staff", "RECALL dov https://x") == "OK 1"
-  expect has_status(8, "waiting") and has_status(9, "photographed https://x", "cole")
+  expect statuses_in(send("byrne", "REQUESTS")).has("8 waiting")
+  expect statuses_in(send("cole", "REQUESTS")).has("9 photographed https://x")
 
   expect send("staff", "DELIVER dov https://photos.example/dov.jpg") == "OK 2"
   expect send("staff", "RECALL dov https://x") == "OK 1"
-  expect has_status(9, "waiting", "cole")
-  expect has_status(8, "photographed https://photos.example/dov.jpg")
-  expect has_status(11, "photographed https://photos.example/dov.jpg", "cole")
+  expect statuses_in(send("cole", "REQUESTS")).has("9 waiting")
+  expect statuses_in(send("byrne", "REQUESTS")).has("8 photographed https://photos.example/dov.jpg")
+  expect statuses_in(send("cole", "REQUESTS")).has("11 photographed https://photos.example/dov.jpg")
   expect send("cole", "CANCEL 9") == "OK"
 }
 
 fn walk_past_a_skipped_grave() {
-  expect way("vic", "WALK north 450 any") == "440 gil"
+  expect ask_the_way("vic", "WALK north 450 any").outline() == "north 440 gil"
   expect send("vic", "SKIP gil") == "OK 0 clear"
-  expect way("vic", "WALK north 450 any") == "360 fay"
-  expect is_waiting(5)
+  expect ask_the_way("vic", "WALK north 450 any").outline() == "north 360 fay"
+  expect statuses_in(send("staff", "QUEUE")).has("5 waiting")
   expect send("staff", "MISSED") == "OK 1\ngil wes"
 }
 
 fn keep_skips_until_the_end() {
-  expect way("vic", "REPLAN pond 450") == "210 fay"
+  expect ask_the_way("vic", "REPLAN pond 450").outline() == "north 210 fay"
   expect send("vic", "SKIP fay") == "OK 0 clear"
   crash_and_restart()
   sign_cole_in()
   expect send("vic", "WALK north 1200 any") == "ERR nothing"
-  expect way("wes", "WALK north 450 any") == "360 fay"
+  expect ask_the_way("wes", "WALK north 450 any").outline() == "north 360 fay"
   expect send("wes", "END") == "OK 1"
   expect send("vic", "END") == "OK 0"
-  expect way("vic", "WALK north 1200 any") == "500 fay gil"
+  expect ask_the_way("vic", "WALK north 1200 any").outline() == "north 500 fay gil"
 }
 
 const photo_of_fay = "PHOTO fay https://photos.example/fay2.jpg"
@@ -991,7 +949,7 @@ const photo_of_fay = "PHOTO fay https://photos.example/fay2.jpg"
 fn move_a_stop_and_move_it_back() {
   expect send("staff", "GRAVE fay chapel 60 Fay Dunn") == "OK"
   expect send("vic", "{photo_of_fay}\nMISSING fay") == "ERR moved\nERR moved"
-  expect has_status(10, "on_walk", "cole")
+  expect statuses_in(send("cole", "REQUESTS")).has("10 on_walk")
   expect send("staff", "MISSED") == "OK 1\ngil wes"
   expect send("staff", "GRAVE gil yew 45 Gil Dunn, 1910") == "OK"
   expect send("vic", "PHOTO gil https://photos.example/gil.jpg") == "OK 1 blocked"
@@ -1003,20 +961,21 @@ fn replan_to_a_moved_stop() {
   expect send("staff", "GRAVE fay chapel 60 Fay Dunn") == "OK"
   expect send("vic", "MISSING fay\nUNDO fay") == "ERR confirmed\nOK 1 blocked"
   expect send("vic", photo_of_fay) == "ERR moved"
-  expect way("vic", "REPLAN pond 440") == "440 fay"
+  expect ask_the_way("vic", "REPLAN pond 440").outline() == "north 440 fay"
   expect send("vic", photo_of_fay) == "OK 0 clear"
-  expect has_status(10, "photographed https://photos.example/fay2.jpg", "cole")
-  expect has_status(4, "photographed https://photos.example/fay.jpg")
+  expect statuses_in(send("cole", "REQUESTS"))
+    .has("10 photographed https://photos.example/fay2.jpg")
+  expect statuses_in(send("byrne", "REQUESTS")).has("4 photographed https://photos.example/fay.jpg")
 }
 
 fn recall_during_a_walk() {
   expect send("cole", "REQUEST eve") == "OK 12"
-  expect way("vic", "WALK north 450 any") == "400 eve"
+  expect ask_the_way("vic", "WALK north 450 any").outline() == "north 400 eve"
   expect send("staff", "RECALL eve https://photos.example/eve.jpg") == "OK 1"
-  expect queue() == "1 with_staff, 6 on_walk, 12 on_walk"
+  expect statuses_in(send("staff", "QUEUE")) == ["1 with_staff", "6 on_walk", "12 on_walk"]
   expect send("staff", "GRAVE eve yew 100 Eve Dunn") == "OK"
   expect send("vic", "SKIP eve") == "OK 0 clear"
-  expect queue() == "1 with_staff, 6 waiting, 12 waiting"
+  expect statuses_in(send("staff", "QUEUE")) == ["1 with_staff", "6 waiting", "12 waiting"]
 }
 
 fn revoke_a_member_of_staff() {
@@ -1072,9 +1031,9 @@ test "a request that races with a photograph is either answered or left waiting"
     })
 
     expect replies == ("OK 0 clear", "OK 2")
-    expect statuses(cole) == ["photographed https://x.test/ada"]
+    expect statuses(cole) == ["1 photographed https://x.test/ada"]
 
-    is_answered = statuses(byrne) == ["photographed https://x.test/ada"]
+    is_answered = statuses(byrne) == ["2 photographed https://x.test/ada"]
     expect send("vic", "WALK north 220 any").contains("stop ada ") == not is_answered
   })
 }
@@ -1114,7 +1073,7 @@ test "a stop that's handed back while others ask for a walk goes to one of them 
     expect handed_back.starts_with("OK ")
     refusals = [first, second].count(reply => reply == "ERR nothing")
     expect refusals >= 1
-    expect statuses(cole) == [if refusals == 2 { "waiting" } else { "on_walk" }]
+    expect statuses(cole) == [if refusals == 2 { "1 waiting" } else { "1 on_walk" }]
     expect send("vic", "MISSING ada") == "ERR no_stop"
   })
 }
@@ -1155,10 +1114,10 @@ test "when UNDO races with an answer from staff, exactly one of them counts" {
       tasks.all(() => send("vic", "UNDO ada"), () => send("staff", "DECLINE ada Gone"))
     })
 
-    if statuses(cole) == ["declined Gone"] {
+    if statuses(cole) == ["1 declined Gone"] {
       expect replies == ("ERR no_miss", "OK 1")
     } else {
-      expect replies == ("OK 1 clear", "ERR on_walk") and statuses(cole) == ["on_walk"]
+      expect replies == ("OK 1 clear", "ERR on_walk") and statuses(cole) == ["1 on_walk"]
     }
   })
 }
@@ -1177,9 +1136,9 @@ test "a photograph that races with its grave's move either comes first or is ref
     })
 
     if moved == "OK\nOK 0" {
-      expect confirmed == "OK 0 clear" and statuses(cole) == ["photographed https://x"]
+      expect confirmed == "OK 0 clear" and statuses(cole) == ["1 photographed https://x"]
     } else {
-      expect confirmed == "ERR moved" and statuses(cole) == ["on_walk"]
+      expect confirmed == "ERR moved" and statuses(cole) == ["1 on_walk"]
     }
   })
 }
@@ -1200,10 +1159,10 @@ test "a family that asks again while staff recall its photograph waits just once
 
     recalls = [first, second].sorted().join(", ")
     if asked == "OK 1" {
-      expect recalls == "OK 0, OK 1" and statuses(cole) == ["waiting"]
+      expect recalls == "OK 0, OK 1" and statuses(cole) == ["1 waiting"]
     } else {
       expect asked == "OK 2" and recalls == "OK 0, OK 0"
-      expect statuses(cole) == ["photographed https://x", "waiting"]
+      expect statuses(cole) == ["1 photographed https://x", "2 waiting"]
     }
   })
 }
@@ -1256,9 +1215,9 @@ test "a write can land after its connection has gone, and its retry waits to say
     set_disk_fault(:slow(2s))
     expect write_bytes("vic", "PHOTO ada https://x.test/ada\n", 200ms).bytes().is_empty()
     close("vic")
-    expect statuses(cole) == ["on_walk"]
+    expect statuses(cole) == ["1 on_walk"]
     expect send("retry", "PHOTO ada https://x.test/ada") == "ERR confirmed"
-    expect statuses(cole) == ["photographed https://x.test/ada"]
+    expect statuses(cole) == ["1 photographed https://x.test/ada"]
   })
 }
 
@@ -1276,8 +1235,8 @@ test "whatever fails, a photograph reaches both families or neither, and a confi
     if not reply.starts_with("OK") { wait(10s) }  // A write can outlast its connection.
 
     both = statuses(cole) + statuses(byrne)
-    was_saved = both == ["photographed https://x.test/ada", "photographed https://x.test/ada"]
-    expect was_saved or (both == ["on_walk", "on_walk"] and not reply.starts_with("OK"))
+    was_saved = both == ["1 photographed https://x.test/ada", "2 photographed https://x.test/ada"]
+    expect was_saved or (both == ["1 on_walk", "2 on_walk"] and not reply.starts_with("OK"))
 
     log_in("retry", vic)
     expect send("retry", "PHOTO ada https://x.test/ada")
@@ -1297,7 +1256,7 @@ test "whatever fails, a stop leaves the directions exactly when it's back in the
 
     log_in("retry", vic)
     route = send("retry", "ROUTE")
-    if statuses(cole) == ["waiting"] {
+    if statuses(cole) == ["1 waiting"] {
       expect route.starts_with("OK ") and not route.contains("stop ada ")
     } else {
       expect route == before and not reply.starts_with("OK")
@@ -1312,7 +1271,7 @@ test "whatever fails, a stop is reopened exactly when its miss is withdrawn" {
     reply = simulate(() => send("vic", "UNDO ada"))
     if not reply.starts_with("OK") { wait(10s) }
 
-    was_saved = statuses(cole) == ["on_walk"]
+    was_saved = statuses(cole) == ["1 on_walk"]
     expect was_saved or not reply.starts_with("OK")
     log_in("staff again", staff_token)
     expect send("staff again", "MISSED") == if was_saved { "OK 0" } else { "OK 1\nada vic" }
@@ -1331,8 +1290,10 @@ test "whatever fails, a photograph is recalled from both families or neither" {
     reply = simulate(() => send("staff", "RECALL ada https://x"))
     if not reply.starts_with("OK") { wait(10s) }
 
-    was_saved = statuses(cole) == ["waiting"]
-    expect statuses(byrne) == statuses(cole) and (was_saved or not reply.starts_with("OK"))
+    both = statuses(cole) + statuses(byrne)
+    was_saved = both == ["1 waiting", "2 waiting"]
+    was_lost = both == ["1 photographed https://x", "2 photographed https://x"]
+    expect was_saved or (was_lost and not reply.starts_with("OK"))
     log_in("retry", staff_token)
     expect send("retry", "RECALL ada https://x") == if was_saved { "OK 0" } else { "OK 2" }
   })
@@ -1347,7 +1308,7 @@ test "whatever fails, a visitor isn't sent back to a stop that they skipped" {
     reply = simulate(() => send("vic", "SKIP ada"))
     if not reply.starts_with("OK") { wait(10s) }
 
-    was_saved = statuses(cole) == ["waiting"]
+    was_saved = statuses(cole) == ["1 waiting"]
     expect was_saved or not reply.starts_with("OK")
     log_in("retry", vic)
     expect send("retry", "WALK north 220 any")
@@ -1360,7 +1321,7 @@ test "a request that can't be saved isn't confirmed, and reads go on" {
     cole = request_graves(["ada"])
     set_disk_fault(:full)
     expect send("cole", "REQUEST ben") == "ERR down"
-    expect statuses(cole) == ["waiting"]
+    expect statuses(cole) == ["1 waiting"]
   })
 }
 
@@ -1384,7 +1345,7 @@ fn with_old_data(files: [(Str, [u8])], scenario: fn()) {
 
 test "an earlier server's accounts, links and walks still open" {
   with_old_data(old_killed, () => {
-    expect statuses("9042ec8fef792172b7c713200a0bd604") == ["on_walk", "photographed bo.jpg"]
+    expect statuses("9042ec8fef792172b7c713200a0bd604") == ["1 on_walk", "2 photographed bo.jpg"]
     expect send("staff", "WALKS") == "OK 1\nvic north 2027-01-07T19:04:42.734Z ada"
     log_in("vic", "be09c9c8f1e9abb25747ab307938aafb")
     expect send("vic", "ROUTE").lines() == [
@@ -1401,7 +1362,7 @@ test "an earlier server's accounts, links and walks still open" {
 test "a link that an earlier server saved can be recalled, though it isn't https" {
   with_old_data(old_killed, () => {
     expect send("staff", "RECALL bo bo.jpg") == "OK 1"
-    expect statuses("9042ec8fef792172b7c713200a0bd604") == ["on_walk", "waiting"]
+    expect statuses("9042ec8fef792172b7c713200a0bd604") == ["1 on_walk", "2 waiting"]
   })
 }
 
@@ -1409,12 +1370,9 @@ test "an earlier server's walk can be replanned, around a path that's reported" 
   with_old_data(old_killed, () => {
     log_in("vic", "be09c9c8f1e9abb25747ab307938aafb")
     expect send("vic", "REPORT lane\nREPLAN pond 900") == "OK\nERR no_way"
-    _ = expect_way("vic", "REPLAN chapel 320", [
-      "OK 3",
-      "walk north 320",
-      "stop ada 120 unfinished Ada Byrne",
-      "go ramp north 200 level",
-    ])
+    way = ask_the_way("vic", "REPLAN chapel 320")
+    expect way.outline() == "north 320 ada"
+    expect way.legs == ["stop ada 120 unfinished Ada Byrne", "go ramp north 200 level"]
   })
 }
 
@@ -1430,7 +1388,7 @@ test "a stop on an earlier server's walk can be refused as moved, and skipped" {
 test "an earlier server's misses still open" {
   with_old_data(old_stopped, () => {
     expect statuses("0187ed58a1abf4283fe526c3924268b2")
-      == ["on_walk", "photographed bo.jpg", "with_staff", "waiting"]
+      == ["1 on_walk", "2 photographed bo.jpg", "3 with_staff", "4 waiting"]
     expect send("staff", "MISSED") == "OK 1\ndot wes"
     expect send("staff", "REFERRED") == "OK 1\ncy zoe wes"
     log_in("wes", "4581418fb99be507e7b4af054bf72262")
