@@ -39,6 +39,21 @@ fn enroll(role: Str, name: Str) -> Text {
   token
 }
 
+// The tokens of the families and visitors who are signed in, by name.
+type Tokens = Map<Text, Text>
+
+// Kills the server and starts it again. Everyone signs back in, with the token that they had.
+fn crash_and_restart(tokens: Tokens) {
+  kill()
+  start([])
+  close("staff")
+  log_in("staff", staff_token)
+  for name, token in tokens {
+    close(name)
+    log_in(name, token)
+  }
+}
+
 fn expect_last_reply(connection: Str, lines: Str, expected: Str) {
   reply = write_bytes(connection, "{lines}\n", 1s)
   expect reply.bytes().utf8_lossy() == "{expected}\n"
@@ -136,6 +151,26 @@ test "a token that's revoked or replaced stops working, even on an open connecti
     log_in("new phone", second)
     expect send("staff", "REVOKE vic") == "OK"
     expect_last_reply("new phone", "PLACE north gate", "ERR login")
+  })
+}
+
+test "a new token comes with the old one's requests, walk, skips and reports, even after a crash" {
+  with_server(() => {
+    _ = request_graves(["ada", "ben"])
+    _ = enroll("visitor", "vic")
+    expect ask_the_way("vic", "WALK north 1800 any").stops() == "ben ada"
+    expect send("vic", "SKIP ben\nREPORT ramp") == "OK 1 clear\nOK"
+    before = (send("cole", "REQUESTS"), send("vic", "ROUTE"))
+
+    var tokens: Tokens = Map()
+    for name in ["cole", "vic"] {
+      tokens[name] = send("staff", "REISSUE {name}").trim_prefix("OK ")
+    }
+
+    crash_and_restart(tokens)
+    expect (send("cole", "REQUESTS"), send("vic", "ROUTE")) == before
+    expect send("staff", "REPORTS") == "OK 1\nramp vic"
+    expect send("vic", "MISSING ada\nWALK north 1800 any") == "OK 0 clear\nERR nothing"
   })
 }
 
@@ -472,8 +507,8 @@ test "a family's WALK is denied, however often it's sent" {
 // ## A day of corrections
 // These steps run in order on one server.
 
-// Returns Vic's token, and the walk's expiry.
-fn begin_the_day() -> (Text, Text) {
+// Returns the walk's expiry.
+fn begin_the_day() -> Text {
   for line in [
     "PLACE north gate",
     "PLACE chapel junction",
@@ -486,12 +521,10 @@ fn begin_the_day() -> (Text, Text) {
     expect send("staff", line) == "OK"
   }
 
-  _ = enroll("family", "byrne")
-  vic = enroll("visitor", "vic")
   expect send("byrne", "REQUEST ada\nREQUEST bo") == "OK 1\nOK 2"
   way = ask_the_way("vic", "WALK north 600 any")
   expect way.outline() == "north 580 bo ada"
-  (vic, way.expiry)
+  way.expiry
 }
 
 // Vic's directions, once Ada's grave has been missed.
@@ -545,28 +578,21 @@ fn send_links() {
   expect send("vic", "PHOTO bo https://photos.example/bo.jpg") == "OK 0 clear"
 }
 
-fn correct_and_restart(vic: Str, expiry: Str) {
+fn correct_a_confirmed_stop(tokens: Tokens, expiry: Str) {
   expect send("staff", "GRAVE bo pond 500 Bo Cole") == "OK"
-  kill()
-  start([])
-  for (name, token) in [("vic", vic), ("staff", staff_token)] {
-    close(name)
-    log_in(name, token)
-  }
-
+  crash_and_restart(tokens)
   expect send("vic", "ROUTE") == corrected_route(expiry, 590, bo: "70 confirmed")
 
   // `send` would trim a space from the end.
   expect write_bytes("staff", "WALKS\n", 10s).bytes().utf8_lossy() == "OK 1\nvic north {expiry}\n"
 }
 
-fn send_a_second_visitor(wes: Str) {
-  log_in("wes again", wes)
-  way = ask_the_way("wes again", "WALK north 900 any")
+fn send_a_second_visitor() {
+  way = ask_the_way("wes", "WALK north 900 any")
   expect way.outline() == "north 900 ada"
   expect send("staff", "MISSED") == "OK 1\nada vic"
   expect send("staff", "WALKS vic") == "OK 1\nwes north {way.expiry} ada"
-  expect send("wes again", "MISSING ada") == "OK 0 clear"
+  expect send("wes", "MISSING ada") == "OK 0 clear"
   expect send("staff", "MISSED") == "OK 0"
   expect send("staff", "REFERRED") == "OK 1\nada vic wes"
 }
@@ -578,42 +604,31 @@ fn paste_an_inscription() {
   expect send("staff", "DELIVER dov https://photos.example/\u{200f}") == "ERR bad"
 }
 
-fn run_the_day() {
-  wes = enroll("visitor", "wes")
-  (vic, expiry) = begin_the_day()
+// Returns the tokens of Byrne, Vic and Wes.
+fn play_corrections() -> Tokens {
+  var tokens: Tokens = Map()
+  for (role, name) in [("family", "byrne"), ("visitor", "vic"), ("visitor", "wes")] {
+    tokens[name] = enroll(role, name)
+  }
+
+  expiry = begin_the_day()
   correct_the_map(expiry)
   see_what_is_stuck(expiry)
   send_links()
-  correct_and_restart(vic, expiry)
-  send_a_second_visitor(wes)
+  correct_a_confirmed_stop(tokens, expiry)
+  send_a_second_visitor()
   paste_an_inscription()
+  tokens
 }
 
 test "a walk outlasts a day of corrections and a restart, and staff can see where it stands" {
-  with_server(run_the_day)
+  with_server(() => { _ = play_corrections() })
 }
 
 // ## A change of plans
 // These steps go on from that day, on the same server.
 
-fn sign_everyone_in() {
-  close("staff")
-  log_in("staff", staff_token)
-  for name in ["byrne", "vic", "wes"] {
-    close(name)
-    log_in(name, send("staff", "REISSUE {name}").trim_prefix("OK "))
-  }
-}
-
-fn crash_and_restart() {
-  kill()
-  start([])
-  sign_everyone_in()
-}
-
 fn begin_a_longer_walk() {
-  run_the_day()
-  sign_everyone_in()
   for line in [
     "PLACE south gate",
     "PLACE yew junction",
@@ -632,7 +647,7 @@ fn begin_a_longer_walk() {
   expect ask_the_way("vic", "WALK north 1200 step-free").outline() == "north 1000 gil fay eve"
 }
 
-fn go_around_a_closed_path() {
+fn go_around_a_closed_path(tokens: Tokens) {
   expect send("staff", "CLOSE lane") == "OK"
   expect send("vic", "ROUTE") == "ERR blocked"
   way = ask_the_way("vic", "REPLAN chapel 960")
@@ -648,7 +663,7 @@ fn go_around_a_closed_path() {
     "go ramp north 200 level",
   ]
   expect directions_in(send("vic", "ROUTE")) == way
-  crash_and_restart()
+  crash_and_restart(tokens)
   expect directions_in(send("vic", "ROUTE")) == way
 }
 
@@ -716,13 +731,13 @@ fn report_a_fallen_tree() {
   expect send("staff", "REPORTS ramp") == "OK 0"
 }
 
-fn retract_and_clear_reports() {
+fn retract_and_clear_reports(tokens: Tokens) {
   expect send("vic", "REPORT avenue\nREPLAN pond 9000") == "OK\nERR no_way"
   expect send("vic", "RETRACT avenue") == "OK"
   expect directions_in(send("vic", "ROUTE")).outline() == "south 400"
   expect send("vic", "REPORT lane\nREPORT nowhere") == "OK\nERR no_path"
 
-  crash_and_restart()
+  crash_and_restart(tokens)
   expect send("staff", "REPORTS") == "OK 1\nramp vic wes"
   expect send("vic", "WALK north 2000 step-free") == "ERR nothing"
   expect send("staff", "OPEN ramp\nREPORTS") == "OK\nOK 0"
@@ -743,25 +758,29 @@ fn leave_by_another_gate() {
   expect send("wes", "END\nREPLAN south 1") == "OK 0\nERR no_walk"
 }
 
-fn change_plans() {
+fn play_replanning(tokens: Tokens) {
   begin_a_longer_walk()
-  go_around_a_closed_path()
+  go_around_a_closed_path(tokens)
   expiry = run_late()
   be_refused(expiry)
   hand_a_stop_back(expiry)
   report_a_fallen_tree()
-  retract_and_clear_reports()
+  retract_and_clear_reports(tokens)
   leave_by_another_gate()
 }
 
 test "visitors change plans, hand a stop back and report paths, through two crashes" {
-  with_server(change_plans)
+  with_server(() => {
+    tokens = play_corrections()
+    play_replanning(tokens)
+  })
 }
 
 test "an oldest stop that no longer fits makes way for the newer ones" {
   with_server(() => {
+    tokens = play_corrections()
     begin_a_longer_walk()
-    go_around_a_closed_path()
+    go_around_a_closed_path(tokens)
     way = ask_the_way("vic", "REPLAN yew 629")
     expect way.outline() == "north 530 gil fay"
     expect way.legs == [
@@ -779,7 +798,6 @@ test "an oldest stop that no longer fits makes way for the newer ones" {
 // These steps go on from that change of plans, on the same server.
 
 fn begin_a_walk_to_the_pond() -> Directions {
-  change_plans()
   expect send("staff", "PLACE north gate") == "OK"
   expect send("vic", "END") == "OK 1"
   expect send("byrne", "REQUEST eve\nREQUEST dov") == "OK 6\nOK 7"
@@ -795,14 +813,14 @@ fn expect_no_trace_of_the_miss(way: Directions) {
   expect send("staff", "WALKS") == "OK 1\nvic north {way.expiry} dov eve gil"
 }
 
-fn take_back_a_miss(way: Directions) {
+fn take_back_a_miss(tokens: Tokens, way: Directions) {
   expect send("vic", "MISSING eve") == "OK 2 clear"
   expect send("staff", "MISSED") == "OK 1\neve vic"
   expect statuses_in(send("byrne", "REQUESTS")).has("6 waiting")
   expect send("vic", "PHOTO eve https://photos.example/eve.jpg") == "ERR confirmed"
   expect send("vic", "UNDO eve") == "OK 3 clear"
   expect_no_trace_of_the_miss(way)
-  crash_and_restart()
+  crash_and_restart(tokens)
   expect_no_trace_of_the_miss(way)
 }
 
@@ -863,8 +881,9 @@ fn replan_past_a_miss() {
   expect send("staff", "MISSED") == "OK 1\ngil wes"
 }
 
-fn take_back_misses() {
-  take_back_a_miss(begin_a_walk_to_the_pond())
+fn play_undoing(tokens: Tokens) {
+  way = begin_a_walk_to_the_pond()
+  take_back_a_miss(tokens, way)
   have_nothing_to_take_back()
   reopen_a_slower_stop()
   reopen_a_moved_stop()
@@ -874,19 +893,17 @@ fn take_back_misses() {
 }
 
 test "a visitor takes back misses, through a crash and corrections to the map" {
-  with_server(take_back_misses)
+  with_server(() => {
+    tokens = play_corrections()
+    play_replanning(tokens)
+    play_undoing(tokens)
+  })
 }
 
 // ## Wrong photographs, skipped graves and moved stops
 // These steps go on from those misses, on the same server.
 
-fn sign_cole_in() {
-  close("cole")
-  log_in("cole", send("staff", "REISSUE cole").trim_prefix("OK "))
-}
-
-fn recall_a_photograph() {
-  _ = enroll("family", "cole")
+fn recall_a_photograph(tokens: Tokens) {
   expect send("byrne", "REQUEST dov") == "OK 8"
   expect send("cole", "REQUEST dov") == "OK 9"
   first_asked = send("staff", "QUEUE").lines()[1..].join("\n")
@@ -904,8 +921,7 @@ fn recall_a_photograph() {
   listed = send("staff", "QUEUE")
   expect listed.starts_with("OK 5\n{first_asked}\n")
 
-  crash_and_restart()
-  sign_cole_in()
+  crash_and_restart(tokens)
   expect send("staff", "QUEUE") == listed
 }
 
@@ -932,11 +948,10 @@ fn walk_past_a_skipped_grave() {
   expect send("staff", "MISSED") == "OK 1\ngil wes"
 }
 
-fn keep_skips_until_the_end() {
+fn keep_skips_until_the_end(tokens: Tokens) {
   expect ask_the_way("vic", "REPLAN pond 450").outline() == "north 210 fay"
   expect send("vic", "SKIP fay") == "OK 0 clear"
-  crash_and_restart()
-  sign_cole_in()
+  crash_and_restart(tokens)
   expect send("vic", "WALK north 1200 any") == "ERR nothing"
   expect ask_the_way("wes", "WALK north 450 any").outline() == "north 360 fay"
   expect send("wes", "END") == "OK 1"
@@ -986,17 +1001,25 @@ fn revoke_a_member_of_staff() {
   expect send("staff", "REVOKE wes") == "OK"
 }
 
+fn play_mistakes(edit tokens: Tokens) {
+  tokens["cole"] = enroll("family", "cole")
+  recall_a_photograph(tokens)
+  recall_from_a_family_that_asked_again()
+  walk_past_a_skipped_grave()
+  keep_skips_until_the_end(tokens)
+  move_a_stop_and_move_it_back()
+  replan_to_a_moved_stop()
+  recall_during_a_walk()
+  revoke_a_member_of_staff()
+  _ = tokens.swap_remove("wes")
+}
+
 test "photographs are recalled, and stops are skipped and moved, through two crashes" {
   with_server(() => {
-    take_back_misses()
-    recall_a_photograph()
-    recall_from_a_family_that_asked_again()
-    walk_past_a_skipped_grave()
-    keep_skips_until_the_end()
-    move_a_stop_and_move_it_back()
-    replan_to_a_moved_stop()
-    recall_during_a_walk()
-    revoke_a_member_of_staff()
+    var tokens = play_corrections()
+    play_replanning(tokens)
+    play_undoing(tokens)
+    play_mistakes(edit tokens)
   })
 }
 
