@@ -5,17 +5,17 @@ import server/scenarios {
   becomes_true, checkpoint, close, kill, move_clock, power_loss, set_disk_fault, start, wait,
   write_bytes, write_file,
 }
-import ./accounts { Role }
 import ./helpers { small_map }
 import ./reading { Directions, directions_in, statuses_in }
 
 with scenarios
 
-const staff_token = "0123456789abcdef0123456789abcdef"
+pub const staff_token = "0123456789abcdef0123456789abcdef"
 
-// Runs `scenario` with the connection "staff" signed in.
-fn with_server(scenario: fn()) {
-  tokens = "STAFF_TOKENS=sam:{staff_token}"
+// Runs `scenario` with Sam signed in on the connection "staff". Each of `other_staff` is a name and
+// a token, with a colon between them.
+pub fn with_server(scenario: fn(), other_staff: List<Text> = []) {
+  tokens = "STAFF_TOKENS={(["sam:{staff_token}"] + other_staff).join(",")}"
   scenarios.run(main, settings: ["--listen", "127.0.0.1:8090", tokens], () => {
     expect send("staff", "LOGIN {staff_token}") == "OK staff sam"
     scenario()
@@ -24,26 +24,26 @@ fn with_server(scenario: fn()) {
 
 // Sends a line on the named connection, which stays open. Returns the reply, which is empty if
 // there wasn't one.
-fn send(connection: Str, line: Str) -> Text {
+pub fn send(connection: Str, line: Str) -> Text {
   write_bytes(connection, "{line}\n", 10s).bytes().utf8_lossy().trim_end()
 }
 
-fn log_in(connection: Str, token: Str) {
+pub fn log_in(connection: Str, token: Str) {
   expect send(connection, "LOGIN {token}").starts_with("OK ")
 }
 
 // Enrolls someone, and signs them in on a connection with their name. Returns their token.
-fn enroll(role: Str, name: Str) -> Text {
+pub fn enroll(role: Str, name: Str) -> Text {
   token: Text = send("staff", "ENROLL {role} {name}").trim_prefix("OK ")
   expect send(name, "LOGIN {token}") == "OK {role} {name}"
   token
 }
 
 // The tokens of the families and visitors who are signed in, by name.
-type Tokens = Map<Text, Text>
+pub type Tokens = Map<Text, Text>
 
 // Kills the server and starts it again. Everyone signs back in, with the token that they had.
-fn crash_and_restart(tokens: Tokens) {
+pub fn crash_and_restart(tokens: Tokens) {
   kill()
   start([])
   close("staff")
@@ -54,255 +54,21 @@ fn crash_and_restart(tokens: Tokens) {
   }
 }
 
-fn expect_last_reply(connection: Str, lines: Str, expected: Str) {
+pub fn expect_last_reply(connection: Str, lines: Str, expected: Str) {
   reply = write_bytes(connection, "{lines}\n", 1s)
   expect reply.bytes().utf8_lossy() == "{expected}\n"
   expect reply.is_closed()
 }
 
-test "the map and the accounts survive a power failure" {
-  with_server(() => {
-    expect send("staff", "PLACE north gate") == "OK"
-    token = enroll("visitor", "vic")
-    power_loss()
-    start([])
-    log_in("after", token)
-    expect send("after", "PLACES") == "OK 1\nnorth gate"
-  })
-}
-
-test "a line that isn't a command closes the connection, and the lines after it aren't run" {
-  with_server(() => {
-    expect_last_reply("staff", "HELLO\nPLACE north gate", "ERR unknown")
-    log_in("again", staff_token)
-    expect send("again", "PLACES") == "OK 0"
-  })
-}
-
-test "a line that's too long closes the connection" {
-  with_server(() => expect_last_reply("staff", "PLACE {"a".repeat(3_000)} gate", "ERR long"))
-}
-
-test "a connection has to begin with a good token" {
-  with_server(() => {
-    expect_last_reply("stranger", "PLACES", "ERR login")
-    expect_last_reply("guesser", "LOGIN guess\nPLACES", "ERR login")
-  })
-}
-
-// The three tables in README.md.
-fn lines_for(role: Role) -> List<Text> {
-  match role {
-    :staff => [
-      "PLACE north gate",
-      "PATH lane north pond 5 level",
-      "OPEN lane",
-      "CLOSE lane",
-      "GRAVE ada pond 60 Ada",
-      "ENROLL visitor twin",
-      "REISSUE eve",
-      "REVOKE eve",
-      "DELIVER ada https://x.test/ada",
-      "DECLINE ada No",
-      "RECALL ada https://x.test/ada",
-      "REQUEUE ada",
-      "QUEUE",
-      "MISSED",
-      "REFERRED",
-      "WALKS",
-      "REPORTS",
-    ]
-    :family => ["REQUEST ada", "CANCEL 1", "REQUESTS"]
-    :visitor => [
-      "WALK north 1800 any",
-      "REPLAN pond 900",
-      "ROUTE",
-      "PHOTO ada https://x.test/ada",
-      "MISSING ada",
-      "UNDO ada",
-      "SKIP ada",
-      "END",
-      "REPORT ramp",
-      "RETRACT ramp",
-    ]
-  }
-}
-
-test "every command that's for another role is denied, however often it's sent" {
-  with_server(() => {
-    role = each(Role.all)
-    if role is :staff { log_in("eve", staff_token) } else { _ = enroll(role.name, "eve") }
-    for other in Role.all.filter(it => it != role) {
-      for line in lines_for(other) {
-        replies = send("eve", List.filled(30, line).join("\n"))
-        expect replies == "ERR denied\n".repeat(30).trim_end()
-      }
-    }
-  })
-}
-
-test "a token that's revoked or replaced stops working, even on an open connection" {
-  with_server(() => {
-    first = enroll("visitor", "vic")
-    second: Text = send("staff", "REISSUE vic").trim_prefix("OK ")
-    expect_last_reply("vic", "PLACES", "ERR login")
-    expect_last_reply("old phone", "LOGIN {first}", "ERR login")
-
-    log_in("new phone", second)
-    expect send("staff", "REVOKE vic") == "OK"
-    expect_last_reply("new phone", "PLACE north gate", "ERR login")
-  })
-}
-
-test "a new token comes with the old one's requests, walk, skips and reports, even after a crash" {
-  with_server(() => {
-    _ = request_graves(["ada", "ben"])
-    _ = enroll("visitor", "vic")
-    expect ask_the_way("vic", "WALK north 1800 any").stops() == "ben ada"
-    expect send("vic", "SKIP ben\nREPORT ramp") == "OK 1 clear\nOK"
-    before = (send("cole", "REQUESTS"), send("vic", "ROUTE"))
-
-    var tokens: Tokens = Map()
-    for name in ["cole", "vic"] {
-      tokens[name] = send("staff", "REISSUE {name}").trim_prefix("OK ")
-    }
-
-    crash_and_restart(tokens)
-    expect (send("cole", "REQUESTS"), send("vic", "ROUTE")) == before
-    expect send("staff", "REPORTS") == "OK 1\nramp vic"
-    expect send("vic", "MISSING ada\nWALK north 1800 any") == "OK 0 clear\nERR nothing"
-  })
-}
-
-test "REVOKE says when it has left a staff token working" {
-  with_server(() => {
-    _ = enroll("visitor", "sam")
-    expect send("staff", "REVOKE sam") == "OK still_staff"
-    expect_last_reply("sam", "PLACES", "ERR login")
-  })
-}
-
-test "a staff token is withdrawn by starting the server without it" {
-  with_server(() => {
-    other = "f".repeat(32)
-    start(["--listen", "127.0.0.1:8090", "STAFF_TOKENS=tess:{other}"])
-    expect_last_reply("staff again", "LOGIN {staff_token}", "ERR login")
-    expect signs_in(other)
-  })
-}
-
-// These names begin alike.
-type Person = sa | sami | samir
-type Change = enroll | reissue | revoke
-
-test "after a plain OK from REVOKE, no token signs in under that name" (
-  staff: List<Person>,
-  changes: List<(Change, Person)>,
-) {
-  var tokens = List<(Person, Text)>(), enrolled = Set<Text>()
-  for person in Person.all.filter(it => staff.has(it)) {
-    tokens.push((person, "{staff_token}{person.name}"))
-  }
-
-  pairs = ["sam:{staff_token}"] + tokens.map(((person, token)) => "{person.name}:{token}")
-  settings: List<Text> = ["--listen", "127.0.0.1:8090", "STAFF_TOKENS={pairs.join(",")}"]
-  scenarios.run(main, settings: settings, () => {
-    log_in("staff", staff_token)
-    for (change, person) in changes {
-      role = if person is :sami { "family" } else { "visitor" }
-      reply = send("staff", match change {
-        :enroll => "ENROLL {role} {person.name}"
-        :reissue => "REISSUE {person.name}"
-        :revoke => "REVOKE {person.name}"
-      })
-
-      if change is :enroll { enrolled.add(person.name) }
-      if not enrolled.has(person.name) {
-        expect reply == "ERR no_account"
-      } else if change is :revoke {
-        can_sign_in = tokens.any(((owner, token)) => owner == person and signs_in(token))
-        expect reply == if can_sign_in { "OK still_staff" } else { "OK" }
-      } else if reply.strip_prefix("OK ") is some(token) {
-        tokens.push((person, token))
-      }
-    }
-  })
-}
-
-fn signs_in(token: Str) -> Bool {
+pub fn signs_in(token: Str) -> Bool {
   reply = send("probe", "LOGIN {token}")
   close("probe")
   expect reply == "ERR login" or reply.starts_with("OK ")
   reply != "ERR login"
 }
 
-test "a revoked account can't keep its connection by sending a malformed command" {
-  with_server(() => {
-    _ = enroll("family", "eve")
-    expect send("staff", "REVOKE eve") == "OK"
-    expect_last_reply("eve", "CANCEL", "ERR login")
-  })
-}
-
-// A line of each kind: queries and commands for each role, whole or begun, and no command at all.
-const beginnings: List<Text> = [
-  "", "PLACES", "ROUTE", "QUEUE ", "END", "CANCEL ", "WALK north ", "PHOTO ada ", "GRAVE a b 1 ",
-]
-
-type Beginning = Int where 0 <= it < beginnings.size
-
-test "whatever is sent on a withdrawn token's connection, the server hangs up" (
-  beginning: Beginning,
-  rest: Text,
-  is_family: Bool,
-  is_reissued: Bool,
-) {
-  with_server(() => {
-    _ = enroll(if is_family { "family" } else { "visitor" }, "eve")
-    expect send("staff", if is_reissued { "REISSUE eve" } else { "REVOKE eve" }).starts_with("OK")
-    expect_last_reply("eve", "{beginnings[beginning]}{rest.first_bytes(2_000)}", "ERR login")
-  })
-}
-
-test "a token can have 64 connections at once, and staff can have more" {
-  with_server(() => {
-    token = enroll(each("family", "visitor"), "eve")
-    for i in 1..64 { log_in("eve {i}", token) }
-    expect_last_reply("one too many", "LOGIN {token}\nPLACES", "ERR busy")
-    expect send("eve", "PLACES") == "OK 0"
-
-    close("eve")
-    wait(1s)
-    log_in("in its place", token)
-    log_in("new phone", send("staff", "REISSUE eve").trim_prefix("OK "))
-    for i in 0..100 { log_in("staff {i}", staff_token) }
-  })
-}
-
-test "a phone that loses its connection every ten seconds can always sign in again" {
-  with_server(() => {
-    token = enroll("visitor", "vic")
-    for i in 0..150 {
-      wait(10s)
-      log_in("lost {i}", token)
-    }
-  })
-}
-
-test "a name is enrolled once, and never as staff" {
-  with_server(() => {
-    _ = enroll("family", "byrne")
-    expect send("staff", "REVOKE byrne") == "OK"
-    expect send("staff", "ENROLL visitor byrne") == "ERR exists"
-    expect send("staff", "ENROLL staff eve") == "ERR bad"
-    expect send("staff", "REISSUE eve") == "ERR no_account"
-  })
-}
-
-// ## Walks
-
 // Loads the small map, and has the family Cole ask for these graves. Returns their token.
-fn request_graves(graves: [Str]) -> Text {
+pub fn request_graves(graves: [Str]) -> Text {
   for line in small_map { expect send("staff", line) == "OK" }
   token = enroll("family", "cole")
   for i, grave in graves { expect send("cole", "REQUEST {grave}") == "OK {i + 1}" }
@@ -310,7 +76,7 @@ fn request_graves(graves: [Str]) -> Text {
 }
 
 // Asks on a new connection, and returns the id and the status of each of the family's requests.
-fn statuses(token: Str) -> List<Text> {
+pub fn statuses(token: Str) -> List<Text> {
   log_in("statuses", token)
   reply = send("statuses", "REQUESTS")
   close("statuses")
@@ -319,7 +85,7 @@ fn statuses(token: Str) -> List<Text> {
 
 // Sends a WALK or a REPLAN, and checks that the walk expires the line's seconds and an hour from
 // now.
-fn ask_the_way(visitor: Str, line: Str) -> Directions {
+pub fn ask_the_way(visitor: Str, line: Str) -> Directions {
   seconds = line.words().get(2)?.to_int() else panic("the line has no time")
   before = Moment.from_ms(checkpoint().at)
   way = directions_in(send(visitor, line))
@@ -1336,6 +1102,17 @@ test "whatever fails, a visitor isn't sent back to a stop that they skipped" {
     log_in("retry", vic)
     expect send("retry", "WALK north 220 any")
       == if was_saved { "ERR nothing" } else { "ERR walking" }
+  })
+}
+
+test "the map and the accounts survive a power failure" {
+  with_server(() => {
+    expect send("staff", "PLACE north gate") == "OK"
+    token = enroll("visitor", "vic")
+    power_loss()
+    start([])
+    log_in("after", token)
+    expect send("after", "PLACES") == "OK 1\nnorth gate"
   })
 }
 
