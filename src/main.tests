@@ -1,10 +1,6 @@
 // These tests run the real main on a simulated network, disk and clock.
-import tasks
 import time
-import server/scenarios {
-  becomes_true, checkpoint, close, kill, move_clock, power_loss, set_disk_fault, start, wait,
-  write_bytes, write_file,
-}
+import server/scenarios { checkpoint, close, kill, move_clock, start, write_bytes, write_file }
 import ./helpers { small_map }
 import ./reading { Directions, directions_in, statuses_in }
 
@@ -18,6 +14,17 @@ pub fn with_server(scenario: fn(), other_staff: List<Text> = []) {
   tokens = "STAFF_TOKENS={(["sam:{staff_token}"] + other_staff).join(",")}"
   scenarios.run(main, settings: ["--listen", "127.0.0.1:8090", tokens], () => {
     expect send("staff", "LOGIN {staff_token}") == "OK staff sam"
+    scenario()
+  })
+}
+
+// Does the same, but the server starts at the time `now`, with these files in its data folder.
+pub fn with_saved_files(files: [(Str, [u8])], now: Moment, scenario: fn()) {
+  scenarios.run(main, autostart: false, () => {
+    for (name, contents) in files { write_file("data/{name}", contents) }
+    move_clock(now - Moment.from_ms(checkpoint().at))
+    start(["--listen", "127.0.0.1:8090", "STAFF_TOKENS=sam:{staff_token}"])
+    log_in("staff", staff_token)
     scenario()
   })
 }
@@ -75,6 +82,15 @@ pub fn request_graves(graves: [Str]) -> Text {
   token
 }
 
+// Vic has missed Ada's grave, which Cole is waiting for. Returns Cole's token, and Vic's.
+pub fn miss_ada() -> (Text, Text) {
+  cole = request_graves(["ada"])
+  vic = enroll("visitor", "vic")
+  expect send("vic", "WALK north 220 any").starts_with("OK 4\n")
+  expect send("vic", "MISSING ada") == "OK 0 clear"
+  (cole, vic)
+}
+
 // Asks on a new connection, and returns the id and the status of each of the family's requests.
 pub fn statuses(token: Str) -> List<Text> {
   log_in("statuses", token)
@@ -92,182 +108,6 @@ pub fn ask_the_way(visitor: Str, line: Str) -> Directions {
   expiry = time.parse(way.expiry) else panic("it's a time")
   expect before <= expiry - Duration.from_seconds(seconds) - 1h <= Moment.from_ms(checkpoint().at)
   way
-}
-
-test "a walk outlasts its connection, and expires an hour after its time is up" {
-  with_server(() => {
-    cole = request_graves(["ada", "ben"])
-    vic = enroll("visitor", "vic")
-    expect send("vic", "WALK north 1800 any").starts_with("OK 7\n")
-    close("vic")
-
-    move_clock(89m)
-    wait(5s)
-    log_in("vic", vic)
-    expect send("vic", "PHOTO ada https://x.test/ada") == "OK 1 clear"
-    expect statuses(cole) == ["1 photographed https://x.test/ada", "2 on_walk"]
-
-    wait(1m)
-    expect statuses(cole) == ["1 photographed https://x.test/ada", "2 waiting"]
-    expect send("vic", "PHOTO ben https://x.test/ben") == "ERR no_walk"
-  })
-}
-
-test "a walk can't be changed after its expiry, even before it's cleared away" {
-  with_server(() => {
-    cole = request_graves(["ada"])
-    _ = enroll("visitor", "vic")
-    expect send("vic", "WALK north 1800 any").starts_with("OK 4\n")
-
-    move_clock(91m)
-    line = each("PHOTO ada https://x.test/ada", "MISSING ada", "SKIP ada", "REPLAN north 900")
-    expect send("vic", line) == "ERR no_walk"
-    wait(1m)
-    expect statuses(cole) == ["1 waiting"]
-  })
-}
-
-test "a miss can be taken back until the walk expires, and that doesn't put the expiry off" {
-  with_server(() => {
-    cole = request_graves(["ada", "ben"])
-    _ = enroll("visitor", "vic")
-    expect send("vic", "WALK north 1800 any").starts_with("OK 7\n")
-    expect send("vic", "MISSING ada\nMISSING ben") == "OK 1 clear\nOK 0 clear"
-
-    move_clock(89m)
-    expect send("vic", "UNDO ada") == "OK 1 clear"
-    move_clock(2m)
-    expect send("vic", "UNDO ben") == "ERR no_walk"
-    wait(1m)
-    expect statuses(cole) == ["1 waiting", "2 waiting"]
-    expect send("staff", "MISSED") == "OK 1\nben vic"
-  })
-}
-
-test "a walk that's replanned expires an hour after its new time is up, sooner or later" {
-  with_server(() => {
-    cole = request_graves(["ada"])
-    _ = enroll("visitor", "vic")
-    expect send("vic", "WALK north 7200 any").starts_with("OK 4\n")
-    move_clock(1h)
-    seconds = each(600, 14_400)
-    expect send("vic", "REPLAN chapel {seconds}").starts_with("OK 3\n")
-
-    move_clock(Duration.from_seconds(seconds) + 59m)
-    wait(5s)
-    expect statuses(cole) == ["1 on_walk"]
-    wait(1m)
-    expect statuses(cole) == ["1 waiting"]
-  })
-}
-
-test "a skip counts until the visitor's current walk expires, and not the one that it was on" {
-  with_server(() => {
-    _ = request_graves(["ada"])
-    _ = enroll("visitor", "vic")
-    expect send("vic", "WALK north 220 any\nSKIP ada").ends_with("\nOK 0 clear")
-    expect send("cole", "REQUEST cy") == "OK 2"
-    expect send("vic", "WALK north 7200 any\nMISSING cy").ends_with("\nOK 0 clear")
-
-    move_clock(179m)
-    wait(5s)
-    expect send("vic", "WALK north 220 any") == "ERR nothing"
-    wait(1m)
-    expect send("vic", "WALK north 220 any").contains("\nstop ada ")
-  })
-}
-
-test "staff see an expired walk for as long as it holds its stops" {
-  with_server(() => {
-    _ = request_graves(["ada"])
-    _ = enroll("visitor", "vic")
-    expect send("vic", "WALK north 1800 any").starts_with("OK 4\n")
-    listed = send("staff", "WALKS")
-    expect listed.starts_with("OK 1\nvic north ") and listed.ends_with(" ada")
-
-    set_disk_fault(:full)
-    move_clock(91m)
-    wait(10s)
-    expect send("staff", "WALKS") == listed
-    set_disk_fault(:ok)
-    expect becomes_true(5m, () => send("staff", "WALKS") == "OK 0")
-  })
-}
-
-test "a walk that has been replaced doesn't take the new one with it when its time is up" {
-  with_server(() => {
-    cole = request_graves(["ada"])
-    _ = enroll("visitor", "vic")
-    expect send("vic", "WALK north 1800 any").starts_with("OK 4\n")
-    expect send("vic", "PHOTO ada https://x.test/ada") == "OK 0 clear"
-    expect send("cole", "REQUEST ben") == "OK 2"
-
-    // The first walk is due, so the job that removes it races with the second.
-    move_clock(91m)
-    reply = simulate(only: [], () => send("vic", "WALK north 1800 any"))
-    expect reply.contains("stop ben ")
-    wait(1m)
-    expect statuses(cole) == ["1 photographed https://x.test/ada", "2 on_walk"]
-  })
-}
-
-test "a walk that ran out while the server was down expires when it starts" {
-  with_server(() => {
-    cole = request_graves(["ada"])
-    _ = enroll("visitor", "vic")
-    expect send("vic", "WALK north 1800 any").starts_with("OK 4\n")
-
-    kill()
-    move_clock(2h)
-    start([])
-    wait(5s)
-    expect statuses(cole) == ["1 waiting"]
-  })
-}
-
-test "a visitor can ask for 20 walks a minute" {
-  with_server(() => {
-    _ = request_graves([])
-    for visitor in ["vic", "wes"] { _ = enroll("visitor", visitor) }
-    for _ in 0..20 { expect send("vic", "WALK north 1800 any") == "ERR nothing" }
-    expect send("vic", "WALK north 1800 any") == "ERR busy"
-    expect send("wes", "WALK north 1800 any") == "ERR nothing"
-
-    wait(2m)
-    expect send("vic", "WALK north 1800 any") == "ERR nothing"
-  })
-}
-
-test "REPLAN counts among those 20" {
-  with_server(() => {
-    _ = request_graves(["ada"])
-    _ = enroll("visitor", "vic")
-    expect send("vic", "WALK north 1800 any").starts_with("OK 4\n")
-    for _ in 0..19 { expect send("vic", "REPLAN chapel 1") == "ERR late 60" }
-    expect send("vic", "REPLAN chapel 900\nWALK north 900 any") == "ERR busy\nERR busy"
-  })
-}
-
-test "UNDO doesn't count among those 20" {
-  with_server(() => {
-    _ = request_graves(["ada"])
-    _ = enroll("visitor", "vic")
-    expect send("vic", "WALK north 1800 any").starts_with("OK 4\n")
-    for _ in 0..30 {
-      expect send("vic", "MISSING ada\nUNDO ada") == "OK 0 clear\nOK 1 clear"
-    }
-
-    for _ in 0..19 { expect send("vic", "WALK north 1800 any") == "ERR walking" }
-    expect send("vic", "MISSING ada\nWALK north 1800 any\nUNDO ada")
-      == "OK 0 clear\nERR busy\nOK 1 clear"
-  })
-}
-
-test "a family's WALK is denied, however often it's sent" {
-  with_server(() => {
-    _ = request_graves([])
-    for _ in 0..21 { expect send("cole", "WALK north 1800 any") == "ERR denied" }
-  })
 }
 
 // ## A day of corrections
@@ -786,423 +626,5 @@ test "photographs are recalled, and stops are skipped and moved, through two cra
     play_replanning(tokens)
     play_undoing(tokens)
     play_mistakes(edit tokens)
-  })
-}
-
-// ## Races and failures
-
-test "visitors who ask at once never get the same grave" {
-  with_server(() => {
-    _ = request_graves(["ben", "cy"])
-    visitors = ["vic", "wes", "zoe"]
-    for visitor in visitors { _ = enroll("visitor", visitor) }
-
-    replies =
-      simulate(only: [], () => tasks.map(visitors, name => send(name, "WALK north 820 any")))
-    expect replies.count(reply => reply.contains("stop ben ")) == 1
-    expect replies.count(reply => reply.contains("stop cy ")) == 1
-    expect replies.count(reply => reply == "ERR nothing") == 1
-  })
-}
-
-test "a request that races with a photograph is either answered or left waiting" {
-  with_server(() => {
-    cole = request_graves(["ada"])
-    byrne = enroll("family", "byrne")
-    _ = enroll("visitor", "vic")
-    expect send("vic", "WALK north 220 any").starts_with("OK 4\n")
-
-    replies = simulate(only: [], () => {
-      tasks.all(
-        () => send("vic", "PHOTO ada https://x.test/ada"),
-        () => send("byrne", "REQUEST ada"),
-      )
-    })
-
-    expect replies == ("OK 0 clear", "OK 2")
-    expect statuses(cole) == ["1 photographed https://x.test/ada"]
-
-    is_answered = statuses(byrne) == ["2 photographed https://x.test/ada"]
-    expect send("vic", "WALK north 220 any").contains("stop ada ") == not is_answered
-  })
-}
-
-test "a correction that races with a confirmation counts exactly if the visitor is warned" {
-  with_server(() => {
-    _ = request_graves(["ada"])
-    _ = enroll("visitor", "vic")
-    expect send("vic", "WALK north 220 any").starts_with("OK 4\n")
-
-    (confirmed, corrected) = simulate(only: [], () => {
-      tasks.all(() => send("vic", "MISSING ada"), () => send("staff", "GRAVE ada chapel 101 Ada"))
-    })
-
-    expect corrected == "OK"
-    route = send("vic", "ROUTE")
-    expect (confirmed == "OK 0 clear" and route.contains("\nstop ada 100 confirmed Ada\n"))
-      or (confirmed == "OK 0 blocked" and route == "ERR blocked")
-  })
-}
-
-test "a stop that's handed back while others ask for a walk goes to one of them at most" {
-  with_server(() => {
-    cole = request_graves(["ada"])
-    for visitor in ["vic", "wes", "zoe"] { _ = enroll("visitor", visitor) }
-    expect send("vic", "WALK north 220 any").starts_with("OK 4\n")
-
-    line = each("SKIP ada", "REPLAN north 1")
-    (handed_back, first, second) = simulate(only: [], () => {
-      tasks.all(
-        () => send("vic", line),
-        () => send("wes", "WALK north 220 any"),
-        () => send("zoe", "WALK north 220 any"),
-      )
-    })
-
-    expect handed_back.starts_with("OK ")
-    refusals = [first, second].count(reply => reply == "ERR nothing")
-    expect refusals >= 1
-    expect statuses(cole) == [if refusals == 2 { "1 waiting" } else { "1 on_walk" }]
-    expect send("vic", "MISSING ada") == "ERR no_stop"
-  })
-}
-
-// Vic has missed Ada's grave, which Cole is waiting for. Returns Cole's token, and Vic's.
-fn miss_ada() -> (Text, Text) {
-  cole = request_graves(["ada"])
-  vic = enroll("visitor", "vic")
-  expect send("vic", "WALK north 220 any").starts_with("OK 4\n")
-  expect send("vic", "MISSING ada") == "OK 0 clear"
-  (cole, vic)
-}
-
-test "when UNDO races with another visitor's WALK, exactly one of them gets the stop" {
-  with_server(() => {
-    _ = miss_ada()
-    _ = enroll("visitor", "wes")
-
-    (undone, walked) = simulate(only: [], () => {
-      tasks.all(() => send("vic", "UNDO ada"), () => send("wes", "WALK north 220 any"))
-    })
-
-    missed = send("staff", "MISSED")
-    if walked == "ERR nothing" {
-      expect undone == "OK 1 clear" and missed == "OK 0"
-    } else {
-      expect walked.contains("\nstop ada ")
-      expect undone == "ERR on_walk" and missed == "OK 1\nada vic"
-    }
-  })
-}
-
-test "when UNDO races with an answer from staff, exactly one of them counts" {
-  with_server(() => {
-    (cole, _) = miss_ada()
-
-    replies = simulate(only: [], () => {
-      tasks.all(() => send("vic", "UNDO ada"), () => send("staff", "DECLINE ada Gone"))
-    })
-
-    if statuses(cole) == ["1 declined Gone"] {
-      expect replies == ("ERR no_miss", "OK 1")
-    } else {
-      expect replies == ("OK 1 clear", "ERR on_walk") and statuses(cole) == ["1 on_walk"]
-    }
-  })
-}
-
-test "a photograph that races with its grave's move either comes first or is refused" {
-  with_server(() => {
-    cole = request_graves(["ada"])
-    _ = enroll("visitor", "vic")
-    expect send("vic", "WALK north 220 any").starts_with("OK 4\n")
-
-    (confirmed, moved) = simulate(only: [], () => {
-      tasks.all(
-        () => send("vic", "PHOTO ada https://x"),
-        () => send("staff", "GRAVE ada pond 100 Ada\nQUEUE"),
-      )
-    })
-
-    if moved == "OK\nOK 0" {
-      expect confirmed == "OK 0 clear" and statuses(cole) == ["1 photographed https://x"]
-    } else {
-      expect confirmed == "ERR moved" and statuses(cole) == ["1 on_walk"]
-    }
-  })
-}
-
-test "a family that asks again while staff recall its photograph waits just once" {
-  with_server(() => {
-    cole = request_graves(["ada"])
-    expect send("staff", "DELIVER ada https://x") == "OK 1"
-    log_in("colleague", staff_token)
-
-    (asked, first, second) = simulate(only: [], () => {
-      tasks.all(
-        () => send("cole", "REQUEST ada"),
-        () => send("staff", "RECALL ada https://x"),
-        () => send("colleague", "RECALL ada https://x"),
-      )
-    })
-
-    recalls = [first, second].sorted().join(", ")
-    if asked == "OK 1" {
-      expect recalls == "OK 0, OK 1" and statuses(cole) == ["1 waiting"]
-    } else {
-      expect asked == "OK 2" and recalls == "OK 0, OK 0"
-      expect statuses(cole) == ["1 photographed https://x", "2 waiting"]
-    }
-  })
-}
-
-test "reports that race with CLOSE are never left on the closed path" {
-  with_server(() => {
-    _ = request_graves([])
-    for visitor in ["vic", "wes"] { _ = enroll("visitor", visitor) }
-
-    replies = simulate(only: [], () => {
-      tasks.all(
-        () => send("vic", "REPORT ramp"),
-        () => send("staff", "CLOSE ramp"),
-        () => send("wes", "REPORT ramp"),
-      )
-    })
-
-    expect replies == ("OK", "OK", "OK")
-    expect send("staff", "REPORTS") == "OK 0"
-  })
-}
-
-test "a request that's sent while its family's revocation is being saved is refused" {
-  with_server(() => {
-    _ = request_graves([])
-    set_disk_fault(:slow(2s))
-    expect write_bytes("staff", "REVOKE cole\n", 200ms).bytes().is_empty()
-    expect send("cole", "REQUEST ada") == "ERR login"
-  })
-}
-
-test "a repeated request isn't confirmed before the first one is on disk" {
-  with_server(() => {
-    log_in("retry", request_graves([]))
-    set_disk_fault(:slow(2s))
-    for connection in ["cole", "retry"] {
-      expect write_bytes(connection, "REQUEST ada\n", 200ms).bytes().is_empty()
-    }
-
-    expect write_bytes("retry", "", 10s).bytes().utf8_lossy() == "OK 1\n"
-  })
-}
-
-test "a write can land after its connection has gone, and its retry waits to say so" {
-  with_server(() => {
-    cole = request_graves(["ada"])
-    log_in("retry", enroll("visitor", "vic"))
-    expect send("vic", "WALK north 220 any").starts_with("OK 4\n")
-
-    set_disk_fault(:slow(2s))
-    expect write_bytes("vic", "PHOTO ada https://x.test/ada\n", 200ms).bytes().is_empty()
-    close("vic")
-    expect statuses(cole) == ["1 on_walk"]
-    expect send("retry", "PHOTO ada https://x.test/ada") == "ERR confirmed"
-    expect statuses(cole) == ["1 photographed https://x.test/ada"]
-  })
-}
-
-// This runs many times, each with a different fault inside `simulate`: a crash, a power loss, a
-// full disk or a failed sync.
-test "whatever fails, a photograph reaches both families or neither, and a confirmed one is kept" {
-  with_server(() => {
-    cole = request_graves(["ada"])
-    byrne = enroll("family", "byrne")
-    expect send("byrne", "REQUEST ada") == "OK 2"
-    vic = enroll("visitor", "vic")
-    expect send("vic", "WALK north 220 any").starts_with("OK 4\n")
-
-    reply = simulate(() => send("vic", "PHOTO ada https://x.test/ada"))
-    if not reply.starts_with("OK") { wait(10s) }  // A write can outlast its connection.
-
-    both = statuses(cole) + statuses(byrne)
-    was_saved = both == ["1 photographed https://x.test/ada", "2 photographed https://x.test/ada"]
-    expect was_saved or (both == ["1 on_walk", "2 on_walk"] and not reply.starts_with("OK"))
-
-    log_in("retry", vic)
-    expect send("retry", "PHOTO ada https://x.test/ada")
-      == if was_saved { "ERR confirmed" } else { "OK 0 clear" }
-  })
-}
-
-test "whatever fails, a stop leaves the directions exactly when it's back in the queue" {
-  with_server(() => {
-    cole = request_graves(["ada"])
-    vic = enroll("visitor", "vic")
-    before = send("vic", "WALK north 220 any")
-
-    line = each("SKIP ada", "REPLAN chapel 60")
-    reply = simulate(() => send("vic", line))
-    if not reply.starts_with("OK") { wait(10s) }
-
-    log_in("retry", vic)
-    route = send("retry", "ROUTE")
-    if statuses(cole) == ["1 waiting"] {
-      expect route.starts_with("OK ") and not route.contains("stop ada ")
-    } else {
-      expect route == before and not reply.starts_with("OK")
-    }
-  })
-}
-
-test "whatever fails, a stop is reopened exactly when its miss is withdrawn" {
-  with_server(() => {
-    (cole, vic) = miss_ada()
-
-    reply = simulate(() => send("vic", "UNDO ada"))
-    if not reply.starts_with("OK") { wait(10s) }
-
-    was_saved = statuses(cole) == ["1 on_walk"]
-    expect was_saved or not reply.starts_with("OK")
-    log_in("staff again", staff_token)
-    expect send("staff again", "MISSED") == if was_saved { "OK 0" } else { "OK 1\nada vic" }
-    log_in("retry", vic)
-    expect send("retry", "UNDO ada") == if was_saved { "ERR no_miss" } else { "OK 1 clear" }
-  })
-}
-
-test "whatever fails, a photograph is recalled from both families or neither" {
-  with_server(() => {
-    cole = request_graves(["ada"])
-    byrne = enroll("family", "byrne")
-    expect send("byrne", "REQUEST ada") == "OK 2"
-    expect send("staff", "DELIVER ada https://x") == "OK 2"
-
-    reply = simulate(() => send("staff", "RECALL ada https://x"))
-    if not reply.starts_with("OK") { wait(10s) }
-
-    both = statuses(cole) + statuses(byrne)
-    was_saved = both == ["1 waiting", "2 waiting"]
-    was_lost = both == ["1 photographed https://x", "2 photographed https://x"]
-    expect was_saved or (was_lost and not reply.starts_with("OK"))
-    log_in("retry", staff_token)
-    expect send("retry", "RECALL ada https://x") == if was_saved { "OK 0" } else { "OK 2" }
-  })
-}
-
-test "whatever fails, a visitor isn't sent back to a stop that they skipped" {
-  with_server(() => {
-    cole = request_graves(["ada"])
-    vic = enroll("visitor", "vic")
-    expect send("vic", "WALK north 220 any").starts_with("OK 4\n")
-
-    reply = simulate(() => send("vic", "SKIP ada"))
-    if not reply.starts_with("OK") { wait(10s) }
-
-    was_saved = statuses(cole) == ["1 waiting"]
-    expect was_saved or not reply.starts_with("OK")
-    log_in("retry", vic)
-    expect send("retry", "WALK north 220 any")
-      == if was_saved { "ERR nothing" } else { "ERR walking" }
-  })
-}
-
-test "the map and the accounts survive a power failure" {
-  with_server(() => {
-    expect send("staff", "PLACE north gate") == "OK"
-    token = enroll("visitor", "vic")
-    power_loss()
-    start([])
-    log_in("after", token)
-    expect send("after", "PLACES") == "OK 1\nnorth gate"
-  })
-}
-
-test "a request that can't be saved isn't confirmed, and reads go on" {
-  with_server(() => {
-    cole = request_graves(["ada"])
-    set_disk_fault(:full)
-    expect send("cole", "REQUEST ben") == "ERR down"
-    expect statuses(cole) == ["1 waiting"]
-  })
-}
-
-// ## Data that an earlier server saved
-// test/old-data/README.md says what's in it.
-
-const old_killed = embed "../test/old-data/killed/"
-const old_stopped = embed "../test/old-data/stopped/"
-
-// Starts the server on these files, a few minutes after they were saved.
-fn with_old_data(files: [(Str, [u8])], scenario: fn()) {
-  scenarios.run(main, autostart: false, () => {
-    for (name, contents) in files { write_file("data/{name}", contents) }
-    now = time.parse("2027-01-07T18:00:00Z") else panic("it's a time")
-    move_clock(now - Moment.from_ms(checkpoint().at))
-    start(["--listen", "127.0.0.1:8090", "STAFF_TOKENS=sam:{staff_token}"])
-    log_in("staff", staff_token)
-    scenario()
-  })
-}
-
-test "an earlier server's accounts, links and walks still open" {
-  with_old_data(old_killed, () => {
-    expect statuses("9042ec8fef792172b7c713200a0bd604") == ["1 on_walk", "2 photographed bo.jpg"]
-    expect send("staff", "WALKS") == "OK 1\nvic north 2027-01-07T19:04:42.734Z ada"
-    log_in("vic", "be09c9c8f1e9abb25747ab307938aafb")
-    expect send("vic", "ROUTE").lines() == [
-      "OK 5",
-      "walk north 580 2027-01-07T19:04:42.734Z",
-      "go ramp chapel 200 level",
-      "stop bo 60 confirmed Bo Cole",
-      "stop ada 120 unfinished Ada Byrne",
-      "go ramp north 200 level",
-    ]
-  })
-}
-
-test "a link that an earlier server saved can be recalled, though it isn't https" {
-  with_old_data(old_killed, () => {
-    expect send("staff", "RECALL bo bo.jpg") == "OK 1"
-    expect statuses("9042ec8fef792172b7c713200a0bd604") == ["1 on_walk", "2 waiting"]
-  })
-}
-
-test "an earlier server's walk can be replanned, around a path that's reported" {
-  with_old_data(old_killed, () => {
-    log_in("vic", "be09c9c8f1e9abb25747ab307938aafb")
-    expect send("vic", "REPORT lane\nREPLAN pond 900") == "OK\nERR no_way"
-    way = ask_the_way("vic", "REPLAN chapel 320")
-    expect way.outline() == "north 320 ada"
-    expect way.legs == ["stop ada 120 unfinished Ada Byrne", "go ramp north 200 level"]
-  })
-}
-
-test "a stop on an earlier server's walk can be refused as moved, and skipped" {
-  with_old_data(old_killed, () => {
-    log_in("vic", "be09c9c8f1e9abb25747ab307938aafb")
-    expect send("staff", "GRAVE ada pond 120 Ada Byrne") == "OK"
-    expect send("vic", "MISSING ada\nSKIP ada\nWALK north 900 any")
-      == "ERR moved\nOK 0 clear\nERR nothing"
-  })
-}
-
-test "an earlier server's misses still open" {
-  with_old_data(old_stopped, () => {
-    expect statuses("0187ed58a1abf4283fe526c3924268b2")
-      == ["1 on_walk", "2 photographed bo.jpg", "3 with_staff", "4 waiting"]
-    expect send("staff", "MISSED") == "OK 1\ndot wes"
-    expect send("staff", "REFERRED") == "OK 1\ncy zoe wes"
-    log_in("wes", "4581418fb99be507e7b4af054bf72262")
-    directions = send("wes", "ROUTE")  // Dot's grave was moved after it was confirmed.
-    expect directions.contains("walk north 700 ") and directions.contains("stop dot 50 confirmed ")
-    expect send("wes", "WALK north 1800 any") == "ERR nothing"
-  })
-}
-
-test "a miss that an earlier server saved can be taken back" {
-  with_old_data(old_stopped, () => {
-    log_in("wes", "4581418fb99be507e7b4af054bf72262")
-    expect send("wes", "UNDO cy") == "ERR with_staff"
-    expect send("wes", "UNDO dot") == "OK 1 blocked"  // Its grave has been moved.
-    expect send("staff", "MISSED") == "OK 0"
   })
 }

@@ -1,5 +1,5 @@
 # Old data
-The server wrote these two data folders at commit 0737020, and src/main.tests opens them. Don't make them again with a later build. Each lacks only state.room, which is spare space. Their walks expire just after 19:00 UTC on 2027-01-07, so a test has to set its clock.
+The server wrote these two data folders at commit 0737020, and src/scenes/old_data.tests opens them. Don't make them again with a later build. Each lacks only state.room, which is spare space. Their walks expire just after 19:00 UTC on 2027-01-07, so a test has to set its clock.
 
 **killed/** is what `kill -9` left after these commands:
 
