@@ -5,6 +5,7 @@ import ../main { ask_the_way, send, with_server }
 import ../reading { statuses_in }
 import ./corrections
 import ./mistakes
+import ./refusals
 import ./replanning
 import ./undoing
 
@@ -53,5 +54,15 @@ test "photographs are recalled, and stops are skipped and moved, through two cra
     replanning.play(tokens)
     undoing.play(tokens)
     mistakes.play(edit tokens)
+  })
+}
+
+test "commands are refused, and tokens are revoked and reissued, through a crash" {
+  with_server(() => {
+    var tokens = corrections.play()
+    replanning.play(tokens)
+    undoing.play(tokens)
+    mistakes.play(edit tokens)
+    refusals.play(edit tokens)
   })
 }
