@@ -7,7 +7,8 @@ const max_places = 10_000
 const max_paths = 30_000
 const max_graves = 500_000
 
-// Paths meet at places. A walk begins and ends at a gate.
+// Paths meet at places. A walk ends at a gate. It begins there too, unless it has been replanned
+// from another place.
 pub type PlaceKind = gate | junction
 pub type Surface = level | steps
 
@@ -28,7 +29,14 @@ pub Cemetery is store.Tables
 pub fn Cemetery.new() -> Cemetery { Cemetery {} }
 
 pub fn Cemetery.path(self, name: Name) -> Footpath { @paths.get(name) else fail Rejection.no_path }
-pub fn Cemetery.grave(self, name: Name) -> Grave { @graves.get(name) else fail Rejection.no_grave }
+
+pub fn Cemetery.refuse_unknown_path(self, name: Name) {
+  if not @paths.has(name) { fail Rejection.no_path }
+}
+
+pub fn Cemetery.refuse_unknown_grave(self, name: Name) {
+  if not @graves.has(name) { fail Rejection.no_grave }
+}
 
 // Adds a place, or changes its kind.
 pub fn Cemetery.set_place(edit self, name: Name, kind: PlaceKind) {

@@ -453,13 +453,13 @@ pub fn run(
       if staff_tokens.has(name) { return "OK still_staff" }
     }
     :request(grave) => {
-      _ = state.cemetery.grave(grave)
+      state.cemetery.refuse_unknown_grave(grave)
       return "OK {state.requests.add(caller.name, grave, now)}"
     }
     :cancel(id) => state.requests.cancel(caller.name, id)
     :answer(grave, answer) => return "OK {dispatch.answer_for_staff(edit state, grave, answer)}"
     :recall(grave, link) => {
-      _ = state.cemetery.grave(grave)
+      state.cemetery.refuse_unknown_grave(grave)
       return "OK {state.requests.recall(grave, link)}"
     }
     :requeue(grave) => dispatch.requeue(edit state, grave)
@@ -472,11 +472,11 @@ pub fn run(
       return directions(state, caller.name)
     }
     :photographed(grave, link) => {
-      dispatch.report_photograph(edit state, caller.name, grave, link, now)
+      dispatch.confirm_photograph(edit state, caller.name, grave, link, now)
       return progress(state, caller.name)
     }
     :missing(grave) => {
-      dispatch.report_missing(edit state, caller.name, grave, now)
+      dispatch.confirm_missing(edit state, caller.name, grave, now)
       return progress(state, caller.name)
     }
     :undo(grave) => {

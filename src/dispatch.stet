@@ -87,7 +87,7 @@ pub fn replan(edit state: State, visitor: Name, place: Name, limit: Seconds, now
   state.walks.begin(visitor, route, now)
 }
 
-pub fn report_photograph(edit state: State, visitor: Name, grave: Name, link: Link, now: Moment) {
+pub fn confirm_photograph(edit state: State, visitor: Name, grave: Name, link: Link, now: Moment) {
   claim if succeeds and (old state).is_valid() { state.is_valid() }
 
   state.walks.confirm(state.cemetery, visitor, grave, now)
@@ -95,7 +95,7 @@ pub fn report_photograph(edit state: State, visitor: Name, grave: Name, link: Li
   state.misses.forget(grave)
 }
 
-pub fn report_missing(edit state: State, visitor: Name, grave: Name, now: Moment) {
+pub fn confirm_missing(edit state: State, visitor: Name, grave: Name, now: Moment) {
   claim if succeeds and (old state).is_valid() { state.is_valid() }
 
   state.walks.confirm(state.cemetery, visitor, grave, now)
@@ -122,20 +122,20 @@ pub fn expire_walk(edit state: State, visitor: Name, now: Moment) {
     identical(state, old state)
   }
 
-  if state.walks.by_visitor.get(visitor) is some(walk) and now >= walk.expires {
+  if state.walks.by_visitor.get(visitor) is some(walk) and walk.has_expired(now) {
     _ = state.walks.end(visitor)
   }
 }
 
 // Lets any visitor be sent to the grave again, as staff do once they've corrected its place.
 pub fn requeue(edit state: State, grave: Name) {
-  _ = state.cemetery.grave(grave)
+  state.cemetery.refuse_unknown_grave(grave)
   state.misses.forget(grave)
 }
 
 // Returns the number of requests that were answered.
 pub fn answer_for_staff(edit state: State, grave: Name, answer: Answer) -> Size {
-  _ = state.cemetery.grave(grave)
+  state.cemetery.refuse_unknown_grave(grave)
   if state.walks.has_stop_at(grave) { fail Rejection.on_walk }
   state.misses.forget(grave)
   state.requests.answer_all(grave, answer)

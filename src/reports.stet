@@ -43,7 +43,7 @@ pub fn Reports.add(edit self, cemetery: Cemetery, visitor: Name, path: Name) {
 }
 
 pub fn Reports.retract(edit self, cemetery: Cemetery, visitor: Name, path: Name) {
-  _ = cemetery.path(path)
+  cemetery.refuse_unknown_path(path)
   @by_path.remove((path, visitor))
 }
 

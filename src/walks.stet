@@ -17,6 +17,9 @@ const max_skips = 100
 // them.
 pub data Walk { route: Route, unfinished: List<Name>, expires: Moment, skipped: List<Name> = [] }
 
+// The job that removes an expired walk can run late, so one that's still stored may have expired.
+pub fn Walk.has_expired(self, now: Moment) -> Bool { now >= @expires }
+
 pub data WalkIndexes { unfinished: store.Index<Name>, expires: store.Due }
 
 pub WalkIndexes is store.Indexes<Name, Walk> {
@@ -45,7 +48,7 @@ pub fn Walks.of(self, visitor: Name) -> Walk {
 
 pub fn Walks.unexpired(self, visitor: Name, now: Moment) -> Walk {
   walk = @of(visitor)
-  if now >= walk.expires { fail Rejection.no_walk }  // The job that removes it can run late.
+  if walk.has_expired(now) { fail Rejection.no_walk }
   walk
 }
 
@@ -64,9 +67,13 @@ pub fn Walks.has_unfinished_stops(self, visitor: Name) -> Bool {
   @by_visitor.get(visitor) is some(walk) and not walk.unfinished.is_empty()
 }
 
-// The visitor's skips that still count, even if the job has yet to remove their expired walk.
+// The visitor's skips that still count. Those on an expired walk don't.
 pub fn Walks.skipped_by(self, visitor: Name, now: Moment) -> List<Name> {
-  if @by_visitor.get(visitor) is some(walk) and now < walk.expires { walk.skipped } else { [] }
+  if @by_visitor.get(visitor) is some(walk) and not walk.has_expired(now) {
+    walk.skipped
+  } else {
+    []
+  }
 }
 
 // This replaces the visitor's last walk, if there is one.
