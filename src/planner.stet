@@ -34,9 +34,8 @@ pub fn plan(cemetery: Cemetery, reported: Set<Name>, outing: Outing, queue: [Nam
 
   ways = Ways(cemetery, reported, outing.is_step_free)
   gate = ways.waypoint(ways.number_of(outing.gate))
-  var tour = Tour(start: gate, gate: gate)
-  var reachable = tour.stops_in_reach(ways, cemetery, queue, outing.limit)
-  spec from_gate = tour.waypoints[0].quickest
+  var reachable = ways.stops_in_reach(cemetery, gate, queue, outing.limit)
+  spec from_gate = gate.quickest
 
   // No path leads anywhere sooner than the search says, so no route can reach a grave left out.
   prove ways.has_no_shortcut(cemetery, reported, outing.is_step_free, outing.gate, from_gate)
@@ -51,6 +50,7 @@ pub fn plan(cemetery: Cemetery, reported: Set<Name>, outing: Outing, queue: [Nam
   if reachable.is_empty() { return none }
 
   spec oldest = reachable[0].grave
+  var tour = Tour(start: gate, gate: gate)
   tour.add_where_it_fits(ways, reachable.remove(0), outing.limit)
   reachable.sort_by_int(stop => tour.least_detour(stop.place).seconds)  // Ties stay oldest first.
   for stop in reachable {
@@ -257,6 +257,36 @@ fn Waypoint.seconds_to(self, place: Size) -> Int {
   @quickest.cost(place) else panic("every place that's tried can be reached from the gate")
 }
 
+// How long it takes to go from here to the stop, make it and come back, or none if there's no way.
+fn Waypoint.round_trip_to(self, stop: Stop) -> Int? {
+  2 * (try @quickest.cost(stop.place)) + stop.seconds
+}
+
+// The stops that would each fit in the time on a round trip from the gate, in the queue's order.
+fn Ways.stops_in_reach(
+  self,
+  cemetery: Cemetery,
+  gate: Waypoint,
+  queue: [Name],
+  limit: Seconds,
+) -> List<Stop> {
+  claim every stop in result {
+    queue.has(stop.grave)
+      and gate.quickest.cost(stop.place) is some(seconds)
+      and 2 * seconds + stop.seconds <= limit
+  }
+
+  claim every at in 0..queue.size {
+    if @trip_fits(cemetery, gate.quickest, queue[at], limit) {
+      result.size > 0 and any i in 0..=at { queue[i] == result[0].grave }
+    }
+  }
+
+  queue
+    .map(grave => @stop_at(cemetery, grave))
+    .filter(stop => gate.round_trip_to(stop) is some(seconds) and seconds <= limit)
+}
+
 fn Tour.new(take start: Waypoint, take gate: Waypoint) -> Tour {
   Tour { seconds: start.seconds_to(gate.place), waypoints: [start], gate }
 }
@@ -269,37 +299,6 @@ fn Tour.stop_count(self) -> Int { @waypoints.size - 1 }
 
 fn Tour.next(self, at: Size) -> read Waypoint {
   if at < @stop_count() { @waypoints[at + 1] } else { @gate }
-}
-
-// The stops that would fit in the time on a walk of their own, in the queue's order.
-fn Tour.stops_in_reach(
-  self,
-  ways: Ways,
-  cemetery: Cemetery,
-  queue: [Name],
-  limit: Seconds,
-) -> List<Stop> {
-  spec from_gate = @waypoints[0].quickest
-  claim every stop in result {
-    queue.has(stop.grave)
-      and from_gate.cost(stop.place) is some(seconds)
-      and 2 * seconds + stop.seconds <= limit
-  }
-
-  claim every at in 0..queue.size {
-    if ways.trip_fits(cemetery, from_gate, queue[at], limit) {
-      result.size > 0 and any i in 0..=at { queue[i] == result[0].grave }
-    }
-  }
-
-  queue
-    .map(grave => ways.stop_at(cemetery, grave))
-    .filter(stop => @round_trip_to(stop) is some(seconds) and seconds <= limit)
-}
-
-// How long a walk with only this stop would take, or none if there's no way there.
-fn Tour.round_trip_to(self, stop: Stop) -> Int? {
-  2 * (try @waypoints[0].quickest.cost(stop.place)) + stop.seconds
 }
 
 fn Tour.detour(self, after: Size, place: Size) -> Detour {
