@@ -1,7 +1,9 @@
-// Why a command was rejected. The client gets "ERR", the case's name and any number in it.
+// Why a line didn't get an OK. The client gets "ERR", the case's name and any number in it.
 pub type Rejection =
   | login       // The client hasn't signed in, or its token is no good.
   | busy        // The client has to wait, and try again.
+  | long        // The line has over 2,048 bytes.
+  | down        // The change couldn't be confirmed as saved, so it may or may not have happened.
   | denied      // The command is for another role.
   | unknown     // There's no such command.
   | args        // It has the wrong number of arguments.

@@ -35,7 +35,7 @@ pub const options: listener.Options = listener.Options {
 pub fn handle_connection(edit connection: listener.Connection, staff_tokens: config.Tokens) {
   first_line = connection.read_line(max_line_size)
   (session, caller) = log_in(connection.socket, first_line, staff_tokens) catch reason {
-    return connection.send("{reason.reply()}\n")
+    return connection.send(error_line(reason))
   }
 
   match session {
@@ -46,7 +46,7 @@ pub fn handle_connection(edit connection: listener.Connection, staff_tokens: con
         serve_commands(edit connection, staff_tokens, session, caller)
       })
 
-      if served is none { connection.send("ERR busy\n") }
+      if served is none { connection.send(error_line(:busy)) }
     }
   }
 }
@@ -67,27 +67,25 @@ fn serve_commands(
   loop {
     connection.mark_idle()  // A shutdown doesn't wait for a connection that is between commands.
     line = connection.read_line(max_line_size)
-    reply = respond(staff_tokens, session, line) catch e {
-      match e {
-        // The client may be speaking another protocol, so its later lines mustn't run as commands.
-        Rejection(:unknown) => return connection.send("ERR unknown\n")
-        Rejection(:login) => return connection.send("ERR login\n")
-        Rejection(reason) => reason.reply()
-        error.Error(failure) => {
-          Log.line("can't save a change: {failure}")
-          return connection.send("ERR down\n")
-        }
-      }
+    reply = respond(staff_tokens, session, line) catch reason {
+      if ends_connection(reason) { return connection.send(error_line(reason)) }
+      reason.reply()
     }
 
     connection.send("{reply}\n")
   }
 }
 
+// After a line that isn't a command, the client may be speaking another protocol, so its later
+// lines mustn't run. Nor may those that follow a withdrawn token, or a change that may be lost.
+fn ends_connection(reason: Rejection) -> Bool { reason is :unknown | :login | :down }
+
+fn error_line(reason: Rejection) -> Text { "{reason.reply()}\n" }
+
 pub fn send_goodbye(socket: net.Conn, reason: listener.EndReason) {
   match reason {
-    :full => _ = Net.write(socket, "ERR busy\n")
-    :too_long => _ = Net.write(socket, "ERR long\n")
+    :full => _ = Net.write(socket, error_line(:busy))
+    :too_long => _ = Net.write(socket, error_line(:long))
     :draining | :idle | :stopped(_) | :closed | :aborted => {}
   }
 }
@@ -116,5 +114,8 @@ fn pace_walks(visitor: Str) {
 fn save(staff_tokens: config.Tokens, session: Session, command: Command) -> Text {
   database.change(rules.no_caller(), (state, tx) => {
     commands.run(edit state, staff_tokens, session.caller(state), command, tx.now)
-  })
+  }) catch error.Error(failure) {
+    Log.line("can't save a change: {failure}")
+    fail Rejection.down
+  }
 }

@@ -1,7 +1,8 @@
 // What a reply promises when the disk is slow or full, or the server crashes.
 import server/scenarios { close, power_loss, set_disk_fault, start, wait, write_bytes }
 import ../main {
-  enroll, log_in, miss_ada, request_graves, send, staff_token, statuses, with_server,
+  enroll, expect_last_reply, log_in, miss_ada, request_graves, send, staff_token, statuses,
+  with_server,
 }
 
 with scenarios
@@ -152,7 +153,7 @@ test "a request that can't be saved isn't confirmed, and reads go on" {
   with_server(() => {
     cole = request_graves(["ada"])
     set_disk_fault(:full)
-    expect send("cole", "REQUEST ben") == "ERR down"
+    expect_last_reply("cole", "REQUEST ben", "ERR down")
     expect statuses(cole) == ["1 waiting"]
   })
 }
