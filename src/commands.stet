@@ -1,6 +1,5 @@
 // The commands that write. Each one edits a draft of the State, which is discarded if the command
 // is rejected, so a command doesn't have to undo its earlier edits.
-import server/config
 import ./access
 import ./accounts { Caller }
 import ./dispatch
@@ -12,10 +11,10 @@ import ./requests { Request }
 import ./state { State }
 import ./values { Name, RequestId }
 
-// Returns the reply.
+// Returns the reply. `staff_names` has the names with a staff token, which REVOKE warns about.
 pub fn run(
   edit state: State,
-  staff_tokens: config.Tokens,
+  staff_names: [Text],
   caller: Caller,
   command: Command,
   now: Moment,
@@ -260,7 +259,7 @@ pub fn run(
 
   // The reply is a plain OK only if the name has no staff token.
   claim if succeeds and command is :revoke(name) {
-    result == if staff_tokens.has(name) { "OK still_staff" } else { "OK" }
+    result == if staff_names.has(name) { "OK still_staff" } else { "OK" }
   }
 
   // ## Changing plans
@@ -450,7 +449,7 @@ pub fn run(
     :revoke(name) => {
       state.accounts.set_token(name, none)
       _ = state.walks.end(name)
-      if staff_tokens.has(name) { return "OK still_staff" }
+      if staff_names.has(name) { return "OK still_staff" }
     }
     :request(grave) => {
       state.cemetery.refuse_unknown_grave(grave)

@@ -1,6 +1,5 @@
 // Lets a test send lines to a State, with no server and no disk, and builds the States that tests
 // start from.
-import server/config
 import ./accounts { Caller }
 import ./commands
 import ./protocol
@@ -20,8 +19,7 @@ fn send(edit state: State, caller: Caller, line: Str) -> Text {
 fn respond(edit state: State, caller: Caller, line: Str) -> Text {
   match protocol.parse(line) {
     :query(query) => queries.run(state, caller, query)
-    :command(command) =>
-      commands.run(edit state, config.empty_tokens(), caller, command, Moment.epoch())
+    :command(command) => commands.run(edit state, [], caller, command, Moment.epoch())
   }
 }
 

@@ -39,11 +39,11 @@ pub fn handle_connection(edit connection: listener.Connection, staff_tokens: con
   }
 
   match session {
-    :staff(_) => serve_commands(edit connection, staff_tokens, session, caller)
+    :staff(..) => serve_commands(edit connection, session, caller)
     // Counting by token lets REISSUE help an account whose old token is in a thief's hands.
     :enrolled(token) => {
       served = slots.try_run(connections_per_token, codec.hex(token), () => {
-        serve_commands(edit connection, staff_tokens, session, caller)
+        serve_commands(edit connection, session, caller)
       })
 
       if served is none { connection.send(error_line(:busy)) }
@@ -57,17 +57,12 @@ fn log_in(socket: net.Conn, line: [u8], staff_tokens: config.Tokens) -> (Session
   (session, session.caller(state))
 }
 
-fn serve_commands(
-  edit connection: listener.Connection,
-  staff_tokens: config.Tokens,
-  session: Session,
-  caller: Caller,
-) {
+fn serve_commands(edit connection: listener.Connection, session: Session, caller: Caller) {
   connection.send("OK {caller.role.name} {caller.name}\n")
   loop {
     connection.mark_idle()  // A shutdown doesn't wait for a connection that is between commands.
     line = connection.read_line(max_line_size)
-    reply = respond(staff_tokens, session, line) catch reason {
+    reply = respond(session, line) catch reason {
       if ends_connection(reason) { return connection.send(error_line(reason)) }
       reason.reply()
     }
@@ -90,7 +85,7 @@ pub fn send_goodbye(socket: net.Conn, reason: listener.EndReason) {
   }
 }
 
-fn respond(staff_tokens: config.Tokens, session: Session, line: [u8]) -> Text {
+fn respond(session: Session, line: [u8]) -> Text {
   // This comes before the parser, whose rejections would keep a revoked token's connection open.
   caller = session.caller(database.state())
   match protocol.parse(line) {
@@ -100,7 +95,7 @@ fn respond(staff_tokens: config.Tokens, session: Session, line: [u8]) -> Text {
         pace_walks(caller.name)
       }
 
-      save(staff_tokens, session, command)
+      save(session, command)
     }
   }
 }
@@ -111,9 +106,9 @@ fn pace_walks(visitor: Str) {
 
 // Runs a command, and waits until its edits are on disk. The token is checked again, since an
 // earlier change may revoke it while this one waits its turn.
-fn save(staff_tokens: config.Tokens, session: Session, command: Command) -> Text {
+fn save(session: Session, command: Command) -> Text {
   database.change(rules.no_caller(), (state, tx) => {
-    commands.run(edit state, staff_tokens, session.caller(state), command, tx.now)
+    commands.run(edit state, session.staff_names(), session.caller(state), command, tx.now)
   }) catch error.Error(failure) {
     Log.line("can't save a change: {failure}")
     fail Rejection.down
