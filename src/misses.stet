@@ -22,6 +22,13 @@ pub Misses is store.Tables
 
 pub fn Misses.new() -> Misses { Misses {} }
 
+// Some of the graves and their misses, in the order of their names.
+pub type MissRows = store.Iter<Name, Miss, store.InMemory, store.ByIndex<Name>>
+
+// These are the only readers of the `status` index, so its keys stay in this module.
+pub fn Misses.missed_once(self) -> MissRows { @by_grave.all_with_key(it => it.status, "once") }
+pub fn Misses.referred(self) -> MissRows { @by_grave.all_with_key(it => it.status, "referred") }
+
 pub fn Misses.is_with_staff(self, grave: Name) -> Bool {
   @by_grave.get(grave) is some(:referred(..))
 }

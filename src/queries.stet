@@ -1,12 +1,13 @@
 // The commands that only read.
+part proofs/queries
+
 import ./access
 import ./accounts { Caller }
 import ./cemetery { Cemetery, Grave }
-import ./misses { Misses }
+import ./misses { MissRows }
 import ./protocol { Query }
 import ./rejection { Rejection }
 import ./replies { listing }
-import ./reports { Reports }
 import ./state { State }
 import ./values { Name }
 import ./walks { Walks }
@@ -58,10 +59,10 @@ pub fn run(state: State, caller: Caller, query: Query) -> Text {
       page = state.requests.queue().after(after).limit(page_size).to_list()
       replies.request_listing(page, state.walks, state.misses)
     }
-    :missed(after) => list_misses(state.misses, "once", after)
-    :referred(after) => list_misses(state.misses, "referred", after)
+    :missed(after) => list_misses(state.misses.missed_once(), after)
+    :referred(after) => list_misses(state.misses.referred(), after)
     :walks(after) => list_walks(state.walks, after)
-    :reports(after) => list_reports(state.reports, after)
+    :reports(after) => replies.report_listing(state.reports.by_path.all().after(after), page_size)
     :route =>
       replies.directions(state.cemetery, state.reports.of(caller.name), state.walks.of(caller.name))
   }
@@ -82,8 +83,8 @@ fn list_graves(cemetery: Cemetery, after: Name?) -> Text {
   listing(page.map(row => replies.grave_line(row.key(), row.value())))
 }
 
-fn list_misses(misses: Misses, status: Str, after: Name?) -> Text {
-  page = misses.by_grave.all_with_key(it => it.status, status).after(after).limit(page_size)
+fn list_misses(take rows: MissRows, after: Name?) -> Text {
+  page = rows.after(after).limit(page_size)
   listing(page.map(row => replies.miss_line(row.key(), row.value())))
 }
 
@@ -91,60 +92,4 @@ fn list_misses(misses: Misses, status: Str, after: Name?) -> Text {
 fn list_walks(walks: Walks, after: Name?) -> Text {
   page = walks.by_visitor.all().after(after).limit(page_size)
   listing(page.map(row => row.read(walk => replies.walk_line(row.key(), walk))))
-}
-
-fn list_reports(reports: Reports, after: Name?) -> Text {
-  var lines = Map<Name, Text>()
-  for row in reports.by_path.all().after(after) {
-    (path, visitor) = row.key()
-    if lines.size == page_size and not lines.has(path) { break }
-    lines.get_or_insert(path, path).add(" {visitor}")
-  }
-
-  listing(lines.values())
-}
-
-// ## How two replies compare
-
-type Outcome = replied(Text) | rejected(Rejection)
-
-fn outcome_of(state: State, caller: Caller, query: Query) -> Outcome {
-  :replied(run(state, caller, query) catch reason { return :rejected(reason) })
-}
-
-// Apart from REQUESTS, no query tells a family or a visitor anything about the requests or the
-// misses, even by a rejection, and only ROUTE reads a report. Nothing calls this: it's here to be
-// proved.
-pub fn hides_requests(edit state: State, take other: State, caller: Caller, query: Query) -> Bool
-    fails nothing {
-  claim result
-
-  if caller.role is :staff or query is :requests(_) { return true }
-  before = outcome_of(state, caller, query)
-  state.requests = take other.requests
-  state.misses = take other.misses
-  if query is not :route { state.reports = take other.reports }
-  before == outcome_of(state, caller, query)
-}
-
-// Correcting a grave that isn't one of a visitor's unfinished stops, such as one that they've
-// confirmed, never costs them their directions. This too is only here to be proved.
-pub fn keeps_directions(edit state: State, visitor: Caller, name: Name, take grave: Grave) -> Bool
-    fails nothing {
-  claim result
-
-  walk = state.walks.by_visitor.get(visitor.name) else return true
-  if walk.unfinished.has(name) or outcome_of(state, visitor, :route) is :rejected(_) { return true }
-  state.cemetery.set_grave(name, grave) catch _ { return true }
-  outcome_of(state, visitor, :route) is :replied(_)
-}
-
-// Nor does somebody else's report.
-pub fn spares_others(edit state: State, visitor: Caller, reporter: Name, path: Name) -> Bool
-    fails nothing {
-  claim result
-
-  if reporter == visitor.name or outcome_of(state, visitor, :route) is :rejected(_) { return true }
-  state.reports.add(state.cemetery, reporter, path) catch _ { return true }
-  outcome_of(state, visitor, :route) is :replied(_)
 }

@@ -2,6 +2,7 @@
 import ./cemetery { Cemetery, Footpath, Grave }
 import ./misses { Miss, Misses }
 import ./rejection { Rejection }
+import ./reports { ReportRows }
 import ./requests { Request }
 import ./routes { Leg }
 import ./values { Name, RequestId }
@@ -50,6 +51,19 @@ pub fn walk_line(visitor: Str, walk: Walk) -> Text {
   var line = "{visitor} {walk.route.outing.gate} {walk.expires}"
   for grave in walk.unfinished { line.add(" {grave}") }
   line
+}
+
+// Each path has one line, with all of its reporters. A page may have a million of them, so each is
+// written as it's read.
+pub fn report_listing(take rows: ReportRows, max_lines: Size) -> Text {
+  var lines = Map<Name, Text>()
+  for row in take rows {
+    (path, visitor) = row.key()
+    if lines.size == max_lines and not lines.has(path) { break }
+    lines.get_or_insert(path, path).add(" {visitor}")
+  }
+
+  listing(lines.values())
 }
 
 // This is the only way that a route reaches a visitor. It's checked against the map and their

@@ -12,6 +12,9 @@ const max_per_visitor = 100
 pub type ReportKey = (Name, Name)
 pub data Report {}
 
+// Some of the reports, by path and then by visitor.
+pub type ReportRows = store.Iter<ReportKey, Report>
+
 pub data ReportIndexes { visitor: store.Index<Name> }
 
 pub ReportIndexes is store.Indexes<ReportKey, Report> {
