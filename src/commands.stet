@@ -134,7 +134,7 @@ pub fn run(
         (none, :answer(grave, answer)) =>
           caller.role is :staff and grave == before.grave and after.answer == some(answer)
         (none, :photographed(grave, _)) =>
-          has_stop(old state, caller, grave) and grave == before.grave
+          promises.is_own_stop(old state, caller, grave) and grave == before.grave
         (some(:photographed(sent)), :recall(grave, link)) =>
           caller.role is :staff and grave == before.grave and link == sent and after.answer is none
         else => false
@@ -171,7 +171,7 @@ pub fn run(
       and if state.cemetery.graves.row(grave) is none {
         fails :no_grave
       } else {
-        succeeds and every id: RequestId { state.requests.has_recalled(id, grave, link) }
+        succeeds and every id: RequestId { not state.requests.is_recallable(id, grave, link) }
       }
   }
 
@@ -210,8 +210,8 @@ pub fn run(
   // A stop can be confirmed by its own visitor until their walk expires, and by nobody else. If its
   // grave has moved, they're told so, unless they'd be refused anyway.
   claim if command is :photographed(grave, _) | :missing(grave) {
-    is_theirs =
-      has_stop(old state, caller, grave) and promises.is_walking(old state, caller.name, now)
+    is_theirs = promises.is_own_stop(old state, caller, grave)
+      and promises.is_walking(old state, caller.name, now)
     if not is_theirs {
       fails and not fails :moved
     } else if not promises.stops_at_its_place(old state, caller.name, grave) {
@@ -267,9 +267,8 @@ pub fn run(
   // A stop can be skipped by its own visitor until their walk expires, and by nobody else.
   claim if command is :skip(grave) {
     succeeds
-        == (has_stop(old state, caller, grave)
-          and (old state.walks.by_visitor).row(caller.name) is some(walk)
-          and now < walk.expires)
+        == (promises.is_own_stop(old state, caller, grave)
+          and promises.is_walking(old state, caller.name, now))
       and if succeeds { promises.skips_stop(old state, state, caller.name, grave) }
   }
 
@@ -379,7 +378,7 @@ pub fn run(
   claim every grave: Name {
     was_with_staff = promises.is_with_staff(old state, grave)
     if promises.is_with_staff(state, grave) and not was_with_staff {
-      has_stop(old state, caller, grave)
+      promises.is_own_stop(old state, caller, grave)
         and (old state.misses.by_grave).row(grave) is some(:once(first))
         and first != caller.name
     } else if was_with_staff
@@ -500,10 +499,4 @@ fn directions(state: State, visitor: Name) -> Text {
 
 fn progress(state: State, visitor: Name) -> Text {
   replies.progress(state.cemetery, state.reports.of(visitor), state.walks.of(visitor))
-}
-
-spec fn has_stop(state: State, caller: Caller, grave: Name) -> Bool {
-  caller.role is :visitor
-    and state.walks.by_visitor.row(caller.name) is some(walk)
-    and walk.unfinished.has(grave)
 }

@@ -1,6 +1,7 @@
 // The rules in NOTES.md, in the words that the claims use. Nothing here runs. It calls none of
 // the code, so that a mistake in one of the code's helpers doesn't change a rule along with it. The
 // exception is `Reports.of`, whose own claim says exactly what it returns.
+import ./accounts { Caller }
 import ./cemetery { Footpath }
 import ./protocol { Command }
 import ./requests { Answer }
@@ -65,7 +66,7 @@ pub spec fn is_free_for(state: State, visitor: Name, grave: Name) -> Bool {
 // The visitor's skips that count at this time, oldest first.
 pub spec fn skips(state: State, visitor: Name, now: Moment) -> [Name] {
   walk = state.walks.by_visitor.row(visitor) else return []
-  if now < walk.expires { walk.skipped } else { [] }
+  if is_walking(state, visitor, now) { walk.skipped } else { [] }
 }
 
 // Somebody is waiting for the grave, it's free, and this visitor hasn't skipped it.
@@ -83,8 +84,8 @@ pub spec fn stops_are_wanted(before: State, after: State, visitor: Name, now: Mo
     and every grave in walk.unfinished { may_be_sent(before, visitor, grave, now) }
 }
 
-// The visitor has no unfinished stops, the request is open, its grave is free, they haven't skipped
-// it, and some route could get there.
+// The visitor has no unfinished stops, the request is open, they may be sent to its grave, and
+// some route could get there.
 pub spec fn could_serve(
   state: State,
   visitor: Name,
@@ -95,8 +96,7 @@ pub spec fn could_serve(
   (every grave: Name { not state.walks.has_stop(visitor, grave) })
     and state.requests.by_id.row(id) is some(request)
     and request.answer is none
-    and is_free_for(state, visitor, request.grave)
-    and not skips(state, visitor, now).has(request.grave)
+    and may_be_sent(state, visitor, request.grave, now)
     and routes.is_in_reach(state.cemetery, state.reports.of(visitor), outing, request.grave)
 }
 
@@ -150,15 +150,26 @@ pub spec fn is_answered_or_missed(before: State, after: State, grave: Name) -> B
     }
 }
 
-// That stop is finished, and has the time that the map gives it now. The rest of the walk is as it
-// was.
-pub spec fn finishes_stop(before: State, after: State, visitor: Name, grave: Name) -> Bool {
+// That stop is no longer unfinished. But for the route's legs, the rest of the walk is as it was.
+spec fn crosses_off(before: State, after: State, visitor: Name, grave: Name) -> Bool {
   before.walks.by_visitor.row(visitor) is some(was)
     and after.walks.by_visitor.row(visitor) is some(walk)
     and walk.route.outing == was.route.outing
     and walk.route.start == was.route.start
+    and walk.expires == was.expires
+    and every stop: Name {
+      walk.unfinished.has(stop) == (was.unfinished.has(stop) and stop != grave)
+    }
+}
+
+// That stop is finished, and has the time that the map gives it now. The rest of the walk is as it
+// was.
+pub spec fn finishes_stop(before: State, after: State, visitor: Name, grave: Name) -> Bool {
+  crosses_off(before, after, visitor, grave)
+    and before.walks.by_visitor.row(visitor) is some(was)
+    and after.walks.by_visitor.row(visitor) is some(walk)
     and walk.route.legs.size == was.route.legs.size
-    and (every i in 0..walk.route.legs.size {
+    and every i in 0..walk.route.legs.size {
       leg = was.route.legs[i]
       if leg.action == :visit(grave) {
         before.cemetery.graves.row(grave) is some(mapped)
@@ -166,10 +177,6 @@ pub spec fn finishes_stop(before: State, after: State, visitor: Name, grave: Nam
       } else {
         walk.route.legs[i] == leg
       }
-    })
-    and walk.expires == was.expires
-    and every stop: Name {
-      walk.unfinished.has(stop) == (was.unfinished.has(stop) and stop != grave)
     }
 }
 
@@ -183,15 +190,10 @@ pub spec fn only_changes_walk(before: State, after: State, visitor: Name) -> Boo
 
 // That stop has left the walk, and the rest of the walk is as it was.
 pub spec fn skips_stop(before: State, after: State, visitor: Name, grave: Name) -> Bool {
-  before.walks.by_visitor.row(visitor) is some(was)
+  crosses_off(before, after, visitor, grave)
+    and before.walks.by_visitor.row(visitor) is some(was)
     and after.walks.by_visitor.row(visitor) is some(walk)
-    and walk.route.outing == was.route.outing
-    and walk.route.start == was.route.start
     and walk.route.legs == was.route.legs.filter(leg => leg.action != :visit(grave))
-    and walk.expires == was.expires
-    and every stop: Name {
-      walk.unfinished.has(stop) == (was.unfinished.has(stop) and stop != grave)
-    }
 }
 
 // The walk leads from that place within that time, and keeps its promises. Its stops are the graves
@@ -243,8 +245,8 @@ spec fn could_leave_by(
   now: Moment,
 ) -> Bool {
   reported = state.reports.of(visitor)
-  state.walks.by_visitor.row(visitor) is some(walk)
-    and now < walk.expires
+  is_walking(state, visitor, now)
+    and state.walks.by_visitor.row(visitor) is some(walk)
     and state.cemetery.places.row(place) is not none
     and routes.can_leave(
       state.cemetery, reported, walk.route.outing.is_step_free, place, gate, seconds,
@@ -299,6 +301,11 @@ pub spec fn settles(command: Command, grave: Name) -> Bool {
 
 pub spec fn is_walking(state: State, visitor: Name, now: Moment) -> Bool {
   state.walks.by_visitor.row(visitor) is some(walk) and now < walk.expires
+}
+
+// The caller is a visitor, and the grave is one of their unfinished stops.
+pub spec fn is_own_stop(state: State, caller: Caller, grave: Name) -> Bool {
+  caller.role is :visitor and state.walks.has_stop(caller.name, grave)
 }
 
 pub spec fn is_in_directions(state: State, visitor: Name, grave: Name) -> Bool {

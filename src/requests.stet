@@ -220,12 +220,12 @@ pub fn Requests.recall(edit self, grave: Name, link: Link) -> Size {
       or @by_id.row(id) == reopened_if_sent((old @by_id).row(id), grave, link)
   }
 
-  claim every id: RequestId { @has_recalled(id, grave, link) }
+  claim every id: RequestId { not @is_recallable(id, grave, link) }
 
   ids = @by_id.all_with_key(it => it.photographed_by_grave, grave).keys()
   var count = 0
   for done, id in ids {
-    invariant every i in 0..done { @has_recalled(ids[i], grave, link) }
+    invariant every i in 0..done { not @is_recallable(ids[i], grave, link) }
 
     request = @by_id.get(id) else panic("an index has only stored requests")
     if request.answer == some(:photographed(link))
@@ -259,11 +259,11 @@ spec fn reopened_if_sent(row: Request?, grave: Name, link: Link) -> Request? {
   }
 }
 
-// Whether the request doesn't have this link for this grave, or else can't be reopened.
-pub spec fn Requests.has_recalled(self, id: RequestId, grave: Name, link: Link) -> Bool {
-  request = @by_id.row(id) else return true
-  request.grave != grave
-    or request.answer != some(:photographed(link))
-    or @is_full(request.family, grave)
-    or @waits_for(request.family, grave)
+// Whether the request has this link for this grave, and nothing keeps it from being reopened.
+pub spec fn Requests.is_recallable(self, id: RequestId, grave: Name, link: Link) -> Bool {
+  request = @by_id.row(id) else return false
+  request.grave == grave
+    and request.answer == some(:photographed(link))
+    and not @is_full(request.family, grave)
+    and not @waits_for(request.family, grave)
 }
