@@ -24,6 +24,8 @@ pub fn run(
   // No grave gets onto two walks, or onto one while it's with staff, and ids stay in order.
   claim if succeeds and (old state).is_valid() { state.is_valid() }
 
+  // ## Who may do what
+
   // Only staff can change the map or the accounts.
   claim if caller.role is not :staff {
     identical(state.cemetery, old state.cemetery) and identical(state.accounts, old state.accounts)
@@ -38,6 +40,16 @@ pub fn run(
 
   // A family's other commands are denied, whatever is stored.
   claim if caller.role is :family and command is not :request(_) | :cancel(_) { fails :denied }
+
+  // REVOKE takes away that account's token, and nobody else's.
+  claim if succeeds and command is :revoke(name) {
+    state.accounts.only_revokes(old state.accounts, name)
+  }
+
+  // Its reply is a plain OK only if the name has no staff token.
+  claim if succeeds and command is :revoke(name) {
+    result == if staff_names.has(name) { "OK still_staff" } else { "OK" }
+  }
 
   // ## The map
 
@@ -67,6 +79,40 @@ pub fn run(
   claim if command is :set_grave(..) {
     identical(state.cemetery.places, old state.cemetery.places)
       and identical(state.cemetery.paths, old state.cemetery.paths)
+  }
+
+  // ## Reports of paths
+
+  // A report is made only by its visitor, of an open path. It lasts until they retract it, or staff
+  // close or open that path.
+  claim every visitor: Name {
+    every path: Name {
+      was_reported = promises.has_reported(old state, visitor, path)
+      is_own = caller == Caller { role: :visitor, name: visitor }
+      if succeeds {
+        promises.has_reported(state, visitor, path) == match command {
+          :report(name) if name == path and is_own =>
+            was_reported or not promises.is_closed(state, path)
+          :retract(name) if name == path and is_own => false
+          :set_open(name, _) if name == path => false
+          else => was_reported
+        }
+      }
+    }
+  }
+
+  // Making or retracting one changes nothing else, and is refused only if the path isn't on the
+  // map, or at the quota.
+  claim if command is :report(path) | :retract(path) and caller.role is :visitor {
+    identical(state, State { ..old state, reports: state.reports })
+      and if state.cemetery.paths.row(path) is none {
+        fails :no_path
+      } else {
+        succeeds
+          or (fails :full
+            and command is :report(_)
+            and (old state.reports.by_path).rows_with(it => it.visitor, caller.name).size() >= 100)
+      }
   }
 
   // ## Requests
@@ -175,7 +221,7 @@ pub fn run(
       }
   }
 
-  // ## Walks
+  // ## Beginning a walk
 
   // A new walk is the one that was asked for, it keeps its promises, and the reply describes it.
   claim if succeeds and command is :begin_walk(outing) {
@@ -207,85 +253,7 @@ pub fn run(
     }
   }
 
-  // A stop can be confirmed by its own visitor until their walk expires, and by nobody else. If its
-  // grave has moved, they're told so, unless they'd be refused anyway.
-  claim if command is :photographed(grave, _) | :missing(grave) {
-    is_theirs = promises.is_own_stop(old state, caller, grave)
-      and promises.is_walking(old state, caller.name, now)
-    if not is_theirs {
-      fails and not fails :moved
-    } else if not promises.stops_at_its_place(old state, caller.name, grave) {
-      fails :moved
-    } else {
-      succeeds and promises.finishes_stop(old state, state, caller.name, grave)
-    }
-  }
-
-  // Whatever the command, a visitor gives a grave an answer or a miss only where it lies.
-  claim every grave: Name {
-    if succeeds
-        and caller.role is :visitor
-        and promises.is_answered_or_missed(old state, state, grave) {
-      promises.stops_at_its_place(old state, caller.name, grave)
-    }
-  }
-
-  // A visitor who confirms, reopens or skips a stop is told "clear" exactly when ROUTE would now
-  // answer them.
-  claim if succeeds and command is :photographed(..) | :missing(_) | :undo(_) | :skip(_) {
-    state.walks.by_visitor.row(caller.name) is some(after)
-      and if after.keeps_promises(state.cemetery, state.reports.of(caller.name)) {
-        result == "OK {after.unfinished.size} clear"
-      } else {
-        result == "OK {after.unfinished.size} blocked"
-      }
-  }
-
-  // A visitor can always end their walk. That returns its unfinished stops and forgets its skips,
-  // and does nothing else.
-  claim if command is :end_walk and caller.role is :visitor {
-    succeeds
-      and result == "OK {(old state.walks.by_visitor).row(caller.name)?.unfinished.size else 0}"
-      and promises.only_ends_walk(old state, state, caller.name)
-      and if (old state).is_valid() { promises.returns_stops(old state, state, caller.name) }
-  }
-
-  // Revoking them does the same, and takes away their token and nobody else's.
-  claim if succeeds and command is :revoke(name) {
-    state.accounts.only_revokes(old state.accounts, name)
-      and promises.only_ends_walk(old state, state, name)
-      and if (old state).is_valid() { promises.returns_stops(old state, state, name) }
-  }
-
-  // The reply is a plain OK only if the name has no staff token.
-  claim if succeeds and command is :revoke(name) {
-    result == if staff_names.has(name) { "OK still_staff" } else { "OK" }
-  }
-
-  // ## Changing plans
-
-  // A stop can be skipped by its own visitor until their walk expires, and by nobody else.
-  claim if command is :skip(grave) {
-    succeeds
-        == (promises.is_own_stop(old state, caller, grave)
-          and promises.is_walking(old state, caller.name, now))
-      and if succeeds { promises.skips_stop(old state, state, caller.name, grave) }
-  }
-
-  // A visitor's skips are the latest 100 of their own SKIPs. Only their END or REVOKE forgets them,
-  // or their walk's expiry.
-  claim every visitor: Name {
-    before = promises.skips(old state, visitor, now)
-    is_own = caller == Caller { role: :visitor, name: visitor }
-    if succeeds {
-      promises.skips(state, visitor, now) == match command {
-        :skip(grave) if is_own => before.last_items(99) + [grave]
-        :end_walk if is_own => []
-        :revoke(name) if name == visitor => []
-        else => before
-      }
-    }
-  }
+  // ## Replanning a walk
 
   // New directions are the ones that were asked for, they add no grave, and the reply has them.
   claim if succeeds and command is :replan(place, limit) {
@@ -311,44 +279,87 @@ pub fn run(
     }
   }
 
-  // A stop that's handed back is free again, keeps its place in the queue, and isn't a miss.
+  // ## Confirming and skipping stops
+
+  // A stop can be confirmed by its own visitor until their walk expires, and by nobody else. If its
+  // grave has moved, they're told so, unless they'd be refused anyway.
+  claim if command is :photographed(grave, _) | :missing(grave) {
+    is_theirs = promises.is_own_stop(old state, caller, grave)
+      and promises.is_walking(old state, caller.name, now)
+    if not is_theirs {
+      fails and not fails :moved
+    } else if not promises.stops_at_its_place(old state, caller.name, grave) {
+      fails :moved
+    } else {
+      succeeds and promises.finishes_stop(old state, state, caller.name, grave)
+    }
+  }
+
+  // Whatever the command, a visitor gives a grave an answer or a miss only where it lies.
+  claim every grave: Name {
+    if succeeds
+        and caller.role is :visitor
+        and promises.is_answered_or_missed(old state, state, grave) {
+      promises.stops_at_its_place(old state, caller.name, grave)
+    }
+  }
+
+  // A stop can be skipped by its own visitor until their walk expires, and by nobody else.
+  claim if command is :skip(grave) {
+    succeeds
+        == (promises.is_own_stop(old state, caller, grave)
+          and promises.is_walking(old state, caller.name, now))
+      and if succeeds { promises.skips_stop(old state, state, caller.name, grave) }
+  }
+
+  // A visitor's skips are the latest 100 of their own SKIPs. Only their END or REVOKE forgets them,
+  // or their walk's expiry.
+  claim every visitor: Name {
+    before = promises.skips(old state, visitor, now)
+    is_own = caller == Caller { role: :visitor, name: visitor }
+    if succeeds {
+      promises.skips(state, visitor, now) == match command {
+        :skip(grave) if is_own => before.last_items(99) + [grave]
+        :end_walk if is_own => []
+        :revoke(name) if name == visitor => []
+        else => before
+      }
+    }
+  }
+
+  // A visitor who confirms, reopens or skips a stop is told "clear" exactly when ROUTE would now
+  // answer them.
+  claim if succeeds and command is :photographed(..) | :missing(_) | :undo(_) | :skip(_) {
+    state.walks.by_visitor.row(caller.name) is some(after)
+      and if after.keeps_promises(state.cemetery, state.reports.of(caller.name)) {
+        result == "OK {after.unfinished.size} clear"
+      } else {
+        result == "OK {after.unfinished.size} blocked"
+      }
+  }
+
+  // ## Returning stops to the queue
+
+  // A stop that SKIP or REPLAN hands back is free again, keeps its place in the queue, and isn't a
+  // miss.
   claim if succeeds and command is :skip(_) | :replan(..) {
     promises.only_changes_walk(old state, state, caller.name)
       and if (old state).is_valid() { promises.returns_stops(old state, state, caller.name) }
   }
 
-  // ## Reports
-
-  // A report is made only by its visitor, of an open path. It lasts until they retract it, or staff
-  // close or open that path.
-  claim every visitor: Name {
-    every path: Name {
-      was_reported = promises.has_reported(old state, visitor, path)
-      is_own = caller == Caller { role: :visitor, name: visitor }
-      if succeeds {
-        promises.has_reported(state, visitor, path) == match command {
-          :report(name) if name == path and is_own =>
-            was_reported or not promises.is_closed(state, path)
-          :retract(name) if name == path and is_own => false
-          :set_open(name, _) if name == path => false
-          else => was_reported
-        }
-      }
-    }
+  // A visitor can always end their walk. That returns its unfinished stops and forgets its skips,
+  // and does nothing else.
+  claim if command is :end_walk and caller.role is :visitor {
+    succeeds
+      and result == "OK {(old state.walks.by_visitor).row(caller.name)?.unfinished.size else 0}"
+      and promises.only_ends_walk(old state, state, caller.name)
+      and if (old state).is_valid() { promises.returns_stops(old state, state, caller.name) }
   }
 
-  // Making or retracting one changes nothing else, and is refused only if the path isn't on the
-  // map, or at the quota.
-  claim if command is :report(path) | :retract(path) and caller.role is :visitor {
-    identical(state, State { ..old state, reports: state.reports })
-      and if state.cemetery.paths.row(path) is none {
-        fails :no_path
-      } else {
-        succeeds
-          or (fails :full
-            and command is :report(_)
-            and (old state.reports.by_path).rows_with(it => it.visitor, caller.name).size() >= 100)
-      }
+  // Revoking them does the same to their walk.
+  claim if succeeds and command is :revoke(name) {
+    promises.only_ends_walk(old state, state, name)
+      and if (old state).is_valid() { promises.returns_stops(old state, state, name) }
   }
 
   // ## Misses
@@ -357,21 +368,6 @@ pub fn run(
   claim if succeeds and command is :missing(grave) and (old state).is_valid() {
     promises.records_miss(old state, state, caller.name, grave)
       and identical(state.requests, old state.requests)
-  }
-
-  // A photograph, an answer or REQUEUE clears a grave's misses. Only MISSING and UNDO change them
-  // otherwise.
-  claim every grave: Name {
-    if succeeds and promises.settles(command, grave) {
-      state.misses.by_grave.row(grave) is none
-    } else if succeeds and command != :missing(grave) and command != :undo(grave) {
-      state.misses.by_grave.row(grave) == (old state.misses.by_grave).row(grave)
-    }
-  }
-
-  // Staff can requeue any grave on the map.
-  claim if command is :requeue(grave) and caller.role is :staff {
-    succeeds == ((old state.cemetery.graves).row(grave) is not none)
   }
 
   // No visitor can send a grave to staff alone, and nobody but staff can take one back.
@@ -388,7 +384,20 @@ pub fn run(
     }
   }
 
-  // ## Taking back a miss
+  // A photograph, an answer or REQUEUE clears a grave's misses. Only MISSING and UNDO change them
+  // otherwise.
+  claim every grave: Name {
+    if succeeds and promises.settles(command, grave) {
+      state.misses.by_grave.row(grave) is none
+    } else if succeeds and command != :missing(grave) and command != :undo(grave) {
+      state.misses.by_grave.row(grave) == (old state.misses.by_grave).row(grave)
+    }
+  }
+
+  // Staff can requeue any grave on the map.
+  claim if command is :requeue(grave) and caller.role is :staff {
+    succeeds == ((old state.cemetery.graves).row(grave) is not none)
+  }
 
   // UNDO is refused for these reasons, in this order, and otherwise reopens that stop.
   claim if command is :undo(grave) {
@@ -417,7 +426,7 @@ pub fn run(
     }
   }
 
-  // Only the walks and the misses change, so no answer does, nor a request's place in the queue.
+  // UNDO changes only the walks and the misses, so no answer, nor a request's place in the queue.
   claim if command is :undo(_) {
     identical(state, State { ..old state, walks: state.walks, misses: state.misses })
   }

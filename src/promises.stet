@@ -1,6 +1,8 @@
 // The rules in NOTES.md, in the words that the claims use. Nothing here runs. It calls none of
 // the code, so that a mistake in one of the code's helpers doesn't change a rule along with it. The
 // exception is `Reports.of`, whose own claim says exactly what it returns.
+//
+// The subjects are in the same order as the claims on `commands.run`.
 import ./accounts { Caller }
 import ./cemetery { Footpath }
 import ./protocol { Command }
@@ -8,6 +10,27 @@ import ./requests { Answer }
 import ./routes { Leg, Outing, visits }
 import ./state { State }
 import ./values { Name, RequestId, Seconds }
+
+// ## A visitor's walk, which several subjects share
+
+pub spec fn is_walking(state: State, visitor: Name, now: Moment) -> Bool {
+  state.walks.by_visitor.row(visitor) is some(walk) and now < walk.expires
+}
+
+// The caller is a visitor, and the grave is one of their unfinished stops.
+pub spec fn is_own_stop(state: State, caller: Caller, grave: Name) -> Bool {
+  caller.role is :visitor and state.walks.has_stop(caller.name, grave)
+}
+
+pub spec fn is_in_directions(state: State, visitor: Name, grave: Name) -> Bool {
+  state.walks.by_visitor.row(visitor) is some(walk) and visits(walk.route.legs, grave)
+}
+
+// The other walks, the requests, the misses, the reports and the map are as they were.
+pub spec fn only_changes_walk(before: State, after: State, visitor: Name) -> Bool {
+  after.walks.by_visitor.differs_only_at(before.walks.by_visitor, visitor)
+    and identical(after, State { ..before, walks: after.walks })
+}
 
 // ## The map
 
@@ -36,7 +59,19 @@ pub spec fn grave_is_as_given(before: State, after: State, command: Command, nam
   }
 }
 
-// ## An answer
+// ## Reports of paths
+
+pub spec fn has_reported(state: State, visitor: Name, path: Name) -> Bool {
+  state.reports.by_path.row((path, visitor)) is not none
+}
+
+// ## Requests
+
+pub spec fn is_wanted(state: State, grave: Name) -> Bool {
+  any id: RequestId { state.requests.is_waiting(id, grave) }
+}
+
+// ## Answers
 
 // Every request that was waiting for the grave has this answer.
 pub spec fn answers_everyone(before: State, after: State, grave: Name, answer: Answer) -> Bool {
@@ -47,11 +82,7 @@ pub spec fn answers_everyone(before: State, after: State, grave: Name, answer: A
   }
 }
 
-// ## A new walk
-
-pub spec fn is_wanted(state: State, grave: Name) -> Bool {
-  any id: RequestId { state.requests.is_waiting(id, grave) }
-}
+// ## Beginning a walk
 
 // It's on nobody's walk, it isn't with staff, and this visitor hasn't missed it.
 pub spec fn is_free_for(state: State, visitor: Name, grave: Name) -> Bool {
@@ -61,12 +92,6 @@ pub spec fn is_free_for(state: State, visitor: Name, grave: Name) -> Bool {
       some(:once(by)) => by != visitor
       some(:referred(..)) => false
     }
-}
-
-// The visitor's skips that count at this time, oldest first.
-pub spec fn skips(state: State, visitor: Name, now: Moment) -> [Name] {
-  walk = state.walks.by_visitor.row(visitor) else return []
-  if is_walking(state, visitor, now) { walk.skipped } else { [] }
 }
 
 // Somebody is waiting for the grave, it's free, and this visitor hasn't skipped it.
@@ -107,94 +132,7 @@ pub spec fn serves_by(state: State, visitor: Name, id: RequestId) -> Bool {
   }
 }
 
-// ## The end of a walk
-
-// The visitor's walk is gone. The other walks, the requests, the misses and the map are as they
-// were.
-pub spec fn only_ends_walk(before: State, after: State, visitor: Name) -> Bool {
-  after.walks.by_visitor.row(visitor) is none
-    and after.walks.by_visitor.differs_only_at(before.walks.by_visitor, visitor)
-    and identical(after, State { ..before, walks: after.walks, accounts: after.accounts })
-}
-
-// Each unfinished stop that the visitor no longer has is free again, for anyone who hasn't missed
-// it.
-pub spec fn returns_stops(before: State, after: State, visitor: Name) -> Bool {
-  every grave: Name {
-    every next: Name {
-      if before.walks.has_stop(visitor, grave)
-          and not after.walks.has_stop(visitor, grave)
-          and before.misses.by_grave.row(grave) != some(:once(next)) {
-        is_free_for(after, next, grave)
-      }
-    }
-  }
-}
-
-// ## Confirming a stop
-
-// The visitor's directions stop for the grave at the place where the map has it now.
-pub spec fn stops_at_its_place(state: State, visitor: Name, grave: Name) -> Bool {
-  state.walks.by_visitor.row(visitor) is some(walk)
-    and state.cemetery.graves.row(grave) is some(mapped)
-    and any leg in walk.route.legs { leg.action == :visit(grave) and leg.from == mapped.place }
-}
-
-// A request for the grave has been answered, or somebody has newly missed it.
-pub spec fn is_answered_or_missed(before: State, after: State, grave: Name) -> Bool {
-  (any id: RequestId {
-    before.requests.is_waiting(id, grave) and not after.requests.is_waiting(id, grave)
-  })
-    or any by: Name {
-      has_missed(after, by, grave) and not has_missed(before, by, grave)
-    }
-}
-
-// That stop is no longer unfinished. But for the route's legs, the rest of the walk is as it was.
-spec fn crosses_off(before: State, after: State, visitor: Name, grave: Name) -> Bool {
-  before.walks.by_visitor.row(visitor) is some(was)
-    and after.walks.by_visitor.row(visitor) is some(walk)
-    and walk.route.outing == was.route.outing
-    and walk.route.start == was.route.start
-    and walk.expires == was.expires
-    and every stop: Name {
-      walk.unfinished.has(stop) == (was.unfinished.has(stop) and stop != grave)
-    }
-}
-
-// That stop is finished, and has the time that the map gives it now. The rest of the walk is as it
-// was.
-pub spec fn finishes_stop(before: State, after: State, visitor: Name, grave: Name) -> Bool {
-  crosses_off(before, after, visitor, grave)
-    and before.walks.by_visitor.row(visitor) is some(was)
-    and after.walks.by_visitor.row(visitor) is some(walk)
-    and walk.route.legs.size == was.route.legs.size
-    and every i in 0..walk.route.legs.size {
-      leg = was.route.legs[i]
-      if leg.action == :visit(grave) {
-        before.cemetery.graves.row(grave) is some(mapped)
-          and walk.route.legs[i] == Leg { ..leg, seconds: mapped.seconds }
-      } else {
-        walk.route.legs[i] == leg
-      }
-    }
-}
-
-// ## Changing plans
-
-// The other walks, the requests, the misses, the reports and the map are as they were.
-pub spec fn only_changes_walk(before: State, after: State, visitor: Name) -> Bool {
-  after.walks.by_visitor.differs_only_at(before.walks.by_visitor, visitor)
-    and identical(after, State { ..before, walks: after.walks })
-}
-
-// That stop has left the walk, and the rest of the walk is as it was.
-pub spec fn skips_stop(before: State, after: State, visitor: Name, grave: Name) -> Bool {
-  crosses_off(before, after, visitor, grave)
-    and before.walks.by_visitor.row(visitor) is some(was)
-    and after.walks.by_visitor.row(visitor) is some(walk)
-    and walk.route.legs == was.route.legs.filter(leg => leg.action != :visit(grave))
-}
+// ## Replanning a walk
 
 // The walk leads from that place within that time, and keeps its promises. Its stops are the graves
 // on its route. Each was one of its unfinished stops before, and somebody is waiting for it.
@@ -259,13 +197,102 @@ pub spec fn keeps_gate(before: State, after: State, visitor: Name) -> Bool {
     and walk.route.outing.gate == was.route.outing.gate
 }
 
-// ## Reports
+// ## Confirming and skipping stops
 
-pub spec fn has_reported(state: State, visitor: Name, path: Name) -> Bool {
-  state.reports.by_path.row((path, visitor)) is not none
+// The visitor's directions stop for the grave at the place where the map has it now.
+pub spec fn stops_at_its_place(state: State, visitor: Name, grave: Name) -> Bool {
+  state.walks.by_visitor.row(visitor) is some(walk)
+    and state.cemetery.graves.row(grave) is some(mapped)
+    and any leg in walk.route.legs { leg.action == :visit(grave) and leg.from == mapped.place }
 }
 
-// ## Graves that can't be found
+// A request for the grave has been answered, or somebody has newly missed it.
+pub spec fn is_answered_or_missed(before: State, after: State, grave: Name) -> Bool {
+  (any id: RequestId {
+    before.requests.is_waiting(id, grave) and not after.requests.is_waiting(id, grave)
+  })
+    or any by: Name {
+      has_missed(after, by, grave) and not has_missed(before, by, grave)
+    }
+}
+
+// That stop is no longer unfinished. But for the route's legs, the rest of the walk is as it was.
+spec fn crosses_off(before: State, after: State, visitor: Name, grave: Name) -> Bool {
+  before.walks.by_visitor.row(visitor) is some(was)
+    and after.walks.by_visitor.row(visitor) is some(walk)
+    and walk.route.outing == was.route.outing
+    and walk.route.start == was.route.start
+    and walk.expires == was.expires
+    and every stop: Name {
+      walk.unfinished.has(stop) == (was.unfinished.has(stop) and stop != grave)
+    }
+}
+
+// That stop is finished, and has the time that the map gives it now. The rest of the walk is as it
+// was.
+pub spec fn finishes_stop(before: State, after: State, visitor: Name, grave: Name) -> Bool {
+  crosses_off(before, after, visitor, grave)
+    and before.walks.by_visitor.row(visitor) is some(was)
+    and after.walks.by_visitor.row(visitor) is some(walk)
+    and walk.route.legs.size == was.route.legs.size
+    and every i in 0..walk.route.legs.size {
+      leg = was.route.legs[i]
+      if leg.action == :visit(grave) {
+        before.cemetery.graves.row(grave) is some(mapped)
+          and walk.route.legs[i] == Leg { ..leg, seconds: mapped.seconds }
+      } else {
+        walk.route.legs[i] == leg
+      }
+    }
+}
+
+// That stop has left the walk, and the rest of the walk is as it was.
+pub spec fn skips_stop(before: State, after: State, visitor: Name, grave: Name) -> Bool {
+  crosses_off(before, after, visitor, grave)
+    and before.walks.by_visitor.row(visitor) is some(was)
+    and after.walks.by_visitor.row(visitor) is some(walk)
+    and walk.route.legs == was.route.legs.filter(leg => leg.action != :visit(grave))
+}
+
+// The visitor's skips that count at this time, oldest first.
+pub spec fn skips(state: State, visitor: Name, now: Moment) -> [Name] {
+  walk = state.walks.by_visitor.row(visitor) else return []
+  if is_walking(state, visitor, now) { walk.skipped } else { [] }
+}
+
+// ## Returning stops to the queue
+
+// Each unfinished stop that the visitor no longer has is free again, for anyone who hasn't missed
+// it.
+pub spec fn returns_stops(before: State, after: State, visitor: Name) -> Bool {
+  every grave: Name {
+    every next: Name {
+      if before.walks.has_stop(visitor, grave)
+          and not after.walks.has_stop(visitor, grave)
+          and before.misses.by_grave.row(grave) != some(:once(next)) {
+        is_free_for(after, next, grave)
+      }
+    }
+  }
+}
+
+// The visitor's walk is gone. The other walks, the requests, the misses and the map are as they
+// were.
+pub spec fn only_ends_walk(before: State, after: State, visitor: Name) -> Bool {
+  after.walks.by_visitor.row(visitor) is none
+    and after.walks.by_visitor.differs_only_at(before.walks.by_visitor, visitor)
+    and identical(after, State { ..before, walks: after.walks, accounts: after.accounts })
+}
+
+// ## Misses
+
+pub spec fn has_missed(state: State, visitor: Name, grave: Name) -> Bool {
+  match state.misses.by_grave.row(grave) {
+    none => false
+    some(:once(by)) => by == visitor
+    some(:referred(first, second)) => first == visitor or second == visitor
+  }
+}
 
 pub spec fn is_with_staff(state: State, grave: Name) -> Bool {
   state.misses.by_grave.row(grave) is some(:referred(..))
@@ -281,35 +308,12 @@ pub spec fn records_miss(before: State, after: State, visitor: Name, grave: Name
   }
 }
 
-pub spec fn has_missed(state: State, visitor: Name, grave: Name) -> Bool {
-  match state.misses.by_grave.row(grave) {
-    none => false
-    some(:once(by)) => by == visitor
-    some(:referred(first, second)) => first == visitor or second == visitor
-  }
-}
-
 // Whether the command is one that clears the grave's misses.
 pub spec fn settles(command: Command, grave: Name) -> Bool {
   match command {
     :photographed(name, _) | :answer(name, _) | :requeue(name) => name == grave
     else => false
   }
-}
-
-// ## Taking back a miss
-
-pub spec fn is_walking(state: State, visitor: Name, now: Moment) -> Bool {
-  state.walks.by_visitor.row(visitor) is some(walk) and now < walk.expires
-}
-
-// The caller is a visitor, and the grave is one of their unfinished stops.
-pub spec fn is_own_stop(state: State, caller: Caller, grave: Name) -> Bool {
-  caller.role is :visitor and state.walks.has_stop(caller.name, grave)
-}
-
-pub spec fn is_in_directions(state: State, visitor: Name, grave: Name) -> Bool {
-  state.walks.by_visitor.row(visitor) is some(walk) and visits(walk.route.legs, grave)
 }
 
 // That stop is unfinished again. The route, its other stops and the expiry are as they were.
