@@ -85,8 +85,9 @@ fn nobody_is_left_out(before: State, after: State) -> Bool {
   })
 }
 
-// A change to a walk could break this, and so could a change to a grave's misses.
-fn referred_graves_are_off_walks(before: State, after: State) -> Bool {
+// A change to a walk could break this, and so could a change to a grave's misses. Without `inline`,
+// `stet prove` still proves the rule, but reports that proof as empty.
+inline fn referred_graves_are_off_walks(before: State, after: State) -> Bool {
   stops_are_free = after.walks.by_visitor.all_changes(before.walks.by_visitor, (_, _, changed) => {
     walk = changed else return true
     not walk.unfinished.any(grave => after.misses.is_with_staff(grave))
