@@ -28,7 +28,7 @@ README.md has the protocol. These are the rules that it doesn't give.
 **Requests**
 - Asking again for a grave while the first request is open returns that request. Asking after an answer makes a new one.
 - A family that asks for a grave while it's on a walk gets that walk's photograph. Canceling a request doesn't take its stop off a walk, until the visitor sends `REPLAN`.
-- The server keeps a link to a photograph, and not the picture or who sent it.
+- The server doesn't keep the picture itself, or record who sent its link.
 - `RECALL` doesn't remember the link. It can be sent as an answer again, and a request that was left with it is reopened only by a later `RECALL`.
 
 **Planning a walk**
