@@ -1,6 +1,6 @@
 // How a query's reply compares before and after a change. Nothing here runs. A claim can't make a
 // change or look inside `run`, so each rule is a function that tries it on a State of its own, and
-// is proved to return true.
+// is proved to return true. So keep them, though `stet check --unused` lists them.
 part of queries
 
 type Outcome = replied(Text) | rejected(Rejection)
